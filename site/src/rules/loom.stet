@@ -1,0 +1,59 @@
+// How the sheet is laid out. Warps run lengthwise, one to a row, and wefts run crosswise, one to a
+// column. A thread is a chain of links, with one link for each thread that it crosses.
+//
+// Links are numbered along each thread in turn, warps first, so neighbors on a thread have
+// neighboring numbers.
+
+pub const columns = 160
+pub const rows = 75
+pub const thread_count = rows + columns
+pub const crossing_count = rows * columns
+pub const link_count = 2 * crossing_count
+
+pub type Column = Int where 0 <= it < columns
+pub type Row = Int where 0 <= it < rows
+pub type ThreadId = Int where 0 <= it < thread_count
+pub type CrossingId = Int where 0 <= it < crossing_count
+pub type LinkId = Int where 0 <= it < link_count
+
+pub type Grain = warp | weft
+
+pub fn crossing_at(column: Column, row: Row) -> CrossingId { row * columns + column }
+
+pub fn link_at(grain: Grain, column: Column, row: Row) -> LinkId {
+  claim grain_of(result) == grain and column_of(result) == column and row_of(result) == row
+
+  match grain {
+    :warp => row * columns + column
+    :weft => crossing_count + column * rows + row
+  }
+}
+
+pub fn grain_of(link: LinkId) -> Grain {
+  if link < crossing_count { :warp } else { :weft }
+}
+
+// The column in which a link was woven, wherever it has slid since.
+pub fn column_of(link: LinkId) -> Column {
+  if link < crossing_count { link % columns } else { (link - crossing_count) / rows }
+}
+
+// The row in which a link was woven, wherever it has slid since.
+pub fn row_of(link: LinkId) -> Row {
+  if link < crossing_count { link / columns } else { (link - crossing_count) % rows }
+}
+
+pub fn thread_of(link: LinkId) -> ThreadId {
+  if link < crossing_count { row_of(link) } else { rows + column_of(link) }
+}
+
+pub fn is_last_of_thread(link: LinkId) -> Bool {
+  claim result == (link == link_count - 1 or thread_of(link + 1) != thread_of(link))
+
+  if link < crossing_count { column_of(link) == columns - 1 } else { row_of(link) == rows - 1 }
+}
+
+// The four outermost threads are the hem.
+pub fn is_hem(thread: ThreadId) -> Bool {
+  thread == 0 or thread == rows - 1 or thread == rows or thread == thread_count - 1
+}

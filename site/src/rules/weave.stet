@@ -1,0 +1,105 @@
+// What holds the silk together, in whole numbers. Other modules can only change a Weave through
+// these methods, so its rules hold whatever the wind and the tools do.
+import ./loom { CrossingId, Grain, LinkId, crossing_count, link_count, thread_count, thread_of }
+
+// A pull on a thread, measured by how far it stretches a link, in thousandths of the gap between
+// two threads.
+pub type Tension = i32
+
+// What lies between a link and the next. A snapped joint remembers the pull that broke it.
+pub type Joint = whole | thread_end | cut | snapped(Tension)
+
+// The two links that lie on each other where a warp crosses a weft.
+pub data Crossing { warp: LinkId, weft: LinkId, is_tied: Bool = true }
+
+pub fn Crossing.link(self, grain: Grain) -> LinkId {
+  if grain == :warp { @warp } else { @weft }
+}
+
+pub type Weave {
+  pub readonly strengths: List<Tension>,
+  pub readonly joints: List<Joint>,
+  pub readonly crossings: List<Crossing>,
+}
+  claim @strengths.size == thread_count and @crossings.size == crossing_count
+  // No link is ever made or lost.
+  claim @joints.size == link_count and @joints[link_count - 1] == :thread_end
+  // No thread has ever snapped at or below its own strength.
+  claim every link in 0..link_count {
+    if @joints[link] is :snapped(tension) { tension > @strengths[thread_of(link)] }
+  }
+
+pub fn Weave.new(take strengths: List<Tension>) -> Weave {
+  require strengths.size == thread_count
+
+  joints = List.filled_by(link_count, link => fresh_joint(link))
+  crossings = List.filled_by(crossing_count, id => fresh_crossing(id))
+  Weave { strengths, joints, crossings }
+}
+
+fn fresh_joint(link: LinkId) -> Joint {
+  if loom.is_last_of_thread(link) { :thread_end } else { :whole }
+}
+
+fn fresh_crossing(id: CrossingId) -> Crossing {
+  (column, row) = (id % loom.columns, id / loom.columns)
+  Crossing { warp: loom.link_at(:warp, column, row), weft: loom.link_at(:weft, column, row) }
+}
+
+pub type Way = back | forward
+
+// The link that's joined to this one, or none at a loose end.
+pub fn Weave.neighbor(self, link: LinkId, way: Way) -> LinkId? {
+  match way {
+    :forward if @joints[link] == :whole => link + 1
+    :back if link > 0 and @joints[link - 1] == :whole => link - 1
+    else => none
+  }
+}
+
+// Parts a thread between this link and the next, as a blade does.
+pub fn Weave.cut(edit self, link: LinkId) {
+  claim @joints[link] == (if old @joints[link] == :whole { :cut } else { old @joints[link] })
+  claim every other in 0..link_count { other == link or @joints[other] == (old @joints)[other] }
+  claim identical(self, Weave { ..old self, joints: @joints })
+
+  if @joints[link] == :whole { @joints[link] = :cut }
+}
+
+// Pulls on the joint after this link, which snaps if that's more than its thread can bear.
+pub fn Weave.pull(edit self, link: LinkId, tension: Tension) {
+  spec snaps = old @joints[link] == :whole and tension > old @strengths[thread_of(link)]
+
+  claim @joints[link] == (if snaps { :snapped(tension) } else { old @joints[link] })
+  claim every other in 0..link_count { other == link or @joints[other] == (old @joints)[other] }
+  claim identical(self, Weave { ..old self, joints: @joints })
+
+  if @joints[link] == :whole and tension > @strengths[thread_of(link)] {
+    @joints[link] = :snapped(tension)
+  }
+}
+
+// Slides a crossing one link along one of its threads. If the thread ends there, the crossing slips
+// off it and is undone.
+pub fn Weave.slide(edit self, id: CrossingId, along: Grain, way: Way) {
+  spec before = old @crossings[id]
+  spec next = old @neighbor(before.link(along), way)
+
+  claim @crossings[id].is_tied == (before.is_tied and next is not none)
+  claim if @crossings[id].is_tied { next == @crossings[id].link(along) }
+  claim every grain: Grain {
+    grain == along or @crossings[id].link(grain) == before.link(grain)
+  }
+
+  claim every other in 0..crossing_count {
+    other == id or @crossings[other] == (old @crossings)[other]
+  }
+
+  claim identical(self, Weave { ..old self, crossings: @crossings })
+
+  match (@neighbor(@crossings[id].link(along), way), along) {
+    (some(link), :warp) => @crossings[id].warp = link
+    (some(link), :weft) => @crossings[id].weft = link
+    (none, _) => @crossings[id].is_tied = false
+  }
+}
