@@ -20,6 +20,7 @@ pub type Weave {
   pub readonly strengths: List<Tension>,
   pub readonly joints: List<Joint>,
   pub readonly crossings: List<Crossing>,
+  pub readonly is_flying: List<Bool>,
 }
   claim @strengths.size == thread_count and @crossings.size == crossing_count
   // No link is ever made or lost.
@@ -28,13 +29,27 @@ pub type Weave {
   claim every link in 0..link_count {
     if @joints[link] is :snapped(tension) { tension > @strengths[thread_of(link)] }
   }
+  // Nothing that flies is joined or tied to anything that doesn't.
+  claim stands_apart(@is_flying, @joints, @crossings)
+
+// Whether no whole joint and no tied crossing leads from a marked link to an unmarked one.
+spec fn stands_apart(marks: [Bool], joints: [Joint], crossings: [Crossing]) -> Bool {
+  marks.size == link_count
+    and joints.size == link_count
+    and (every link in 0..link_count - 1 {
+      if joints[link] == :whole { marks[link] == marks[link + 1] }
+    })
+    and (every crossing in crossings {
+      if crossing.is_tied { marks[crossing.warp] == marks[crossing.weft] }
+    })
+}
 
 pub fn Weave.new(take strengths: List<Tension>) -> Weave {
   require strengths.size == thread_count
 
   joints = List.filled_by(link_count, link => fresh_joint(link))
   crossings = List.filled_by(crossing_count, id => fresh_crossing(id))
-  Weave { strengths, joints, crossings }
+  Weave { strengths, joints, crossings, is_flying: List.filled(link_count, false) }
 }
 
 fn fresh_joint(link: LinkId) -> Joint {
@@ -102,4 +117,74 @@ pub fn Weave.slide(edit self, id: CrossingId, along: Grain, way: Way) {
     (some(link), :weft) => @crossings[id].weft = link
     (none, _) => @crossings[id].is_tied = false
   }
+}
+
+// The sheet is whatever hangs together with a pinned link. This lets all the rest fly.
+pub fn Weave.release_scraps(edit self, pinned: [LinkId]) {
+  claim every link in pinned { not @is_flying[link] }
+
+  // Every scrap that has no tie to the rest, and no pin in it, does fly.
+  claim every scrap: List<Bool> {
+    if is_loose(scrap, pinned, @joints, @crossings) { is_within(scrap, @is_flying) }
+  }
+
+  claim identical(self, Weave { ..old self, is_flying: @is_flying })
+
+  var flying = List.filled(link_count, true)
+  for link in pinned { flying[link] = false }
+  loop {
+    invariant every scrap: List<Bool> {
+      if is_loose(scrap, pinned, @joints, @crossings) { is_within(scrap, flying) }
+    }
+
+    if not @hold_neighbors(edit flying) { break }
+  }
+
+  @is_flying = flying
+}
+
+spec fn is_loose(scrap: [Bool], pinned: [LinkId], joints: [Joint], crossings: [Crossing]) -> Bool {
+  stands_apart(scrap, joints, crossings) and every link in pinned { not scrap[link] }
+}
+
+spec fn is_within(part: [Bool], whole: [Bool]) -> Bool {
+  part.size == whole.size and every link in 0..part.size {
+    if part[link] { whole[link] }
+  }
+}
+
+// Holds down links that are joined or tied to a held one, and returns whether there were any. It
+// runs along the threads both ways, so that a few calls reach everything.
+fn Weave.hold_neighbors(self, edit flying: [Bool]) -> Bool {
+  require flying.size == link_count
+  claim result or stands_apart(flying, @joints, @crossings)
+  claim is_within(flying, old flying)
+  claim every scrap: List<Bool> {
+    if stands_apart(scrap, @joints, @crossings) and is_within(scrap, old flying) {
+      is_within(scrap, flying)
+    }
+  }
+
+  var found = false
+  for link in 0..link_count - 1 {
+    if @joints[link] == :whole and hold_together(edit flying, link, link + 1) { found = true }
+  }
+
+  for link in reverse 0..link_count - 1 {
+    if @joints[link] == :whole and hold_together(edit flying, link, link + 1) { found = true }
+  }
+
+  for crossing in @crossings {
+    if crossing.is_tied and hold_together(edit flying, crossing.warp, crossing.weft) {
+      found = true
+    }
+  }
+
+  found
+}
+
+fn hold_together(edit flying: [Bool], one: LinkId, other: LinkId) -> Bool {
+  if flying[one] == flying[other] { return false }
+  (flying[one], flying[other]) = (false, false)
+  true
 }

@@ -42,3 +42,43 @@ test "a crossing slides along a thread, and comes undone at a cut" {
   weave.slide(id, :weft, :forward)
   expect not weave.crossings[id].is_tied
 }
+
+// Cuts out the part of a warp from one column to another.
+fn cut_out(edit weave: Weave, row: loom.Row, first: loom.Column, last: loom.Column) {
+  weave.cut(link_at(:warp, first, row) - 1)
+  weave.cut(link_at(:warp, last, row))
+}
+
+test "a piece of thread flies only when its last crossing is undone" {
+  var weave = sample_weave()
+  cut_out(edit weave, 20, 50, 51)
+  weave.slide(crossing_at(50, 20), :warp, :back)
+  weave.release_scraps([0])
+  expect not weave.is_flying.has(true)
+
+  weave.slide(crossing_at(51, 20), :warp, :forward)
+  weave.release_scraps([0])
+  expect weave.is_flying.count(flies => flies) == 2
+  expect weave.is_flying[link_at(:warp, 50, 20)] and weave.is_flying[link_at(:warp, 51, 20)]
+}
+
+test "a patch that's cut all round flies, unless it has a pin in it" {
+  var weave = sample_weave()
+  for row in 20..25 { cut_out(edit weave, row, 50, 59) }
+  for column in 50..60 {
+    weave.cut(link_at(:weft, column, 19))
+    weave.cut(link_at(:weft, column, 24))
+  }
+
+  weave.release_scraps([0])
+  expect weave.is_flying.count(flies => flies) == 100
+
+  weave.release_scraps([0, link_at(:weft, 55, 22)])
+  expect not weave.is_flying.has(true)
+}
+
+test "with no pins, the whole sheet flies" {
+  var weave = sample_weave()
+  weave.release_scraps([])
+  expect not weave.is_flying.has(false)
+}
