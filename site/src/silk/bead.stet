@@ -1,0 +1,29 @@
+// Each link moves as one bead, and the joints between them are springs.
+import shading { Vec3 }
+
+pub const step_seconds: F32 = 1.0 / 60.0
+
+// Springs this stiff need several short ticks to each step.
+pub const ticks_per_step = 4
+pub const tick_seconds: F32 = step_seconds / F32(ticks_per_step)
+
+// A link is shorter than the gap between two threads, so a pinned sheet is taut.
+pub const link_length: F32 = 0.9
+const stiffness: F32 = 0.7
+const viscosity: F32 = 0.06
+
+// `velocity` is how far it moves in a tick, and `push` is what the wind adds to that at each tick.
+pub data Bead { at: Vec3, velocity: Vec3 = Vec3.zero(), push: Vec3 = Vec3.zero() }
+
+// The pull of the next bead along the thread. A slack thread doesn't push back.
+pub inline fn Bead.pull_from(self, next: Bead) -> Vec3 {
+  span = next.at - @at
+  length = max(span.length(), link_length)
+  span * (stiffness - stiffness * link_length / length) + (next.velocity - @velocity) * viscosity
+}
+
+// Moves the bead as if it had been going that much faster during the last tick.
+pub inline fn Bead.nudge(edit self, by: Vec3) {
+  @at += by
+  @velocity += by
+}

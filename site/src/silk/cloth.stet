@@ -1,0 +1,70 @@
+// The silk in motion. The weave says what's joined to what, and the beads say where it all is.
+import shading { Vec3, random, vec3 }
+import ../rules/loom { LinkId, ThreadId, link_count }
+import ../rules/weave { Tension, Weave }
+import ./air { Air }
+import ./bead { Bead, tick_seconds, ticks_per_step }
+import ./pins { Pin }
+import ./space
+
+// These are accelerations, for each unit of the cushion's height and shove, and of speed.
+const cushion_lift: F32 = 240
+const cushion_shove: F32 = 600
+const drag: F32 = 5
+
+pub data Cloth { weave: Weave, beads: List<Bead>, pins: List<Pin> }
+
+pub fn Cloth.new() -> Cloth {
+  Cloth {
+    weave: Weave(List.filled_by(loom.thread_count, thread => strength_of(thread))),
+    beads: List.filled_by(link_count, link => Bead { at: space.home_of(link) }),
+    pins: pins.at_corners(),
+  }
+}
+
+fn strength_of(thread: ThreadId) -> Tension {
+  if loom.is_hem(thread) { 2500 } else { 420 + i32((random(thread) * 60).to_int_clamped(0, 60)) }
+}
+
+pub fn Cloth.step(edit self, air: Air) {
+  for edit bead in @beads { bead.push = billow(bead, air) }
+  for _ in 0..ticks_per_step {
+    pins.spread_hems(edit self)
+    @move_beads()
+    @hold_crossings()
+    for pin in @pins { pin.hold(edit @beads) }
+  }
+}
+
+fn billow(bead: Bead, air: Air) -> Vec3 {
+  cushion = air.cushion_at(bead.at)
+  pressure = Vec3.of(cushion.xy() * cushion_shove, (cushion.z - bead.at.z) * cushion_lift)
+  (pressure * tick_seconds - bead.velocity * drag) * tick_seconds
+}
+
+fn Cloth.move_beads(edit self) {
+  var from_behind = Vec3.zero()
+  for link in 0..link_count {
+    is_joined = @weave.joints[link] is :whole
+    from_ahead = if is_joined { @beads[link].pull_from(@beads[link + 1]) } else { Vec3.zero() }
+    edit bead = @beads[link]
+    bead.velocity += from_ahead + from_behind + bead.push
+    bead.at += bead.velocity
+    from_behind = -from_ahead
+  }
+}
+
+fn Cloth.hold_crossings(edit self) {
+  for crossing in @weave.crossings {
+    half_gap = (@beads[crossing.weft].at - @beads[crossing.warp].at) * 0.5
+    @beads[crossing.warp].nudge(half_gap)
+    @beads[crossing.weft].nudge(-half_gap)
+  }
+}
+
+// The way that a link's thread runs there, and about one link long.
+pub fn Cloth.heading(self, link: LinkId) -> Vec3 {
+  behind = @weave.neighbor(link, :back) else link
+  ahead = @weave.neighbor(link, :forward) else link
+  (@beads[ahead].at - @beads[behind].at) / F32(max(ahead - behind, 1))
+}

@@ -1,0 +1,53 @@
+// What the GPU is told about each link.
+import shading { Vec3, vec3 }
+import ../rules/loom { LinkId }
+import ./cloth { Cloth }
+
+// `along` reaches from the link to the next on its thread, and `across` to the thread beside it.
+pub data Pose { at: Vec3, along: Vec3, across: Vec3 = Vec3.zero(), is_joined: Bool }
+
+pub fn of_links(cloth: Cloth) -> List<Pose> {
+  var poses = List.filled_by(cloth.beads.size, link => Pose {
+    at: cloth.beads[link].at,
+    along: cloth.heading(link),
+    is_joined: cloth.weave.joints[link] is :whole,
+  })
+
+  for crossing in cloth.weave.crossings {
+    poses[crossing.warp].across = cloth.heading(crossing.weft)
+    poses[crossing.weft].across = cloth.heading(crossing.warp)
+  }
+
+  poses
+}
+
+const floats_per_pose = 10
+
+// Plain numbers pass from Wasm to the GPU as one block, where each record would become an object.
+pub fn pack(poses: [Pose]) -> List<F32> {
+  var floats = List<F32>()
+  floats.reserve(poses.size * floats_per_pose)
+  for pose in poses {
+    for vector in [pose.at, pose.along, pose.across] {
+      floats.extend([vector.x, vector.y, vector.z])
+    }
+
+    floats.push(F32(Int(pose.is_joined)))
+  }
+
+  floats
+}
+
+pub fn unpack(floats: [F32], link: LinkId) -> Pose {
+  start = link * floats_per_pose
+  Pose {
+    at: vector_at(floats, start),
+    along: vector_at(floats, start + 3),
+    across: vector_at(floats, start + 6),
+    is_joined: floats[start + 9] > 0.5,
+  }
+}
+
+fn vector_at(floats: [F32], start: Size) -> Vec3 {
+  vec3(floats[start], floats[start + 1], floats[start + 2])
+}
