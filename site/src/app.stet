@@ -2,9 +2,10 @@
 import browser
 import gpu
 import graphics
-import shading
 import site
-import ./paint/ribbons
+import ./desk
+import ./paint/scene
+import ./rules/census { Census }
 import ./sea { new_sea }
 
 const config = site.Config { wasm: ["site/src/sea"] }
@@ -13,6 +14,7 @@ const step_seconds = 1.0 / 60.0
 
 var screen: HTMLCanvasElement? = none
 var has_gpu: Bool? = none
+var figures: Census? = none
 
 // A browser may take its GPU away, as after a long sleep, and then have none for a while.
 task find_gpu {
@@ -27,10 +29,11 @@ task find_gpu {
   }
 }
 
+// The sea isn't on the GPU, so it just waits while there's none.
 task play {
-  run while @has_gpu == true and @screen is some(canvas)
+  run while @screen is some(canvas)
 
-  var ocean = new_sea(0.6)
+  var ocean = new_sea(wind())
   var last_frame = await Window.next_frame(), unspent = step_seconds / 4.0
   loop {
     now = await Window.next_frame()
@@ -38,31 +41,55 @@ task play {
     // Steps are all the same length. A hidden tab gets no frames, so the gap is limited.
     unspent = min(unspent + (now - last_frame) / 1000.0, 4.25 * step_seconds)
     last_frame = now
-    graphics.resize_to_display(canvas)
+    if @has_gpu != true { continue }
     while unspent >= step_seconds {
-      ocean.step(0.6)
+      ocean.step(wind(), desk.next_hand())
       unspent -= step_seconds
     }
 
-    silk = ribbons.lit(gpu.Buffer.of(ocean.packed_poses()))
-    graphics.Frame.new(canvas).render_to_screen(shading.black, (edit pass) => {
-      pass.camera = shading.Camera2d {
-        top_left: shading.vec2(-92, -72),
-        size: shading.vec2(184, 115),
-      }
-
-      ribbons.draw(edit pass, silk)
-    })
+    @figures = ocean.census()
+    graphics.resize_to_display(canvas)
+    scene.draw(canvas, ocean.packed_poses())
   }
 }
 
+fn wind() -> F32 { F32(desk.wind_percent) / 100 }
+
 view Page() {
-  <main>
+  <main class="dark">
     <canvas
       role="img"
       aria-label="A sea of blue silk, billowing on a stage."
       on.mount={@screen = element}
+      on.pointerdown={desk.press(event)}
+      on.pointermove={desk.move(event)}
+      on.pointerup={desk.release(event)}
+      on.pointercancel={desk.release(event)}
     ></canvas>
     if @has_gpu == false { <p role="alert">"This page needs WebGPU."</p> }
+    <footer>
+      <label class="wind">
+        "Wind"
+        <input
+          type="range"
+          min="0"
+          max="100"
+          value={desk.wind_percent}
+          on.input={desk.set_wind(value)}
+        />
+      </label>
+      if @figures is some(figures) { <Figures counts={figures}/> }
+    </footer>
   </main>
+}
+
+view Figures(counts: Census) {
+  <p class="figures">
+    <span>
+      "{counts.in_sheet.with_commas()} in the sheet + {counts.flying.with_commas()} flying"
+    </span>
+    <span>
+      "= {(counts.in_sheet + counts.flying).with_commas()} links, in {counts.pieces.with_commas()} threads"
+    </span>
+  </p>
 }

@@ -32,3 +32,39 @@ test "a browser with no GPU is told so" {
   wait(50ms)
   expect tab.is_visible("This page needs WebGPU.")
 }
+
+fn tap(tab: BrowserTab, x: F64, y: F64) {
+  tab.point_at(css("canvas"), x, y)
+  tab.pointer_down()
+  tab.pointer_up()
+}
+
+fn figures_of(tab: BrowserTab) -> Text { tab.texts(css(".figures span")).join(" ") }
+
+const untouched = "24,000 in the sheet + 0 flying = 24,000 links, in 235 threads"
+
+// The colors at 100 points that are scattered evenly over a rectangle of the window.
+fn colors_in(tab: BrowserTab, left: F64, top: F64, width: F64, height: F64) -> List<TestColor> {
+  List.filled_by(100, k => {
+    tab.color_at(
+      css("canvas"),
+      left + width * F64(k) / 100.0,
+      top + height * F64(k * 61 % 100) / 100.0,
+    )
+  })
+}
+
+// A crest may hide any one part of a tear, so this looks all over the right of the sheet.
+fn gaps_on_the_right(tab: BrowserTab) -> Int {
+  colors_in(tab, 420.0, 225.0, 200.0, 110.0).count(color => not is_blue(color))
+}
+
+test "a tap of the shears opens a tear far from the cut" {
+  set_time_limit(120s)
+  tab = open_stage()
+  expect figures_of(tab) == untouched and gaps_on_the_right(tab) == 0
+  tap(tab, 300.0, 276.0)
+  watch(tab, 4s)
+  expect gaps_on_the_right(tab) >= 6
+  expect figures_of(tab) != untouched and figures_of(tab).contains("= 24,000 links")
+}

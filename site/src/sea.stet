@@ -1,22 +1,57 @@
 // The whole simulation, as the page sees it. This module runs as Wasm, so the Sea stays there, and
 // only what's drawn is copied out.
+import ./hand { Hand }
+import ./rules/census { Census }
 import ./silk/air { Air }
 import ./silk/bead { step_seconds }
 import ./silk/cloth { Cloth }
 import ./silk/pose
+import ./silk/shears { Shears }
 
-pub unique type Sea { cloth: Cloth, air: Air }
+// What the hand has been doing since it was pressed.
+type Gesture = cutting(Shears)
+
+pub unique type Sea { cloth: Cloth, air: Air, gesture: Gesture? = none }
 
 // The wind has been blowing for a moment already, so that the first picture has waves.
 export fn new_sea(wind: F32) -> Sea {
   var sea = Sea { cloth: Cloth(), air: Air(wind) }
-  for _ in 0..45 { sea.step(wind) }
+  for _ in 0..45 { sea.step(wind, none) }
   sea
 }
 
-export fn Sea.step(edit self, wind: F32) {
+// Moves everything on by a sixtieth of a second. `wind` runs from 0 for a calm to 1 for a gale.
+export fn Sea.step(edit self, wind: F32, hand: Hand?) {
+  if hand is some(held) and held.is_pressed {
+    if @gesture is none { @begin_gesture(held) }
+    @continue_gesture(held)
+  } else {
+    @end_gesture()
+  }
+
   @air.step(step_seconds, wind)
   @cloth.step(@air)
 }
 
+fn Sea.begin_gesture(edit self, hand: Hand) {
+  @gesture = match hand.tool {
+    :shears => :cutting(Shears(hand.at))
+  }
+}
+
+fn Sea.continue_gesture(edit self, hand: Hand) {
+  match edit @gesture {
+    some(:cutting(blades)) => blades.move(edit @cloth, hand.at)
+    none => {}
+  }
+}
+
+fn Sea.end_gesture(edit self) {
+  match @gesture.take() else return {
+    :cutting(blades) => blades.put_down(edit @cloth)
+  }
+}
+
 export fn Sea.packed_poses(self) -> List<F32> { pose.pack(pose.of_links(@cloth)) }
+
+export fn Sea.census(self) -> Census { Census.of(@cloth.weave) }

@@ -10,7 +10,7 @@ const toward_audience = vec3(0, 0.7, 0.71)
 
 pub fn color_of(link: LinkId, lie: Pose) -> Rgb {
   normal = (
-    upward(lie.along.cross(lie.across) * vec3(1.8, 1.8, 1)) + wrinkles(link, lie.at.z)
+    upward(lie.along.cross(lie.across) * vec3(2.4, 2.4, 1)) + wrinkles(link, lie.at.z)
   ).normalize_or_zero()
   toward_lamp = vec3(-0.55, 0.15, 0.82)
   lamp = rgb(1.2, 1.1, 1)
@@ -23,7 +23,7 @@ pub fn color_of(link: LinkId, lie: Pose) -> Rgb {
 // No two threads took the dye quite alike, and the wefts are a little darker than the warps.
 fn dye_of(link: LinkId, height: F32) -> Rgb {
   shade: F32 = if loom.grain_of(link) == :warp { 0.9 } else { 0.75 }
-  trough_dye.mix(crest_dye, smoothstep(-3.5, 4.5, height))
+  trough_dye.mix(crest_dye, smoothstep(-2.4, 3.6, height))
     * (shade + random(loom.thread_of(link)) * 0.2)
 }
 

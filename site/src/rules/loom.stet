@@ -53,7 +53,11 @@ pub fn is_last_of_thread(link: LinkId) -> Bool {
   if link < crossing_count { column_of(link) == columns - 1 } else { row_of(link) == rows - 1 }
 }
 
-// The four outermost threads are the hem.
-pub fn is_hem(thread: ThreadId) -> Bool {
-  thread == 0 or thread == rows - 1 or thread == rows or thread == thread_count - 1
+// How many threads lie between this one and the edge that it runs beside. That's 0 for a hem.
+pub fn threads_from_edge(thread: ThreadId) -> Size {
+  if thread < rows {
+    min(thread, rows - 1 - thread)
+  } else {
+    min(thread - rows, thread_count - 1 - thread)
+  }
 }

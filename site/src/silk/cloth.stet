@@ -6,10 +6,12 @@ import ./air { Air }
 import ./bead { Bead, tick_seconds, ticks_per_step }
 import ./pins { Pin }
 import ./space
+import ./tearing
 
-// These are accelerations, for each unit of the cushion's height and shove, and of speed.
+// These are accelerations, for each unit of the cushion's height, of a link's distance from where
+// it was spread out, and of speed.
 const cushion_lift: F32 = 240
-const cushion_shove: F32 = 600
+const spreading: F32 = 1
 const drag: F32 = 5
 
 pub data Cloth { weave: Weave, beads: List<Bead>, pins: List<Pin> }
@@ -22,23 +24,35 @@ pub fn Cloth.new() -> Cloth {
   }
 }
 
+// No two threads are quite alike. The wefts climb over the rollers, so they're spun stronger, and
+// so are the threads of the border.
 fn strength_of(thread: ThreadId) -> Tension {
-  if loom.is_hem(thread) { 2500 } else { 420 + i32((random(thread) * 60).to_int_clamped(0, 60)) }
+  spun: Tension = if thread < loom.rows { 310 } else { 320 }
+  border = max(14 - loom.threads_from_edge(thread), 0).pow(2) * 10
+  spun + i32(border + (random(thread) * 30).to_int_clamped(0, 30))
 }
 
 pub fn Cloth.step(edit self, air: Air) {
-  for edit bead in @beads { bead.push = billow(bead, air) }
+  for link in 0..link_count {
+    @beads[link].push = billow(@beads[link], space.home_of(link), air)
+  }
+
   for _ in 0..ticks_per_step {
     pins.spread_hems(edit self)
     @move_beads()
     @hold_crossings()
     for pin in @pins { pin.hold(edit @beads) }
   }
+
+  tearing.snap_weakest(edit self)
 }
 
-fn billow(bead: Bead, air: Air) -> Vec3 {
+fn billow(bead: Bead, home: Vec3, air: Air) -> Vec3 {
   cushion = air.cushion_at(bead.at)
-  pressure = Vec3.of(cushion.xy() * cushion_shove, (cushion.z - bead.at.z) * cushion_lift)
+  pressure = Vec3.of(
+    cushion.xy() + (home - bead.at).xy() * spreading,
+    (cushion.z - bead.at.z) * cushion_lift,
+  )
   (pressure * tick_seconds - bead.velocity * drag) * tick_seconds
 }
 

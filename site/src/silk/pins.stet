@@ -28,10 +28,10 @@ fn side_hem(column: loom.Column, from: LinkId, to: LinkId) -> Hem {
 }
 
 // A hem holds its line on the stage firmly, but gives enough to rise and fall with the waves.
-const hem_stiffness = vec3(0.08, 0.08, 0.002)
+const hem_stiffness = vec3(0.12, 0.12, 0.002)
 
 pub fn at_corners() -> List<Pin> {
-  corners.map(link => Pin { link, at: space.home_of(link) * vec3(1.01, 1.03, 1) })
+  corners.map(link => Pin { link, at: space.home_of(link) * vec3(1, 1.02, 1) })
 }
 
 pub fn Pin.hold(self, edit beads: [Bead]) {
@@ -47,10 +47,12 @@ pub fn spread_hems(edit cloth: Cloth) {
     to = cloth.pins.first_where(pin => pin.link == hem.to) else continue
     if cloth.weave.joints[hem.first..hem.last].any(joint => joint is not :whole) { continue }
 
+    line = (to.at - from.at).normalize_or_zero()
     for link in hem.first..=hem.last {
       place = from.at.mix(to.at, F32(link - hem.first) / F32(hem.last - hem.first))
       edit bead = cloth.beads[link]
-      bead.velocity += (place - bead.at - bead.velocity * 3) * hem_stiffness
+      offset = place - bead.at - bead.velocity * 2
+      bead.velocity += (offset - line * line.dot(offset)) * hem_stiffness
     }
   }
 }

@@ -6,7 +6,7 @@ import shading { Vec2, Vec3, vec2, vec3 }
 import ../rules/loom { LinkId }
 
 pub const rake: F32 = 0.68
-pub const rise: F32 = 1.5
+pub const rise: F32 = 2.0
 
 pub fn in_picture(at: Vec3) -> Vec2 { vec2(at.x, at.y * rake - at.z * rise) }
 

@@ -1,0 +1,69 @@
+import shading { Vec2, vec2 }
+import ./hand { Tool }
+import ./rules/loom { Grain, LinkId, link_count }
+
+fn Sea.blow(edit self, steps: Int) {
+  for _ in 0..steps { @step(@air.strength, none) }
+}
+
+fn Sea.tap(edit self, tool: Tool, at: Vec2) {
+  @step(@air.strength, Hand { tool, at, is_pressed: true })
+  @blow(1)
+}
+
+// The hand is still pressed at the end.
+fn Sea.drag(edit self, tool: Tool, from: Vec2, to: Vec2, steps: Int = 30) {
+  for step in 0..=steps {
+    @step(@air.strength, Hand { tool, at: from.mix(to, F32(step) / F32(steps)), is_pressed: true })
+  }
+}
+
+fn Sea.snapped(self, grain: Grain) -> List<LinkId> {
+  var links = List<LinkId>()
+  for link in 0..link_count {
+    if loom.grain_of(link) == grain and @cloth.weave.joints[link] is :snapped(_) {
+      links.push(link)
+    }
+  }
+
+  links
+}
+
+fn spread(numbers: [Int]) -> Int { (numbers.max() else 0) - (numbers.min() else 0) }
+
+test "a gale alone never tears whole silk" {
+  set_time_limit(120s)
+  var sea = new_sea(1)
+  sea.blow(3600)
+  expect sea.census() == Census { in_sheet: 24_000, flying: 0, pieces: 235 }
+}
+
+test "the shears cut only the threads that they cross" {
+  var sea = new_sea(0)
+  sea.drag(:shears, vec2(20, 0), vec2(23, 0), steps: 1)
+  sea.blow(120)
+  expect 3 <= sea.census().pieces - 235 <= 5
+  for link, joint in sea.cloth.weave.joints {
+    if joint == :cut {
+      expect 97 <= loom.column_of(link) <= 104 and 33 <= loom.row_of(link) <= 40
+    }
+  }
+}
+
+test "a nick runs into a long, straight tear along the sheet" {
+  var sea = new_sea(0.6)
+  sea.tap(:shears, each(vec2(0, 0), vec2(-35, 9), vec2(30, -8)))
+  sea.blow(200)
+  tear = sea.snapped(:weft)
+  expect spread(tear.map(link => Int(loom.column_of(link)))) > 110
+  expect spread(tear.map(link => Int(loom.row_of(link)))) < 12
+}
+
+test "a short cut across the warps runs across the sheet" {
+  var sea = new_sea(0.6)
+  sea.drag(:shears, vec2(10, -5), vec2(10, 5), steps: 4)
+  sea.blow(90)
+  tear = sea.snapped(:warp)
+  expect spread(tear.map(link => Int(loom.row_of(link)))) > 45
+  expect spread(tear.map(link => Int(loom.column_of(link)))) < 6
+}

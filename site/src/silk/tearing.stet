@@ -1,0 +1,24 @@
+// Measures the tension in the threads, and asks the weave whether they bear it.
+import ../rules/loom { LinkId, link_count }
+import ../rules/weave { Tension }
+import ./bead { link_length }
+import ./cloth { Cloth }
+
+// Only the most overloaded joint gives way in each step. Its load then falls on the thread beside
+// it, so a tear runs along the grain one thread at a time, where it would otherwise shatter.
+pub fn snap_weakest(edit cloth: Cloth) {
+  var weakest: LinkId = 0, worst_overload: Tension = 0
+  for link in 0..link_count - 1 {
+    overload = tension_after(cloth, link) - cloth.weave.strengths[loom.thread_of(link)]
+    if overload > worst_overload { (weakest, worst_overload) = (link, overload) }
+  }
+
+  tension = tension_after(cloth, weakest)
+  cloth.weave.pull(weakest, tension)
+}
+
+pub inline fn tension_after(cloth: Cloth, link: LinkId) -> Tension {
+  if cloth.weave.joints[link] is not :whole { return 0 }
+  stretch = (cloth.beads[link + 1].at - cloth.beads[link].at).length() - link_length
+  i32((stretch * 1000).to_int_clamped(0, 1_000_000))
+}
