@@ -67,3 +67,15 @@ test "a short cut across the warps runs across the sheet" {
   expect spread(tear.map(link => Int(loom.row_of(link)))) > 45
   expect spread(tear.map(link => Int(loom.column_of(link)))) < 6
 }
+
+test "both edges of a tear fray into a fringe, and the cloth beyond stays woven" {
+  var sea = new_sea(0.5)
+  sea.tap(:shears, vec2(0, 0))
+  sea.blow(400)
+  tear = sea.snapped(:weft).filter(link => 30 < loom.column_of(link) < 130)
+  expect tear.size > 80
+  for link in tear {
+    expect sea.cloth.beads[link - 1..link + 3].all(bead => bead.bareness == 1)
+    expect sea.cloth.beads[link - 14].bareness == 0 and sea.cloth.beads[link + 14].bareness == 0
+  }
+}

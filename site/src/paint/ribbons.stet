@@ -7,27 +7,33 @@ import ../silk/pose { Pose }
 import ../silk/space { in_picture }
 import ./sheen
 
+const bare_radius: F32 = 0.085
+
 // A cut across a ribbon. `side` reaches from its middle to one edge.
 pub data Section { at: Vec2, side: Vec2, color: Rgb }
 pub Section is vector
 
-pub data Ribbon { middle: Section, is_joined: Bool }
+pub data Ribbon { middle: Section, half_length: Vec2, is_joined: Bool }
 
-// A point on a ribbon, where `corner` runs from -1 to 1 along it and across it.
-data Floss { corner: Vec2, color: Rgb }
+// A point on a ribbon, where `across` runs from -1 at one edge to 1 at the other.
+data Floss { across: F32, color: Rgb }
 
 pub fn lit(packed_poses: gpu.Buffer<F32>) -> gpu.Buffer<Ribbon> {
   gpu.Buffer.filled_by(link_count, link => ribbon_of(link, pose.unpack(packed_poses.items(), link)))
 }
 
-// The warps are broad enough to touch, and the finer wefts bind them.
+// In the cloth, the warps lie flat and are broad enough to touch, and the finer wefts bind them. A
+// bare thread twists up tight.
 fn ribbon_of(link: LinkId, lie: Pose) -> Ribbon {
-  side = in_picture(lie.across) * (if loom.grain_of(link) == :warp { 0.56 } else { 0.2 })
+  along = in_picture(lie.along)
+  flat = in_picture(lie.across) * (if loom.grain_of(link) == :warp { 0.58 } else { 0.2 })
+  round = along.normalize_or_zero().perpendicular() * bare_radius
+  side = flat.mix(if round.dot(flat) < 0 { -round } else { round }, lie.bareness)
   middle = Section { at: in_picture(lie.at), side, color: sheen.color_of(link, lie) }
-  Ribbon { middle, is_joined: lie.is_joined }
+  Ribbon { middle, half_length: along * 0.5, is_joined: lie.is_joined }
 }
 
-pub fn draw(edit pass: RenderPass, ribbons: gpu.Buffer<Ribbon>) {
+pub fn draw(edit pass: RenderPass, ribbons: gpu.Buffer<Ribbon>, pixel_size: F32) {
   camera = pass.camera
   pass.draw(
     :triangles,
@@ -37,7 +43,10 @@ pub fn draw(edit pass: RenderPass, ribbons: gpu.Buffer<Ribbon>) {
     (vertex, _) => {
       corner = corner_of(vertex % 6)
       end = end_of(ribbons.items(), link_in_turn(vertex / 6), corner.x > 0)
-      (camera.project(end.at + end.side * corner.y), Floss { corner, color: end.color })
+
+      // The ribbon is given a margin in which its edge can fade.
+      across = corner.y * (1 + pixel_size * 0.6 / max(end.side.length(), 0.02))
+      (camera.project(end.at + end.side * across), Floss { across, color: end.color })
     },
     (pixel, floss, _) => floss.color_at(pixel),
   )
@@ -57,24 +66,28 @@ fn link_in_turn(turn: LinkId) -> LinkId {
   loom.link_at(if is_warp_on_top == (turn % 2 == 1) { :warp } else { :weft }, column, row)
 }
 
-// A ribbon meets the next one halfway.
+// A ribbon meets the next one halfway, or tapers off at a loose end.
 fn end_of(ribbons: [Ribbon], link: LinkId, is_forward: Bool) -> Section {
   ribbon = ribbons[link]
-  if is_forward and ribbon.is_joined { return (ribbon.middle + ribbons[link + 1].middle) * 0.5 }
+  if is_forward and ribbon.is_joined { return ribbon.middle.meet(ribbons[link + 1].middle) }
   if not is_forward and link > 0 and ribbons[link - 1].is_joined {
-    return (ribbon.middle + ribbons[link - 1].middle) * 0.5
+    return ribbon.middle.meet(ribbons[link - 1].middle)
   }
 
-  ribbon.middle
+  reach = if is_forward { ribbon.half_length } else { -ribbon.half_length }
+  Section { ..ribbon.middle, at: ribbon.middle.at + reach, side: ribbon.middle.side * 0.6 }
+}
+
+fn Section.meet(self, other: Section) -> Section {
+  side = if other.side.dot(@side) < 0 { -other.side } else { other.side }
+  (self + Section { ..other, side }) * 0.5
 }
 
 // A ribbon is rounded, and has three plies. Those fade out where they're too fine to show, or they
 // would shimmer.
 fn Floss.color_at(self, pixel: Fragment) -> Rgba {
-  pixel_width = pixel.width_of(_ => @corner.y)
-  rounding = (0.3 - @corner.y * @corner.y) * 0.5 * smoothstep(1.1, 0.4, pixel_width)
-    + cos(@corner.y * 9.4) * 0.22 * smoothstep(0.36, 0.2, pixel_width)
-  (@color * (1 + rounding)).with_alpha(
-    saturate((1 - abs(@corner.y)) / max(pixel_width, 0.01) + 0.5)
-  )
+  pixel_width = pixel.width_of(_ => @across)
+  rounding = (0.3 - @across * @across) * 0.5 * smoothstep(1.1, 0.4, pixel_width)
+    + cos(@across * 9.4) * 0.22 * smoothstep(0.36, 0.2, pixel_width)
+  (@color * (1 + rounding)).with_alpha(saturate((1 - abs(@across)) / max(pixel_width, 0.01) + 0.5))
 }

@@ -15,9 +15,10 @@ pub fn camera(width: F64, height: F64) -> Camera2d {
 pub fn draw(canvas: HTMLCanvasElement, packed_poses: [F32]) {
   var frame = Frame.new(canvas)
   window = camera(F64(frame.width), F64(frame.height))
+  height = frame.height
   silk = ribbons.lit(gpu.Buffer.of(packed_poses))
   frame.render_to_screen(black, (edit pass) => {
     pass.camera = window
-    ribbons.draw(edit pass, silk)
+    ribbons.draw(edit pass, silk, window.size.y / F32(height))
   })
 }

@@ -8,7 +8,12 @@ const trough_dye = rgb(0.003, 0.025, 0.2)
 const crest_dye = rgb(0.01, 0.24, 0.56)
 const toward_audience = vec3(0, 0.7, 0.71)
 
+// The dye never reached the heart of a thread, so a bare one is as pale as foam.
 pub fn color_of(link: LinkId, lie: Pose) -> Rgb {
+  cloth_color(link, lie).mix(rgb(0.6, 0.85, 1), lie.bareness)
+}
+
+fn cloth_color(link: LinkId, lie: Pose) -> Rgb {
   normal = (
     upward(lie.along.cross(lie.across) * vec3(2.4, 2.4, 1)) + wrinkles(link, lie.at.z)
   ).normalize_or_zero()

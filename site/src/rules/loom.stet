@@ -61,3 +61,7 @@ pub fn threads_from_edge(thread: ThreadId) -> Size {
     min(thread - rows, thread_count - 1 - thread)
   }
 }
+
+pub fn is_on_hem(id: CrossingId) -> Bool {
+  id < columns or id >= crossing_count - columns or id % columns == 0 or id % columns == columns - 1
+}

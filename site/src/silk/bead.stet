@@ -13,7 +13,13 @@ const stiffness: F32 = 0.7
 const viscosity: F32 = 0.06
 
 // `velocity` is how far it moves in a tick, and `push` is what the wind adds to that at each tick.
-pub data Bead { at: Vec3, velocity: Vec3 = Vec3.zero(), push: Vec3 = Vec3.zero() }
+// `bareness` is 0 in woven cloth, and 1 in a fringe or a loose thread.
+pub data Bead {
+  at: Vec3,
+  velocity: Vec3 = Vec3.zero(),
+  push: Vec3 = Vec3.zero(),
+  bareness: F32 = 0,
+}
 
 // The pull of the next bead along the thread. A slack thread doesn't push back.
 pub inline fn Bead.pull_from(self, next: Bead) -> Vec3 {

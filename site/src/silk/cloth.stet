@@ -1,9 +1,11 @@
 // The silk in motion. The weave says what's joined to what, and the beads say where it all is.
-import shading { Vec3, random, vec3 }
-import ../rules/loom { LinkId, ThreadId, link_count }
+import shading { Vec3, random, saturate }
+import ../rules/loom { Grain, LinkId, ThreadId, link_count }
 import ../rules/weave { Tension, Weave }
 import ./air { Air }
 import ./bead { Bead, tick_seconds, ticks_per_step }
+import ./crossings { Contact, Slip }
+import ./fraying
 import ./pins { Pin }
 import ./space
 import ./tearing
@@ -14,12 +16,13 @@ const cushion_lift: F32 = 240
 const spreading: F32 = 1
 const drag: F32 = 5
 
-pub data Cloth { weave: Weave, beads: List<Bead>, pins: List<Pin> }
+pub data Cloth { weave: Weave, beads: List<Bead>, slips: List<Slip>, pins: List<Pin> }
 
 pub fn Cloth.new() -> Cloth {
   Cloth {
     weave: Weave(List.filled_by(loom.thread_count, thread => strength_of(thread))),
     beads: List.filled_by(link_count, link => Bead { at: space.home_of(link) }),
+    slips: List.filled(loom.crossing_count, Slip {}),
     pins: pins.at_corners(),
   }
 }
@@ -27,7 +30,7 @@ pub fn Cloth.new() -> Cloth {
 // No two threads are quite alike. The wefts climb over the rollers, so they're spun stronger, and
 // so are the threads of the border.
 fn strength_of(thread: ThreadId) -> Tension {
-  spun: Tension = if thread < loom.rows { 310 } else { 320 }
+  spun: Tension = if thread < loom.rows { 300 } else { 305 }
   border = max(14 - loom.threads_from_edge(thread), 0).pow(2) * 10
   spun + i32(border + (random(thread) * 30).to_int_clamped(0, 30))
 }
@@ -40,11 +43,13 @@ pub fn Cloth.step(edit self, air: Air) {
   for _ in 0..ticks_per_step {
     pins.spread_hems(edit self)
     @move_beads()
-    @hold_crossings()
+    crossings.hold_all(edit self)
     for pin in @pins { pin.hold(edit @beads) }
   }
 
   tearing.snap_weakest(edit self)
+  fraying.step(edit self, air)
+  @update_bareness()
 }
 
 fn billow(bead: Bead, home: Vec3, air: Air) -> Vec3 {
@@ -68,11 +73,20 @@ fn Cloth.move_beads(edit self) {
   }
 }
 
-fn Cloth.hold_crossings(edit self) {
-  for crossing in @weave.crossings {
-    half_gap = (@beads[crossing.weft].at - @beads[crossing.warp].at) * 0.5
-    @beads[crossing.warp].nudge(half_gap)
-    @beads[crossing.weft].nudge(-half_gap)
+// A link turns bare over a few steps once no crossing lies on it, or leans toward it.
+fn Cloth.update_bareness(edit self) {
+  var is_woven = List.filled(link_count, false)
+  for id, crossing in @weave.crossings {
+    if not crossing.is_tied { continue }
+    for grain in Grain.all {
+      contact = Contact(@weave, crossing.link(grain), @slips[id].along(grain))
+      is_woven[contact.near] = true
+      if contact.share > 0 { is_woven[contact.far] = true }
+    }
+  }
+
+  for link, edit bead in @beads {
+    bead.bareness = saturate(bead.bareness + (if is_woven[link] { -0.25 } else { 0.08 }))
   }
 }
 

@@ -4,16 +4,24 @@ import ../rules/loom { LinkId }
 import ./cloth { Cloth }
 
 // `along` reaches from the link to the next on its thread, and `across` to the thread beside it.
-pub data Pose { at: Vec3, along: Vec3, across: Vec3 = Vec3.zero(), is_joined: Bool }
+pub data Pose {
+  at: Vec3,
+  along: Vec3,
+  across: Vec3 = vec3(0.2, 0.3, 0),
+  bareness: F32,
+  is_joined: Bool,
+}
 
 pub fn of_links(cloth: Cloth) -> List<Pose> {
   var poses = List.filled_by(cloth.beads.size, link => Pose {
     at: cloth.beads[link].at,
     along: cloth.heading(link),
+    bareness: cloth.beads[link].bareness,
     is_joined: cloth.weave.joints[link] is :whole,
   })
 
   for crossing in cloth.weave.crossings {
+    if not crossing.is_tied { continue }
     poses[crossing.warp].across = cloth.heading(crossing.weft)
     poses[crossing.weft].across = cloth.heading(crossing.warp)
   }
@@ -21,7 +29,7 @@ pub fn of_links(cloth: Cloth) -> List<Pose> {
   poses
 }
 
-const floats_per_pose = 10
+const floats_per_pose = 11
 
 // Plain numbers pass from Wasm to the GPU as one block, where each record would become an object.
 pub fn pack(poses: [Pose]) -> List<F32> {
@@ -32,7 +40,7 @@ pub fn pack(poses: [Pose]) -> List<F32> {
       floats.extend([vector.x, vector.y, vector.z])
     }
 
-    floats.push(F32(Int(pose.is_joined)))
+    floats.extend([pose.bareness, F32(Int(pose.is_joined))])
   }
 
   floats
@@ -44,7 +52,8 @@ pub fn unpack(floats: [F32], link: LinkId) -> Pose {
     at: vector_at(floats, start),
     along: vector_at(floats, start + 3),
     across: vector_at(floats, start + 6),
-    is_joined: floats[start + 9] > 0.5,
+    bareness: floats[start + 9],
+    is_joined: floats[start + 10] > 0.5,
   }
 }
 
