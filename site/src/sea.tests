@@ -1,6 +1,7 @@
 import shading { Vec2, vec2 }
 import ./hand { Tool }
 import ./rules/loom { Grain, LinkId, link_count }
+import ./silk/space { in_picture }
 
 fn Sea.blow(edit self, steps: Int) {
   for _ in 0..steps { @step(@air.strength, none) }
@@ -18,15 +19,17 @@ fn Sea.drag(edit self, tool: Tool, from: Vec2, to: Vec2, steps: Int = 30) {
   }
 }
 
-fn Sea.snapped(self, grain: Grain) -> List<LinkId> {
+fn links_where(is_wanted: fn(LinkId) -> Bool) -> List<LinkId> {
   var links = List<LinkId>()
   for link in 0..link_count {
-    if loom.grain_of(link) == grain and @cloth.weave.joints[link] is :snapped(_) {
-      links.push(link)
-    }
+    if is_wanted(link) { links.push(link) }
   }
 
   links
+}
+
+fn Sea.snapped(self, grain: Grain) -> List<LinkId> {
+  links_where(link => loom.grain_of(link) == grain and @cloth.weave.joints[link] is :snapped(_))
 }
 
 fn spread(numbers: [Int]) -> Int { (numbers.max() else 0) - (numbers.min() else 0) }
@@ -78,4 +81,32 @@ test "both edges of a tear fray into a fringe, and the cloth beyond stays woven"
     expect sea.cloth.beads[link - 1..link + 3].all(bead => bead.bareness == 1)
     expect sea.cloth.beads[link - 14].bareness == 0 and sea.cloth.beads[link + 14].bareness == 0
   }
+}
+
+fn Sea.flying(self) -> List<LinkId> { links_where(link => @cloth.weave.is_flying[link]) }
+
+fn Sea.seen_at(self, link: LinkId) -> Vec2 { in_picture(@cloth.beads[link].at) }
+
+test "threads that fray out of a tear fly above the waves, and stay in sight" {
+  set_time_limit(120s)
+  var sea = new_sea(0.6)
+  sea.tap(:shears, vec2(0, 0))
+  sea.blow(1200)
+  spray = sea.flying().map(link => sea.seen_at(link))
+  expect spray.size > 600
+  expect spray.all(point => point.x.abs() < 92 and point.y > -69)
+  expect spray.count(point => point.y < -24) > spray.size * 3 / 4
+}
+
+test "a patch that's cut all round flies off, still woven" {
+  var sea = new_sea(0)
+  for step in 0..=26 {
+    at = shading.direction(F32(step) * 0.26) * vec2(14, 10)
+    sea.step(0, Hand { tool: :shears, at, is_pressed: true })
+  }
+
+  sea.blow(240)
+  middle = loom.link_at(:warp, 80, 37)
+  expect sea.cloth.weave.is_flying[middle] and sea.cloth.beads[middle].bareness == 0
+  expect sea.seen_at(middle).y < -22
 }

@@ -7,13 +7,13 @@ import ../silk/pose { Pose }
 import ../silk/space { in_picture }
 import ./sheen
 
-const bare_radius: F32 = 0.085
+const bare_radius: F32 = 0.06
 
 // A cut across a ribbon. `side` reaches from its middle to one edge.
 pub data Section { at: Vec2, side: Vec2, color: Rgb }
 pub Section is vector
 
-pub data Ribbon { middle: Section, half_length: Vec2, is_joined: Bool }
+pub data Ribbon { middle: Section, half_length: Vec2, is_joined: Bool, is_flying: Bool }
 
 // A point on a ribbon, where `across` runs from -1 at one edge to 1 at the other.
 data Floss { across: F32, color: Rgb }
@@ -30,19 +30,22 @@ fn ribbon_of(link: LinkId, lie: Pose) -> Ribbon {
   round = along.normalize_or_zero().perpendicular() * bare_radius
   side = flat.mix(if round.dot(flat) < 0 { -round } else { round }, lie.bareness)
   middle = Section { at: in_picture(lie.at), side, color: sheen.color_of(link, lie) }
-  Ribbon { middle, half_length: along * 0.5, is_joined: lie.is_joined }
+  Ribbon { middle, half_length: along * 0.5, is_joined: lie.is_joined, is_flying: lie.is_flying }
 }
 
+// There are two layers: first the sheet, and then the spray.
 pub fn draw(edit pass: RenderPass, ribbons: gpu.Buffer<Ribbon>, pixel_size: F32) {
   camera = pass.camera
   pass.draw(
     :triangles,
     6 * link_count,
-    1,
+    2,
     :alpha,
-    (vertex, _) => {
+    (vertex, layer) => {
+      link = link_in_turn(vertex / 6)
+      if ribbons.items()[link].is_flying != (layer == 1) { return none }
       corner = corner_of(vertex % 6)
-      end = end_of(ribbons.items(), link_in_turn(vertex / 6), corner.x > 0)
+      end = end_of(ribbons.items(), link, corner.x > 0)
 
       // The ribbon is given a margin in which its edge can fade.
       across = corner.y * (1 + pixel_size * 0.6 / max(end.side.length(), 0.02))

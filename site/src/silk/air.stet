@@ -1,19 +1,29 @@
-// The wind beneath the sheet, which is a cushion of air with a swell that rolls along it.
-import shading { Vec2, Vec3, cos, mix, noise, sin, vec2, vec3 }
+// The wind. Beneath the sheet it's a cushion with a swell that rolls along it, and above it's a
+// breeze full of eddies.
+import shading { Vec2, Vec3, cos, mix, noise, sin, smoothstep, vec2, vec3 }
 import ./field { Field }
+import ./space
 
 // `strength` runs from 0 in a calm to 1 in a gale. `travel` is how far the swell has rolled, which
 // is quicker in a stronger wind.
-pub type Air { pub readonly strength: F32, travel: F64 = 0.0, cushion: Field }
+pub type Air { pub readonly strength: F32, travel: F64 = 0.0, cushion: Field, breeze: Field }
 
-pub fn Air.new(strength: F32) -> Air { Air { strength, cushion: Field() } }
+pub fn Air.new(strength: F32) -> Air { Air { strength, cushion: Field(), breeze: Field() } }
 
 pub fn Air.step(edit self, seconds: F32, wanted_strength: F32) {
   @strength = mix(@strength, wanted_strength, seconds)
   @travel += seconds * (0.8 + @strength * 0.9)
   (travel, height) = (F32(@travel), mix(0.8, 2.5, @strength))
   @cushion.fill(point => vec3(0, 0, swell(point, travel) * height))
+  pace = mix(0.7, 1.4, @strength)
+  @breeze.fill(point => space.along_picture(eddies(point, travel) * pace + gathering(point)))
 }
+
+// An angle that keeps growing, by a radian or so each second.
+pub fn Air.phase(self) -> F32 { F32(@travel) }
+
+// The velocity of the open air, which depends only on where a thing is in the picture.
+pub fn Air.breeze_at(self, at: Vec3) -> Vec3 { @breeze.at(space.in_picture(at)) }
 
 // The cushion under a place on the stage: z is its height, and x and y are the way that it shoves.
 pub fn Air.cushion_at(self, at: Vec3) -> Vec3 { @cushion.at(at.xy()) }
@@ -30,4 +40,18 @@ fn swell(point: Vec2, travel: F32) -> F32 {
 fn wave(point: Vec2, heading: Vec2, phase: F32) -> F32 {
   level = sin(point.dot(heading) + phase)
   level + level * level * 0.4 - 0.2
+}
+
+// Each part of this flow only varies across its own direction, so it stirs the spray without ever
+// packing it into clumps.
+fn eddies(point: Vec2, travel: F32) -> Vec2 {
+  vec2(sin(point.y * 0.1 + travel * 0.23) * 15, sin(point.x * 0.07 - travel * 0.5) * 7)
+    + vec2(1, -1) * (sin((point.x + point.y) * 0.13 + travel * 0.8) * 3.5)
+    + vec2(1, 1) * (sin((point.x - point.y) * 0.17 - travel * 0.6) * 3)
+}
+
+// Lifts spray clear of the waves, and turns it back before it leaves the stage.
+fn gathering(point: Vec2) -> Vec2 {
+  inward = smoothstep(-58, -92, point.x) - smoothstep(58, 92, point.x)
+  vec2(inward * 40, smoothstep(-44, -66, point.y) * 26 - smoothstep(-32, -10, point.y) * 22)
 }

@@ -13,12 +13,16 @@ const stiffness: F32 = 0.7
 const viscosity: F32 = 0.06
 
 // `velocity` is how far it moves in a tick, and `push` is what the wind adds to that at each tick.
-// `bareness` is 0 in woven cloth, and 1 in a fringe or a loose thread.
+// `bareness` is 0 in woven cloth, and 1 in a fringe or a loose thread. `exposure` rises to 1
+// further out along a loose thread, where it catches the full wind. `outward` is 1 if its thread
+// runs away from the cloth there, and -1 if it runs toward it.
 pub data Bead {
   at: Vec3,
   velocity: Vec3 = Vec3.zero(),
   push: Vec3 = Vec3.zero(),
   bareness: F32 = 0,
+  exposure: F32 = 0,
+  outward: F32 = 0,
 }
 
 // The pull of the next bead along the thread. A slack thread doesn't push back.

@@ -8,6 +8,7 @@ import ./crossings { Contact, Slip }
 import ./fraying
 import ./pins { Pin }
 import ./space
+import ./spray
 import ./tearing
 
 // These are accelerations, for each unit of the cushion's height, of a link's distance from where
@@ -31,13 +32,13 @@ pub fn Cloth.new() -> Cloth {
 // so are the threads of the border.
 fn strength_of(thread: ThreadId) -> Tension {
   spun: Tension = if thread < loom.rows { 300 } else { 305 }
-  border = max(14 - loom.threads_from_edge(thread), 0).pow(2) * 10
+  border = max(22 - loom.threads_from_edge(thread), 0).pow(2) * 3
   spun + i32(border + (random(thread) * 30).to_int_clamped(0, 30))
 }
 
 pub fn Cloth.step(edit self, air: Air) {
   for link in 0..link_count {
-    @beads[link].push = billow(@beads[link], space.home_of(link), air)
+    @beads[link].push = @wind_on(link, air) * (tick_seconds * tick_seconds)
   }
 
   for _ in 0..ticks_per_step {
@@ -49,7 +50,17 @@ pub fn Cloth.step(edit self, air: Air) {
 
   tearing.snap_weakest(edit self)
   fraying.step(edit self, air)
-  @update_bareness()
+  fraying.mark_bare_links(edit self)
+  @weave.release_scraps(@pins.map(pin => pin.link))
+}
+
+fn Cloth.wind_on(self, link: LinkId, air: Air) -> Vec3 {
+  bead = @beads[link]
+  if @weave.is_flying[link] { return spray.carry(link, bead, air) }
+  billowing = billow(bead, space.home_of(link), air)
+  if bead.bareness == 0 { return billowing }
+  sheltered = billowing + spray.ruffle(link, bead, air) * bead.bareness
+  sheltered.mix(spray.stream(link, bead, air), bead.exposure)
 }
 
 fn billow(bead: Bead, home: Vec3, air: Air) -> Vec3 {
@@ -58,7 +69,7 @@ fn billow(bead: Bead, home: Vec3, air: Air) -> Vec3 {
     cushion.xy() + (home - bead.at).xy() * spreading,
     (cushion.z - bead.at.z) * cushion_lift,
   )
-  (pressure * tick_seconds - bead.velocity * drag) * tick_seconds
+  pressure - bead.velocity * (drag / tick_seconds)
 }
 
 fn Cloth.move_beads(edit self) {
@@ -70,23 +81,6 @@ fn Cloth.move_beads(edit self) {
     bead.velocity += from_ahead + from_behind + bead.push
     bead.at += bead.velocity
     from_behind = -from_ahead
-  }
-}
-
-// A link turns bare over a few steps once no crossing lies on it, or leans toward it.
-fn Cloth.update_bareness(edit self) {
-  var is_woven = List.filled(link_count, false)
-  for id, crossing in @weave.crossings {
-    if not crossing.is_tied { continue }
-    for grain in Grain.all {
-      contact = Contact(@weave, crossing.link(grain), @slips[id].along(grain))
-      is_woven[contact.near] = true
-      if contact.share > 0 { is_woven[contact.far] = true }
-    }
-  }
-
-  for link, edit bead in @beads {
-    bead.bareness = saturate(bead.bareness + (if is_woven[link] { -0.25 } else { 0.08 }))
   }
 }
 

@@ -7,7 +7,7 @@ import ./bead { Bead }
 import ./cloth { Cloth }
 
 // How far apart two threads can be pulled in one tick before they slide.
-const firm_grip: F32 = 0.31
+const firm_grip: F32 = 0.29
 
 // Where a crossing lies on each of its threads, from half a link back to half a link forward of the
 // link that the weave has for it.

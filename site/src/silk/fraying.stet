@@ -1,16 +1,19 @@
 // The wind shakes the crossings near a loose end until they slip off it, which leaves a fringe.
-import shading { abs, mix }
+import shading { abs, mix, saturate, sign, smoothstep }
 import ../rules/loom { Grain, LinkId, crossing_count, link_count }
 import ../rules/weave { Way, Weave }
 import ./air { Air }
 import ./bead { step_seconds }
 import ./cloth { Cloth }
-import ./crossings
+import ./crossings { Contact }
 
 const quickest_creep: F32 = 4
 
+// A link that's this many from the cloth gets no shelter from it.
+const open_air: F32 = 12
+
 pub fn step(edit cloth: Cloth, air: Air) {
-  creep = creep_toward_loose_ends(cloth.weave, mix(2.2, 4.6, air.strength))
+  creep = creep_toward_loose_ends(cloth.weave, mix(3.2, 5.6, air.strength))
   for id in 0..crossing_count {
     crossing = cloth.weave.crossings[id]
     if not crossing.is_tied or loom.is_on_hem(id) { continue }
@@ -43,4 +46,43 @@ fn loosen(edit creep: [F32], weave: Weave, end: LinkId, inward: Way, reach: F32)
     speed -= quickest_creep / reach
     link = weave.neighbor(link, inward) else return
   }
+}
+
+// A link turns bare over a few steps, so that it doesn't flicker as crossings slide past.
+pub fn mark_bare_links(edit cloth: Cloth) {
+  distances = distances_from_cloth(cloth)
+  for link, edit bead in cloth.beads {
+    bead.bareness = saturate(bead.bareness + (if distances[link] == 0 { -0.25 } else { 0.08 }))
+    bead.exposure = bead.bareness * smoothstep(6, open_air, distances[link])
+    if bead.bareness == 0 { continue }
+    behind = distances[cloth.weave.neighbor(link, :back) else link]
+    bead.outward = sign(distances[cloth.weave.neighbor(link, :forward) else link] - behind)
+  }
+}
+
+// How far it is along its thread from each link to one that a crossing lies on, up to `open_air`.
+fn distances_from_cloth(cloth: Cloth) -> List<F32> {
+  var distances = List.filled(link_count, open_air)
+  for id, crossing in cloth.weave.crossings {
+    if not crossing.is_tied { continue }
+    for grain in Grain.all {
+      contact = Contact(cloth.weave, crossing.link(grain), cloth.slips[id].along(grain))
+      distances[contact.near] = 0
+      if contact.share > 0 { distances[contact.far] = 0 }
+    }
+  }
+
+  for link in 0..link_count - 1 {
+    if cloth.weave.joints[link] is :whole {
+      distances[link + 1] = min(distances[link + 1], distances[link] + 1)
+    }
+  }
+
+  for link in reverse 0..link_count - 1 {
+    if cloth.weave.joints[link] is :whole {
+      distances[link] = min(distances[link], distances[link + 1] + 1)
+    }
+  }
+
+  distances
 }

@@ -10,6 +10,7 @@ pub data Pose {
   across: Vec3 = vec3(0.2, 0.3, 0),
   bareness: F32,
   is_joined: Bool,
+  is_flying: Bool,
 }
 
 pub fn of_links(cloth: Cloth) -> List<Pose> {
@@ -18,6 +19,7 @@ pub fn of_links(cloth: Cloth) -> List<Pose> {
     along: cloth.heading(link),
     bareness: cloth.beads[link].bareness,
     is_joined: cloth.weave.joints[link] is :whole,
+    is_flying: cloth.weave.is_flying[link],
   })
 
   for crossing in cloth.weave.crossings {
@@ -29,7 +31,7 @@ pub fn of_links(cloth: Cloth) -> List<Pose> {
   poses
 }
 
-const floats_per_pose = 11
+const floats_per_pose = 12
 
 // Plain numbers pass from Wasm to the GPU as one block, where each record would become an object.
 pub fn pack(poses: [Pose]) -> List<F32> {
@@ -40,7 +42,7 @@ pub fn pack(poses: [Pose]) -> List<F32> {
       floats.extend([vector.x, vector.y, vector.z])
     }
 
-    floats.extend([pose.bareness, F32(Int(pose.is_joined))])
+    floats.extend([pose.bareness, F32(Int(pose.is_joined)), F32(Int(pose.is_flying))])
   }
 
   floats
@@ -54,6 +56,7 @@ pub fn unpack(floats: [F32], link: LinkId) -> Pose {
     across: vector_at(floats, start + 6),
     bareness: floats[start + 9],
     is_joined: floats[start + 10] > 0.5,
+    is_flying: floats[start + 11] > 0.5,
   }
 }
 

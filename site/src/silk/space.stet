@@ -20,3 +20,9 @@ pub fn home_of(link: LinkId) -> Vec3 {
   (column, row) = (F32(loom.column_of(link)), F32(loom.row_of(link)))
   vec3(column - F32(loom.columns - 1) / 2, row - F32(loom.rows - 1) / 2, 0)
 }
+
+// The shortest move on the stage that shows as this move in the picture.
+pub fn along_picture(move: Vec2) -> Vec3 {
+  down = move.y / (rake * rake + rise * rise)
+  vec3(move.x, down * rake, down * -rise)
+}

@@ -7,10 +7,15 @@ import ./cloth { Cloth }
 // Only the most overloaded joint gives way in each step. Its load then falls on the thread beside
 // it, so a tear runs along the grain one thread at a time, where it would otherwise shatter.
 pub fn snap_weakest(edit cloth: Cloth) {
-  var weakest: LinkId = 0, worst_overload: Tension = 0
+  var weakest: LinkId = 0, most_urgent: Tension = 0
   for link in 0..link_count - 1 {
     overload = tension_after(cloth, link) - cloth.weave.strengths[loom.thread_of(link)]
-    if overload > worst_overload { (weakest, worst_overload) = (link, overload) }
+    if overload <= 0 { continue }
+
+    // A streaming thread whips hardest toward its tip, where the load is least, and so it's lost a
+    // piece at a time.
+    urgency = if cloth.beads[link].bareness < 1 { overload } else { max(100 - overload, 1) }
+    if urgency > most_urgent { (weakest, most_urgent) = (link, urgency) }
   }
 
   tension = tension_after(cloth, weakest)
