@@ -49,7 +49,7 @@ task play {
 
     @figures = ocean.census()
     graphics.resize_to_display(canvas)
-    scene.draw(canvas, ocean.packed_poses())
+    scene.draw(canvas, ocean.snapshot())
   }
 }
 

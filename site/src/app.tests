@@ -20,9 +20,10 @@ fn watch(tab: BrowserTab, time: Duration) {
   wait(140ms)
 }
 
-fn is_blue(color: TestColor) -> Bool { color.b > color.r + 30 and color.b > color.g }
+fn is_blue(seen: TestColor) -> Bool { seen.b > seen.r + 30 and seen.b > seen.g }
 
 test "the silk is blue, and lies across the stage" {
+  set_time_limit(120s)
   tab = open_stage()
   for x in [100.0, 368.0, 636.0] { expect is_blue(tab.color_at(css("canvas"), x, 300.0)) }
 }
@@ -56,15 +57,36 @@ fn colors_in(tab: BrowserTab, left: F64, top: F64, width: F64, height: F64) -> L
 
 // A crest may hide any one part of a tear, so this looks all over the right of the sheet.
 fn gaps_on_the_right(tab: BrowserTab) -> Int {
-  colors_in(tab, 420.0, 225.0, 200.0, 110.0).count(color => not is_blue(color))
+  colors_in(tab, 420.0, 217.0, 200.0, 110.0).count(seen => seen.b < 40)
 }
 
 test "a tap of the shears opens a tear far from the cut" {
   set_time_limit(120s)
   tab = open_stage()
   expect figures_of(tab) == untouched and gaps_on_the_right(tab) == 0
-  tap(tab, 300.0, 276.0)
+  tap(tab, 300.0, 268.0)
   watch(tab, 4s)
   expect gaps_on_the_right(tab) >= 6
   expect figures_of(tab) != untouched and figures_of(tab).contains("= 24,000 links")
+}
+
+fn color(tab: BrowserTab, x: F64, y: F64) -> TestColor { tab.color_at(css("canvas"), x, y) }
+
+fn is_red(seen: TestColor) -> Bool { seen.r > 2 * seen.g and seen.r > 2 * seen.b }
+
+fn is_warm(seen: TestColor) -> Bool { seen.r > 130 and seen.r > seen.b + 40 }
+
+test "the stage has curtains, footlights, pasteboard waves and a sunset, which a gale darkens" {
+  set_time_limit(120s)
+  tab = open_stage()
+  expect is_red(color(tab, 10.0, 80.0)) and is_red(color(tab, 726.0, 80.0))
+  expect is_red(color(tab, 368.0, 8.0))
+  expect is_warm(color(tab, 368.0, 396.0)) and not is_warm(color(tab, 402.0, 396.0))
+  pasteboard = color(tab, 400.0, 155.0)
+  expect 30 < pasteboard.r < pasteboard.b < 110
+  expect is_warm(color(tab, 400.0, 136.0))
+
+  tab.type("Wind", "100")
+  watch(tab, 4s)
+  expect not is_warm(color(tab, 400.0, 136.0))
 }

@@ -11,7 +11,7 @@ import ./silk/shears { Shears }
 // What the hand has been doing since it was pressed.
 type Gesture = cutting(Shears)
 
-pub unique type Sea { cloth: Cloth, air: Air, gesture: Gesture? = none }
+pub unique type Sea { cloth: Cloth, air: Air, gesture: Gesture? = none, time: F64 = 0.0 }
 
 // The wind has been blowing for a moment already, so that the first picture has waves.
 export fn new_sea(wind: F32) -> Sea {
@@ -29,6 +29,7 @@ export fn Sea.step(edit self, wind: F32, hand: Hand?) {
     @end_gesture()
   }
 
+  @time += step_seconds
   @air.step(step_seconds, wind)
   @cloth.step(@air)
 }
@@ -52,6 +53,11 @@ fn Sea.end_gesture(edit self) {
   }
 }
 
-export fn Sea.packed_poses(self) -> List<F32> { pose.pack(pose.of_links(@cloth)) }
+// All that's needed to draw a frame.
+pub data Snapshot { time: F32, wind: F32, packed_poses: List<F32> }
+
+export fn Sea.snapshot(self) -> Snapshot {
+  Snapshot { time: F32(@time), wind: @air.strength, packed_poses: pose.pack(pose.of_links(@cloth)) }
+}
 
 export fn Sea.census(self) -> Census { Census.of(@cloth.weave) }

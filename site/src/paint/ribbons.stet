@@ -5,6 +5,7 @@ import shading { Rgb, Rgba, Vec2, abs, cos, saturate, smoothstep, vec2 }
 import ../rules/loom { LinkId, link_count }
 import ../silk/pose { Pose }
 import ../silk/space { in_picture }
+import ./light { Light }
 import ./sheen
 
 const bare_radius: F32 = 0.06
@@ -18,18 +19,21 @@ pub data Ribbon { middle: Section, half_length: Vec2, is_joined: Bool, is_flying
 // A point on a ribbon, where `across` runs from -1 at one edge to 1 at the other.
 data Floss { across: F32, color: Rgb }
 
-pub fn lit(packed_poses: gpu.Buffer<F32>) -> gpu.Buffer<Ribbon> {
-  gpu.Buffer.filled_by(link_count, link => ribbon_of(link, pose.unpack(packed_poses.items(), link)))
+pub fn lit(packed_poses: gpu.Buffer<F32>, lighting: Light) -> gpu.Buffer<Ribbon> {
+  gpu.Buffer.filled_by(
+    link_count,
+    link => ribbon_of(link, pose.unpack(packed_poses.items(), link), lighting),
+  )
 }
 
 // In the cloth, the warps lie flat and are broad enough to touch, and the finer wefts bind them. A
 // bare thread twists up tight.
-fn ribbon_of(link: LinkId, lie: Pose) -> Ribbon {
+fn ribbon_of(link: LinkId, lie: Pose, lighting: Light) -> Ribbon {
   along = in_picture(lie.along)
   flat = in_picture(lie.across) * (if loom.grain_of(link) == :warp { 0.58 } else { 0.2 })
   round = along.normalize_or_zero().perpendicular() * bare_radius
   side = flat.mix(if round.dot(flat) < 0 { -round } else { round }, lie.bareness)
-  middle = Section { at: in_picture(lie.at), side, color: sheen.color_of(link, lie) }
+  middle = Section { at: in_picture(lie.at), side, color: sheen.color_of(link, lie, lighting) }
   Ribbon { middle, half_length: along * 0.5, is_joined: lie.is_joined, is_flying: lie.is_flying }
 }
 

@@ -3,22 +3,36 @@ import browser
 import gpu
 import graphics { Frame }
 import shading { Camera2d, black, vec2 }
+import ../sea { Snapshot }
+import ./backdrop
+import ./light { Light }
+import ./proscenium
 import ./ribbons
 
-// The part of the picture that a window shows. The whole sheet always fits.
+// In a tall window, the valance hangs no higher than this.
+const highest_valance: F32 = -100
+
+// The part of the picture that a window shows. The whole stage always fits.
 pub fn camera(width: F64, height: F64) -> Camera2d {
   aspect = F32(max(width, 1.0) / max(height, 1.0))
-  size = vec2(aspect, 1) * max(184 / aspect, 100)
-  Camera2d { top_left: size * vec2(-0.5, -0.6), size }
+  size = vec2(aspect, 1) * max(184 / aspect, 110)
+  Camera2d { top_left: vec2(0, -9.5) - size / 2, size }
 }
 
-pub fn draw(canvas: HTMLCanvasElement, packed_poses: [F32]) {
+pub fn draw(canvas: HTMLCanvasElement, snapshot: Snapshot) {
   var frame = Frame.new(canvas)
   window = camera(F64(frame.width), F64(frame.height))
-  height = frame.height
-  silk = ribbons.lit(gpu.Buffer.of(packed_poses))
+  lighting = Light(snapshot.time, snapshot.wind, window.size.y / F32(frame.height))
+  silk = ribbons.lit(gpu.Buffer.of(snapshot.packed_poses), lighting)
+  top = max(window.top_left.y, highest_valance)
   frame.render_to_screen(black, (edit pass) => {
     pass.camera = window
-    ribbons.draw(edit pass, silk, window.size.y / F32(height))
+    pass.fill(pixel => backdrop.sky(pixel.position_2d(), lighting))
+    pass.fill_with_alpha(:premultiplied, pixel => backdrop.ground(pixel.position_2d(), lighting))
+    ribbons.draw(edit pass, silk, lighting.pixel)
+    pass.fill_with_alpha(
+      :premultiplied,
+      pixel => proscenium.color_at(pixel.position_2d(), top, lighting),
+    )
   })
 }

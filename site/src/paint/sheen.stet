@@ -1,44 +1,54 @@
 // The color of silk under the stage's lights.
-import shading { Rgb, Vec3, abs, mix, noise, random, rgb, saturate, smoothstep, vec2, vec3 }
+import shading { Rgb, Vec3, exp, noise, random, rgb, saturate, sin, smoothstep, vec2, vec3 }
 import ../rules/loom { LinkId }
 import ../silk/pose { Pose }
 import ../silk/space
+import ./light { Light }
 
-const trough_dye = rgb(0.003, 0.025, 0.2)
-const crest_dye = rgb(0.01, 0.24, 0.56)
+const trough_dye = rgb(0.002, 0.016, 0.15)
+const crest_dye = rgb(0.008, 0.2, 0.58)
+const foam = rgb(0.62, 0.82, 1)
 const toward_audience = vec3(0, 0.7, 0.71)
 
 // The dye never reached the heart of a thread, so a bare one is as pale as foam.
-pub fn color_of(link: LinkId, lie: Pose) -> Rgb {
-  cloth_color(link, lie).mix(rgb(0.6, 0.85, 1), lie.bareness)
+pub fn color_of(link: LinkId, lie: Pose, lighting: Light) -> Rgb {
+  shimmer = 0.8 + sin(F32(link % 1000) * 0.35 + lighting.time * 3) * 0.2
+  cloth_color(link, lie, lighting)
+    .mix(foam * (lighting.cue.lamp * 0.4 + 0.7) * shimmer, lie.bareness)
 }
 
-fn cloth_color(link: LinkId, lie: Pose) -> Rgb {
-  normal = (
-    upward(lie.along.cross(lie.across) * vec3(2.4, 2.4, 1)) + wrinkles(link, lie.at.z)
-  ).normalize_or_zero()
-  toward_lamp = vec3(-0.55, 0.15, 0.82)
-  lamp = rgb(1.2, 1.1, 1)
-  glint = saturate(normal.dot((toward_lamp + toward_audience).normalize_or_zero()))
-  dye = dye_of(link, lie.at.z)
-  dye * (lamp * saturate(normal.dot(toward_lamp)) + 0.2)
-    + lamp * (dye * glint.powi(10) * 1.5 + rgb(0.2, 0.45, 0.6) * glint.powi(60))
+fn cloth_color(link: LinkId, lie: Pose, lighting: Light) -> Rgb {
+  normal = normal_of(link, lie)
+  to_lamp = vec3((lighting.lamp_at().x - lie.at.x) * 0.011, -0.15, 1).normalize_or_zero()
+  facing = saturate(normal.dot((to_lamp + toward_audience).normalize_or_zero()))
+
+  // Silk has a broad luster in its own color, and a narrow glint in the lamp's.
+  luster = saturate(normal.dot(to_lamp)) * 0.55 + facing.powi(9) * 1.3
+  glint = rgb(0.02, 0.1, 0.22) * facing.powi(22) + rgb(0.36, 0.42, 0.32) * facing.powi(80)
+  grazing = (1 - saturate(normal.dot(toward_audience))).powi(3)
+  footlights = rgb(1, 0.8, 0.5) * (saturate(normal.y) * smoothstep(5, 45, lie.at.y))
+
+  cue = lighting.cue
+  dye_of(link, lie.at.z) * (cue.lamp * luster + cue.wash * 1.2 + footlights)
+    + cue.lamp * glint
+    + (cue.horizon + cue.lamp * 0.3) * (grazing * smoothstep(-1, 3, lie.at.z) * 0.4)
 }
 
-// No two threads took the dye quite alike, and the wefts are a little darker than the warps.
+// No two threads took the dye quite alike.
 fn dye_of(link: LinkId, height: F32) -> Rgb {
-  shade: F32 = if loom.grain_of(link) == :warp { 0.9 } else { 0.75 }
   trough_dye.mix(crest_dye, smoothstep(-2.4, 3.6, height))
-    * (shade + random(loom.thread_of(link)) * 0.2)
+    * (0.87 + random(loom.thread_of(link)) * 0.26)
 }
 
-fn upward(normal: Vec3) -> Vec3 {
-  (if normal.z < 0 { -normal } else { normal }).normalize_or_zero()
+// Slopes are as steep as the picture makes them look.
+fn normal_of(link: LinkId, lie: Pose) -> Vec3 {
+  normal = (lie.along.cross(lie.across) * vec3(space.rise, space.rise, 1)).normalize_or_zero()
+  ((if normal.z < 0 { -normal } else { normal }) + creases(link, lie.at.z)).normalize_or_zero()
 }
 
 // Long, shallow creases tilt the surface a little, and shift as a wave passes under them.
-fn wrinkles(link: LinkId, height: F32) -> Vec3 {
+fn creases(link: LinkId, height: F32) -> Vec3 {
   home = space.home_of(link)
-  across_creases = home.y * 0.42 + home.x * 0.16 + height * 0.3
-  vec3(0.2, 0.45, 0) * (noise(vec2(home.x * 0.045, across_creases)) - 0.5)
+  vec3(0.25, 0.55, 0)
+    * (noise(vec2(home.x * 0.04, home.y * 0.42 + home.x * 0.1 + height * 0.35)) - 0.5)
 }
