@@ -28,3 +28,17 @@ footer p { margin: 0; }
 footer :is(button, label) { pointer-events: auto; }
 .wind { grid-area: wind; display: flex; align-items: center; gap: 0.75rem; max-width: 14rem; color: inherit; }
 .figures { grid-area: figures; display: grid; text-align: right; font-size: 0.85rem; line-height: 1.25; font-variant-numeric: lining-nums tabular-nums; }
+.hint { grid-area: hint; text-align: center; font-size: 1rem; font-style: italic; }
+.tools { grid-area: tools; display: flex; flex-wrap: wrap; justify-content: center; gap: 0.4rem; }
+
+@media (max-width: 64rem) and (min-height: 32rem) {
+  footer { grid-template: "hint hint" "tools tools" "wind figures" / 1fr auto; gap: 0.6rem; padding-inline: 0.75rem; }
+}
+
+/* A phone on its side has room for only one small row. */
+@media (max-height: 32rem) {
+  :root { --font-size: 11px; --spacing: 2.6px; }
+  footer { gap: 0 0.5rem; padding: 0 0.5rem 0.2rem; }
+  .hint { font-size: 0.75rem; }
+  .figures { font-size: 0.62rem; white-space: nowrap; }
+}

@@ -3,6 +3,7 @@ import browser
 import gpu
 import graphics
 import site
+import ./controls { Controls }
 import ./desk
 import ./paint/scene
 import ./rules/census { Census }
@@ -56,7 +57,7 @@ task play {
 fn wind() -> F32 { F32(desk.wind_percent) / 100 }
 
 view Page() {
-  <main class="dark">
+  <main class="dark" on.keydown={controls.hear_key(event)}>
     <canvas
       role="img"
       aria-label="A sea of blue silk, billowing on a stage."
@@ -67,29 +68,6 @@ view Page() {
       on.pointercancel={desk.release(event)}
     ></canvas>
     if @has_gpu == false { <p role="alert">"This page needs WebGPU."</p> }
-    <footer>
-      <label class="wind">
-        "Wind"
-        <input
-          type="range"
-          min="0"
-          max="100"
-          value={desk.wind_percent}
-          on.input={desk.set_wind(value)}
-        />
-      </label>
-      if @figures is some(figures) { <Figures counts={figures}/> }
-    </footer>
+    <Controls figures={@figures}/>
   </main>
-}
-
-view Figures(counts: Census) {
-  <p class="figures">
-    <span>
-      "{counts.in_sheet.with_commas()} in the sheet + {counts.flying.with_commas()} flying"
-    </span>
-    <span>
-      "= {(counts.in_sheet + counts.flying).with_commas()} links, in {counts.pieces.with_commas()} threads"
-    </span>
-  </p>
 }

@@ -64,6 +64,7 @@ test "a tap of the shears opens a tear far from the cut" {
   set_time_limit(120s)
   tab = open_stage()
   expect figures_of(tab) == untouched and gaps_on_the_right(tab) == 0
+  tab.click("Shears")
   tap(tab, 300.0, 268.0)
   watch(tab, 4s)
   expect gaps_on_the_right(tab) >= 6
@@ -89,4 +90,24 @@ test "the stage has curtains, footlights, pasteboard waves and a sunset, which a
   tab.type("Wind", "100")
   watch(tab, 4s)
   expect not is_warm(color(tab, 400.0, 136.0))
+}
+
+test "a gust at the back of the sheet lifts silk in front of the sky" {
+  set_time_limit(120s)
+  tab = open_stage()
+  expect not is_blue(color(tab, 400.0, 142.0))
+  tab.point_at(css("canvas"), 400.0, 175.0)
+  tab.pointer_down()
+  watch(tab, 1s)
+  expect is_blue(color(tab, 400.0, 142.0))
+}
+
+test "a button or a number picks up a tool, and the page says how to use it" {
+  tab = open_tab("/")
+  tab.click("Shears")
+  expect tab.texts(css(".segmented [aria-pressed=true]")) == ["Shears"]
+  expect tab.has_text(css(".hint"), "Tap to make a small cut")
+  tab.press("1")
+  expect tab.texts(css(".segmented [aria-pressed=true]")) == ["Gust"]
+  expect tab.has_text(css(".hint"), "Drag to sweep wind")
 }

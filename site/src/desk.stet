@@ -3,11 +3,13 @@ import shading { vec2 }
 import ./hand { Hand, Tool }
 import ./paint/scene
 
-pub var tool = Tool.shears
+pub var tool = Tool.gust
 pub var wind_percent = 60
 
 // The sea takes one of these at each step, so that it sees even a tap that's over within a frame.
 var hands: List<Hand> = []
+
+pub fn pick_up(chosen: Tool) { @tool = chosen }
 
 pub fn set_wind(percent: Int) { @wind_percent = percent }
 

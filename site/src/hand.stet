@@ -1,7 +1,10 @@
 // The tool that the designer is holding, and where.
 import shading { Vec2 }
 
-pub type Tool = shears
+pub table Tool | label: Str | hint: Str {
+  gust         | "Gust"     | "Drag to sweep wind beneath the silk, or hold still to raise a swell."
+  shears       | "Shears"   | "Tap to make a small cut and watch it run, or drag to cut out a scrap."
+}
 
 // `at` is a point in the picture.
 pub data Hand { tool: Tool, at: Vec2, is_pressed: Bool = false }

@@ -1,5 +1,6 @@
 // The whole simulation, as the page sees it. This module runs as Wasm, so the Sea stays there, and
 // only what's drawn is copied out.
+import shading { Vec2 }
 import ./hand { Hand }
 import ./rules/census { Census }
 import ./silk/air { Air }
@@ -9,7 +10,7 @@ import ./silk/pose
 import ./silk/shears { Shears }
 
 // What the hand has been doing since it was pressed.
-type Gesture = cutting(Shears)
+type Gesture = blowing(last_at: Vec2) | cutting(Shears)
 
 pub unique type Sea { cloth: Cloth, air: Air, gesture: Gesture? = none, time: F64 = 0.0 }
 
@@ -36,12 +37,17 @@ export fn Sea.step(edit self, wind: F32, hand: Hand?) {
 
 fn Sea.begin_gesture(edit self, hand: Hand) {
   @gesture = match hand.tool {
+    :gust => :blowing(hand.at)
     :shears => :cutting(Shears(hand.at))
   }
 }
 
 fn Sea.continue_gesture(edit self, hand: Hand) {
   match edit @gesture {
+    some(:blowing(last_at)) => {
+      @air.puff(last_at, hand.at)
+      last_at = hand.at
+    }
     some(:cutting(blades)) => blades.move(edit @cloth, hand.at)
     none => {}
   }
@@ -49,6 +55,7 @@ fn Sea.continue_gesture(edit self, hand: Hand) {
 
 fn Sea.end_gesture(edit self) {
   match @gesture.take() else return {
+    :blowing(_) => {}
     :cutting(blades) => blades.put_down(edit @cloth)
   }
 }

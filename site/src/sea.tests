@@ -1,4 +1,4 @@
-import shading { Vec2, vec2 }
+import shading { vec2 }
 import ./hand { Tool }
 import ./rules/loom { Grain, LinkId, link_count }
 import ./silk/space { in_picture }
@@ -109,4 +109,22 @@ test "a patch that's cut all round flies off, still woven" {
   middle = loom.link_at(:warp, 80, 37)
   expect sea.cloth.weave.is_flying[middle] and sea.cloth.beads[middle].bareness == 0
   expect sea.seen_at(middle).y < -22
+}
+
+test "a gust lifts the silk under the hand, and not across the stage" {
+  var blown = new_sea(0.3), still = new_sea(0.3)
+  blown.drag(:gust, vec2(-40, 0), vec2(-40, 0), steps: 59)
+  still.blow(60)
+  (near, far) = (loom.link_at(:warp, 40, 40), loom.link_at(:warp, 120, 40))
+  expect still.seen_at(near).y - blown.seen_at(near).y > 8
+  expect (still.seen_at(far) - blown.seen_at(far)).length() < 0.5
+}
+
+test "sweeping a fresh wind about doesn't tear whole silk" {
+  var sea = new_sea(0.6)
+  steps = each(15, 50, 120)
+  sea.drag(:gust, vec2(-70, 5), vec2(70, -5), steps: steps)
+  sea.drag(:gust, vec2(70, -5), vec2(0, 0), steps: steps)
+  sea.drag(:gust, vec2(0, 0), vec2(0, 0), steps: 120)
+  expect sea.census().pieces == 235
 }

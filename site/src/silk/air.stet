@@ -4,9 +4,20 @@ import shading { Vec2, Vec3, cos, mix, noise, sin, smoothstep, vec2, vec3 }
 import ./field { Field }
 import ./space
 
+const puff_seconds: F32 = 0.9
+
+// A breath of wind from the designer's hand. `at` and `velocity` are in the picture.
+data Puff { at: Vec2, velocity: Vec2, age: F32 = 0 }
+
 // `strength` runs from 0 in a calm to 1 in a gale. `travel` is how far the swell has rolled, which
 // is quicker in a stronger wind.
-pub type Air { pub readonly strength: F32, travel: F64 = 0.0, cushion: Field, breeze: Field }
+pub type Air {
+  pub readonly strength: F32,
+  travel: F64 = 0.0,
+  cushion: Field,
+  breeze: Field,
+  puffs: List<Puff> = [],
+}
 
 pub fn Air.new(strength: F32) -> Air { Air { strength, cushion: Field(), breeze: Field() } }
 
@@ -17,6 +28,31 @@ pub fn Air.step(edit self, seconds: F32, wanted_strength: F32) {
   @cushion.fill(point => vec3(0, 0, swell(point, travel) * height))
   pace = mix(0.7, 1.4, @strength)
   @breeze.fill(point => space.along_picture(eddies(point, travel) * pace + gathering(point)))
+  @blow_puffs(seconds)
+}
+
+// Adds a puff for a hand that has made this move in one step.
+pub fn Air.puff(edit self, from: Vec2, to: Vec2) {
+  speed = min((to - from).length() * 25, 45)
+  @puffs.push(Puff { at: to, velocity: (to - from).normalize_or_zero() * speed })
+}
+
+// A still hand's puffs pile up in one place. A moving hand's are spread out, so each is stronger.
+fn Air.blow_puffs(edit self, seconds: F32) {
+  for edit puff in @puffs {
+    puff.age += seconds
+    puff.at += puff.velocity * seconds
+    share = smoothstep(puff_seconds, 0, puff.age) * (0.05 + puff.velocity.length() * 0.0025)
+    @cushion.blend_around(
+      space.on_stage(puff.at, 1).xy(),
+      22,
+      Vec3.of(puff.velocity * 0.4, 8),
+      share,
+    )
+    @breeze.blend_around(puff.at, 26, space.along_picture(puff.velocity * 2 - vec2(0, 25)), share)
+  }
+
+  @puffs.retain(puff => puff.age < puff_seconds)
 }
 
 // An angle that keeps growing, by a radian or so each second.

@@ -1,0 +1,68 @@
+// The row of controls along the front of the stage.
+import icons { Icon }
+import widgets/shortcuts { Command, Listener }
+import widgets/tooltips { Tooltips }
+import ./desk
+import ./hand { Tool }
+import ./rules/census { Census }
+
+var listener = Listener()
+live commands = Tool.all.map(tool => Command { id: tool, label: tool.label, keys: key_of(tool) })
+
+fn key_of(tool: Tool) -> Text { "{Int(tool) + 1}" }
+
+pub fn hear_key(event: KeyEvent) {
+  if @listener.press(event, @commands) is some(tool) { desk.pick_up(tool) }
+}
+
+fn icon_of(tool: Tool) -> icons.Drawing {
+  match tool {
+    :gust => icons.wind
+    :shears => icons.scissors
+  }
+}
+
+pub view Controls(figures: Census?) {
+  <footer>
+    <p class="hint">{desk.tool.hint}</p>
+    <label class="wind">
+      "Wind"
+      <input
+        type="range"
+        min="0"
+        max="100"
+        value={desk.wind_percent}
+        on.input={desk.set_wind(value)}
+      />
+    </label>
+    <div class="tools">
+      <div class="segmented" role="group" aria-label="Tools">
+        for tool in Tool.all { <ToolButton tool={tool}/> }
+      </div>
+    </div>
+    if figures is some(counts) { <Figures counts={counts}/> }
+    <Tooltips/>
+  </footer>
+}
+
+view ToolButton(tool: Tool) {
+  <button
+    aria-pressed={desk.tool == tool}
+    data-tip={tool.label}
+    data-tip-keys={key_of(tool)}
+    on.click={desk.pick_up(tool)}
+  >
+    <Icon name={icon_of(tool)}/>{tool.label}
+  </button>
+}
+
+view Figures(counts: Census) {
+  <p class="figures">
+    <span>
+      "{counts.in_sheet.with_commas()} in the sheet + {counts.flying.with_commas()} flying"
+    </span>
+    <span>
+      "= {(counts.in_sheet + counts.flying).with_commas()} links, in {counts.pieces.with_commas()} threads"
+    </span>
+  </p>
+}
