@@ -111,3 +111,10 @@ test "a button or a number picks up a tool, and the page says how to use it" {
   expect tab.texts(css(".segmented [aria-pressed=true]")) == ["Gust"]
   expect tab.has_text(css(".hint"), "Drag to sweep wind")
 }
+
+// The pointer is still down at the end.
+fn drag(tab: BrowserTab, from: (F64, F64), to: (F64, F64)) {
+  tab.point_at(css("canvas"), from.0, from.1)
+  tab.pointer_down()
+  tab.point_at(css("canvas"), to.0, to.1)
+}

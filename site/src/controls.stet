@@ -18,6 +18,7 @@ pub fn hear_key(event: KeyEvent) {
 fn icon_of(tool: Tool) -> icons.Drawing {
   match tool {
     :gust => icons.wind
+    :hook => icons.fishing_hook
     :shears => icons.scissors
   }
 }

@@ -3,6 +3,7 @@ import shading { Vec2 }
 
 pub table Tool | label: Str | hint: Str {
   gust         | "Gust"     | "Drag to sweep wind beneath the silk, or hold still to raise a swell."
+  hook         | "Hook"     | "Drag up to snag a lengthwise thread, or sideways for a crosswise one. Too far, and it snaps."
   shears       | "Shears"   | "Tap to make a small cut and watch it run, or drag to cut out a scrap."
 }
 

@@ -6,11 +6,12 @@ import ./rules/census { Census }
 import ./silk/air { Air }
 import ./silk/bead { step_seconds }
 import ./silk/cloth { Cloth }
+import ./silk/hook
 import ./silk/pose
 import ./silk/shears { Shears }
 
 // What the hand has been doing since it was pressed.
-type Gesture = blowing(last_at: Vec2) | cutting(Shears)
+type Gesture = blowing(last_at: Vec2) | hooking(start: Vec2) | cutting(Shears)
 
 pub unique type Sea { cloth: Cloth, air: Air, gesture: Gesture? = none, time: F64 = 0.0 }
 
@@ -38,6 +39,7 @@ export fn Sea.step(edit self, wind: F32, hand: Hand?) {
 fn Sea.begin_gesture(edit self, hand: Hand) {
   @gesture = match hand.tool {
     :gust => :blowing(hand.at)
+    :hook => :hooking(hand.at)
     :shears => :cutting(Shears(hand.at))
   }
 }
@@ -48,6 +50,7 @@ fn Sea.continue_gesture(edit self, hand: Hand) {
       @air.puff(last_at, hand.at)
       last_at = hand.at
     }
+    some(:hooking(start)) => hook.draw_out(edit @cloth, start, hand.at)
     some(:cutting(blades)) => blades.move(edit @cloth, hand.at)
     none => {}
   }
@@ -56,6 +59,7 @@ fn Sea.continue_gesture(edit self, hand: Hand) {
 fn Sea.end_gesture(edit self) {
   match @gesture.take() else return {
     :blowing(_) => {}
+    :hooking(_) => @cloth.snag = none
     :cutting(blades) => blades.put_down(edit @cloth)
   }
 }

@@ -1,6 +1,7 @@
 import shading { vec2 }
 import ./hand { Tool }
 import ./rules/loom { Grain, LinkId, link_count }
+import ./silk/pucker
 import ./silk/space { in_picture }
 
 fn Sea.blow(edit self, steps: Int) {
@@ -127,4 +128,37 @@ test "sweeping a fresh wind about doesn't tear whole silk" {
   sea.drag(:gust, vec2(70, -5), vec2(0, 0), steps: steps)
   sea.drag(:gust, vec2(0, 0), vec2(0, 0), steps: 120)
   expect sea.census().pieces == 235
+}
+
+fn Sea.hooked(self) -> LinkId { @cloth.snag?.link else panic("the hook caught nothing") }
+
+// How many of a warp's crossings are crowded together.
+fn Sea.gathers_in_row(self, row: loom.Row) -> Int {
+  var count = 0
+  for column in 1..loom.columns - 1 {
+    count += Int(pucker.gather(@cloth, :warp, column, row) > 0.04)
+  }
+
+  count
+}
+
+test "hooking one warp puckers its whole line and no other, and the pucker stays" {
+  var sea = new_sea(0.6)
+  sea.drag(:hook, vec2(-15, 5), vec2(-15, -18), steps: 120)
+  row = loom.row_of(sea.hooked())
+  sea.blow(120)
+  expect sea.cloth.snag is none and sea.census().pieces == 235
+  expect sea.gathers_in_row(row) > 140 and sea.gathers_in_row(row + 1) < 5
+
+  pleats = links_where(link => sea.cloth.beads[link].pleat > 0.5)
+  expect spread(pleats.map(link => Int(loom.column_of(link)))) > 145
+}
+
+test "a sideways pull catches a weft, and snaps it if it goes too far" {
+  var sea = new_sea(0.3)
+  distance: F32 = each(8, 35)
+  sea.drag(:hook, vec2(10, 0), vec2(10 + distance, 0), steps: 120)
+  expect loom.thread_of(sea.hooked()) - loom.rows is 88..=91
+  expect sea.snapped(:weft).is_empty() == (distance == 8)
+  expect sea.snapped(:weft).all(link => loom.thread_of(link) == loom.thread_of(sea.hooked()))
 }

@@ -10,11 +10,15 @@ const crest_dye = rgb(0.008, 0.2, 0.58)
 const foam = rgb(0.62, 0.82, 1)
 const toward_audience = vec3(0, 0.7, 0.71)
 
-// The dye never reached the heart of a thread, so a bare one is as pale as foam.
+// The dye never reached the heart of a thread, so a bare one is as pale as foam, and so is one
+// that's stretched near to snapping.
 pub fn color_of(link: LinkId, lie: Pose, lighting: Light) -> Rgb {
+  paleness = max(lie.bareness, smoothstep(0.5, 1, lie.strain) * 0.7)
   shimmer = 0.8 + sin(F32(link % 1000) * 0.35 + lighting.time * 3) * 0.2
-  cloth_color(link, lie, lighting)
-    .mix(foam * (lighting.cue.lamp * 0.4 + 0.7) * shimmer, lie.bareness)
+  (cloth_color(link, lie, lighting) * exp(lie.pleat * 0.9)).mix(
+    foam * (lighting.cue.lamp * 0.4 + 0.7) * shimmer,
+    paleness,
+  )
 }
 
 fn cloth_color(link: LinkId, lie: Pose, lighting: Light) -> Rgb {
@@ -24,7 +28,7 @@ fn cloth_color(link: LinkId, lie: Pose, lighting: Light) -> Rgb {
 
   // Silk has a broad luster in its own color, and a narrow glint in the lamp's.
   luster = saturate(normal.dot(to_lamp)) * 0.55 + facing.powi(9) * 1.3
-  glint = rgb(0.02, 0.1, 0.22) * facing.powi(22) + rgb(0.36, 0.42, 0.32) * facing.powi(80)
+  glint = rgb(0.005, 0.09, 0.26) * facing.powi(22) + rgb(0.24, 0.36, 0.42) * facing.powi(100)
   grazing = (1 - saturate(normal.dot(toward_audience))).powi(3)
   footlights = rgb(1, 0.8, 0.5) * (saturate(normal.y) * smoothstep(5, 45, lie.at.y))
 

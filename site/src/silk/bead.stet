@@ -23,6 +23,7 @@ pub data Bead {
   bareness: F32 = 0,
   exposure: F32 = 0,
   outward: F32 = 0,
+  pleat: F32 = 0,
 }
 
 // The pull of the next bead along the thread. A slack thread doesn't push back.

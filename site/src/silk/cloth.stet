@@ -1,12 +1,14 @@
 // The silk in motion. The weave says what's joined to what, and the beads say where it all is.
-import shading { Vec3, random, saturate }
+import shading { Vec2, Vec3, random, saturate }
 import ../rules/loom { Grain, LinkId, ThreadId, link_count }
 import ../rules/weave { Tension, Weave }
 import ./air { Air }
 import ./bead { Bead, tick_seconds, ticks_per_step }
 import ./crossings { Contact, Slip }
 import ./fraying
+import ./hook { Snag }
 import ./pins { Pin }
+import ./pucker
 import ./space
 import ./spray
 import ./tearing
@@ -17,7 +19,13 @@ const cushion_lift: F32 = 240
 const spreading: F32 = 1
 const drag: F32 = 5
 
-pub data Cloth { weave: Weave, beads: List<Bead>, slips: List<Slip>, pins: List<Pin> }
+pub data Cloth {
+  weave: Weave,
+  beads: List<Bead>,
+  slips: List<Slip>,
+  pins: List<Pin>,
+  snag: Snag? = none,
+}
 
 pub fn Cloth.new() -> Cloth {
   Cloth {
@@ -41,11 +49,13 @@ pub fn Cloth.step(edit self, air: Air) {
     @beads[link].push = @wind_on(link, air) * (tick_seconds * tick_seconds)
   }
 
+  pucker.ruffle_gathered_threads(edit self)
   for _ in 0..ticks_per_step {
     pins.spread_hems(edit self)
     @move_beads()
     crossings.hold_all(edit self)
     for pin in @pins { pin.hold(edit @beads) }
+    if @snag is some(snag) { snag.pull(edit @beads) }
   }
 
   tearing.snap_weakest(edit self)
@@ -58,7 +68,7 @@ fn Cloth.wind_on(self, link: LinkId, air: Air) -> Vec3 {
   bead = @beads[link]
   if @weave.is_flying[link] { return spray.carry(link, bead, air) }
   billowing = billow(bead, space.home_of(link), air)
-  if bead.bareness == 0 { return billowing }
+  if bead.bareness == 0 or (@snag is some(snag) and snag.has(link)) { return billowing }
   sheltered = billowing + spray.ruffle(link, bead, air) * bead.bareness
   sheltered.mix(spray.stream(link, bead, air), bead.exposure)
 }
@@ -89,4 +99,16 @@ pub fn Cloth.heading(self, link: LinkId) -> Vec3 {
   behind = @weave.neighbor(link, :back) else link
   ahead = @weave.neighbor(link, :forward) else link
   (@beads[ahead].at - @beads[behind].at) / F32(max(ahead - behind, 1))
+}
+
+// The link that's drawn at a point of the picture. Where a crest hides a trough, that's the one in
+// front.
+pub fn Cloth.link_near(self, point: Vec2, grain: Grain) -> LinkId? {
+  var nearby = List<(LinkId, F32)>()
+  for link in 0..link_count {
+    distance = (space.in_picture(@beads[link].at) - point).length()
+    if distance < 2.5 and loom.grain_of(link) == grain { nearby.push((link, distance)) }
+  }
+
+  (try nearby.min_by(((link, distance)) => distance - @beads[link].at.y * 0.1)).0
 }

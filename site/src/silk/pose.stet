@@ -2,13 +2,17 @@
 import shading { Vec3, vec3 }
 import ../rules/loom { LinkId }
 import ./cloth { Cloth }
+import ./tearing
 
 // `along` reaches from the link to the next on its thread, and `across` to the thread beside it.
+// `strain` is 1 at the point of snapping.
 pub data Pose {
   at: Vec3,
   along: Vec3,
   across: Vec3 = vec3(0.2, 0.3, 0),
   bareness: F32,
+  strain: F32,
+  pleat: F32,
   is_joined: Bool,
   is_flying: Bool,
 }
@@ -18,6 +22,8 @@ pub fn of_links(cloth: Cloth) -> List<Pose> {
     at: cloth.beads[link].at,
     along: cloth.heading(link),
     bareness: cloth.beads[link].bareness,
+    strain: tearing.strain_after(cloth, link),
+    pleat: cloth.beads[link].pleat,
     is_joined: cloth.weave.joints[link] is :whole,
     is_flying: cloth.weave.is_flying[link],
   })
@@ -31,7 +37,7 @@ pub fn of_links(cloth: Cloth) -> List<Pose> {
   poses
 }
 
-const floats_per_pose = 12
+const floats_per_pose = 14
 
 // Plain numbers pass from Wasm to the GPU as one block, where each record would become an object.
 pub fn pack(poses: [Pose]) -> List<F32> {
@@ -42,7 +48,13 @@ pub fn pack(poses: [Pose]) -> List<F32> {
       floats.extend([vector.x, vector.y, vector.z])
     }
 
-    floats.extend([pose.bareness, F32(Int(pose.is_joined)), F32(Int(pose.is_flying))])
+    floats.extend([
+      pose.bareness,
+      pose.strain,
+      pose.pleat,
+      F32(Int(pose.is_joined)),
+      F32(Int(pose.is_flying)),
+    ])
   }
 
   floats
@@ -55,8 +67,10 @@ pub fn unpack(floats: [F32], link: LinkId) -> Pose {
     along: vector_at(floats, start + 3),
     across: vector_at(floats, start + 6),
     bareness: floats[start + 9],
-    is_joined: floats[start + 10] > 0.5,
-    is_flying: floats[start + 11] > 0.5,
+    strain: floats[start + 10],
+    pleat: floats[start + 11],
+    is_joined: floats[start + 12] > 0.5,
+    is_flying: floats[start + 13] > 0.5,
   }
 }
 

@@ -27,3 +27,8 @@ pub inline fn tension_after(cloth: Cloth, link: LinkId) -> Tension {
   stretch = (cloth.beads[link + 1].at - cloth.beads[link].at).length() - link_length
   i32((stretch * 1000).to_int_clamped(0, 1_000_000))
 }
+
+// The tension in a joint, as a share of its thread's strength.
+pub fn strain_after(cloth: Cloth, link: LinkId) -> F32 {
+  F32(tension_after(cloth, link)) / F32(cloth.weave.strengths[loom.thread_of(link)])
+}

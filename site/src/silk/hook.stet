@@ -1,0 +1,109 @@
+// A hook, which catches one thread and draws a loop of it out through the weave.
+import shading { Vec2, Vec3, abs, saturate }
+import ../rules/loom { Grain, LinkId, crossing_count }
+import ../rules/weave { Way, Weave }
+import ./bead { Bead }
+import ./cloth { Cloth }
+import ./crossings
+import ./space
+import ./tearing
+
+// The hook's speed, and the most that it can add to a link's, in one tick. A tug is too gentle to
+// snap a thread, but a yank isn't.
+const top_speed: F32 = 0.1
+const tug: F32 = 0.13
+const yank: F32 = 1
+
+// The hook holds `link`, of the piece of thread that runs from `first` to `last`.
+pub data Snag { link: LinkId, first: LinkId, last: LinkId, velocity: Vec3, force: F32 }
+
+// The hook went in at `start`, and the hand is now at `to`. Once the thread has no more to give,
+// the hook hangs back until the hand is far enough ahead to yank it.
+pub fn draw_out(edit cloth: Cloth, start: Vec2, to: Vec2) {
+  link = cloth.snag?.link else catch_thread(cloth, start, to) else return
+  (first, last) =
+    (end_of_piece(cloth.weave, link, :back), end_of_piece(cloth.weave, link, :forward))
+  lead = to - space.in_picture(cloth.beads[link].at)
+  is_spent = greatest_strain(cloth, first, last) > 0.85
+  velocity = space.along_picture(lead).normalize_or_zero() * min(lead.length() * 0.03, top_speed)
+  var snag = Snag {
+    link,
+    first,
+    last,
+    velocity,
+    force: if is_spent and lead.length() > 18 { yank } else { tug },
+  }
+
+  if not is_spent {
+    tautness = greatest_strain(cloth, max(link - 1, first), min(link + 1, last))
+    feed_loop(edit cloth, edit snag, saturate(tautness - 0.2) * 0.6)
+  }
+
+  cloth.snag = snag
+}
+
+pub fn Snag.pull(self, edit beads: [Bead]) {
+  wanted = @velocity - beads[@link].velocity
+  beads[@link].nudge(wanted.normalize_or_zero() * min(wanted.length(), @force))
+}
+
+fn end_of_piece(weave: Weave, from: LinkId, way: Way) -> LinkId {
+  var link = from
+  while weave.neighbor(link, way) is some(next) { link = next }
+  link
+}
+
+pub fn Snag.has(self, link: LinkId) -> Bool { @first <= link <= @last }
+
+// Whether that end of the piece is stitched into the hem.
+fn Snag.is_stitched(self, way: Way) -> Bool {
+  if way == :forward {
+    loom.is_last_of_thread(@last)
+  } else {
+    @first == 0 or loom.is_last_of_thread(@first - 1)
+  }
+}
+
+// It catches a thread that lies across its path, so it has to move a little first. If it went in
+// beside the silk, it catches the first thread that it comes to.
+fn catch_thread(cloth: Cloth, start: Vec2, to: Vec2) -> LinkId? {
+  path = to - start
+  if path.length() < 1 { return none }
+  grain: Grain = if abs(path.y) > abs(path.x) * 0.5 { :warp } else { :weft }
+  cloth.link_near(start, grain) else cloth.link_near(to, grain)
+}
+
+fn greatest_strain(cloth: Cloth, first: LinkId, last: LinkId) -> F32 {
+  var greatest: F32 = 0
+  for link in first..last { greatest = max(greatest, tearing.strain_after(cloth, link)) }
+  greatest
+}
+
+// Slides the thread through every one of its crossings, toward the hook. A loose end just follows,
+// but a stitched one can't, and so the cloth gathers evenly along the whole line.
+fn feed_loop(edit cloth: Cloth, edit snag: Snag, links: F32) {
+  (hooked, grain) = (snag.link, loom.grain_of(snag.link))
+  var loop_start = snag.first, loop_end = snag.last
+  for id in 0..crossing_count {
+    link = cloth.weave.crossings[id].link(grain)
+    if not snag.has(link) or not cloth.weave.crossings[id].is_tied { continue }
+    way: Way = if link < hooked { :back } else { :forward }
+    if way == :back { loop_start = max(loop_start, link) } else { loop_end = min(loop_end, link) }
+    if not loom.is_on_hem(id) {
+      crossings.slide(edit cloth, id, grain, links * snag.share_of_feed(link, way))
+    }
+  }
+
+  // A whole thread runs over the hook as over a pulley.
+  if snag.is_stitched(:back) and snag.is_stitched(:forward) {
+    snag.link = (loop_start + loop_end + 1) / 2
+  }
+}
+
+fn Snag.share_of_feed(self, link: LinkId, way: Way) -> F32 {
+  if not @is_stitched(way) {
+    return if way == :back { -1 } else { 1 }
+  }
+
+  2 * F32((if way == :back { @first } else { @last }) - link) / F32(max(@last - @first, 1))
+}
