@@ -20,6 +20,7 @@ fn icon_of(tool: Tool) -> icons.Drawing {
     :gust => icons.wind
     :hook => icons.fishing_hook
     :shears => icons.scissors
+    :pin => icons.pin
   }
 }
 

@@ -7,11 +7,12 @@ import ./silk/air { Air }
 import ./silk/bead { step_seconds }
 import ./silk/cloth { Cloth }
 import ./silk/hook
+import ./silk/pins { Pinning }
 import ./silk/pose
 import ./silk/shears { Shears }
 
 // What the hand has been doing since it was pressed.
-type Gesture = blowing(last_at: Vec2) | hooking(start: Vec2) | cutting(Shears)
+type Gesture = blowing(last_at: Vec2) | hooking(start: Vec2) | cutting(Shears) | pinning(Pinning)
 
 pub unique type Sea { cloth: Cloth, air: Air, gesture: Gesture? = none, time: F64 = 0.0 }
 
@@ -33,6 +34,7 @@ export fn Sea.step(edit self, wind: F32, hand: Hand?) {
 
   @time += step_seconds
   @air.step(step_seconds, wind)
+  for pin in @cloth.pins { @air.flatten(pin.at) }
   @cloth.step(@air)
 }
 
@@ -41,6 +43,7 @@ fn Sea.begin_gesture(edit self, hand: Hand) {
     :gust => :blowing(hand.at)
     :hook => :hooking(hand.at)
     :shears => :cutting(Shears(hand.at))
+    :pin => :pinning(Pinning.begin(edit @cloth, hand.at) else return)
   }
 }
 
@@ -52,6 +55,7 @@ fn Sea.continue_gesture(edit self, hand: Hand) {
     }
     some(:hooking(start)) => hook.draw_out(edit @cloth, start, hand.at)
     some(:cutting(blades)) => blades.move(edit @cloth, hand.at)
+    some(:pinning(grasp)) => grasp.move(edit @cloth, hand.at)
     none => {}
   }
 }
@@ -61,6 +65,7 @@ fn Sea.end_gesture(edit self) {
     :blowing(_) => {}
     :hooking(_) => @cloth.snag = none
     :cutting(blades) => blades.put_down(edit @cloth)
+    :pinning(grasp) => grasp.let_go(edit @cloth)
   }
 }
 

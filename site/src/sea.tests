@@ -162,3 +162,45 @@ test "a sideways pull catches a weft, and snaps it if it goes too far" {
   expect sea.snapped(:weft).is_empty() == (distance == 8)
   expect sea.snapped(:weft).all(link => loom.thread_of(link) == loom.thread_of(sea.hooked()))
 }
+
+const front_right = loom.link_at(:warp, 159, 74)
+
+test "a corner follows its pin, and takes the hem with it" {
+  var sea = new_sea(0.3)
+  sea.drag(:pin, vec2(79, 25), vec2(65, 5))
+  sea.blow(120)
+  expect (sea.seen_at(front_right) - vec2(65, 5)).length() < 0.1
+  expect 10 < sea.seen_at(loom.link_at(:warp, 80, 74)).y < 20
+  expect sea.cloth.pins.size == 4 and sea.census().pieces == 235
+}
+
+test "a corner that's unpinned goes slack, and can be pinned out again" {
+  var sea = new_sea(0.3)
+  sea.tap(:pin, vec2(79, 25))
+  sea.blow(180)
+  expect (sea.seen_at(front_right) - vec2(79, 25)).length() > 6
+
+  slack = sea.seen_at(front_right)
+  sea.drag(:pin, slack + vec2(2, 2), vec2(79, 25), steps: 60)
+  sea.blow(60)
+  expect (sea.seen_at(front_right) - vec2(79, 25)).length() < 0.1 and sea.census().pieces == 235
+}
+
+test "a pin in the middle holds the silk still there, without tearing it" {
+  var sea = new_sea(0.6)
+  at = each(vec2(10, 4), vec2(-30, -6))
+  sea.tap(:pin, at)
+  pinned_at = sea.seen_at(sea.cloth.pins[4].link)
+  expect (pinned_at - at).length() < 1
+
+  sea.blow(300)
+  expect sea.seen_at(sea.cloth.pins[4].link) == pinned_at and sea.census().pieces == 235
+}
+
+test "the sheet flies when its last pin is pulled, and not before" {
+  var sea = new_sea(0.3)
+  for corner in [vec2(79, 25), vec2(-79, 25), vec2(79, -25)] { sea.tap(:pin, corner) }
+  expect sea.census().flying == 0
+  sea.tap(:pin, vec2(-79, -25))
+  expect sea.census().flying == 24_000
+}

@@ -55,6 +55,9 @@ fn Air.blow_puffs(edit self, seconds: F32) {
   @puffs.retain(puff => puff.age < puff_seconds)
 }
 
+// A pin presses the cushion flat around it, until the next step.
+pub fn Air.flatten(edit self, at: Vec3) { @cushion.blend_around(at.xy(), 16, vec3(0, 0, at.z), 1) }
+
 // An angle that keeps growing, by a radian or so each second.
 pub fn Air.phase(self) -> F32 { F32(@travel) }
 

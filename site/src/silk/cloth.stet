@@ -1,11 +1,12 @@
 // The silk in motion. The weave says what's joined to what, and the beads say where it all is.
-import shading { Vec2, Vec3, random, saturate }
+import shading { Vec2, Vec3, clamp, random }
 import ../rules/loom { Grain, LinkId, ThreadId, link_count }
 import ../rules/weave { Tension, Weave }
 import ./air { Air }
 import ./bead { Bead, tick_seconds, ticks_per_step }
 import ./crossings { Contact, Slip }
 import ./fraying
+import ./hems
 import ./hook { Snag }
 import ./pins { Pin }
 import ./pucker
@@ -51,10 +52,10 @@ pub fn Cloth.step(edit self, air: Air) {
 
   pucker.ruffle_gathered_threads(edit self)
   for _ in 0..ticks_per_step {
-    pins.spread_hems(edit self)
+    hems.stretch(edit self)
     @move_beads()
     crossings.hold_all(edit self)
-    for pin in @pins { pin.hold(edit @beads) }
+    for edit pin in @pins { pin.hold(edit @beads) }
     if @snag is some(snag) { snag.pull(edit @beads) }
   }
 
@@ -77,7 +78,7 @@ fn billow(bead: Bead, home: Vec3, air: Air) -> Vec3 {
   cushion = air.cushion_at(bead.at)
   pressure = Vec3.of(
     cushion.xy() + (home - bead.at).xy() * spreading,
-    (cushion.z - bead.at.z) * cushion_lift,
+    clamp(cushion.z - bead.at.z, -4, 4) * cushion_lift,
   )
   pressure - bead.velocity * (drag / tick_seconds)
 }

@@ -43,8 +43,8 @@ pub fn draw_out(edit cloth: Cloth, start: Vec2, to: Vec2) {
 }
 
 pub fn Snag.pull(self, edit beads: [Bead]) {
-  wanted = @velocity - beads[@link].velocity
-  beads[@link].nudge(wanted.normalize_or_zero() * min(wanted.length(), @force))
+  change = space.at_most(@velocity - beads[@link].velocity, @force)
+  beads[@link].nudge(change)
 }
 
 fn end_of_piece(weave: Weave, from: LinkId, way: Way) -> LinkId {

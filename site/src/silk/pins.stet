@@ -1,58 +1,62 @@
-// Pins, and the hems that they stretch between the corners of the sheet.
-import shading { Vec3, vec3 }
-import ../rules/loom { LinkId, columns, link_at, rows }
+// Pins, each of which holds one link to the stage.
+import shading { Vec2, Vec3, vec2, vec3 }
+import ../rules/loom { LinkId }
 import ./bead { Bead }
 import ./cloth { Cloth }
-import ./space
+import ./hems
+import ./space { in_picture }
 
-pub data Pin { link: LinkId, at: Vec3 }
+// How near a hand has to be to take hold of a pin or a corner.
+const reach: F32 = 5
 
-// An edge of the sheet: the links of its thread, and the corner links that are pinned at its ends.
-data Hem { first: LinkId, last: LinkId, from: LinkId, to: LinkId }
+// A hand can jump, but a pin follows it no faster than this in a tick.
+const top_speed: F32 = 0.15
 
-const back_left = link_at(:warp, 0, 0)
-const back_right = link_at(:warp, columns - 1, 0)
-const front_left = link_at(:warp, 0, rows - 1)
-const front_right = link_at(:warp, columns - 1, rows - 1)
-pub const corners: List<LinkId> = [back_left, back_right, front_left, front_right]
+// Pins are kept inside these corners of the picture, where they can be seen.
+const top_left = vec2(-86, -56)
+const bottom_right = vec2(86, 32)
 
-const hems = [
-  Hem { first: back_left, last: back_right, from: back_left, to: back_right },
-  Hem { first: front_left, last: front_right, from: front_left, to: front_right },
-  side_hem(0, back_left, front_left),
-  side_hem(columns - 1, back_right, front_right),
-]
-
-fn side_hem(column: loom.Column, from: LinkId, to: LinkId) -> Hem {
-  Hem { first: link_at(:weft, column, 0), last: link_at(:weft, column, rows - 1), from, to }
-}
-
-// A hem holds its line on the stage firmly, but gives enough to rise and fall with the waves.
-const hem_stiffness = vec3(0.12, 0.12, 0.002)
+pub data Pin { link: LinkId, at: Vec3, goal: Vec3 }
 
 pub fn at_corners() -> List<Pin> {
-  corners.map(link => Pin { link, at: space.home_of(link) * vec3(1, 1.02, 1) })
+  hems.corners.map(link => {
+    at = space.home_of(link) * vec3(1, 1.02, 1)
+    Pin { link, at, goal: at }
+  })
 }
 
-pub fn Pin.hold(self, edit beads: [Bead]) {
-  (beads[@link].at, beads[@link].velocity) = (@at, Vec3.zero())
+pub fn Pin.hold(edit self, edit beads: [Bead]) {
+  stride = space.at_most((@goal - @at) * 0.05, top_speed)
+  @at += stride
+  (beads[@link].at, beads[@link].velocity) = (@at, stride)
 }
 
-// A real hem is a cord far stiffer than the silk, and would need far shorter ticks. So its links
-// are simply drawn to the line between its pins, for as long as it has both of them and is in one
-// piece.
-pub fn spread_hems(edit cloth: Cloth) {
-  for hem in hems {
-    from = cloth.pins.first_where(pin => pin.link == hem.from) else continue
-    to = cloth.pins.first_where(pin => pin.link == hem.to) else continue
-    if cloth.weave.joints[hem.first..hem.last].any(joint => joint is not :whole) { continue }
+// A hand on the pin that's in `link`. A tap on a pin that was already there pulls it out.
+pub type Pinning { link: LinkId, start: Vec2, was_there: Bool, has_moved: Bool = false }
 
-    line = (to.at - from.at).normalize_or_zero()
-    for link in hem.first..=hem.last {
-      place = from.at.mix(to.at, F32(link - hem.first) / F32(hem.last - hem.first))
-      edit bead = cloth.beads[link]
-      offset = place - bead.at - bead.velocity * 2
-      bead.velocity += (offset - line * line.dot(offset)) * hem_stiffness
-    }
+// Takes hold of the pin at this point, or else puts in a new one if there's silk there.
+pub fn Pinning.begin(edit cloth: Cloth, start: Vec2) -> Pinning? {
+  if cloth.pins.first_where(pin => is_in_reach(pin.at, start)) is some(pin) {
+    return Pinning { link: pin.link, start, was_there: true }
+  }
+
+  corner = hems.corners.first_where(link => is_in_reach(cloth.beads[link].at, start))
+  link = corner else try cloth.link_near(start, :warp)
+  cloth.pins.push(Pin { link, at: cloth.beads[link].at, goal: cloth.beads[link].at })
+  Pinning { link, start, was_there: false }
+}
+
+pub fn Pinning.move(edit self, edit cloth: Cloth, to: Vec2) {
+  if (to - @start).length() > 1.5 { @has_moved = true }
+  for edit pin in cloth.pins {
+    if pin.link == @link and @has_moved { pin.goal = on_boards(to) }
   }
 }
+
+pub fn Pinning.let_go(self, edit cloth: Cloth) {
+  if @was_there and not @has_moved { cloth.pins.retain(pin => pin.link != @link) }
+}
+
+fn is_in_reach(place: Vec3, hand: Vec2) -> Bool { (in_picture(place) - hand).length() < reach }
+
+fn on_boards(point: Vec2) -> Vec3 { space.on_stage(point.max(top_left).min(bottom_right), 0) }

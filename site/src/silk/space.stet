@@ -26,3 +26,6 @@ pub fn along_picture(move: Vec2) -> Vec3 {
   down = move.y / (rake * rake + rise * rise)
   vec3(move.x, down * rake, down * -rise)
 }
+
+// The vector, shortened to this length if it's longer.
+pub fn at_most(vector: Vec3, length: F32) -> Vec3 { vector * (length / max(vector.length(), length)) }
