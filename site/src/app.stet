@@ -65,6 +65,7 @@ view Page() {
       on.pointerdown={desk.press(event)}
       on.pointermove={desk.move(event)}
       on.pointerup={desk.release(event)}
+      on.pointerleave={desk.leave()}
       on.pointercancel={desk.release(event)}
     ></canvas>
     if @has_gpu == false { <p role="alert">"This page needs WebGPU."</p> }

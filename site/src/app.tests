@@ -118,3 +118,41 @@ fn drag(tab: BrowserTab, from: (F64, F64), to: (F64, F64)) {
   tab.pointer_down()
   tab.point_at(css("canvas"), to.0, to.1)
 }
+
+fn is_pinhead(seen: TestColor) -> Bool { is_red(seen) and seen.r > 170 }
+
+fn is_pale(seen: TestColor) -> Bool { seen.r > 110 and seen.b > seen.r }
+
+test "the corners have pins, and dragging one takes the silk along" {
+  set_time_limit(120s)
+  tab = open_stage()
+  expect is_pinhead(color(tab, 46.0, 151.0)) and is_pinhead(color(tab, 692.0, 356.0))
+  expect is_blue(color(tab, 660.0, 320.0))
+
+  tab.click("Pins")
+  drag(tab, (686.0, 368.0), (626.0, 280.0))
+  watch(tab, 2s)
+  expect is_pinhead(color(tab, 631.0, 265.0)) and not is_pinhead(color(tab, 692.0, 356.0))
+  expect not is_blue(color(tab, 660.0, 320.0))
+}
+
+// How sharply the brightness varies along a row of the window.
+fn roughness(tab: BrowserTab, y: F64) -> Int {
+  greens = List.filled_by(20, k => color(tab, 500.0 + F64(k) * 8.0, y).g)
+  List.filled_by(18, k => (greens[k] - 2 * greens[k + 1] + greens[k + 2]).abs()).sum()
+}
+
+test "the hook shows under the pointer, and pleats the silk far along its thread" {
+  set_time_limit(120s)
+  tab = open_stage()
+  tab.type("Wind", "0")
+  tab.click("Hook")
+  tab.point_at(css("canvas"), 250.0, 280.0)
+  watch(tab, 3s)
+  expect is_warm(color(tab, 252.0, 273.0))
+  smooth = roughness(tab, 280.0)
+
+  drag(tab, (250.0, 280.0), (250.0, 210.0))
+  watch(tab, 2s)
+  expect roughness(tab, 280.0) > 3 * smooth
+}

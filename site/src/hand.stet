@@ -5,7 +5,7 @@ pub table Tool | label: Str | hint: Str {
   gust         | "Gust"     | "Drag to sweep wind beneath the silk, or hold still to raise a swell."
   hook         | "Hook"     | "Drag up to snag a lengthwise thread, or sideways for a crosswise one. Too far, and it snaps."
   shears       | "Shears"   | "Tap to make a small cut and watch it run, or drag to cut out a scrap."
-  pin | "Pins" | "Drag a pin to move it, or tap it to pull it out. Tap the silk to put in another."
+  pin          | "Pins"     | "Drag a pin to move it, or tap it to pull it out. Tap the silk to put in another."
 }
 
 // `at` is a point in the picture.

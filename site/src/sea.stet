@@ -10,11 +10,18 @@ import ./silk/hook
 import ./silk/pins { Pinning }
 import ./silk/pose
 import ./silk/shears { Shears }
+import ./silk/space { in_picture }
 
 // What the hand has been doing since it was pressed.
 type Gesture = blowing(last_at: Vec2) | hooking(start: Vec2) | cutting(Shears) | pinning(Pinning)
 
-pub unique type Sea { cloth: Cloth, air: Air, gesture: Gesture? = none, time: F64 = 0.0 }
+pub unique type Sea {
+  cloth: Cloth,
+  air: Air,
+  hand: Hand? = none,
+  gesture: Gesture? = none,
+  time: F64 = 0.0,
+}
 
 // The wind has been blowing for a moment already, so that the first picture has waves.
 export fn new_sea(wind: F32) -> Sea {
@@ -32,6 +39,7 @@ export fn Sea.step(edit self, wind: F32, hand: Hand?) {
     @end_gesture()
   }
 
+  @hand = hand
   @time += step_seconds
   @air.step(step_seconds, wind)
   for pin in @cloth.pins { @air.flatten(pin.at) }
@@ -70,10 +78,24 @@ fn Sea.end_gesture(edit self) {
 }
 
 // All that's needed to draw a frame.
-pub data Snapshot { time: F32, wind: F32, packed_poses: List<F32> }
+pub data Snapshot {
+  time: F32,
+  wind: F32,
+  packed_poses: List<F32>,
+  pins: List<Vec2>,
+  hand: Hand?,
+  hooked_at: Vec2?,
+}
 
 export fn Sea.snapshot(self) -> Snapshot {
-  Snapshot { time: F32(@time), wind: @air.strength, packed_poses: pose.pack(pose.of_links(@cloth)) }
+  Snapshot {
+    time: F32(@time),
+    wind: @air.strength,
+    packed_poses: pose.pack(pose.of_links(@cloth)),
+    pins: @cloth.pins.map(pin => in_picture(pin.at)),
+    hand: @hand,
+    hooked_at: @cloth.snag.map(snag => in_picture(@cloth.beads[snag.link].at)),
+  }
 }
 
 export fn Sea.census(self) -> Census { Census.of(@cloth.weave) }

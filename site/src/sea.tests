@@ -2,7 +2,6 @@ import shading { vec2 }
 import ./hand { Tool }
 import ./rules/loom { Grain, LinkId, link_count }
 import ./silk/pucker
-import ./silk/space { in_picture }
 
 fn Sea.blow(edit self, steps: Int) {
   for _ in 0..steps { @step(@air.strength, none) }

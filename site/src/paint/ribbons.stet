@@ -14,7 +14,7 @@ const bare_radius: F32 = 0.06
 pub data Section { at: Vec2, side: Vec2, color: Rgb }
 pub Section is vector
 
-pub data Ribbon { middle: Section, half_length: Vec2, is_joined: Bool, is_flying: Bool }
+pub data Ribbon { middle: Section, half_length: Vec2, is_joined: Bool, is_in_front: Bool }
 
 // A point on a ribbon, where `across` runs from -1 at one edge to 1 at the other.
 data Floss { across: F32, color: Rgb }
@@ -34,10 +34,15 @@ fn ribbon_of(link: LinkId, lie: Pose, lighting: Light) -> Ribbon {
   round = along.normalize_or_zero().perpendicular() * bare_radius
   side = flat.mix(if round.dot(flat) < 0 { -round } else { round }, lie.bareness)
   middle = Section { at: in_picture(lie.at), side, color: sheen.color_of(link, lie, lighting) }
-  Ribbon { middle, half_length: along * 0.5, is_joined: lie.is_joined, is_flying: lie.is_flying }
+  Ribbon {
+    middle,
+    half_length: along * 0.5,
+    is_joined: lie.is_joined,
+    is_in_front: lie.is_in_front,
+  }
 }
 
-// There are two layers: first the sheet, and then the spray.
+// There are two layers: first the sheet, and then what's in front of it.
 pub fn draw(edit pass: RenderPass, ribbons: gpu.Buffer<Ribbon>, pixel_size: F32) {
   camera = pass.camera
   pass.draw(
@@ -47,7 +52,7 @@ pub fn draw(edit pass: RenderPass, ribbons: gpu.Buffer<Ribbon>, pixel_size: F32)
     :alpha,
     (vertex, layer) => {
       link = link_in_turn(vertex / 6)
-      if ribbons.items()[link].is_flying != (layer == 1) { return none }
+      if ribbons.items()[link].is_in_front != (layer == 1) { return none }
       corner = corner_of(vertex % 6)
       end = end_of(ribbons.items(), link, corner.x > 0)
 

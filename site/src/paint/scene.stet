@@ -8,6 +8,7 @@ import ./backdrop
 import ./light { Light }
 import ./proscenium
 import ./ribbons
+import ./tools
 
 // In a tall window, the valance hangs no higher than this.
 const highest_valance: F32 = -100
@@ -34,5 +35,6 @@ pub fn draw(canvas: HTMLCanvasElement, snapshot: Snapshot) {
       :premultiplied,
       pixel => proscenium.color_at(pixel.position_2d(), top, lighting),
     )
+    tools.draw(edit pass, snapshot, lighting)
   })
 }

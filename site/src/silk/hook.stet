@@ -35,8 +35,7 @@ pub fn draw_out(edit cloth: Cloth, start: Vec2, to: Vec2) {
   }
 
   if not is_spent {
-    tautness = greatest_strain(cloth, max(link - 1, first), min(link + 1, last))
-    feed_loop(edit cloth, edit snag, saturate(tautness - 0.2) * 0.6)
+    feed_loop(edit cloth, edit snag, saturate(lead.length() * 0.3 - 0.3) * 0.16)
   }
 
   cloth.snag = snag

@@ -7,7 +7,7 @@ import ./hems
 import ./space { in_picture }
 
 // How near a hand has to be to take hold of a pin or a corner.
-const reach: F32 = 5
+const reach: F32 = 5.5
 
 // A hand can jump, but a pin follows it no faster than this in a tick.
 const top_speed: F32 = 0.15
@@ -57,6 +57,9 @@ pub fn Pinning.let_go(self, edit cloth: Cloth) {
   if @was_there and not @has_moved { cloth.pins.retain(pin => pin.link != @link) }
 }
 
-fn is_in_reach(place: Vec3, hand: Vec2) -> Bool { (in_picture(place) - hand).length() < reach }
+// A pin's head stands a little above its point.
+fn is_in_reach(place: Vec3, hand: Vec2) -> Bool {
+  (in_picture(place) - vec2(0, 2) - hand).length() < reach
+}
 
 fn on_boards(point: Vec2) -> Vec3 { space.on_stage(point.max(top_left).min(bottom_right), 0) }

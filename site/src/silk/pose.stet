@@ -14,7 +14,7 @@ pub data Pose {
   strain: F32,
   pleat: F32,
   is_joined: Bool,
-  is_flying: Bool,
+  is_in_front: Bool,
 }
 
 pub fn of_links(cloth: Cloth) -> List<Pose> {
@@ -25,7 +25,7 @@ pub fn of_links(cloth: Cloth) -> List<Pose> {
     strain: tearing.strain_after(cloth, link),
     pleat: cloth.beads[link].pleat,
     is_joined: cloth.weave.joints[link] is :whole,
-    is_flying: cloth.weave.is_flying[link],
+    is_in_front: is_in_front(cloth, link),
   })
 
   for crossing in cloth.weave.crossings {
@@ -35,6 +35,16 @@ pub fn of_links(cloth: Cloth) -> List<Pose> {
   }
 
   poses
+}
+
+// Links are drawn in the order of the rows that they were woven in, which would hide those that
+// have left their rows: spray, loose threads, and a weft that's been drawn tight.
+fn is_in_front(cloth: Cloth, link: LinkId) -> Bool {
+  bead = cloth.beads[link]
+  is_on_hook = bead.bareness > 0 and cloth.snag is some(snag) and snag.has(link)
+  is_drawn_weft =
+    bead.pleat != 0 and loom.grain_of(link) == :weft and tearing.strain_after(cloth, link) > 0.55
+  cloth.weave.is_flying[link] or bead.exposure > 0 or is_on_hook or is_drawn_weft
 }
 
 const floats_per_pose = 14
@@ -53,7 +63,7 @@ pub fn pack(poses: [Pose]) -> List<F32> {
       pose.strain,
       pose.pleat,
       F32(Int(pose.is_joined)),
-      F32(Int(pose.is_flying)),
+      F32(Int(pose.is_in_front)),
     ])
   }
 
@@ -70,7 +80,7 @@ pub fn unpack(floats: [F32], link: LinkId) -> Pose {
     strain: floats[start + 10],
     pleat: floats[start + 11],
     is_joined: floats[start + 12] > 0.5,
-    is_flying: floats[start + 13] > 0.5,
+    is_in_front: floats[start + 13] > 0.5,
   }
 }
 

@@ -28,4 +28,6 @@ pub fn along_picture(move: Vec2) -> Vec3 {
 }
 
 // The vector, shortened to this length if it's longer.
-pub fn at_most(vector: Vec3, length: F32) -> Vec3 { vector * (length / max(vector.length(), length)) }
+pub fn at_most(vector: Vec3, length: F32) -> Vec3 {
+  vector * (length / max(vector.length(), length))
+}

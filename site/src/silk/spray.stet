@@ -21,7 +21,7 @@ pub fn carry(link: LinkId, bead: Bead, air: Air) -> Vec3 {
 pub fn ruffle(link: LinkId, bead: Bead, air: Air) -> Vec3 {
   angle = (bead.at.x + bead.at.y) * 0.35 - air.phase() * 4 + random(loom.thread_of(link)) * 1.5
   (out, sway) = (bead.outward * 170, sin(angle + F32(link % loom.rows) * 0.5) * 70)
-  combed = if loom.grain_of(link) == :warp { vec3(out, sway, 0) } else { vec3(sway, out, 0) }
+  combed = if loom.grain_of(link) == :warp { vec3(out, sway, 260) } else { vec3(sway, out, 0) }
   combed * (0.5 + air.strength * 0.7)
 }
 
