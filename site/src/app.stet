@@ -43,6 +43,7 @@ task play {
     unspent = min(unspent + (now - last_frame) / 1000.0, 4.25 * step_seconds)
     last_frame = now
     if @has_gpu != true { continue }
+    if desk.take_request_to_mend() { ocean.mend() }
     while unspent >= step_seconds {
       ocean.step(wind(), desk.next_hand())
       unspent -= step_seconds

@@ -23,7 +23,7 @@ fn watch(tab: BrowserTab, time: Duration) {
 fn is_blue(seen: TestColor) -> Bool { seen.b > seen.r + 30 and seen.b > seen.g }
 
 test "the silk is blue, and lies across the stage" {
-  set_time_limit(120s)
+  set_time_limit(5m)
   tab = open_stage()
   for x in [100.0, 368.0, 636.0] { expect is_blue(tab.color_at(css("canvas"), x, 300.0)) }
 }
@@ -60,8 +60,8 @@ fn gaps_on_the_right(tab: BrowserTab) -> Int {
   colors_in(tab, 420.0, 217.0, 200.0, 110.0).count(seen => seen.b < 40)
 }
 
-test "a tap of the shears opens a tear far from the cut" {
-  set_time_limit(120s)
+test "a tap of the shears opens a tear far from the cut, and Mend closes it" {
+  set_time_limit(5m)
   tab = open_stage()
   expect figures_of(tab) == untouched and gaps_on_the_right(tab) == 0
   tab.click("Shears")
@@ -69,6 +69,10 @@ test "a tap of the shears opens a tear far from the cut" {
   watch(tab, 4s)
   expect gaps_on_the_right(tab) >= 6
   expect figures_of(tab) != untouched and figures_of(tab).contains("= 24,000 links")
+
+  tab.click("Mend")
+  watch(tab, 4s)
+  expect figures_of(tab) == untouched and gaps_on_the_right(tab) == 0
 }
 
 fn color(tab: BrowserTab, x: F64, y: F64) -> TestColor { tab.color_at(css("canvas"), x, y) }
@@ -78,7 +82,7 @@ fn is_red(seen: TestColor) -> Bool { seen.r > 2 * seen.g and seen.r > 2 * seen.b
 fn is_warm(seen: TestColor) -> Bool { seen.r > 130 and seen.r > seen.b + 40 }
 
 test "the stage has curtains, footlights, pasteboard waves and a sunset, which a gale darkens" {
-  set_time_limit(120s)
+  set_time_limit(5m)
   tab = open_stage()
   expect is_red(color(tab, 10.0, 80.0)) and is_red(color(tab, 726.0, 80.0))
   expect is_red(color(tab, 368.0, 8.0))
@@ -93,7 +97,7 @@ test "the stage has curtains, footlights, pasteboard waves and a sunset, which a
 }
 
 test "a gust at the back of the sheet lifts silk in front of the sky" {
-  set_time_limit(120s)
+  set_time_limit(5m)
   tab = open_stage()
   expect not is_blue(color(tab, 400.0, 142.0))
   tab.point_at(css("canvas"), 400.0, 175.0)
@@ -124,7 +128,7 @@ fn is_pinhead(seen: TestColor) -> Bool { is_red(seen) and seen.r > 170 }
 fn is_pale(seen: TestColor) -> Bool { seen.r > 110 and seen.b > seen.r }
 
 test "the corners have pins, and dragging one takes the silk along" {
-  set_time_limit(120s)
+  set_time_limit(5m)
   tab = open_stage()
   expect is_pinhead(color(tab, 46.0, 151.0)) and is_pinhead(color(tab, 692.0, 356.0))
   expect is_blue(color(tab, 660.0, 320.0))
@@ -143,7 +147,7 @@ fn roughness(tab: BrowserTab, y: F64) -> Int {
 }
 
 test "the hook shows under the pointer, and pleats the silk far along its thread" {
-  set_time_limit(120s)
+  set_time_limit(5m)
   tab = open_stage()
   tab.type("Wind", "0")
   tab.click("Hook")

@@ -41,6 +41,13 @@ pub view Controls(figures: Census?) {
       <div class="segmented" role="group" aria-label="Tools">
         for tool in Tool.all { <ToolButton tool={tool}/> }
       </div>
+      <button
+        class="ghost"
+        data-tip="Weave every link back into the sheet"
+        on.click={desk.ask_to_mend()}
+      >
+        <Icon name={icons.spool}/>"Mend"
+      </button>
     </div>
     if figures is some(counts) { <Figures counts={counts}/> }
     <Tooltips/>

@@ -5,6 +5,7 @@ import ./paint/scene
 
 pub var tool = Tool.gust
 pub var wind_percent = 60
+var wants_mending = false
 
 // The sea takes one of these at each step, so that it sees even a tap that's over within a frame.
 var hands: List<Hand> = []
@@ -19,6 +20,11 @@ pub fn pick_up(chosen: Tool) {
     if not waiting.is_pressed { waiting.tool = chosen }
   }
 }
+
+pub fn ask_to_mend() { @wants_mending = true }
+
+// Returns true once for each request.
+pub fn take_request_to_mend() -> Bool { replace(edit @wants_mending, false) }
 
 pub fn set_wind(percent: Int) { @wind_percent = percent }
 

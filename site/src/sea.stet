@@ -7,6 +7,7 @@ import ./silk/air { Air }
 import ./silk/bead { step_seconds }
 import ./silk/cloth { Cloth }
 import ./silk/hook
+import ./silk/mending { Mending }
 import ./silk/pins { Pinning }
 import ./silk/pose
 import ./silk/shears { Shears }
@@ -20,6 +21,7 @@ pub unique type Sea {
   air: Air,
   hand: Hand? = none,
   gesture: Gesture? = none,
+  mending: Mending? = none,
   time: F64 = 0.0,
 }
 
@@ -32,7 +34,7 @@ export fn new_sea(wind: F32) -> Sea {
 
 // Moves everything on by a sixtieth of a second. `wind` runs from 0 for a calm to 1 for a gale.
 export fn Sea.step(edit self, wind: F32, hand: Hand?) {
-  if hand is some(held) and held.is_pressed {
+  if hand is some(held) and held.is_pressed and @mending is none {
     if @gesture is none { @begin_gesture(held) }
     @continue_gesture(held)
   } else {
@@ -44,6 +46,16 @@ export fn Sea.step(edit self, wind: F32, hand: Hand?) {
   @air.step(step_seconds, wind)
   for pin in @cloth.pins { @air.flatten(pin.at) }
   @cloth.step(@air)
+  if edit @mending is some(repair) {
+    repair.step(@air)
+    if repair.is_done() { @mending = none }
+  }
+}
+
+export fn Sea.mend(edit self) {
+  if @mending is not none { return }
+  @end_gesture()
+  @mending = Mending(replace(edit @cloth, Cloth()))
 }
 
 fn Sea.begin_gesture(edit self, hand: Hand) {
@@ -88,14 +100,17 @@ pub data Snapshot {
 }
 
 export fn Sea.snapshot(self) -> Snapshot {
+  poses = if @mending is some(repair) { repair.poses(@cloth) } else { pose.of_links(@cloth) }
   Snapshot {
     time: F32(@time),
     wind: @air.strength,
-    packed_poses: pose.pack(pose.of_links(@cloth)),
+    packed_poses: pose.pack(poses),
     pins: @cloth.pins.map(pin => in_picture(pin.at)),
     hand: @hand,
     hooked_at: @cloth.snag.map(snag => in_picture(@cloth.beads[snag.link].at)),
   }
 }
 
-export fn Sea.census(self) -> Census { Census.of(@cloth.weave) }
+export fn Sea.census(self) -> Census {
+  if @mending is some(repair) { Census.of(repair.torn.weave) } else { Census.of(@cloth.weave) }
+}

@@ -203,3 +203,16 @@ test "the sheet flies when its last pin is pulled, and not before" {
   sea.tap(:pin, vec2(-79, -25))
   expect sea.census().flying == 24_000
 }
+
+test "mending starts from where each link is, and ends with a whole sheet" {
+  var sea = new_sea(0.8)
+  sea.tap(:shears, vec2(0, 0))
+  sea.blow(500)
+  stray = sea.flying()[0]
+  before = sea.cloth.beads[stray].at
+  sea.mend()
+  expect pose.unpack(sea.snapshot().packed_poses, stray).at == before
+
+  sea.blow(215)
+  expect sea.census() == Census { in_sheet: 24_000, flying: 0, pieces: 235 }
+}
