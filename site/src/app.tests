@@ -79,9 +79,11 @@ fn color(tab: BrowserTab, x: F64, y: F64) -> TestColor { tab.color_at(css("canva
 
 fn is_red(seen: TestColor) -> Bool { seen.r > 2 * seen.g and seen.r > 2 * seen.b }
 
+fn is_bright(seen: TestColor) -> Bool { seen.r > 220 and seen.g > 210 }
+
 fn is_warm(seen: TestColor) -> Bool { seen.r > 130 and seen.r > seen.b + 40 }
 
-test "the stage has curtains, footlights, pasteboard waves and a sunset, which a gale darkens" {
+test "the stage opens on a sunset, which a gale darkens" {
   set_time_limit(5m)
   tab = open_stage()
   expect is_red(color(tab, 10.0, 80.0)) and is_red(color(tab, 726.0, 80.0))
@@ -90,10 +92,13 @@ test "the stage has curtains, footlights, pasteboard waves and a sunset, which a
   pasteboard = color(tab, 400.0, 155.0)
   expect 30 < pasteboard.r < pasteboard.b < 110
   expect is_warm(color(tab, 400.0, 136.0))
+  expect is_bright(color(tab, 232.0, 98.0))  // This is the sun.
+  expect is_bright(color(tab, 604.0, 93.0))  // This is the lighthouse's lantern.
+  expect is_warm(color(tab, 128.0, 72.0))    // This is a cloud.
 
   tab.type("Wind", "100")
   watch(tab, 4s)
-  expect not is_warm(color(tab, 400.0, 136.0))
+  expect not is_warm(color(tab, 400.0, 136.0)) and not is_bright(color(tab, 232.0, 98.0))
 }
 
 test "a gust at the back of the sheet lifts silk in front of the sky" {
@@ -124,8 +129,6 @@ fn drag(tab: BrowserTab, from: (F64, F64), to: (F64, F64)) {
 }
 
 fn is_pinhead(seen: TestColor) -> Bool { is_red(seen) and seen.r > 170 }
-
-fn is_pale(seen: TestColor) -> Bool { seen.r > 110 and seen.b > seen.r }
 
 test "the corners have pins, and dragging one takes the silk along" {
   set_time_limit(5m)
@@ -159,4 +162,32 @@ test "the hook shows under the pointer, and pleats the silk far along its thread
   drag(tab, (250.0, 280.0), (250.0, 210.0))
   watch(tab, 2s)
   expect roughness(tab, 280.0) > 3 * smooth
+}
+
+test "night falls, and the moon and stars take the sun's place" {
+  set_time_limit(5m)
+  tab = open_stage()
+  expect not is_bright(color(tab, 456.0, 70.0)) and color(tab, 363.0, 96.0).g < 150
+  watch(tab, 36s)
+  expect is_bright(color(tab, 456.0, 70.0)) and color(tab, 363.0, 96.0).g > 150
+  expect is_blue(color(tab, 226.0, 98.0))
+}
+
+// How many fine, pale lines cross 150 pixels of a row.
+fn threads_across(tab: BrowserTab, left: F64, y: F64) -> Int {
+  greens = List.filled_by(150, k => color(tab, left + F64(k), y).g)
+  List.filled_by(146, k => greens[k + 2] - max(greens[k], greens[k + 4])).count(rise => rise > 35)
+}
+
+test "a tear has a fringe, and its loose threads are seen in the sky" {
+  set_time_limit(5m)
+  tab = open_stage()
+  expect threads_across(tab, 280.0, 115.0) == 0 and threads_across(tab, 280.0, 262.0) == 0
+  tab.click("Shears")
+  tap(tab, 300.0, 268.0)
+  tab.hover("Mend")
+  watch(tab, 10s)
+  expect threads_across(tab, 280.0, 262.0) > 8
+  expect threads_across(tab, 280.0, 115.0) > 1
+  expect not figures_of(tab).contains("+ 0 flying") and figures_of(tab).contains("= 24,000 links")
 }

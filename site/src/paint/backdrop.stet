@@ -15,7 +15,7 @@ pub fn sky(at: Vec2, lighting: Light) -> Rgb {
     .mix(cue.high_sky, smoothstep(6, 34, height))
     .mix(cue.horizon, exp(max(height, 0) * -0.17))
   paint + cue.lamp * (
-    exp((at - lighting.lamp_at()).length() * -0.16) * 0.7 * (1 - lighting.storm * 0.7)
+    exp((at - lighting.lamp_at()).length() * -0.16) * 0.55 * (1 - lighting.storm * 0.7)
   )
 }
 

@@ -54,7 +54,7 @@ pub fn Light.new(time: F32, wind: F32, pixel: F32) -> Light {
     cue: Cue { ..fair.mix(tempest, storm * 0.9), night: fair.night },
     time,
     storm,
-    sun_at: vec2(-34 + sin(time * 0.7) * 0.4, -41 + fair.night * 26),
+    sun_at: vec2(-34 + sin(time * 0.7) * 0.4, -41 + max(fair.night, storm) * 26),
     moon_at: vec2(22 + sin(time * 0.6) * 0.5, -15 - fair.night * 32),
     pixel,
   }

@@ -5,6 +5,7 @@ import shading { Rgb, Rgba, Vec2, abs, cos, saturate, smoothstep, vec2 }
 import ../rules/loom { LinkId, link_count }
 import ../silk/pose { Pose }
 import ../silk/space { in_picture }
+import ./droplets
 import ./light { Light }
 import ./sheen
 
@@ -14,7 +15,13 @@ const bare_radius: F32 = 0.06
 pub data Section { at: Vec2, side: Vec2, color: Rgb }
 pub Section is vector
 
-pub data Ribbon { middle: Section, half_length: Vec2, is_joined: Bool, is_in_front: Bool }
+pub data Ribbon {
+  middle: Section,
+  half_length: Vec2,
+  glint: F32,
+  is_joined: Bool,
+  is_in_front: Bool,
+}
 
 // A point on a ribbon, where `across` runs from -1 at one edge to 1 at the other.
 data Floss { across: F32, color: Rgb }
@@ -37,6 +44,7 @@ fn ribbon_of(link: LinkId, lie: Pose, lighting: Light) -> Ribbon {
   Ribbon {
     middle,
     half_length: along * 0.5,
+    glint: droplets.glint(link, lie, lighting.time),
     is_joined: lie.is_joined,
     is_in_front: lie.is_in_front,
   }

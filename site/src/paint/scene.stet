@@ -5,9 +5,11 @@ import graphics { Frame }
 import shading { Camera2d, black, vec2 }
 import ../sea { Snapshot }
 import ./backdrop
+import ./droplets
 import ./light { Light }
 import ./proscenium
 import ./ribbons
+import ./scenery
 import ./tools
 
 // In a tall window, the valance hangs no higher than this.
@@ -28,9 +30,14 @@ pub fn draw(canvas: HTMLCanvasElement, snapshot: Snapshot) {
   top = max(window.top_left.y, highest_valance)
   frame.render_to_screen(black, (edit pass) => {
     pass.camera = window
-    pass.fill(pixel => backdrop.sky(pixel.position_2d(), lighting))
+    pass.fill(
+      pixel => backdrop.sky(pixel.position_2d(), lighting)
+        + scenery.beam(pixel.position_2d(), lighting)
+    )
+    scenery.draw(edit pass, top, lighting)
     pass.fill_with_alpha(:premultiplied, pixel => backdrop.ground(pixel.position_2d(), lighting))
     ribbons.draw(edit pass, silk, lighting.pixel)
+    droplets.draw(edit pass, silk)
     pass.fill_with_alpha(
       :premultiplied,
       pixel => proscenium.color_at(pixel.position_2d(), top, lighting),

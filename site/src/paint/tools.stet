@@ -74,7 +74,7 @@ fn shears(edit brush: Brush, gape: F32) {
       rod(at, vec2(-0.2, 0), vec2(0.66, 0), 0.055, 0.005),
       steel * (0.7 + F32(side) * 0.3),
     )
-    brush.paste(ring(at * vec2(0.8, 1), vec2(-0.29, -0.07), 0.12, 0.06), brass)
+    brush.paste(ring(at * vec2(0.8, 1), vec2(-0.29, 0.06), 0.12, 0.06), brass)
   }
 
   brush.paint(disc(brush.at, pivot, 0.028), brass * 0.3)
