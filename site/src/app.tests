@@ -22,10 +22,13 @@ fn watch(tab: BrowserTab, time: Duration) {
 
 fn is_blue(seen: TestColor) -> Bool { seen.b > seen.r + 30 and seen.b > seen.g }
 
-test "the silk is blue, and lies across the stage" {
+test "the silk is blue, lies across the stage and carries a ship" {
   set_time_limit(5m)
   tab = open_stage()
   for x in [100.0, 368.0, 636.0] { expect is_blue(tab.color_at(css("canvas"), x, 300.0)) }
+
+  // These are the ship's sails.
+  expect colors_in(tab, 405.0, 170.0, 50.0, 50.0).count(is_warm) > 15
 }
 
 test "a browser with no GPU is told so" {
@@ -57,7 +60,7 @@ fn colors_in(tab: BrowserTab, left: F64, top: F64, width: F64, height: F64) -> L
 
 // A crest may hide any one part of a tear, so this looks all over the right of the sheet.
 fn gaps_on_the_right(tab: BrowserTab) -> Int {
-  colors_in(tab, 420.0, 217.0, 200.0, 110.0).count(seen => seen.b < 40)
+  colors_in(tab, 420.0, 240.0, 200.0, 90.0).count(seen => seen.b < 40)
 }
 
 test "a tap of the shears opens a tear far from the cut, and Mend closes it" {

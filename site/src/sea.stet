@@ -3,6 +3,7 @@
 import shading { Vec2 }
 import ./hand { Hand }
 import ./rules/census { Census }
+import ./ship { Ship }
 import ./silk/air { Air }
 import ./silk/bead { step_seconds }
 import ./silk/cloth { Cloth }
@@ -19,6 +20,7 @@ type Gesture = blowing(last_at: Vec2) | hooking(start: Vec2) | cutting(Shears) |
 pub unique type Sea {
   cloth: Cloth,
   air: Air,
+  ship: Ship = Ship {},
   hand: Hand? = none,
   gesture: Gesture? = none,
   mending: Mending? = none,
@@ -46,6 +48,7 @@ export fn Sea.step(edit self, wind: F32, hand: Hand?) {
   @air.step(step_seconds, wind)
   for pin in @cloth.pins { @air.flatten(pin.at) }
   @cloth.step(@air)
+  @ship.sail(@cloth, @air.strength)
   if edit @mending is some(repair) {
     repair.step(@air)
     if repair.is_done() { @mending = none }
@@ -93,6 +96,7 @@ fn Sea.end_gesture(edit self) {
 pub data Snapshot {
   time: F32,
   wind: F32,
+  ship: Ship,
   packed_poses: List<F32>,
   pins: List<Vec2>,
   hand: Hand?,
@@ -104,6 +108,7 @@ export fn Sea.snapshot(self) -> Snapshot {
   Snapshot {
     time: F32(@time),
     wind: @air.strength,
+    ship: @ship,
     packed_poses: pose.pack(poses),
     pins: @cloth.pins.map(pin => in_picture(pin.at)),
     hand: @hand,

@@ -216,3 +216,18 @@ test "mending starts from where each link is, and ends with a whole sheet" {
   sea.blow(215)
   expect sea.census() == Census { in_sheet: 24_000, flying: 0, pieces: 235 }
 }
+
+test "the ship rides the silk, sinks in a tear, and is back after mending" {
+  var sea = new_sea(0.5)
+  sea.blow(60)
+  keel = loom.link_at(:warp, (sea.ship.at.x + 80).to_int_clamped(0, 159), ship.row)
+  expect sea.ship.afloat == 1 and (sea.ship.at - sea.seen_at(keel)).length() < 2
+
+  sea.tap(:shears, sea.seen_at(keel))
+  sea.blow(400)
+  expect sea.ship.afloat == 0
+
+  sea.mend()
+  sea.blow(215)
+  expect sea.ship.afloat == 1
+}

@@ -9,6 +9,7 @@ import ./droplets
 import ./light { Light }
 import ./sheen
 
+const links_per_row = 2 * loom.columns
 const bare_radius: F32 = 0.06
 
 // A cut across a ribbon. `side` reaches from its middle to one edge.
@@ -50,17 +51,38 @@ fn ribbon_of(link: LinkId, lie: Pose, lighting: Light) -> Ribbon {
   }
 }
 
-// There are two layers: first the sheet, and then what's in front of it.
-pub fn draw(edit pass: RenderPass, ribbons: gpu.Buffer<Ribbon>, pixel_size: F32) {
+// Draws the sheet from one row up to another, without the links that are in front of it.
+pub fn draw_rows(
+  edit pass: RenderPass,
+  ribbons: gpu.Buffer<Ribbon>,
+  from: Size,
+  to: Size,
+  lighting: Light,
+) {
+  draw(edit pass, ribbons, from * links_per_row, (to - from) * links_per_row, false, lighting.pixel)
+}
+
+pub fn draw_links_in_front(edit pass: RenderPass, ribbons: gpu.Buffer<Ribbon>, lighting: Light) {
+  draw(edit pass, ribbons, 0, link_count, true, lighting.pixel)
+}
+
+fn draw(
+  edit pass: RenderPass,
+  ribbons: gpu.Buffer<Ribbon>,
+  first: LinkId,
+  count: Size,
+  in_front: Bool,
+  pixel_size: F32,
+) {
   camera = pass.camera
   pass.draw(
     :triangles,
-    6 * link_count,
-    2,
+    6 * count,
+    1,
     :alpha,
-    (vertex, layer) => {
-      link = link_in_turn(vertex / 6)
-      if ribbons.items()[link].is_in_front != (layer == 1) { return none }
+    (vertex, _) => {
+      link = link_in_turn(first + vertex / 6)
+      if ribbons.items()[link].is_in_front != in_front { return none }
       corner = corner_of(vertex % 6)
       end = end_of(ribbons.items(), link, corner.x > 0)
 

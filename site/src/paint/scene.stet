@@ -3,10 +3,13 @@ import browser
 import gpu
 import graphics { Frame }
 import shading { Camera2d, black, vec2 }
+import ../rules/loom
 import ../sea { Snapshot }
+import ../ship
 import ./backdrop
 import ./droplets
 import ./light { Light }
+import ./paper_ship
 import ./proscenium
 import ./ribbons
 import ./scenery
@@ -36,7 +39,10 @@ pub fn draw(canvas: HTMLCanvasElement, snapshot: Snapshot) {
     )
     scenery.draw(edit pass, top, lighting)
     pass.fill_with_alpha(:premultiplied, pixel => backdrop.ground(pixel.position_2d(), lighting))
-    ribbons.draw(edit pass, silk, lighting.pixel)
+    ribbons.draw_rows(edit pass, silk, 0, ship.row, lighting)
+    paper_ship.draw(edit pass, snapshot.ship, lighting)
+    ribbons.draw_rows(edit pass, silk, ship.row, loom.rows, lighting)
+    ribbons.draw_links_in_front(edit pass, silk, lighting)
     droplets.draw(edit pass, silk)
     pass.fill_with_alpha(
       :premultiplied,

@@ -51,7 +51,11 @@ pub fn beam(at: Vec2, lighting: Light) -> Rgb {
 
 // The stars are let down on a clear night. Each one spins on its wire.
 fn hang_star(k: Int, top: F32, lighting: Light) -> Cutout {
-  height = mix(top - 5, mix(top + 10, -42, fract(F32(k) * 0.618)), lighting.cue.night * (1 - lighting.storm))
+  height = mix(
+    top - 5,
+    mix(top + 10, -42, fract(F32(k) * 0.618)),
+    lighting.cue.night * (1 - lighting.storm),
+  )
   Cutout {
     at: vec2(F32(k) * 8.4 - 70 + random(k) * 5, height),
     radius: 1.1 + random(k + 40) * 0.9,
