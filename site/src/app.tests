@@ -2,12 +2,18 @@ import test_tabs { BrowserTab, TestColor, css, open_blank_tab, open_tab, wait }
 
 with test_tabs
 
-fn open_stage(width: Int = 736, height: Int = 460) -> BrowserTab {
+fn open_rehearsal(width: Int = 736, height: Int = 460) -> BrowserTab {
   tab = open_blank_tab()
   tab.add_gpu()
   tab.resize(width, height)
   tab.visit("/")
   wait(50ms)
+  tab
+}
+
+fn open_stage(width: Int = 736, height: Int = 460) -> BrowserTab {
+  tab = open_rehearsal(width, height)
+  tab.click("Gust")
   tab
 }
 
@@ -193,4 +199,19 @@ test "a tear has a fringe, and its loose threads are seen in the sky" {
   expect threads_across(tab, 280.0, 262.0) > 8
   expect threads_across(tab, 280.0, 115.0) > 1
   expect not figures_of(tab).contains("+ 0 flying") and figures_of(tab).contains("= 24,000 links")
+}
+
+test "the rehearsal plays until the silk is touched, and can be started again" {
+  set_time_limit(5m)
+  tab = open_rehearsal()
+  expect tab.texts(css(".hint")) == ["A Sea of Silk. Touch the silk to take over."]
+  watch(tab, 9s)
+  expect tab.has_text(css(".hint"), "One hooked thread") and tab.value("Wind") == "35"
+
+  tap(tab, 368.0, 60.0)
+  watch(tab, 8s)
+  expect tab.has_text(css(".hint"), "Drag to sweep wind") and figures_of(tab) == untouched
+
+  tab.click("Rehearse")
+  expect tab.has_text(css(".hint"), "A Sea of Silk.")
 }

@@ -26,7 +26,13 @@ fn icon_of(tool: Tool) -> icons.Drawing {
 
 pub view Controls(figures: Census?) {
   <footer>
-    <p class="hint">{desk.tool.hint}</p>
+    <p class="hint">
+      if desk.caption is some(caption) {
+        "{caption} " <small>"Touch the silk to take over."</small>
+      } else {
+        {desk.tool.hint}
+      }
+    </p>
     <label class="wind">
       "Wind"
       <input
@@ -47,6 +53,14 @@ pub view Controls(figures: Census?) {
         on.click={desk.ask_to_mend()}
       >
         <Icon name={icons.spool}/>"Mend"
+      </button>
+      <button
+        class="ghost"
+        aria-pressed={desk.caption is not none}
+        data-tip="Sit back, and watch the designer play"
+        on.click={desk.toggle_rehearsal()}
+      >
+        <Icon name={icons.drama}/>"Rehearse"
       </button>
     </div>
     if figures is some(counts) { <Figures counts={counts}/> }

@@ -1,11 +1,17 @@
-// What the person has asked for: a tool, a wind, and the pointer's moves.
+// What the person has asked for: a tool, a wind, and the pointer's moves. Until they ask for
+// anything, the rehearsal does.
 import shading { vec2 }
 import ./hand { Hand, Tool }
 import ./paint/scene
+import ./rehearsal { Rehearsal }
 
 pub var tool = Tool.gust
 pub var wind_percent = 60
 var wants_mending = false
+var show: Rehearsal? = Rehearsal()
+
+// This is none once the person has taken over.
+pub live caption = @show.map(playing => playing.scene().caption)
 
 // The sea takes one of these at each step, so that it sees even a tap that's over within a frame.
 var hands: List<Hand> = []
@@ -14,22 +20,40 @@ var hands: List<Hand> = []
 var pressed_pointer: Int? = none
 var is_away = true
 
+pub fn toggle_rehearsal() {
+  if @show is none { (@show, @wants_mending) = (Rehearsal(), true) } else { take_over() }
+}
+
+// The rehearsal's hand lets go first, so that its gesture doesn't run on into the person's.
+fn take_over() {
+  playing = @show.take() else return
+  if playing.hand() is some(acting) { @hands = [Hand { ..acting, is_pressed: false }] }
+}
+
 pub fn pick_up(chosen: Tool) {
+  take_over()
   @tool = chosen
   for edit waiting in @hands {
     if not waiting.is_pressed { waiting.tool = chosen }
   }
 }
 
-pub fn ask_to_mend() { @wants_mending = true }
+pub fn ask_to_mend() {
+  take_over()
+  @wants_mending = true
+}
 
 // Returns true once for each request.
 pub fn take_request_to_mend() -> Bool { replace(edit @wants_mending, false) }
 
-pub fn set_wind(percent: Int) { @wind_percent = percent }
+pub fn set_wind(percent: Int) {
+  take_over()
+  @wind_percent = percent
+}
 
 pub fn press(event: PointerEvent) {
   if @pressed_pointer is not none or event.button != 0 { return }
+  take_over()
   (@pressed_pointer, @is_away) = (event.id, false)
   @hands.push(hand_of(event))
 }
@@ -51,8 +75,16 @@ pub fn move(event: PointerEvent) {
 
 pub fn leave() { @is_away = @pressed_pointer is none }
 
-// The last hand stays where it is until there's another, or the pointer leaves the stage.
+// The hand for the sea's next step. This also moves the rehearsal on.
 pub fn next_hand() -> Hand? {
+  if edit @show is some(playing) {
+    playing.step()
+    @wind_percent = playing.scene().wind_percent
+    if playing.wants_mending() { @wants_mending = true }
+    return playing.hand()
+  }
+
+  // The last hand stays where it is until there's another, or the pointer leaves the stage.
   if @hands.size > 1 { return @hands.remove(0) }
   if @is_away { none } else { @hands.first() }
 }

@@ -37,12 +37,12 @@ pub fn Cloth.new() -> Cloth {
   }
 }
 
-// No two threads are quite alike. The wefts climb over the rollers, so they're spun stronger, and
-// so are the threads of the border.
+// No two threads are quite alike. Warps are spun stronger than wefts, and both are much stronger
+// toward the border, so that a tear stops short of the hem.
 fn strength_of(thread: ThreadId) -> Tension {
-  spun: Tension = if thread < loom.rows { 300 } else { 305 }
-  border = max(22 - loom.threads_from_edge(thread), 0).pow(2) * 3
-  spun + i32(border + (random(thread) * 30).to_int_clamped(0, 30))
+  (spun, border_width) = if thread < loom.rows { (325, 18) } else { (305, 22) }
+  border = max(border_width - loom.threads_from_edge(thread), 0).pow(2) * 3
+  i32(spun + border + (random(thread) * 30).to_int_clamped(0, 30))
 }
 
 pub fn Cloth.step(edit self, air: Air) {
