@@ -34,7 +34,8 @@ test "the silk is blue, lies across the stage and carries a ship" {
   for x in [100.0, 368.0, 636.0] { expect is_blue(tab.color_at(css("canvas"), x, 300.0)) }
 
   // These are the ship's sails.
-  expect colors_in(tab, 405.0, 170.0, 50.0, 50.0).count(is_warm) > 15
+  expect colors_in(tab, 405.0, 170.0, 50.0, 50.0).count(seen => seen.r > 130 and seen.r > seen.b)
+    > 15
 }
 
 test "a browser with no GPU is told so" {
@@ -85,6 +86,9 @@ test "a tap of the shears opens a tear far from the cut, and Mend closes it" {
 }
 
 fn color(tab: BrowserTab, x: F64, y: F64) -> TestColor { tab.color_at(css("canvas"), x, y) }
+
+// The sky can be blue too, but not so purely.
+fn is_silk(seen: TestColor) -> Bool { is_blue(seen) and seen.g > seen.r + 20 }
 
 fn is_red(seen: TestColor) -> Bool { seen.r > 2 * seen.g and seen.r > 2 * seen.b }
 
@@ -165,7 +169,7 @@ test "the hook shows under the pointer, and pleats the silk far along its thread
   tab.click("Hook")
   tab.point_at(css("canvas"), 250.0, 280.0)
   watch(tab, 3s)
-  expect is_warm(color(tab, 252.0, 273.0))
+  expect is_warm(color(tab, 252.0, 276.0))
   smooth = roughness(tab, 280.0)
 
   drag(tab, (250.0, 280.0), (250.0, 210.0))
@@ -214,4 +218,24 @@ test "the rehearsal plays until the silk is touched, and can be started again" {
 
   tab.click("Rehearse")
   expect tab.has_text(css(".hint"), "A Sea of Silk.")
+}
+
+fn silk_in_the_sky(tab: BrowserTab) -> Int {
+  [68.0, 268.0, 468.0].map(left => colors_in(tab, left, 50.0, 200.0, 90.0).count(is_silk)).sum()
+}
+
+test "a scrap that's cut out is seen against the sunset" {
+  set_time_limit(5m)
+  tab = open_stage()
+  expect silk_in_the_sky(tab) == 0
+  tab.click("Shears")
+  drag(tab, (280.0, 220.0), (460.0, 220.0))
+  for (x, y) in [(460.0, 320.0), (290.0, 320.0), (290.0, 200.0)] {
+    watch(tab, 0ms)
+    tab.point_at(css("canvas"), x, y)
+  }
+
+  tab.pointer_up()
+  watch(tab, 5s)
+  expect silk_in_the_sky(tab) >= 3
 }

@@ -98,7 +98,7 @@ test "threads that fray out of a tear fly above the waves, and stay in sight" {
   expect spray.count(point => point.y < -24) > spray.size * 3 / 4
 }
 
-test "a patch that's cut all round flies off, still woven" {
+test "a patch that's cut all round flies off, still woven and spread out" {
   var sea = new_sea(0)
   for step in 0..=26 {
     at = shading.direction(F32(step) * 0.26) * vec2(14, 10)
@@ -109,6 +109,7 @@ test "a patch that's cut all round flies off, still woven" {
   middle = loom.link_at(:warp, 80, 37)
   expect sea.cloth.weave.is_flying[middle] and sea.cloth.beads[middle].bareness == 0
   expect sea.seen_at(middle).y < -22
+  expect sea.seen_at(middle + 6).x - sea.seen_at(middle - 6).x > 6
 }
 
 test "a gust lifts the silk under the hand, and not across the stage" {

@@ -21,7 +21,7 @@ pub fn draw(edit pass: RenderPass, vessel: Ship, lighting: Light) {
     action: vessel.facing,
   }
 
-  lit = lighting.cue.lamp * 0.45 + lighting.cue.wash + 0.1
+  lit = lighting.cue.lamp * 0.3 + lighting.cue.wash * 0.6 + 0.42
   cutout.draw(edit pass, [card], lighting, (edit brush, drawn) => {
     at = brush.at / vec2(drawn.action, 1)
     paint_rigging(edit brush, at, lit)

@@ -66,7 +66,7 @@ fn hang_star(k: Int, top: F32, lighting: Light) -> Cutout {
 // Half of the clouds are only let down in a storm.
 fn hang_cloud(k: Int, top: F32, lighting: Light) -> Cutout {
   lowered = if k % 2 == 0 { 1 } else { lighting.storm }
-  x = F32(k) * 18.5 - 61 + sin(lighting.time * 0.09 + F32(k) * 2) * 5
+  x = F32(k) * 17 - 64 + sin(lighting.time * 0.09 + F32(k) * 2) * 5
   y = mix(top - 12, mix(top + 14, -47, fract(F32(k) * 0.37 + 0.55)), lowered)
   turn = sin(lighting.time * 1.1 + F32(k)) * (0.02 + lighting.storm * 0.06)
   Cutout { at: vec2(x, y), radius: 9 + random(k + 7) * 5, turn, action: F32(k) }

@@ -30,12 +30,13 @@ fn cloth_color(link: LinkId, lie: Pose, lighting: Light) -> Rgb {
   luster = saturate(normal.dot(to_lamp)) * 0.55 + facing.powi(9) * 1.3
   glint = rgb(0.005, 0.09, 0.26) * facing.powi(22) + rgb(0.24, 0.36, 0.42) * facing.powi(100)
   grazing = (1 - saturate(normal.dot(toward_audience))).powi(3)
+  on_crest = smoothstep(-1, 3, lie.at.z) - smoothstep(4, 8, lie.at.z) * 0.85
   footlights = rgb(1, 0.8, 0.5) * (saturate(normal.y) * smoothstep(5, 45, lie.at.y))
 
   cue = lighting.cue
   dye_of(link, lie.at.z) * (cue.lamp * luster + cue.wash * 1.2 + footlights)
     + cue.lamp * glint
-    + (cue.horizon + cue.lamp * 0.3) * (grazing * smoothstep(-1, 3, lie.at.z) * 0.4)
+    + (cue.horizon + cue.lamp * 0.3) * (grazing * on_crest * 0.4)
 }
 
 // No two threads took the dye quite alike.

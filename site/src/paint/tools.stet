@@ -43,10 +43,10 @@ pub fn draw(edit pass: RenderPass, snapshot: Snapshot, lighting: Light) {
 fn draw_hook(edit pass: RenderPass, at: Vec2, hand_at: Vec2, lighting: Light) {
   upward = (hand_at - at - vec2(0, 1.5)).normalize_or_zero()
   if (hand_at - at).length() > 4 {
-    cutout.draw_wires(edit pass, [Wire { from: at + upward * 3.7, to: hand_at }], brass.opaque())
+    cutout.draw_wires(edit pass, [Wire { from: at + upward * 2.9, to: hand_at }], brass.opaque())
   }
 
-  card = Cutout { at, radius: 4.5, turn: upward.x.atan2(-upward.y) }
+  card = Cutout { at: at - upward * 0.9, radius: 4.5, turn: upward.x.atan2(-upward.y) }
   cutout.draw(edit pass, [card], lighting, (edit brush, _) => hook(edit brush))
 }
 

@@ -92,5 +92,5 @@ fn eddies(point: Vec2, travel: F32) -> Vec2 {
 // Lifts spray clear of the waves, and turns it back before it leaves the stage.
 fn gathering(point: Vec2) -> Vec2 {
   inward = smoothstep(-58, -92, point.x) - smoothstep(58, 92, point.x)
-  vec2(inward * 40, smoothstep(-44, -66, point.y) * 26 - smoothstep(-32, -10, point.y) * 22)
+  vec2(inward * 40, smoothstep(-44, -66, point.y) * 26 - smoothstep(-37, -14, point.y) * 22)
 }

@@ -19,7 +19,11 @@ pub fn step(edit cloth: Cloth, air: Air) {
     if not crossing.is_tied or loom.is_on_hem(id) { continue }
     for grain in Grain.all {
       speed = creep[crossing.link(grain)]
-      if speed != 0 { crossings.slide(edit cloth, id, grain, speed * step_seconds) }
+      if speed == 0 { continue }
+
+      // A scrap goes with the wind, and so is shaken far less.
+      shaking: F32 = if cloth.weave.is_flying[crossing.warp] { 0.05 } else { 1 }
+      crossings.slide(edit cloth, id, grain, speed * shaking * step_seconds)
     }
   }
 }
@@ -54,9 +58,10 @@ pub fn mark_bare_links(edit cloth: Cloth) {
   for link, edit bead in cloth.beads {
     bead.bareness = saturate(bead.bareness + (if distances[link] == 0 { -0.25 } else { 0.08 }))
     bead.exposure = bead.bareness * smoothstep(6, open_air, distances[link])
-    if bead.bareness == 0 { continue }
-    behind = distances[cloth.weave.neighbor(link, :back) else link]
-    bead.outward = sign(distances[cloth.weave.neighbor(link, :forward) else link] - behind)
+    if bead.bareness == 0 and not cloth.weave.is_flying[link] { continue }
+    behind = cloth.weave.neighbor(link, :back).map(next => distances[next]) else open_air
+    ahead = cloth.weave.neighbor(link, :forward).map(next => distances[next]) else open_air
+    bead.outward = sign(ahead - behind)
   }
 }
 
