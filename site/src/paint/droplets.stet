@@ -7,11 +7,11 @@ import ../silk/pose { Pose }
 import ./ribbons { Ribbon }
 
 // The radius of a link's glint, which is 0 for most links at any moment.
-pub fn glint(link: LinkId, lie: Pose, time: F32) -> F32 {
-  if not lie.is_in_front { return 0 }
+pub fn glint(link: LinkId, posed: Pose, time: F32) -> F32 {
+  if not posed.is_in_front { return 0 }
   own = random(link)
   twinkle = saturate(sin(time * (1 + own * 2) + own * 400))
-  lie.bareness * twinkle * smoothstep(0.1, 1, own) * 1.2
+  posed.bareness * twinkle * smoothstep(0.1, 1, own) * 1.2
 }
 
 pub fn draw(edit pass: RenderPass, ribbons: gpu.Buffer<Ribbon>) {

@@ -3,7 +3,7 @@ import gpu
 import graphics { Fragment, RenderPass }
 import shading { Rgb, Rgba, Vec2, abs, cos, saturate, smoothstep, vec2 }
 import ../rules/loom { LinkId, link_count }
-import ../silk/pose { Pose }
+import ../silk/pose
 import ../silk/space { in_picture }
 import ./droplets
 import ./light { Light }
@@ -28,26 +28,29 @@ pub data Ribbon {
 data Floss { across: F32, color: Rgb }
 
 pub fn lit(packed_poses: gpu.Buffer<F32>, lighting: Light) -> gpu.Buffer<Ribbon> {
-  gpu.Buffer.filled_by(
-    link_count,
-    link => ribbon_of(link, pose.unpack(packed_poses.items(), link), lighting),
-  )
+  gpu.Buffer.filled_by(link_count, link => ribbon_of(packed_poses.items(), link, lighting))
 }
 
 // In the cloth, the warps lie flat and are broad enough to touch, and the finer wefts bind them. A
 // bare thread twists up tight.
-fn ribbon_of(link: LinkId, lie: Pose, lighting: Light) -> Ribbon {
-  along = in_picture(lie.along)
-  flat = in_picture(lie.across) * (if loom.grain_of(link) == :warp { 0.58 } else { 0.2 })
+fn ribbon_of(packed_poses: [F32], link: LinkId, lighting: Light) -> Ribbon {
+  (posed, lay) = (pose.unpack(packed_poses, link), pose.lay_of(packed_poses, link))
+  along = in_picture(lay.along)
+  flat = in_picture(lay.across) * (if loom.grain_of(link) == :warp { 0.58 } else { 0.2 })
   round = along.normalize_or_zero().perpendicular() * bare_radius
-  side = flat.mix(if round.dot(flat) < 0 { -round } else { round }, lie.bareness)
-  middle = Section { at: in_picture(lie.at), side, color: sheen.color_of(link, lie, lighting) }
+  side = flat.mix(if round.dot(flat) < 0 { -round } else { round }, posed.bareness)
+  middle = Section {
+    at: in_picture(posed.at),
+    side,
+    color: sheen.color_of(link, posed, lay, lighting),
+  }
+
   Ribbon {
     middle,
     half_length: along * 0.5,
-    glint: droplets.glint(link, lie, lighting.time),
-    is_joined: lie.is_joined,
-    is_in_front: lie.is_in_front,
+    glint: droplets.glint(link, posed, lighting.time),
+    is_joined: posed.is_joined,
+    is_in_front: posed.is_in_front,
   }
 }
 

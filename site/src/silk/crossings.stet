@@ -7,7 +7,7 @@ import ./bead { Bead }
 import ./cloth { Cloth }
 
 // How far apart two threads can be pulled in one tick before they slide.
-const firm_grip: F32 = 0.29
+const grip: F32 = 0.29
 
 // Where a crossing lies on each of its threads, from half a link back to half a link forward of the
 // link that the weave has for it.
@@ -37,18 +37,31 @@ fn way_of(slip: F32) -> Way {
 
 pub fn hold_all(edit cloth: Cloth) {
   for id in 0..crossing_count {
-    if cloth.weave.crossings[id].is_tied { hold(edit cloth, id) }
+    if cloth.weave.crossings[id].is_tied and not hold_simply(edit cloth, id) {
+      hold(edit cloth, id)
+    }
   }
 }
 
-inline fn hold(edit cloth: Cloth, id: CrossingId) {
+// Nearly every crossing has never slid and isn't about to, which takes far less work. This returns
+// false for any other, and leaves it alone.
+inline fn hold_simply(edit cloth: Cloth, id: CrossingId) -> Bool {
+  (crossing, slip) = (cloth.weave.crossings[id], cloth.slips[id])
+  gap = cloth.beads[crossing.weft].at - cloth.beads[crossing.warp].at
+  if slip.warp != 0 or slip.weft != 0 or gap.length_squared() > grip * grip { return false }
+  cloth.beads[crossing.warp].nudge(gap * 0.5)
+  cloth.beads[crossing.weft].nudge(gap * -0.5)
+  true
+}
+
+fn hold(edit cloth: Cloth, id: CrossingId) {
   (crossing, slip) = (cloth.weave.crossings[id], cloth.slips[id])
   warp = Contact(cloth.weave, crossing.warp, slip.warp)
   weft = Contact(cloth.weave, crossing.weft, slip.weft)
   var gap = weft.at(cloth.beads) - warp.at(cloth.beads)
-  if gap.length_squared() > firm_grip * firm_grip and not loom.is_on_hem(id) {
-    gap -= give_way(edit cloth, id, :warp, gap, firm_grip)
-    gap += give_way(edit cloth, id, :weft, -gap, firm_grip)
+  if gap.length_squared() > grip * grip and not loom.is_on_hem(id) {
+    gap -= give_way(edit cloth, id, :warp, gap)
+    gap += give_way(edit cloth, id, :weft, -gap)
   }
 
   warp.nudge(edit cloth.beads, gap * 0.5)
@@ -56,7 +69,7 @@ inline fn hold(edit cloth: Cloth, id: CrossingId) {
 }
 
 // Slides along one thread by as much of the gap as the grip can't hold, and returns that much.
-fn give_way(edit cloth: Cloth, id: CrossingId, grain: Grain, gap: Vec3, grip: F32) -> Vec3 {
+fn give_way(edit cloth: Cloth, id: CrossingId, grain: Grain, gap: Vec3) -> Vec3 {
   heading = cloth.heading(cloth.weave.crossings[id].link(grain)).normalize_or_zero()
   pull = gap.dot(heading)
   excess = clamp(pull - clamp(pull, -grip, grip), -0.5, 0.5)

@@ -1,6 +1,6 @@
 // Mending weaves the same links into a whole sheet again. The new sheet is there from the start,
 // and each link is drawn gliding to its place in it, from left to right.
-import shading { mix, smoothstep }
+import shading { smoothstep }
 import ../rules/loom { LinkId, link_count }
 import ./air { Air }
 import ./bead { step_seconds }
@@ -36,8 +36,6 @@ fn between(before: Pose, after: Pose, stage: F32) -> Pose {
   Pose {
     ..(if stage < 0.75 { before } else { after }),
     at: before.at.mix(after.at, glide),
-    along: before.along.mix(after.along, glide),
-    across: before.across.mix(after.across, glide),
     bareness: max(if stage < 0.8 { before.bareness } else { 0 }, weaving),
   }
 }

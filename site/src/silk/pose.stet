@@ -1,15 +1,14 @@
 // What the GPU is told about each link.
 import shading { Vec3, vec3 }
-import ../rules/loom { LinkId }
+import ../rules/loom { LinkId, link_count }
 import ./cloth { Cloth }
 import ./tearing
 
-// `along` reaches from the link to the next on its thread, and `across` to the thread beside it.
-// `strain` is 1 at the point of snapping.
+// `partner` is the link that crosses this one, or itself if none does. `strain` is 1 at the
+// point of snapping, and `is_joined` says whether the thread goes on to the next link.
 pub data Pose {
   at: Vec3,
-  along: Vec3,
-  across: Vec3 = vec3(0.2, 0.3, 0),
+  partner: LinkId,
   bareness: F32,
   strain: F32,
   pleat: F32,
@@ -18,9 +17,9 @@ pub data Pose {
 }
 
 pub fn of_links(cloth: Cloth) -> List<Pose> {
-  var poses = List.filled_by(cloth.beads.size, link => Pose {
+  var poses = List.filled_by(link_count, link => Pose {
     at: cloth.beads[link].at,
-    along: cloth.heading(link),
+    partner: link,
     bareness: cloth.beads[link].bareness,
     strain: tearing.strain_after(cloth, link),
     pleat: cloth.beads[link].pleat,
@@ -30,8 +29,8 @@ pub fn of_links(cloth: Cloth) -> List<Pose> {
 
   for crossing in cloth.weave.crossings {
     if not crossing.is_tied { continue }
-    poses[crossing.warp].across = cloth.heading(crossing.weft)
-    poses[crossing.weft].across = cloth.heading(crossing.warp)
+    poses[crossing.warp].partner = crossing.weft
+    poses[crossing.weft].partner = crossing.warp
   }
 
   poses
@@ -47,24 +46,16 @@ fn is_in_front(cloth: Cloth, link: LinkId) -> Bool {
   cloth.weave.is_flying[link] or bead.exposure > 0 or is_on_hook or is_drawn_weft
 }
 
-const floats_per_pose = 14
+const floats_per_pose = 9
 
 // Plain numbers pass from Wasm to the GPU as one block, where each record would become an object.
 pub fn pack(poses: [Pose]) -> List<F32> {
   var floats = List<F32>()
   floats.reserve(poses.size * floats_per_pose)
   for pose in poses {
-    for vector in [pose.at, pose.along, pose.across] {
-      floats.extend([vector.x, vector.y, vector.z])
-    }
-
-    floats.extend([
-      pose.bareness,
-      pose.strain,
-      pose.pleat,
-      F32(Int(pose.is_joined)),
-      F32(Int(pose.is_in_front)),
-    ])
+    floats.extend([pose.at.x, pose.at.y, pose.at.z, F32(pose.partner)])
+    floats.extend([pose.bareness, pose.strain, pose.pleat])
+    floats.extend([F32(Int(pose.is_joined)), F32(Int(pose.is_in_front))])
   }
 
   floats
@@ -73,17 +64,28 @@ pub fn pack(poses: [Pose]) -> List<F32> {
 pub fn unpack(floats: [F32], link: LinkId) -> Pose {
   start = link * floats_per_pose
   Pose {
-    at: vector_at(floats, start),
-    along: vector_at(floats, start + 3),
-    across: vector_at(floats, start + 6),
-    bareness: floats[start + 9],
-    strain: floats[start + 10],
-    pleat: floats[start + 11],
-    is_joined: floats[start + 12] > 0.5,
-    is_in_front: floats[start + 13] > 0.5,
+    at: vec3(floats[start], floats[start + 1], floats[start + 2]),
+    partner: floats[start + 3].to_int_clamped(0, link_count - 1),
+    bareness: floats[start + 4],
+    strain: floats[start + 5],
+    pleat: floats[start + 6],
+    is_joined: floats[start + 7] > 0.5,
+    is_in_front: floats[start + 8] > 0.5,
   }
 }
 
-fn vector_at(floats: [F32], start: Size) -> Vec3 {
-  vec3(floats[start], floats[start + 1], floats[start + 2])
+// `along` reaches from a link to the next on its thread, and `across` to the thread beside it.
+pub data Lay { along: Vec3, across: Vec3 }
+
+// A link that nothing crosses is taken to lie flat.
+pub fn lay_of(floats: [F32], link: LinkId) -> Lay {
+  (along, partner) = (heading(floats, link), unpack(floats, link).partner)
+  flat = if loom.grain_of(link) == :warp { vec3(0, 1, 0) } else { vec3(1, 0, 0) }
+  Lay { along, across: if partner == link { flat } else { heading(floats, partner) } }
+}
+
+fn heading(floats: [F32], link: LinkId) -> Vec3 {
+  behind = if link > 0 and unpack(floats, link - 1).is_joined { link - 1 } else { link }
+  ahead = if link < link_count - 1 and unpack(floats, link).is_joined { link + 1 } else { link }
+  (unpack(floats, ahead).at - unpack(floats, behind).at) / F32(max(ahead - behind, 1))
 }
