@@ -1,6 +1,8 @@
+import random
 import shading { vec2 }
 import ./hand { Tool }
 import ./rules/loom { Grain, LinkId, link_count }
+import ./silk/bead { link_length }
 import ./silk/pucker
 
 fn Sea.blow(edit self, steps: Int) {
@@ -231,4 +233,43 @@ test "the ship rides the silk, sinks in a tear, and is back after mending" {
   sea.mend()
   sea.blow(215)
   expect sea.ship.afloat == 1
+}
+
+test "each thread that snaps in a tear was really stretched beyond its own strength" {
+  var sea = new_sea(0.8), seen = Set<LinkId>()
+  sea.tap(:shears, vec2(0, 0))
+  for _ in 0..300 {
+    for link in sea.snapped(:warp) + sea.snapped(:weft) {
+      if seen.has(link) { continue }
+      seen.add(link)
+      stretch = (sea.cloth.beads[link + 1].at - sea.cloth.beads[link].at).length() - link_length
+      expect stretch * 1000 > F32(sea.cloth.weave.strengths[loom.thread_of(link)])
+    }
+
+    sea.blow(1)
+  }
+
+  expect seen.size > 120
+}
+
+fn anywhere(edit dice: random.Rng) -> Vec2 {
+  vec2(F32(dice.float()) * 200 - 100, F32(dice.float()) * 100 - 60)
+}
+
+test "wild play never flings a link far from the stage, or pulls a tied crossing apart" {
+  set_time_limit(5m)
+  var dice = random.new(each(1, 2, 3, 4)), sea = new_sea(1)
+  for _ in 0..40 {
+    tool = Tool.all[dice.below(Tool.all.size)]
+    from = if dice.below(4) == 0 { sea.seen_at(front_right) } else { anywhere(edit dice) }
+    sea.drag(tool, from, anywhere(edit dice), steps: 1 + dice.below(50))
+    sea.blow(5)
+    expect links_where(link => not (sea.seen_at(link).length() < 200)).is_empty()
+    expect sea.cloth.weave.crossings.all(crossing => {
+      not crossing.is_tied
+        or (sea.cloth.beads[crossing.warp].at - sea.cloth.beads[crossing.weft].at).length() < 4
+    })
+  }
+
+  expect sea.census().pieces > 400
 }

@@ -4,7 +4,7 @@ import ../rules/loom { Grain, LinkId, ThreadId, link_count }
 import ../rules/weave { Tension, Weave }
 import ./air { Air }
 import ./bead { Bead, tick_seconds, ticks_per_step }
-import ./crossings { Contact, Slip }
+import ./crossings { Slip }
 import ./fraying
 import ./hems
 import ./hook { Snag }
@@ -46,6 +46,9 @@ fn strength_of(thread: ThreadId) -> Tension {
 }
 
 pub fn Cloth.step(edit self, air: Air) {
+  // The wind and the pins can only part a thread by pulling on it.
+  claim Weave.cut never called
+
   for link in 0..link_count {
     @beads[link].push = @wind_on(link, air) * (tick_seconds * tick_seconds)
   }

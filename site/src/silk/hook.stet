@@ -20,6 +20,8 @@ pub data Snag { link: LinkId, first: LinkId, last: LinkId, velocity: Vec3, force
 // The hook went in at `start`, and the hand is now at `to`. Once the thread has no more to give,
 // the hook hangs back until the hand is far enough ahead to yank it.
 pub fn draw_out(edit cloth: Cloth, start: Vec2, to: Vec2) {
+  claim Weave.cut never called
+
   link = cloth.snag?.link else catch_thread(cloth, start, to) else return
   (first, last) =
     (end_of_piece(cloth.weave, link, :back), end_of_piece(cloth.weave, link, :forward))

@@ -40,7 +40,7 @@ fn ruffle_beside(edit cloth: Cloth, grain: Grain, column: Column, row: Row, dept
     beside_column = Column.of(if grain == :warp { column } else { column + offset }) else continue
     beside_row = Row.of(if grain == :warp { row + offset } else { row }) else continue
     crossing = cloth.weave.crossings[crossing_at(beside_column, beside_row)]
-    if not crossing.is_tied { continue }
+    if not crossing.is_tied or cloth.weave.is_flying[crossing.warp] { continue }
 
     distance = abs(F32(offset))
     pleat = sin(along * 1.3 + sin(along * 0.37) + distance * 0.4)
