@@ -10,6 +10,10 @@ html, body { margin: 0; height: 100%; overflow: hidden; background: #0d0709; }
 canvas { position: fixed; inset: 0; width: 100%; height: 100%; touch-action: none; cursor: crosshair; }
 main > [role=alert] { position: fixed; inset: 40% 0 auto; text-align: center; }
 
+/* Only a tall window has room for the title, above the stage. */
+h1 { position: fixed; inset: 9vh 0 auto; margin: 0; text-align: center; font: italic 2.2rem var(--font-sans); color: var(--gold); opacity: 0; pointer-events: none; }
+@media (max-aspect-ratio: 2 / 3) { h1 { opacity: 1; } }
+
 /* The controls lie along the front of the stage, and leave the pointer to the canvas around them. */
 footer {
   position: fixed;

@@ -71,6 +71,7 @@ view Page() {
       on.pointerleave={desk.leave()}
       on.pointercancel={desk.release(event)}
     ></canvas>
+    <h1>"A Sea of Silk"</h1>
     if @has_gpu == false { <p role="alert">"This page needs WebGPU."</p> }
     <Controls figures={@figures}/>
   </main>

@@ -239,3 +239,39 @@ test "a scrap that's cut out is seen against the sunset" {
   watch(tab, 5s)
   expect silk_in_the_sky(tab) >= 3
 }
+
+test "a second finger doesn't drag the shears across the sheet" {
+  set_time_limit(5m)
+  tab = open_stage()
+  tab.click("Shears")
+  tab.finger_down(css("canvas"), 200.0, 270.0)
+  tab.finger_down(css("canvas"), 500.0, 270.0, finger: 2)
+  tab.finger_move(css("canvas"), 550.0, 270.0, finger: 2)
+  tab.finger_up(finger: 2)
+  watch(tab, 200ms)
+  expect figures_of(tab) == untouched
+
+  tab.finger_up()
+  watch(tab, 200ms)
+  expect figures_of(tab) != untouched
+}
+
+test "the same sea is drawn again after the GPU has been lost" {
+  set_time_limit(5m)
+  tab = open_stage()
+  tab.click("Pins")
+  tap(tab, 692.0, 356.0)
+  watch(tab, 200ms)
+  tab.lose_gpu(missing_for: 1s)
+  watch(tab, 4s)
+  expect is_blue(color(tab, 200.0, 260.0))
+  expect is_pinhead(color(tab, 46.0, 151.0)) and not is_pinhead(color(tab, 692.0, 356.0))
+}
+
+test "on a phone, the silk shows and the controls fit below it" {
+  set_time_limit(5m)
+  tab = open_stage(width: 390, height: 800)
+  expect colors_in(tab, 40.0, 410.0, 310.0, 45.0).count(is_silk) > 90
+  footer = tab.bounding_box(css("footer"))
+  expect footer.y > 500 and not tab.overflows_horizontally(css("footer"))
+}
