@@ -1,7 +1,8 @@
 // Beads of light run along loose threads, so that they glitter as spray does.
 import gpu
 import graphics { RenderPass }
-import shading { Quad, exp, random, rgb, saturate, sin, smoothstep }
+import math { tau }
+import shading { random, rgb, saturate, sin, smoothstep }
 import ../rules/loom { LinkId }
 import ../silk/pose { Pose }
 import ./ribbons { Ribbon }
@@ -26,7 +27,7 @@ pub fn draw(edit pass: RenderPass, ribbons: gpu.Buffer<Ribbon>) {
     (vertex, _) => {
       ribbon = ribbons.items()[vertex / 3]
       if ribbon.glint < 0.05 { return none }
-      corner = shading.direction(F32(vertex % 3) * 2.0944) * 2
+      corner = shading.direction(F32(vertex % 3) * tau / 3) * 2
       (camera.project(ribbon.middle.at + corner * ribbon.glint), corner)
     },
     (_, offset, _) => rgb(0.75, 0.92, 1)

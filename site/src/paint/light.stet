@@ -1,5 +1,5 @@
 // The stage's lighting, which fades from one cue to the next and darkens in a gale.
-import shading { Rgb, Vec2, cos, fract, gray, rgb, sin, smoothstep, srgb, vec2 }
+import shading { Rgb, Vec2, fract, rgb, sin, smoothstep, srgb, vec2 }
 
 const cue_seconds: F32 = 36
 

@@ -1,7 +1,5 @@
 // What's in front of the silk: the curtains, the valance, the footlights and the edge of the stage.
-import shading {
-  Rgb, Rgba, Vec2, abs, black, cos, exp, fract, noise, rgb, saturate, sin, smoothstep, vec2,
-}
+import shading { Rgb, Rgba, Vec2, abs, cos, exp, fract, rgb, saturate, sin, smoothstep, vec2 }
 import ./light { Light }
 
 const stage_edge: F32 = 34.5

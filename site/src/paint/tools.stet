@@ -1,6 +1,6 @@
 // The pins in the sheet, and the tool in the designer's hand.
 import graphics { RenderPass }
-import shading { Rgb, Vec2, abs, direction, rgb, sin, smoothstep, vec2 }
+import shading { Vec2, abs, direction, rgb, sin, smoothstep, vec2 }
 import ../sea { Snapshot }
 import ./cutout { Brush, Cutout, Wire, disc, ring, rod }
 import ./light { Light }

@@ -1,6 +1,6 @@
 // The wind. Beneath the sheet it's a cushion with a swell that rolls along it, and above it's a
 // breeze full of eddies.
-import shading { Vec2, Vec3, cos, mix, noise, sin, smoothstep, vec2, vec3 }
+import shading { Vec2, Vec3, mix, noise, sin, smoothstep, vec2, vec3 }
 import ./field { Field }
 import ./space
 

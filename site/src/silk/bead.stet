@@ -12,17 +12,23 @@ pub const link_length: F32 = 0.88
 const stiffness: F32 = 0.7
 const viscosity: F32 = 0.06
 
-// `velocity` is how far it moves in a tick, and `push` is what the wind adds to that at each tick.
-// `bareness` is 0 in woven cloth, and 1 in a fringe or a loose thread. `exposure` rises to 1
-// further out along a loose thread, where it catches the full wind. `outward` is 1 if its thread
-// runs away from the cloth there, and -1 if it runs toward it.
 pub data Bead {
   at: Vec3,
+
+  // How far it moves in a tick, and what the wind adds to that at each tick.
   velocity: Vec3 = Vec3.zero(),
   push: Vec3 = Vec3.zero(),
+
+  // This is 0 in woven cloth, and 1 in a fringe or a loose thread.
   bareness: F32 = 0,
+
+  // This rises to 1 further out along a loose thread, where it catches the full wind.
   exposure: F32 = 0,
+
+  // This is 1 where its thread runs away from the cloth, and -1 where it runs toward it.
   outward: F32 = 0,
+
+  // In a pucker, this runs from -1 in a pleat's fold to 1 on its ridge.
   pleat: F32 = 0,
 }
 

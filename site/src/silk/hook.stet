@@ -28,14 +28,8 @@ pub fn draw_out(edit cloth: Cloth, start: Vec2, to: Vec2) {
   lead = to - space.in_picture(cloth.beads[link].at)
   is_spent = greatest_strain(cloth, first, last) > 0.85
   velocity = space.along_picture(lead).normalize_or_zero() * min(lead.length() * 0.03, top_speed)
-  var snag = Snag {
-    link,
-    first,
-    last,
-    velocity,
-    force: if is_spent and lead.length() > 18 { yank } else { tug },
-  }
-
+  force = if is_spent and lead.length() > 18 { yank } else { tug }
+  var snag = Snag { link, first, last, velocity, force }
   if not is_spent {
     feed_loop(edit cloth, edit snag, saturate(lead.length() * 0.3 - 0.3) * 0.16)
   }

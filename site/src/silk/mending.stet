@@ -1,7 +1,7 @@
 // Mending weaves the same links into a whole sheet again. The new sheet is there from the start,
 // and each link is drawn gliding to its place in it, from left to right.
 import shading { smoothstep }
-import ../rules/loom { LinkId, link_count }
+import ../rules/loom { link_count }
 import ./air { Air }
 import ./bead { step_seconds }
 import ./cloth { Cloth }
