@@ -275,3 +275,17 @@ test "on a phone, the silk shows and the controls fit below it" {
   footer = tab.bounding_box(css("footer"))
   expect footer.y > 500 and not tab.overflows_horizontally(css("footer"))
 }
+
+test "the fan and the shears show under the pointer, until it leaves the stage" {
+  set_time_limit(5m)
+  tab = open_stage()
+  for tool in ["Gust", "Shears"] {
+    tab.click(tool)
+    watch(tab, 0ms)
+    expect colors_in(tab, 570.0, 285.0, 45.0, 35.0).count(is_warm) == 0
+
+    tab.point_at(css("canvas"), 600.0, 300.0)
+    watch(tab, 0ms)
+    expect colors_in(tab, 570.0, 285.0, 45.0, 35.0).count(is_warm) > 2
+  }
+}
