@@ -201,8 +201,13 @@ test "a tear has a fringe, and its loose threads are seen in the sky" {
   tab.hover("Mend")
   watch(tab, 10s)
   expect threads_across(tab, 280.0, 262.0) > 8
-  expect threads_across(tab, 280.0, 115.0) > 1
-  expect not figures_of(tab).contains("+ 0 flying") and figures_of(tab).contains("= 24,000 links")
+
+  // The glints alone, without their threads, would come to about four.
+  expect [100.0, 115.0, 130.0].map(y => threads_across(tab, 280.0, y)).sum() > 6
+
+  numbers = figures_of(tab).replace(",", "").split(' ').list().filter_map(word => word.to_int())
+  [in_sheet, flying, total, _] = numbers else panic("the page shows four figures")
+  expect flying > 500 and in_sheet + flying == 24_000 and total == 24_000
 }
 
 test "the rehearsal plays until the silk is touched, and can be started again" {
