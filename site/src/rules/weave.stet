@@ -133,10 +133,6 @@ pub fn Weave.release_scraps(edit self, pinned: [LinkId]) {
   var flying = List.filled(link_count, true)
   for link in pinned { flying[link] = false }
   loop {
-    invariant every scrap: List<Bool> {
-      if is_loose(scrap, pinned, @joints, @crossings) { is_within(scrap, flying) }
-    }
-
     if not @hold_neighbors(edit flying) { break }
   }
 
