@@ -18,7 +18,15 @@ pub type LinkId = Int where 0 <= it < link_count
 
 pub type Grain = warp | weft
 
-pub fn crossing_at(column: Column, row: Row) -> CrossingId { row * columns + column }
+pub fn crossing_at(column: Column, row: Row) -> CrossingId {
+  claim warp_through(result) == row and weft_through(result) == rows + column
+
+  row * columns + column
+}
+
+// The two threads that were woven through a crossing.
+pub spec fn warp_through(id: Int) -> Int { id / columns }
+pub spec fn weft_through(id: Int) -> Int { rows + id % columns }
 
 pub fn link_at(grain: Grain, column: Column, row: Row) -> LinkId {
   claim grain_of(result) == grain and column_of(result) == column and row_of(result) == row
@@ -43,7 +51,18 @@ pub fn row_of(link: LinkId) -> Row {
   if link < crossing_count { link / columns } else { (link - crossing_count) % rows }
 }
 
+// There are 75 warps of 160 links each, and then 160 wefts of 75.
+pub spec fn length_of(thread: Int) -> Int {
+  if thread < 75 { 160 } else { 75 }
+}
+
+pub spec fn first_link_of(thread: Int) -> Int { min(thread, 75) * 160 + max(thread - 75, 0) * 75 }
+
 pub fn thread_of(link: LinkId) -> ThreadId {
+  claim every thread in 0..thread_count {
+    (thread == result) == (0 <= link - first_link_of(thread) < length_of(thread))
+  }
+
   if link < crossing_count { row_of(link) } else { rows + column_of(link) }
 }
 

@@ -25,6 +25,15 @@ pub type Weave {
   claim @strengths.size == thread_count and @crossings.size == crossing_count
   // No link is ever made or lost.
   claim @joints.size == link_count and @joints[link_count - 1] == :thread_end
+  // Each thread ends where it was woven to, so none gains a link from another.
+  claim every link in 0..link_count {
+    (@joints[link] == :thread_end) == loom.is_last_of_thread(link)
+  }
+  // However far a crossing slides, it stays on its own warp and its own weft.
+  claim every id in 0..crossing_count {
+    thread_of(@crossings[id].warp) == loom.warp_through(id)
+      and thread_of(@crossings[id].weft) == loom.weft_through(id)
+  }
   // No thread has ever snapped at or below its own strength.
   claim every link in 0..link_count {
     if @joints[link] is :snapped(tension) { tension > @strengths[thread_of(link)] }
@@ -44,8 +53,34 @@ spec fn stands_apart(marks: [Bool], joints: [Joint], crossings: [Crossing]) -> B
     })
 }
 
+// In any weave at all, a thread's end comes after its full length of links, and no sooner.
+pub proof fn keeps_its_length(weave: Weave, thread: loom.ThreadId) {
+  claim every along in 0..loom.length_of(thread) {
+    (weave.joints[loom.first_link_of(thread) + along] == :thread_end)
+      == (along == loom.length_of(thread) - 1)
+  }
+}
+
+// Whether nothing is cut, snapped, untied or flying.
+pub spec fn Weave.is_whole(self) -> Bool {
+  (every joint in @joints { joint is :whole | :thread_end })
+    and (every crossing in @crossings { crossing.is_tied })
+    and (every flies in @is_flying { not flies })
+}
+
 pub fn Weave.new(take strengths: List<Tension>) -> Weave {
   require strengths.size == thread_count
+  claim result.is_whole() and result.strengths == old strengths
+
+  // No crossing has slid yet.
+  claim every column in 0..loom.columns {
+    every row in 0..loom.rows {
+      result.crossings[loom.crossing_at(column, row)] == Crossing {
+        warp: loom.link_at(:warp, column, row),
+        weft: loom.link_at(:weft, column, row),
+      }
+    }
+  }
 
   joints = List.filled_by(link_count, link => fresh_joint(link))
   crossings = List.filled_by(crossing_count, id => fresh_crossing(id))
@@ -65,6 +100,11 @@ pub type Way = back | forward
 
 // The link that's joined to this one, or none at a loose end.
 pub fn Weave.neighbor(self, link: LinkId, way: Way) -> LinkId? {
+  spec beside = if way == :forward { link + 1 } else { link - 1 }
+
+  claim (result is not none) == (beside >= 0 and @joints[min(link, beside)] == :whole)
+  claim if result is some(next) { next == beside and thread_of(next) == thread_of(link) }
+
   match way {
     :forward if @joints[link] == :whole => link + 1
     :back if link > 0 and @joints[link - 1] == :whole => link - 1
