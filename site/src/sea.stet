@@ -3,10 +3,11 @@
 import shading { Vec2 }
 import ./hand { Hand }
 import ./rules/census { Census }
+import ./rules/weave { Weave }
 import ./ship { Ship }
 import ./silk/air { Air }
 import ./silk/bead { step_seconds }
-import ./silk/cloth { Cloth }
+import ./silk/cloth { Cloth, spun_strengths }
 import ./silk/hook
 import ./silk/mending { Mending }
 import ./silk/pins { Pinning }
@@ -26,6 +27,9 @@ pub unique type Sea {
   mending: Mending? = none,
   time: F64 = 0.0,
 }
+  // A thread is always as strong as it was spun, before, during and after a mending.
+  claim @cloth.weave.strengths == spun_strengths
+  claim if @mending is some(repair) { repair.torn.weave.strengths == spun_strengths }
 
 // The wind has been blowing for a moment already, so that the first picture has waves.
 export fn new_sea(wind: F32) -> Sea {
@@ -36,6 +40,17 @@ export fn new_sea(wind: F32) -> Sea {
 
 // Moves everything on by a sixtieth of a second. `wind` runs from 0 for a calm to 1 for a gale.
 export fn Sea.step(edit self, wind: F32, hand: Hand?) {
+  claim @cloth.hangs_from_its_pins() and @cloth.weave.is_worn_from(old @cloth.weave)
+
+  // The same goes for the torn sheet that's still on stage during a mending.
+  claim if @mending is some(repair) {
+    repair.torn.hangs_from_its_pins()
+      and old @mending is some(earlier)
+      and repair.torn.weave.is_worn_from(earlier.torn.weave)
+  }
+
+  claim never uses Weave.cut except [shears.snip]
+
   if hand is some(held) and held.is_pressed and @mending is none {
     if @gesture is none { @begin_gesture(held) }
     @continue_gesture(held)
@@ -56,6 +71,14 @@ export fn Sea.step(edit self, wind: F32, hand: Hand?) {
 }
 
 export fn Sea.mend(edit self) {
+  claim if old @mending is none {
+    @cloth.weave.is_whole()
+      and @mending is some(repair)
+      and repair.torn.weave.is_worn_from(old @cloth.weave)
+  } else {
+    identical(self, old self)
+  }
+
   if @mending is not none { return }
   @end_gesture()
   @mending = Mending(replace(edit @cloth, Cloth()))
@@ -117,5 +140,11 @@ export fn Sea.snapshot(self) -> Snapshot {
 }
 
 export fn Sea.census(self) -> Census {
+  // A torn sheet is counted until its mending is over.
+  spec counted = if @mending is some(repair) { repair.torn.weave } else { @cloth.weave }
+
+  claim result.in_sheet + result.flying == 24_000
+  claim result.flying == counted.is_flying.count(flies => flies)
+
   if @mending is some(repair) { Census.of(repair.torn.weave) } else { Census.of(@cloth.weave) }
 }

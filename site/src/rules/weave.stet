@@ -68,6 +68,23 @@ pub spec fn Weave.is_whole(self) -> Bool {
     and (every flies in @is_flying { not flies })
 }
 
+// Whether this is an earlier weave after some wear, or none: its strengths are as they were, no
+// parted joint has closed, and no undone crossing has been tied again.
+pub spec fn Weave.is_worn_from(self, earlier: Weave) -> Bool {
+  @strengths == earlier.strengths
+    and (every link in 0..link_count {
+      earlier.joints[link] == :whole or @joints[link] == earlier.joints[link]
+    })
+    and (every id in 0..crossing_count {
+      earlier.crossings[id].is_tied or not @crossings[id].is_tied
+    })
+}
+
+// The same, where nothing but its crossings has changed.
+pub spec fn Weave.has_only_slid_from(self, earlier: Weave) -> Bool {
+  @is_worn_from(earlier) and @joints == earlier.joints and @is_flying == earlier.is_flying
+}
+
 pub fn Weave.new(take strengths: List<Tension>) -> Weave {
   require strengths.size == thread_count
   claim result.is_whole() and result.strengths == old strengths
@@ -177,6 +194,15 @@ pub fn Weave.release_scraps(edit self, pinned: [LinkId]) {
   }
 
   @is_flying = flying
+}
+
+// Whether the links that fly are just those that hang from none of these. A Weave's own claim has
+// the rest: whatever is joined or tied to a link that doesn't fly can't fly either.
+pub spec fn Weave.hangs_from(self, pinned: [LinkId]) -> Bool {
+  (every link in pinned { not @is_flying[link] })
+    and (every scrap: List<Bool> {
+      if is_loose(scrap, pinned, @joints, @crossings) { is_within(scrap, @is_flying) }
+    })
 }
 
 spec fn is_loose(scrap: [Bool], pinned: [LinkId], joints: [Joint], crossings: [Crossing]) -> Bool {

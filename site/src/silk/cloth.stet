@@ -20,6 +20,9 @@ const cushion_lift: F32 = 240
 const spreading: F32 = 1
 const drag: F32 = 5
 
+pub const spun_strengths: List<Tension> =
+  List.filled_by(loom.thread_count, thread => strength_of(thread))
+
 pub data Cloth {
   weave: Weave,
   beads: List<Bead>,
@@ -28,9 +31,15 @@ pub data Cloth {
   snag: Snag? = none,
 }
 
+pub spec fn Cloth.hangs_from_its_pins(self) -> Bool {
+  @weave.hangs_from(@pins.map(pin => pin.link))
+}
+
 pub fn Cloth.new() -> Cloth {
+  claim result.weave.is_whole() and result.weave.strengths == spun_strengths
+
   Cloth {
-    weave: Weave(List.filled_by(loom.thread_count, thread => strength_of(thread))),
+    weave: Weave(spun_strengths),
     beads: List.filled_by(link_count, link => Bead { at: space.home_of(link) }),
     slips: List.filled(loom.crossing_count, Slip {}),
     pins: pins.at_corners(),
@@ -48,6 +57,14 @@ fn strength_of(thread: ThreadId) -> Tension {
 pub fn Cloth.step(edit self, air: Air) {
   // The wind and the pins can only part a thread by pulling on it.
   claim Weave.cut never called
+  claim @weave.is_worn_from(old @weave)
+
+  // Just those links fly that hang from none of the pins, and no pin comes out by itself.
+  claim @hangs_from_its_pins()
+  claim @pins.map(pin => pin.link) == (old @pins).map(pin => pin.link)
+
+  // The wind never carries off a link that's still part of the sheet.
+  claim before spray.carry(link, _, _) { (old @weave).is_flying[link] }
 
   for link in 0..link_count {
     @beads[link].push = @wind_on(link, air) * (tick_seconds * tick_seconds)

@@ -36,6 +36,8 @@ fn way_of(slip: F32) -> Way {
 }
 
 pub fn hold_all(edit cloth: Cloth) {
+  claim cloth.weave.has_only_slid_from(old cloth.weave)
+
   for id in 0..crossing_count {
     if cloth.weave.crossings[id].is_tied and not hold_simply(edit cloth, id) {
       hold(edit cloth, id)
@@ -55,6 +57,8 @@ inline fn hold_simply(edit cloth: Cloth, id: CrossingId) -> Bool {
 }
 
 fn hold(edit cloth: Cloth, id: CrossingId) {
+  claim cloth.weave.has_only_slid_from(old cloth.weave)
+
   (crossing, slip) = (cloth.weave.crossings[id], cloth.slips[id])
   warp = Contact(cloth.weave, crossing.warp, slip.warp)
   weft = Contact(cloth.weave, crossing.weft, slip.weft)

@@ -13,6 +13,8 @@ const quickest_creep: F32 = 4
 const open_air: F32 = 12
 
 pub fn step(edit cloth: Cloth, air: Air) {
+  claim cloth.weave.has_only_slid_from(old cloth.weave)
+
   creep = creep_toward_loose_ends(cloth.weave, mix(3.2, 5.6, air.strength))
   for id in 0..crossing_count {
     crossing = cloth.weave.crossings[id]

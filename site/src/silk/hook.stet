@@ -21,6 +21,7 @@ pub data Snag { link: LinkId, first: LinkId, last: LinkId, velocity: Vec3, force
 // the hook hangs back until the hand is far enough ahead to yank it.
 pub fn draw_out(edit cloth: Cloth, start: Vec2, to: Vec2) {
   claim Weave.cut never called
+  claim cloth.weave.has_only_slid_from(old cloth.weave)
 
   link = cloth.snag?.link else catch_thread(cloth, start, to) else return
   (first, last) =

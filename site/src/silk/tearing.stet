@@ -7,6 +7,8 @@ import ./cloth { Cloth }
 // Only the most overloaded joint gives way in each step. Its load then falls on the thread beside
 // it, so a tear runs along the grain one thread at a time, where it would otherwise shatter.
 pub fn snap_weakest(edit cloth: Cloth) {
+  claim cloth.weave.is_worn_from(old cloth.weave)
+
   var weakest: LinkId = 0, most_urgent: Tension = 0
   for link in 0..link_count - 1 {
     overload = tension_after(cloth, link) - cloth.weave.strengths[loom.thread_of(link)]
