@@ -3,6 +3,7 @@
 import shading { Vec2 }
 import ./hand { Hand }
 import ./rules/census { Census }
+import ./rules/loom { link_count }
 import ./rules/weave { Weave }
 import ./ship { Ship }
 import ./silk/air { Air }
@@ -14,6 +15,7 @@ import ./silk/pins { Pinning }
 import ./silk/pose
 import ./silk/shears { Shears }
 import ./silk/space { in_picture }
+import ./silk/tearing
 
 // What the hand has been doing since it was pressed.
 type Gesture = blowing(last_at: Vec2) | hooking(start: Vec2) | cutting(Shears) | pinning(Pinning)
@@ -41,24 +43,19 @@ export fn new_sea(wind: F32) -> Sea {
 // Moves everything on by a sixtieth of a second. `wind` runs from 0 for a calm to 1 for a gale.
 export fn Sea.step(edit self, wind: F32, hand: Hand?) {
   claim @cloth.hangs_from_its_pins() and @cloth.weave.is_worn_from(old @cloth.weave)
+  claim tearing.snapped_fairly(@cloth, old @cloth.weave)
 
   // The same goes for the torn sheet that's still on stage during a mending.
   claim if @mending is some(repair) {
     repair.torn.hangs_from_its_pins()
       and old @mending is some(earlier)
       and repair.torn.weave.is_worn_from(earlier.torn.weave)
+      and tearing.snapped_fairly(repair.torn, earlier.torn.weave)
   }
 
   claim never uses Weave.cut except [shears.snip]
 
-  if hand is some(held) and held.is_pressed and @mending is none {
-    if @gesture is none { @begin_gesture(held) }
-    @continue_gesture(held)
-  } else {
-    @end_gesture()
-  }
-
-  @hand = hand
+  @follow(hand)
   @time += step_seconds
   @air.step(step_seconds, wind)
   for pin in @cloth.pins { @air.flatten(pin.at) }
@@ -71,6 +68,7 @@ export fn Sea.step(edit self, wind: F32, hand: Hand?) {
 }
 
 export fn Sea.mend(edit self) {
+  claim Weave.pull never called
   claim if old @mending is none {
     @cloth.weave.is_whole()
       and @mending is some(repair)
@@ -82,6 +80,24 @@ export fn Sea.mend(edit self) {
   if @mending is not none { return }
   @end_gesture()
   @mending = Mending(replace(edit @cloth, Cloth()))
+}
+
+fn Sea.follow(edit self, hand: Hand?) {
+  claim @cloth.weave.is_worn_from(old @cloth.weave) and identical(@mending, old @mending)
+
+  // No tool snaps a thread, except by stretching it as the cloth moves.
+  claim every link in 0..link_count {
+    if (old @cloth.weave.joints)[link] == :whole { @cloth.weave.joints[link] is :whole | :cut }
+  }
+
+  if hand is some(held) and held.is_pressed and @mending is none {
+    if @gesture is none { @begin_gesture(held) }
+    @continue_gesture(held)
+  } else {
+    @end_gesture()
+  }
+
+  @hand = hand
 }
 
 fn Sea.begin_gesture(edit self, hand: Hand) {

@@ -23,6 +23,8 @@ pub type Weave {
   pub readonly is_flying: List<Bool>,
 }
   claim @strengths.size == thread_count and @crossings.size == crossing_count
+  // A thread can bear some pull, so a slack one can't snap.
+  claim every strength in @strengths { strength > 0 }
   // No link is ever made or lost.
   claim @joints.size == link_count and @joints[link_count - 1] == :thread_end
   // Each thread ends where it was woven to, so none gains a link from another.
@@ -86,7 +88,7 @@ pub spec fn Weave.has_only_slid_from(self, earlier: Weave) -> Bool {
 }
 
 pub fn Weave.new(take strengths: List<Tension>) -> Weave {
-  require strengths.size == thread_count
+  require strengths.size == thread_count and strengths.all(strength => strength > 0)
   claim result.is_whole() and result.strengths == old strengths
 
   // No crossing has slid yet.

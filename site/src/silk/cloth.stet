@@ -57,6 +57,7 @@ fn strength_of(thread: ThreadId) -> Tension {
 pub fn Cloth.step(edit self, air: Air) {
   // The wind and the pins can only part a thread by pulling on it.
   claim Weave.cut never called
+  claim tearing.snapped_fairly(self, old @weave)
   claim @weave.is_worn_from(old @weave)
 
   // Just those links fly that hang from none of the pins, and no pin comes out by itself.

@@ -1,13 +1,31 @@
 // Measures the tension in the threads, and asks the weave whether they bear it.
 import ../rules/loom { LinkId, link_count }
-import ../rules/weave { Tension }
+import ../rules/weave { Tension, Weave }
 import ./bead { link_length }
 import ./cloth { Cloth }
+
+// Whether a link and the next lie further apart than their thread can bear. A link is 0.88 long,
+// and a strength is a stretch in thousandths.
+spec fn is_overstretched(cloth: Cloth, link: LinkId) -> Bool {
+  if link + 1 >= cloth.beads.size { return false }
+  distance = (cloth.beads[link + 1].at - cloth.beads[link].at).length()
+  (distance - 0.88) * 1000 > F32(cloth.weave.strengths[loom.thread_of(link)])
+}
+
+// Whether each joint that has snapped since an earlier weave is really overstretched now.
+pub spec fn snapped_fairly(cloth: Cloth, earlier: Weave) -> Bool {
+  every link in 0..link_count - 1 {
+    if earlier.joints[link] == :whole and cloth.weave.joints[link] is :snapped(_) {
+      is_overstretched(cloth, link)
+    }
+  }
+}
 
 // Only the most overloaded joint gives way in each step. Its load then falls on the thread beside
 // it, so a tear runs along the grain one thread at a time, where it would otherwise shatter.
 pub fn snap_weakest(edit cloth: Cloth) {
   claim cloth.weave.is_worn_from(old cloth.weave)
+  claim snapped_fairly(cloth, old cloth.weave)
 
   var weakest: LinkId = 0, most_urgent: Tension = 0
   for link in 0..link_count - 1 {
@@ -25,6 +43,8 @@ pub fn snap_weakest(edit cloth: Cloth) {
 }
 
 pub inline fn tension_after(cloth: Cloth, link: LinkId) -> Tension {
+  claim if result > cloth.weave.strengths[loom.thread_of(link)] { is_overstretched(cloth, link) }
+
   if cloth.weave.joints[link] is not :whole { return 0 }
   stretch = (cloth.beads[link + 1].at - cloth.beads[link].at).length() - link_length
   i32((stretch * 1000).to_int_clamped(0, 1_000_000))
