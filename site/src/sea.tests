@@ -1,23 +1,40 @@
 import random
 import shading { vec2 }
 import ./hand { Tool }
+import ./referee
 import ./rules/loom { Grain, LinkId, link_count }
 import ./silk/bead { link_length }
 import ./silk/pucker
 
+// The referee judges each step that these helpers take, and the figures that the page would show.
+fn Sea.judged_step(edit self, wind: F32, hand: Hand?) {
+  (before, torn_before) = (@cloth.weave, @mending?.torn.weave)
+  @step(wind, hand)
+  var figures = referee.judge(before, @cloth)
+  if @mending is some(repair) {
+    figures = referee.judge(torn_before else panic("a step began a mending"), repair.torn)
+  }
+
+  expect @census() == figures
+}
+
 fn Sea.blow(edit self, steps: Int) {
-  for _ in 0..steps { @step(@air.strength, none) }
+  for _ in 0..steps { @judged_step(@air.strength, none) }
 }
 
 fn Sea.tap(edit self, tool: Tool, at: Vec2) {
-  @step(@air.strength, Hand { tool, at, is_pressed: true })
+  @judged_step(@air.strength, Hand { tool, at, is_pressed: true })
   @blow(1)
 }
 
 // The hand is still pressed at the end.
 fn Sea.drag(edit self, tool: Tool, from: Vec2, to: Vec2, steps: Int = 30) {
   for step in 0..=steps {
-    @step(@air.strength, Hand { tool, at: from.mix(to, F32(step) / F32(steps)), is_pressed: true })
+    @judged_step(@air.strength, Hand {
+      tool,
+      at: from.mix(to, F32(step) / F32(steps)),
+      is_pressed: true,
+    })
   }
 }
 
@@ -104,7 +121,7 @@ test "a patch that's cut all round flies off, still woven and spread out" {
   var sea = new_sea(0)
   for step in 0..=26 {
     at = shading.direction(F32(step) * 0.26) * vec2(14, 10)
-    sea.step(0, Hand { tool: :shears, at, is_pressed: true })
+    sea.judged_step(0, Hand { tool: :shears, at, is_pressed: true })
   }
 
   sea.blow(240)
