@@ -183,6 +183,7 @@ test "a sideways pull catches a weft, and snaps it if it goes too far" {
 }
 
 const front_right = loom.link_at(:warp, 159, 74)
+const corners = [vec2(79, 25), vec2(-79, 25), vec2(79, -25), vec2(-79, -25)]
 
 test "a corner follows its pin, and takes the hem with it" {
   var sea = new_sea(0.3)
@@ -267,6 +268,33 @@ test "each thread that snaps in a tear was really stretched beyond its own stren
   }
 
   expect seen.size > 120
+}
+
+// In the next three tests, the referee measures each joint as it snaps.
+fn Sea.snaps(self) -> Int { @snapped(:warp).size + @snapped(:weft).size }
+
+test "a yank of the hook snaps a warp or a weft by stretching it" {
+  var sea = new_sea(0.3)
+  (grain, to) = each((Grain.warp, vec2(10, -55)), (Grain.weft, vec2(55, 0)))
+  sea.drag(:hook, vec2(10, 0), to, steps: 180)
+  expect not sea.snapped(grain).is_empty()
+}
+
+test "a dragged pin snaps threads by stretching them, from a corner or from the middle" {
+  var sea = new_sea(0.3)
+  (from, to) = each((vec2(79, -25), vec2(86, -56)), (vec2(0, 0), vec2(60, 0)))
+  sea.drag(:pin, from, to, steps: 120)
+  expect sea.snaps() > 0
+}
+
+test "a thread in a flying scrap snaps when it's stretched, and not before" {
+  var sea = new_sea(1)
+  for corner in corners { sea.tap(:pin, corner) }
+  sea.blow(60)
+  expect sea.snaps() == 0 and sea.census().flying == 24_000
+
+  sea.drag(:hook, sea.seen_at(loom.link_at(:warp, 80, 37)), vec2(90, 20), steps: 120)
+  expect sea.snaps() > 0 and sea.census().flying == 24_000
 }
 
 fn anywhere(edit dice: random.Rng) -> Vec2 {
