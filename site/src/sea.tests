@@ -301,6 +301,14 @@ fn anywhere(edit dice: random.Rng) -> Vec2 {
   vec2(F32(dice.float()) * 200 - 100, F32(dice.float()) * 100 - 60)
 }
 
+fn Sea.expect_it_holds_together(self) {
+  expect links_where(link => not (@seen_at(link).length() < 200)).is_empty()
+  expect @cloth.weave.crossings.all(crossing => {
+    not crossing.is_tied
+      or (@cloth.beads[crossing.warp].at - @cloth.beads[crossing.weft].at).length() < 4
+  })
+}
+
 test "wild play never flings a link far from the stage, or pulls a tied crossing apart" {
   set_time_limit(5m)
   var dice = random.new(each(1, 2, 3, 4)), sea = new_sea(1)
@@ -309,12 +317,62 @@ test "wild play never flings a link far from the stage, or pulls a tied crossing
     from = if dice.below(4) == 0 { sea.seen_at(front_right) } else { anywhere(edit dice) }
     sea.drag(tool, from, anywhere(edit dice), steps: 1 + dice.below(50))
     sea.blow(5)
-    expect links_where(link => not (sea.seen_at(link).length() < 200)).is_empty()
-    expect sea.cloth.weave.crossings.all(crossing => {
-      not crossing.is_tied
-        or (sea.cloth.beads[crossing.warp].at - sea.cloth.beads[crossing.weft].at).length() < 4
-    })
+    sea.expect_it_holds_together()
   }
 
   expect sea.census().pieces > 400
+}
+
+// One stroke of any tool, in any wind. Mend may be pressed at any moment of it, and the hand may
+// jump to the next stroke without letting go.
+fn Sea.play_wildly(edit self, edit dice: random.Rng, mends: Bool) {
+  (tool, wind) = (Tool.all[dice.below(Tool.all.size)], F32(dice.below(5)) / 4)
+  from = match dice.below(3) {
+    0 => anywhere(edit dice)
+    1 => corners[dice.below(corners.size)]
+    else => @seen_at(dice.below(link_count))
+  }
+
+  (to, steps) = (anywhere(edit dice), if dice.below(4) == 0 { 1 } else { 2 + dice.below(60) })
+  mending_step = dice.below(steps)
+  for step in 0..steps {
+    @judged_step(wind, Hand { tool, at: from.mix(to, F32(step) / F32(steps)), is_pressed: true })
+    if mends and step == mending_step { @mend() }
+  }
+
+  for _ in 0..dice.below(4) * 5 { @judged_step(wind, none) }
+}
+
+test "the three rules hold through wild play, with mendings and a changing wind" {
+  set_time_limit(5m)
+  var dice = random.new(each(5, 6, 7)), sea = new_sea(0.6), figures = List<Census>()
+  for stroke in 0..45 {
+    // The second Mend comes while the first is still under way.
+    sea.play_wildly(edit dice, stroke is 14 | 16 | 37)
+    sea.expect_it_holds_together()
+    figures.push(sea.census())
+  }
+
+  expect figures.any(counts => counts.pieces > 400 and counts.flying > 0 and counts.in_sheet > 0)
+  expect (figures[15..].map(counts => counts.pieces).min() else 0) < figures[14].pieces
+}
+
+test "the wind follows its slider, and jumps between a calm and a gale don't tear whole silk" {
+  set_time_limit(120s)
+  var sea = new_sea(0)
+  for wind in [F32(1), 0, 1] {
+    for _ in 0..240 { sea.judged_step(wind, none) }
+    expect (sea.air.strength - wind).abs() < 0.03 and sea.census().pieces == 235
+  }
+}
+
+test "no tool harms the new sheet while it's being woven" {
+  var sea = new_sea(0.6)
+  tool = each(Tool.hook, Tool.shears, Tool.pin)
+  sea.drag(tool, vec2(0, 0), vec2(0, 0), steps: 1)
+  sea.mend()
+  sea.drag(tool, vec2(0, 0), vec2(60, -30), steps: 200)
+  sea.blow(15)
+  expect sea.mending is none and sea.cloth.pins.size == 4
+  expect sea.census() == Census { in_sheet: 24_000, flying: 0, pieces: 235 }
 }
