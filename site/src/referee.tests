@@ -56,8 +56,8 @@ fn held_pieces(cloth: Cloth, pieces: Pieces) -> List<Bool> {
   is_held
 }
 
-// A joint snaps only if it's stretched beyond its own thread's strength. And if any clearly is, just
-// one snaps.
+// A joint snaps only if it's stretched beyond its own thread's strength. And if any clearly is,
+// just one snaps.
 fn judge_snaps(before: Weave, cloth: Cloth) {
   expect cloth.weave.strengths == before.strengths
 

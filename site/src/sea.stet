@@ -143,6 +143,14 @@ pub data Snapshot {
 }
 
 export fn Sea.snapshot(self) -> Snapshot {
+  // Every link that's counted is sent to be drawn. Unless it's gliding home, that's where it lies.
+  claim result.packed_poses.size == 24_000 * pose.floats_per_pose
+  claim if @mending is none {
+    every link in 0..24_000 {
+      pose.is_packed_at(result.packed_poses, link, @cloth.beads[link].at)
+    }
+  }
+
   poses = if @mending is some(repair) { repair.poses(@cloth) } else { pose.of_links(@cloth) }
   Snapshot {
     time: F32(@time),

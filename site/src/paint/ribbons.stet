@@ -111,6 +111,16 @@ fn link_in_turn(turn: LinkId) -> LinkId {
   loom.link_at(if is_warp_on_top == (turn % 2 == 1) { :warp } else { :weft }, column, row)
 }
 
+// Every link has a turn to be drawn, among the turns of its own row.
+pub proof fn has_a_turn(link: LinkId) {
+  spec first = loom.row_of(link) * links_per_row
+
+  claim any turn in first..first + links_per_row { link_in_turn(turn) == link }
+
+  spec lower = first + 2 * loom.column_of(link)
+  prove link_in_turn(lower) == link or link_in_turn(lower + 1) == link
+}
+
 // A ribbon meets the next one halfway, or tapers off at a loose end.
 fn end_of(ribbons: [Ribbon], link: LinkId, is_forward: Bool) -> Section {
   ribbon = ribbons[link]

@@ -26,6 +26,15 @@ pub fn camera(width: F64, height: F64) -> Camera2d {
 }
 
 pub fn draw(canvas: HTMLCanvasElement, snapshot: Snapshot) {
+  // Each link's turn comes, whether it lies in its row or in front of the sheet.
+  claim every turn in 0..24_000 {
+    every layer: Bool {
+      any ribbons.draw(_, _, first, count, in_front, _) returned _ {
+        in_front == layer and first <= turn < first + count
+      }
+    }
+  }
+
   var frame = Frame.new(canvas)
   window = camera(F64(frame.width), F64(frame.height))
   lighting = Light(snapshot.time, snapshot.wind, window.size.y / F32(frame.height))

@@ -17,6 +17,12 @@ pub data Pose {
 }
 
 pub fn of_links(cloth: Cloth) -> List<Pose> {
+  claim result.size == link_count
+  claim every link in 0..link_count {
+    identical(result[link].at, cloth.beads[link].at)
+      and result[link].is_joined == (cloth.weave.joints[link] == :whole)
+  }
+
   var poses = List.filled_by(link_count, link => Pose {
     at: cloth.beads[link].at,
     partner: link,
@@ -46,10 +52,22 @@ fn is_in_front(cloth: Cloth, link: LinkId) -> Bool {
   cloth.weave.is_flying[link] or bead.exposure > 0 or is_on_hook or is_drawn_weft
 }
 
-const floats_per_pose = 9
+pub const floats_per_pose = 9
+
+// Whether these floats put a link at this place.
+pub spec fn is_packed_at(floats: [F32], link: Int, at: Vec3) -> Bool {
+  start = link * floats_per_pose
+  0 <= start <= floats.size - floats_per_pose
+    and identical(floats[start], at.x)
+    and identical(floats[start + 1], at.y)
+    and identical(floats[start + 2], at.z)
+}
 
 // Plain numbers pass from Wasm to the GPU as one block, where each record would become an object.
 pub fn pack(poses: [Pose]) -> List<F32> {
+  claim result.size == poses.size * floats_per_pose
+  claim every link in 0..poses.size { is_packed_at(result, link, poses[link].at) }
+
   var floats = List<F32>()
   floats.reserve(poses.size * floats_per_pose)
   for pose in poses {
