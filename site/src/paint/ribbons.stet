@@ -77,6 +77,8 @@ fn draw(
   in_front: Bool,
   pixel_size: F32,
 ) {
+  claim RenderPass.draw(vertex_count: 6 * count, instance_count: 1) returned _
+
   camera = pass.camera
   pass.draw(
     :triangles,
@@ -84,17 +86,30 @@ fn draw(
     1,
     :alpha,
     (vertex, _) => {
-      link = link_in_turn(first + vertex / 6)
-      if ribbons.items()[link].is_in_front != in_front { return none }
-      corner = corner_of(vertex % 6)
-      end = end_of(ribbons.items(), link, corner.x > 0)
-
-      // The ribbon is given a margin in which its edge can fade.
-      across = corner.y * (1 + pixel_size * 0.6 / max(end.side.length(), 0.02))
-      (camera.project(end.at + end.side * across), Floss { across, color: end.color })
+      (at, floss) =
+        try vertex_of(ribbons.items(), first + vertex / 6, vertex % 6, in_front, pixel_size)
+      (camera.project(at), floss)
     },
     (pixel, floss, _) => floss.color_at(pixel),
   )
+}
+
+// Each turn has six vertices, which are none if its link is in the other layer.
+fn vertex_of(
+  ribbons: [Ribbon],
+  turn: LinkId,
+  vertex: Size,
+  in_front: Bool,
+  pixel_size: F32,
+) -> (Vec2, Floss)? {
+  link = link_in_turn(turn)
+  if ribbons[link].is_in_front != in_front { return none }
+  corner = corner_of(vertex)
+  end = end_of(ribbons, link, corner.x > 0)
+
+  // The ribbon is given a margin in which its edge can fade.
+  across = corner.y * (1 + pixel_size * 0.6 / max(end.side.length(), 0.02))
+  (end.at + end.side * across, Floss { across, color: end.color })
 }
 
 // The six corners of a ribbon's two triangles.

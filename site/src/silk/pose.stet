@@ -1,6 +1,7 @@
 // What the GPU is told about each link.
 import shading { Vec3, vec3 }
 import ../rules/loom { LinkId, link_count }
+import ./bead { link_length }
 import ./cloth { Cloth }
 import ./tearing
 
@@ -102,8 +103,13 @@ pub fn lay_of(floats: [F32], link: LinkId) -> Lay {
   Lay { along, across: if partner == link { flat } else { heading(floats, partner) } }
 }
 
+// A link that's parted at both ends has no neighbor to point it, so it lies as it was woven.
 fn heading(floats: [F32], link: LinkId) -> Vec3 {
   behind = if link > 0 and unpack(floats, link - 1).is_joined { link - 1 } else { link }
   ahead = if link < link_count - 1 and unpack(floats, link).is_joined { link + 1 } else { link }
+  if behind == ahead {
+    return (if loom.grain_of(link) == :warp { vec3(1, 0, 0) } else { vec3(0, 1, 0) }) * link_length
+  }
+
   (unpack(floats, ahead).at - unpack(floats, behind).at) / F32(max(ahead - behind, 1))
 }
