@@ -96,6 +96,16 @@ fn is_bright(seen: TestColor) -> Bool { seen.r > 220 and seen.g > 210 }
 
 fn is_warm(seen: TestColor) -> Bool { seen.r > 130 and seen.r > seen.b + 40 }
 
+// A thread is about three pixels wide, and the boards would show where one was left out.
+test "whole silk is drawn with no row or column missing" {
+  set_time_limit(5m)
+  tab = open_stage()
+  tab.type("Wind", "0")
+  watch(tab, 3s)
+  for y in 172..366 { expect color(tab, 600.0, F64(y)).b > 80 }
+  for x in 54..684 by 2 { expect color(tab, F64(x), 320.0).b > 80 }
+}
+
 test "the stage opens on a sunset, which a gale darkens" {
   set_time_limit(5m)
   tab = open_stage()
