@@ -172,6 +172,12 @@ fn roughness(tab: BrowserTab, y: F64) -> Int {
   List.filled_by(18, k => (greens[k] - 2 * greens[k + 1] + greens[k + 2]).abs()).sum()
 }
 
+// How far the blue rises and falls in all, along a row of the window.
+fn contrast(tab: BrowserTab, y: F64) -> Int {
+  blues = List.filled_by(40, k => color(tab, 500.0 + F64(k) * 4.0, y).b)
+  List.filled_by(39, k => (blues[k + 1] - blues[k]).abs()).sum()
+}
+
 test "the hook shows under the pointer, and pleats the silk far along its thread" {
   set_time_limit(5m)
   tab = open_stage()
@@ -185,6 +191,9 @@ test "the hook shows under the pointer, and pleats the silk far along its thread
   drag(tab, (250.0, 280.0), (250.0, 210.0))
   watch(tab, 2s)
   expect roughness(tab, 280.0) > 3 * smooth
+
+  // This is about 900. The pleats' shape alone, without their shading, would come to about 500.
+  expect contrast(tab, 275.0) > 700
 }
 
 test "night falls, and the moon and stars take the sun's place" {
