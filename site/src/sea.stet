@@ -53,7 +53,8 @@ export fn Sea.step(edit self, wind: F32, hand: Hand?) {
       and tearing.snapped_fairly(repair.torn, earlier.torn.weave)
   }
 
-  claim never uses Weave.cut except [shears.snip]
+  // Only the shears cut.
+  claim never uses Weave.cut except [Shears.move, Shears.put_down]
 
   @follow(hand)
   @time += step_seconds
