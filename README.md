@@ -18,18 +18,23 @@ It needs a browser that has WebGPU.
 
 A thread is a chain of links. A cut or a snap opens the joint between two links, and a crossing ties a lengthwise link to a crosswise one. The sheet is whatever hangs together with a pin.
 
-These are **proved**:
+These are **proved**, whatever the hand and the wind do. During a mending they hold of both the torn sheet and the new one.
 
-- **The length of thread never changes.** However it's cut or torn, the pieces in the sheet and the pieces that fly add up to 24,000 links. The page shows that count.
-- **A thread snaps only above its own strength.** When a joint is pulled, it snaps exactly if the tension is more than its thread's strength, and no other joint changes. Cutting, pulling and sliding never change a strength. Neither the cloth's motion nor the hook ever cuts a thread.
-- **A scrap flies only when no crossing ties it to the sheet.** Nothing that flies is ever joined or tied to anything that doesn't. When scraps are released, no pinned link flies, and every scrap that has no pin and no tie does.
-- **A crossing slides along its thread one link at a time,** and a slide undoes it only at a loose end.
+- **The length of thread never changes.** However it's cut or torn, each of the 75 warps keeps its 160 links, and each of the 160 wefts its 75. The figures that the page is given, for the sheet and for what flies, add up to 24,000.
+- **A thread snaps only above its own strength.** If a joint snaps in a step, its two links end that step further apart than their thread can bear. No strength ever changes, and only the shears cut.
+- **A scrap flies only when no crossing ties it to the sheet.** Nothing that flies is ever joined or tied to anything that doesn't. After each step, just those links fly that hang from none of the pins.
+- **No step undoes any damage.** A parted joint stays parted, and an undone crossing stays undone. Mend starts a sheet that's whole, with every crossing tied.
+- **A crossing stays on its own warp and weft.** It slides one link at a time, and a slide undoes it only at a loose end.
+- **Every link is sent to be drawn.** A frame's data has all 24,000, each where it lies unless it's gliding home in a mending. The frame asks the GPU for 24,000 turns, and each link has one of them.
+
+The proofs stop at the numbers that the page and the GPU are given. They trust the browser and the page's runtime, and don't rule out a panic. That a new weave is given 235 strengths, all above zero, is **checked at run time**, as is any index that isn't proved to be in range.
 
 These are **only tested**:
 
-- That the tension which snaps a thread is its real stretch, and that scraps are released, with the right pins, as the silk moves.
-- All motion: that a gale alone doesn't tear whole silk, that a cut runs straight and frays, that a hook puckers one line, that spray stays in sight, and what the pins, the ship, mending and the rehearsal do.
-- The picture and the page's text. Tests with a GPU look for the silk, a tear, its fringe, a pucker, flying threads and scraps, the tools, the ship and the scenery. None looks for the glints on the spray, the wires or the lighthouse's beam.
+- That an overstretched thread does snap, one in each step. A plain model in referee.tests checks that, the spec's three rules and the figures after each step of the sea's tests. Those include snaps from the hook, a dragged pin and a flying scrap, and wild play with mendings and a changing wind.
+- All motion: that a gale alone doesn't tear whole silk, that a cut runs straight and frays, that a hook puckers one line, that what flies rises and stays in sight, and what the shears, the pins, the ship, mending and the rehearsal do.
+- What the shaders make of a link. Run on the CPU, they give each of the 24,000 a ribbon with some area, once and in its place, in whole, torn and mending silk. On a GPU, a test finds no row or column missing from whole silk, but can't look for each link, since one may hide another.
+- The rest of the picture, and the page's text. Tests with a GPU look for a tear, its fringe, a pucker and its shading, flying threads and scraps, the tools, the ship and the scenery. None looks for the glints on the spray, the wires or the lighthouse's beam.
 
 ## Where it's stagecraft
 
