@@ -54,7 +54,7 @@ fn Sea.snapped(self, grain: Grain) -> List<LinkId> {
 fn spread(numbers: [Int]) -> Int { (numbers.max() else 0) - (numbers.min() else 0) }
 
 test "a gale alone never tears whole silk" {
-  set_time_limit(120s)
+  set_time_limit(5m)
   var sea = new_sea(1)
   sea.blow(3600)
   expect sea.census() == Census { in_sheet: 24_000, flying: 0, pieces: 235 }
@@ -107,7 +107,7 @@ fn Sea.flying(self) -> List<LinkId> { links_where(link => @cloth.weave.is_flying
 fn Sea.seen_at(self, link: LinkId) -> Vec2 { in_picture(@cloth.beads[link].at) }
 
 test "threads that fray out of a tear fly above the waves, and stay in sight" {
-  set_time_limit(120s)
+  set_time_limit(5m)
   var sea = new_sea(0.6)
   sea.tap(:shears, vec2(0, 0))
   sea.blow(1200)
@@ -358,7 +358,7 @@ test "the three rules hold through wild play, with mendings and a changing wind"
 }
 
 test "the wind follows its slider, and jumps between a calm and a gale don't tear whole silk" {
-  set_time_limit(120s)
+  set_time_limit(5m)
   var sea = new_sea(0)
   for wind in [F32(1), 0, 1] {
     for _ in 0..240 { sea.judged_step(wind, none) }

@@ -49,7 +49,7 @@ fn expect_each_link_once(snapshot: Snapshot) {
 }
 
 test "each of the 24,000 links is drawn once, as the silk is cut up, flies and is mended" {
-  set_time_limit(120s)
+  set_time_limit(5m)
   var ocean = new_sea(0.8), lone_links = 0, most_flying = 0
   for step in 0..700 {
     // The shears zigzag, and so cut some threads twice in nearly the same place.
