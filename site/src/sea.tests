@@ -131,6 +131,18 @@ test "a patch that's cut all round flies off, still woven and spread out" {
   expect sea.seen_at(middle + 6).x - sea.seen_at(middle - 6).x > 6
 }
 
+test "a patch that's cut round slowly flies off too" {
+  set_time_limit(5m)
+  var sea = new_sea(0.3)
+  for step in 0..=300 {
+    at = vec2(20, 0) + shading.direction(F32(step) / 300 * 7) * vec2(14, 10)
+    sea.judged_step(0.3, Hand { tool: :shears, at, is_pressed: true })
+  }
+
+  sea.blow(60)
+  expect sea.flying().count(link => sea.cloth.beads[link].bareness == 0) > 200
+}
+
 test "a gust lifts the silk under the hand, and not across the stage" {
   var blown = new_sea(0.3), still = new_sea(0.3)
   blown.drag(:gust, vec2(-40, 0), vec2(-40, 0), steps: 59)
