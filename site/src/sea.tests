@@ -388,3 +388,34 @@ test "no tool harms the new sheet while it's being woven" {
   expect sea.mending is none and sea.cloth.pins.size == 4
   expect sea.census() == Census { in_sheet: 24_000, flying: 0, pieces: 235 }
 }
+
+// The tools can be tried on this by `follow` alone, so that nothing tears or frays.
+fn flat_sea() -> Sea { Sea { cloth: Cloth(), air: Air(0) } }
+
+fn between(edit dice: random.Rng, low: F32, high: F32) -> F32 {
+  shading.mix(low, high, F32(dice.float()))
+}
+
+test "shears that cross the sheet cut every thread, at their blades, however both are moving" {
+  set_time_limit(5m)
+  var dice = random.new(each(0..10)), sea = flat_sea()
+  (grain, side, threads) = each((Grain.warp, vec2(0, 40), 75), (Grain.weft, vec2(95, 0), 160))
+  from = side * (if dice.below(2) == 0 { 1 } else { -1 }) + between(edit dice, -8, 8)
+  (steps, heave) = (3 + dice.below(20).pow(2), between(edit dice, 0, 2.5))
+  for step in 0..=steps {
+    for link, edit bead in sea.cloth.beads {
+      home = space.home_of(link)
+      wave = shading.sin(F32(step) * 0.06 + home.x * 0.1 + home.y * 0.2)
+      bead.at = home + shading.vec3(0.5, 0, 1) * (wave * heave)
+    }
+
+    (at, joints) = (from.mix(-from, F32(step) / F32(steps)), sea.cloth.weave.joints)
+    sea.follow(Hand { tool: :shears, at, is_pressed: true })
+    for link in links_where(link => sea.cloth.weave.joints[link] != joints[link]) {
+      expect (sea.seen_at(link) - at).length() < from.length() * 2 / F32(steps) + 4
+    }
+  }
+
+  cut = links_where(link => loom.grain_of(link) == grain and sea.cloth.weave.joints[link] == :cut)
+  expect Set.of(cut.map(loom.thread_of)).size == threads
+}
