@@ -105,7 +105,7 @@ fn Sea.begin_gesture(edit self, hand: Hand) {
   @gesture = match hand.tool {
     :gust => :blowing(hand.at)
     :hook => :hooking(hand.at)
-    :shears => :cutting(Shears(hand.at))
+    :shears => :cutting(Shears(@cloth, hand.at))
     :pin => :pinning(Pinning.begin(edit @cloth, hand.at) else return)
   }
 }

@@ -1,39 +1,53 @@
-// Shears, which follow a drag in short straight snips.
+// Shears, which nick the silk with a tap, and in a drag cut each thread that meets their blades.
 import shading { Vec2, vec2 }
 import ../rules/loom { link_count }
 import ./cloth { Cloth }
 import ./space { in_picture }
 
-const shortest_snip: F32 = 1.5
+const shortest_drag: F32 = 1.5
 
 // A tap cuts this far to each side, which is just enough to start a tear in a fresh wind.
 const nick = vec2(4, 0)
 
-pub type Shears { at: Vec2, has_snipped: Bool = false }
+// The silk moves as well as the hand, so `offsets` keeps where each link last lay from the blades.
+pub type Shears { start: Vec2, offsets: List<Vec2>, is_dragging: Bool = false }
 
-pub fn Shears.new(at: Vec2) -> Shears { Shears { at } }
+pub fn Shears.new(cloth: Cloth, start: Vec2) -> Shears {
+  Shears { start, offsets: offsets_from(cloth, start) }
+}
 
 pub fn Shears.move(edit self, edit cloth: Cloth, to: Vec2) {
-  if (to - @at).length() < shortest_snip { return }
-
-  // The silk has moved since the last snip, so the two overlap.
-  snip(edit cloth, @at - (to - @at).normalize_or_zero(), to)
-  (@at, @has_snipped) = (to, true)
+  if (to - @start).length() >= shortest_drag { @is_dragging = true }
+  offsets = offsets_from(cloth, if @is_dragging { to } else { @start })
+  if @is_dragging { snip(edit cloth, @offsets, offsets) }
+  @offsets = offsets
 }
 
 pub fn Shears.put_down(self, edit cloth: Cloth) {
-  if not @has_snipped { snip(edit cloth, @at - nick, @at + nick) }
+  if @is_dragging { return }
+  (before, after) = (offsets_from(cloth, @start - nick), offsets_from(cloth, @start + nick))
+  snip(edit cloth, before, after)
 }
 
-// Cuts every thread that's drawn across the line from one point of the picture to another.
-pub fn snip(edit cloth: Cloth, from: Vec2, to: Vec2) {
+fn offsets_from(cloth: Cloth, blades: Vec2) -> List<Vec2> {
+  cloth.beads.map(bead => in_picture(bead.at) - blades)
+}
+
+// Cuts every joint that has swept over the blades, as its links went from one offset to another.
+fn snip(edit cloth: Cloth, before: [Vec2], after: [Vec2]) {
   for link in 0..link_count - 1 {
-    (here, next) = (in_picture(cloth.beads[link].at), in_picture(cloth.beads[link + 1].at))
-    if separates(from, to, here, next) and separates(here, next, from, to) { cloth.weave.cut(link) }
+    if surrounds_blades(before[link], before[link + 1], after[link + 1], after[link]) {
+      cloth.weave.cut(link)
+    }
   }
 }
 
-// Whether two points are on opposite sides of a line.
-fn separates(from: Vec2, to: Vec2, one: Vec2, other: Vec2) -> Bool {
-  ((to - from).cross(one - from) > 0) != ((to - from).cross(other - from) > 0)
+// A point is inside a shape if an odd number of its sides pass to the right of it.
+fn surrounds_blades(a: Vec2, b: Vec2, c: Vec2, d: Vec2) -> Bool {
+  (passes_right(a, b) != passes_right(b, c)) != (passes_right(c, d) != passes_right(d, a))
+}
+
+fn passes_right(one: Vec2, other: Vec2) -> Bool {
+  (upper, lower) = if one.y < other.y { (one, other) } else { (other, one) }
+  upper.y <= 0 < lower.y and upper.cross(lower) > 0
 }
