@@ -280,6 +280,17 @@ test "a second finger doesn't drag the shears across the sheet" {
   expect figures_of(tab) != untouched
 }
 
+test "a touch that the browser cancels isn't a tap of the shears" {
+  set_time_limit(5m)
+  tab = open_stage()
+  tab.click("Shears")
+  tab.finger_down(css("canvas"), 300.0, 268.0)
+  watch(tab, 100ms)
+  tab.cancel_touch()
+  watch(tab, 200ms)
+  expect figures_of(tab) == untouched
+}
+
 test "the same sea is drawn again after the GPU has been lost" {
   set_time_limit(5m)
   tab = open_stage()
