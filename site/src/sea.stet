@@ -56,6 +56,11 @@ export fn Sea.step(edit self, wind: F32, hand: Hand?) {
   // Only the shears cut.
   claim never uses Weave.cut except [Shears.move, Shears.put_down]
 
+  // With no hand on the stage, nothing is cut, and no pin goes in or comes out.
+  claim if hand is none {
+    @cloth.weave.has_the_cuts_of(old @cloth.weave) and @cloth.has_the_pins_of(old @cloth)
+  }
+
   @follow(hand)
   @time += step_seconds
   @air.step(step_seconds, wind)
@@ -73,7 +78,8 @@ export fn Sea.mend(edit self) {
   claim if old @mending is none {
     @cloth.weave.is_whole()
       and @mending is some(repair)
-      and repair.torn.weave.is_worn_from(old @cloth.weave)
+      and identical(repair.torn.weave, old @cloth.weave)
+      and repair.torn.has_the_pins_of(old @cloth)
   } else {
     identical(self, old self)
   }
@@ -85,6 +91,10 @@ export fn Sea.mend(edit self) {
 
 fn Sea.follow(edit self, hand: Hand?) {
   claim @cloth.weave.is_worn_from(old @cloth.weave) and identical(@mending, old @mending)
+
+  claim if hand is none {
+    @cloth.weave.has_the_cuts_of(old @cloth.weave) and @cloth.has_the_pins_of(old @cloth)
+  }
 
   // No tool snaps a thread, except by stretching it as the cloth moves.
   claim every link in 0..link_count {

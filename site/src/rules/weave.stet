@@ -87,6 +87,10 @@ pub spec fn Weave.has_only_slid_from(self, earlier: Weave) -> Bool {
   @is_worn_from(earlier) and @joints == earlier.joints and @is_flying == earlier.is_flying
 }
 
+pub spec fn Weave.has_the_cuts_of(self, earlier: Weave) -> Bool {
+  every link in 0..link_count { (@joints[link] == :cut) == (earlier.joints[link] == :cut) }
+}
+
 pub fn Weave.new(take strengths: List<Tension>) -> Weave {
   require strengths.size == thread_count and strengths.all(strength => strength > 0)
   claim result.is_whole() and result.strengths == old strengths

@@ -35,6 +35,10 @@ pub spec fn Cloth.hangs_from_its_pins(self) -> Bool {
   @weave.hangs_from(@pins.map(pin => pin.link))
 }
 
+pub spec fn Cloth.has_the_pins_of(self, earlier: Cloth) -> Bool {
+  @pins.map(pin => pin.link) == earlier.pins.map(pin => pin.link)
+}
+
 pub fn Cloth.new() -> Cloth {
   claim result.weave.is_whole() and result.weave.strengths == spun_strengths
 
@@ -57,12 +61,13 @@ fn strength_of(thread: ThreadId) -> Tension {
 pub fn Cloth.step(edit self, air: Air) {
   // The wind and the pins can only part a thread by pulling on it.
   claim Weave.cut never called
+  claim @weave.has_the_cuts_of(old @weave)
   claim tearing.snapped_fairly(self, old @weave)
   claim @weave.is_worn_from(old @weave)
 
   // Just those links fly that hang from none of the pins, and no pin comes out by itself.
   claim @hangs_from_its_pins()
-  claim @pins.map(pin => pin.link) == (old @pins).map(pin => pin.link)
+  claim @has_the_pins_of(old self)
 
   // The wind never carries off a link that's still part of the sheet.
   claim before spray.carry(link, _, _) { (old @weave).is_flying[link] }

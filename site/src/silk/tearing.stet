@@ -24,7 +24,7 @@ pub spec fn snapped_fairly(cloth: Cloth, earlier: Weave) -> Bool {
 // Only the most overloaded joint gives way in each step. Its load then falls on the thread beside
 // it, so a tear runs along the grain one thread at a time, where it would otherwise shatter.
 pub fn snap_weakest(edit cloth: Cloth) {
-  claim cloth.weave.is_worn_from(old cloth.weave)
+  claim cloth.weave.is_worn_from(old cloth.weave) and cloth.weave.has_the_cuts_of(old cloth.weave)
   claim snapped_fairly(cloth, old cloth.weave)
 
   var weakest: LinkId = 0, most_urgent: Tension = 0
