@@ -69,7 +69,7 @@ view Page() {
       on.pointermove={desk.move(event)}
       on.pointerup={desk.release(event)}
       on.pointerleave={desk.leave()}
-      on.pointercancel={desk.release(event)}
+      on.pointercancel={desk.cancel(event)}
     ></canvas>
     <h1>"A Sea of Silk"</h1>
     if @has_gpu == false { <p role="alert">"This page needs WebGPU."</p> }

@@ -289,6 +289,12 @@ test "a touch that the browser cancels isn't a tap of the shears" {
   tab.cancel_touch()
   watch(tab, 200ms)
   expect figures_of(tab) == untouched
+
+  // A finger that lifts leaves the stage at once too, but has tapped.
+  tab.finger_down(css("canvas"), 300.0, 268.0)
+  tab.finger_up()
+  watch(tab, 200ms)
+  expect figures_of(tab) != untouched
 }
 
 test "the same sea is drawn again after the GPU has been lost" {

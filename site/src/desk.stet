@@ -14,27 +14,26 @@ var show: Rehearsal? = Rehearsal()
 pub live caption = @show.map(playing => playing.scene().caption)
 
 // The sea takes one of these at each step, so that it sees even a tap that's over within a frame.
-var hands: List<Hand> = []
+// None stands for a hand that has left the stage.
+var hands: List<Hand?> = [none]
 
 // While one finger is down, the others are ignored.
 var pressed_pointer: Int? = none
-var is_away = true
 
 pub fn toggle_rehearsal() {
   if @show is none { (@show, @wants_mending) = (Rehearsal(), true) } else { take_over() }
 }
 
-// The rehearsal's hand lets go first, so that its gesture doesn't run on into the person's.
+// The rehearsal's hand leaves first, so that its gesture doesn't run on into the person's.
 fn take_over() {
-  playing = @show.take() else return
-  if playing.hand() is some(acting) { @hands = [Hand { ..acting, is_pressed: false }] }
+  if @show.take() is not none { @hands = [none] }
 }
 
 pub fn pick_up(chosen: Tool) {
   take_over()
   @tool = chosen
-  for edit waiting in @hands {
-    if not waiting.is_pressed { waiting.tool = chosen }
+  if @hands is [.., some(latest)] and not latest.is_pressed {
+    queue(Hand { ..latest, tool: chosen })
   }
 }
 
@@ -54,26 +53,42 @@ pub fn set_wind(percent: Int) {
 pub fn press(event: PointerEvent) {
   if @pressed_pointer is not none or event.button != 0 { return }
   take_over()
-  (@pressed_pointer, @is_away) = (event.id, false)
-  @hands.push(hand_of(event))
+  @pressed_pointer = event.id
+  queue(hand_of(event))
 }
 
 pub fn release(event: PointerEvent) {
   if @pressed_pointer != event.id { return }
   @pressed_pointer = none
-  @hands.push(hand_of(event))
+  queue(hand_of(event))
+}
+
+pub fn cancel(event: PointerEvent) {
+  if @pressed_pointer != event.id { return }
+  @pressed_pointer = none
+  queue(none)
+}
+
+pub fn move(event: PointerEvent) {
+  if @pressed_pointer is none or @pressed_pointer == event.id { queue(hand_of(event)) }
+}
+
+pub fn leave() {
+  if @pressed_pointer is none { queue(none) }
 }
 
 // A move takes the place of the move before it, but never of a press or a release.
-pub fn move(event: PointerEvent) {
-  if @pressed_pointer is some(id) and id != event.id { return }
-  moved = hand_of(event)
-  if @hands is [.., before, _] and before.is_pressed == moved.is_pressed { _ = @hands.pop() }
-  @hands.push(moved)
-  @is_away = false
+fn queue(next: Hand?) {
+  if @hands is [.., before, last]
+      and is_pressed(before) == is_pressed(last)
+      and is_pressed(last) == is_pressed(next) {
+    _ = @hands.pop()
+  }
+
+  @hands.push(next)
 }
 
-pub fn leave() { @is_away = @pressed_pointer is none }
+fn is_pressed(queued: Hand?) -> Bool { queued?.is_pressed == true }
 
 // The hand for the sea's next step. This also moves the rehearsal on.
 pub fn next_hand() -> Hand? {
@@ -84,9 +99,8 @@ pub fn next_hand() -> Hand? {
     return playing.hand()
   }
 
-  // The last hand stays where it is until there's another, or the pointer leaves the stage.
-  if @hands.size > 1 { return @hands.remove(0) }
-  if @is_away { none } else { @hands.first() }
+  // The last hand stays where it is until there's another.
+  if @hands.size > 1 { @hands.remove(0) } else { @hands[0] }
 }
 
 fn hand_of(event: PointerEvent) -> Hand {

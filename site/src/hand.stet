@@ -8,5 +8,6 @@ pub table Tool | label: Str | hint: Str {
   pin          | "Pins"     | "Drag a pin to move it, or tap it to pull it out. Tap the silk to put in another."
 }
 
-// `at` is a point in the picture.
+// `at` is a point in the picture. A press that's followed by no hand at all was broken off, and so
+// isn't a tap.
 pub data Hand { tool: Tool, at: Vec2, is_pressed: Bool = false }

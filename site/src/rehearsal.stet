@@ -4,9 +4,10 @@ import shading { Vec2, direction, smoothstep, vec2 }
 import ./hand { Hand, Tool }
 import ./silk/bead { step_seconds }
 
-// In each scene, the tool glides in, is pressed while it moves, and is held for a moment.
+// In each scene, the tool glides in, is pressed while it moves, is held for a moment, and lifts.
 const approach_seconds: F32 = 0.8
 const hold_seconds: F32 = 0.6
+const lift_seconds: F32 = 0.1
 
 type Business =
   | watch
@@ -77,7 +78,8 @@ pub fn Rehearsal.hand(self) -> Hand? {
 
 fn Rehearsal.act(self, tool: Tool, seconds: F32, path: fn(F32) -> Vec2) -> Hand? {
   elapsed = @seconds() - approach_seconds
-  if elapsed > seconds + hold_seconds { return none }
+  if elapsed > seconds + hold_seconds + lift_seconds { return none }
   entrance = vec2(-8, -10) * smoothstep(0, -approach_seconds, elapsed)
-  Hand { tool, at: path(smoothstep(0, seconds, elapsed)) + entrance, is_pressed: elapsed >= 0 }
+  is_pressed = 0 <= elapsed <= seconds + hold_seconds
+  Hand { tool, at: path(smoothstep(0, seconds, elapsed)) + entrance, is_pressed }
 }

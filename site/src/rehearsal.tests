@@ -29,3 +29,14 @@ test "the second act rips the silk and mends it, mirrored or not" {
   [hooked, ripped, _, _, mended] = perform(each(8, 21), 5) else panic("it has 5 scenes")
   expect hooked.pieces == 235 and ripped.pieces > 275 and mended.pieces == 235
 }
+
+test "the designer's tap really pulls out a corner's pin" {
+  var show = Rehearsal { played: 10 }, ocean = new_sea(0.6)
+  expect show.scene().caption == "A corner is unpinned."
+  for _ in 0..120 {
+    show.step()
+    ocean.step(0.6, show.hand())
+  }
+
+  expect ocean.snapshot().pins.size == 3
+}

@@ -85,7 +85,7 @@ export fn Sea.mend(edit self) {
   }
 
   if @mending is not none { return }
-  @end_gesture()
+  @drop_gesture()
   @mending = Mending(replace(edit @cloth, Cloth()))
 }
 
@@ -101,11 +101,13 @@ fn Sea.follow(edit self, hand: Hand?) {
     if (old @cloth.weave.joints)[link] == :whole { @cloth.weave.joints[link] is :whole | :cut }
   }
 
-  if hand is some(held) and held.is_pressed and @mending is none {
-    if @gesture is none { @begin_gesture(held) }
-    @continue_gesture(held)
-  } else {
-    @end_gesture()
+  match hand {
+    some(lifted) if not lifted.is_pressed => @finish_gesture()
+    some(held) if @mending is none => {
+      if @gesture is none { @begin_gesture(held) }
+      @continue_gesture(held)
+    }
+    else => @drop_gesture()
   }
 
   @hand = hand
@@ -133,13 +135,20 @@ fn Sea.continue_gesture(edit self, hand: Hand) {
   }
 }
 
-fn Sea.end_gesture(edit self) {
-  match @gesture.take() else return {
-    :blowing(_) => {}
-    :hooking(_) => @cloth.snag = none
-    :cutting(blades) => blades.put_down(edit @cloth)
-    :pinning(grasp) => grasp.let_go(edit @cloth)
+// A tap takes effect as the hand lifts.
+fn Sea.finish_gesture(edit self) {
+  match @gesture {
+    some(:cutting(blades)) => blades.put_down(edit @cloth)
+    some(:pinning(grasp)) => grasp.let_go(edit @cloth)
+    else => {}
   }
+
+  @drop_gesture()
+}
+
+fn Sea.drop_gesture(edit self) {
+  @gesture = none
+  @cloth.snag = none
 }
 
 // All that's needed to draw a frame.

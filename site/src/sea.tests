@@ -24,7 +24,7 @@ fn Sea.blow(edit self, steps: Int) {
 
 fn Sea.tap(edit self, tool: Tool, at: Vec2) {
   @judged_step(@air.strength, Hand { tool, at, is_pressed: true })
-  @blow(1)
+  @judged_step(@air.strength, Hand { tool, at })
 }
 
 // The hand is still pressed at the end.
@@ -336,7 +336,7 @@ test "wild play never flings a link far from the stage, or pulls a tied crossing
 }
 
 // One stroke of any tool, in any wind. Mend may be pressed at any moment of it, and the hand may
-// jump to the next stroke without letting go.
+// lift, vanish, or jump to the next stroke without letting go.
 fn Sea.play_wildly(edit self, edit dice: random.Rng, mends: Bool) {
   (tool, wind) = (Tool.all[dice.below(Tool.all.size)], F32(dice.below(5)) / 4)
   from = match dice.below(3) {
@@ -352,7 +352,10 @@ fn Sea.play_wildly(edit self, edit dice: random.Rng, mends: Bool) {
     if mends and step == mending_step { @mend() }
   }
 
-  for _ in 0..dice.below(4) * 5 { @judged_step(wind, none) }
+  pause = dice.below(4) * 5
+  for _ in 0..pause {
+    @judged_step(wind, if pause == 5 { none } else { Hand { tool, at: to } })
+  }
 }
 
 test "the three rules hold through wild play, with mendings and a changing wind" {
