@@ -229,6 +229,13 @@ test "a pin in the middle holds the silk still there, without tearing it" {
   expect sea.seen_at(sea.cloth.pins[4].link) == pinned_at and sea.census().pieces == 235
 }
 
+test "a drag from the sky that ends at a pin doesn't pull it out" {
+  var sea = new_sea(0.3)
+  sea.drag(:pin, vec2(40, -50), vec2(77, -32), steps: 60)
+  sea.judged_step(0.3, Hand { tool: :pin, at: vec2(77, -32) })
+  expect sea.cloth.pins.size == 4
+}
+
 test "the sheet flies when its last pin is pulled, and not before" {
   var sea = new_sea(0.3)
   for corner in [vec2(79, 25), vec2(-79, 25), vec2(79, -25)] { sea.tap(:pin, corner) }
