@@ -429,3 +429,21 @@ test "shears that cross the sheet cut every thread, at their blades, however bot
   cut = links_where(link => loom.grain_of(link) == grain and sea.cloth.weave.joints[link] == :cut)
   expect Set.of(cut.map(loom.thread_of)).size == threads
 }
+
+test "lifting the hand changes the silk after a tap, and never after a drag, wherever that began" {
+  (tool, to) = each((Tool.pin, vec2(79, -25)), (Tool.shears, vec2(0, 0)))
+  from = each(to, to + vec2(-3, 0), vec2(0, -50), vec2(-30, 10))
+  steps = each(1, 3, 40)
+  var sea = flat_sea()
+
+  // A press can also outlast a mending, which ignores it.
+  if from != to and each(false, true) { sea.mend() }
+  for step in 0..=steps {
+    if step == steps { sea.mending = none }
+    sea.follow(Hand { tool, at: from.mix(to, F32(step) / F32(steps)), is_pressed: true })
+  }
+
+  held = sea.cloth
+  sea.follow(Hand { tool, at: to })
+  expect (sea.cloth != held) == (from == to)
+}
