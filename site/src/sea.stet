@@ -26,6 +26,7 @@ pub unique type Sea {
   ship: Ship = Ship {},
   hand: Hand? = none,
   gesture: Gesture? = none,
+  may_be_tap: Bool = false,
   mending: Mending? = none,
   time: F64 = 0.0,
 }
@@ -114,6 +115,8 @@ fn Sea.follow(edit self, hand: Hand?) {
 }
 
 fn Sea.begin_gesture(edit self, hand: Hand) {
+  // A gesture may begin partway through a press, as when a drag reaches the silk or a mending ends.
+  @may_be_tap = @hand?.is_pressed != true
   @gesture = match hand.tool {
     :gust => :blowing(hand.at)
     :hook => :hooking(hand.at)
@@ -138,8 +141,8 @@ fn Sea.continue_gesture(edit self, hand: Hand) {
 // A tap takes effect as the hand lifts.
 fn Sea.finish_gesture(edit self) {
   match @gesture {
-    some(:cutting(blades)) => blades.put_down(edit @cloth)
-    some(:pinning(grasp)) => grasp.let_go(edit @cloth)
+    some(:cutting(blades)) if @may_be_tap => blades.put_down(edit @cloth)
+    some(:pinning(grasp)) if @may_be_tap => grasp.let_go(edit @cloth)
     else => {}
   }
 
