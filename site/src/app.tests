@@ -297,6 +297,18 @@ test "a touch that the browser cancels isn't a tap of the shears" {
   expect figures_of(tab) != untouched
 }
 
+test "a fan that's picked up partway through a drag of the shears doesn't cut" {
+  set_time_limit(5m)
+  tab = open_stage()
+  tab.click("Shears")
+  drag(tab, (300.0, 60.0), (300.0, 90.0))
+  watch(tab, 100ms)
+  tab.press("1")
+  tab.point_at(css("canvas"), 300.0, 300.0)
+  watch(tab, 200ms)
+  expect figures_of(tab) == untouched
+}
+
 test "the same sea is drawn again after the GPU has been lost" {
   set_time_limit(5m)
   tab = open_stage()
