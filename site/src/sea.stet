@@ -1,7 +1,7 @@
 // The whole simulation, as the page sees it. This module runs as Wasm, so the Sea stays there, and
 // only what's drawn is copied out.
 import shading { Vec2 }
-import ./hand { Hand }
+import ./hand { Hand, Tool }
 import ./rules/census { Census }
 import ./rules/loom { link_count }
 import ./rules/weave { Weave }
@@ -33,6 +33,8 @@ pub unique type Sea {
   // A thread is always as strong as it was spun, before, during and after a mending.
   claim @cloth.weave.strengths == spun_strengths
   claim if @mending is some(repair) { repair.torn.weave.strengths == spun_strengths }
+  // A thread stays on the hook no longer than the gesture that caught it.
+  claim @cloth.snag is none or @gesture is some(:hooking(_))
 
 // The wind has been blowing for a moment already, so that the first picture has waves.
 export fn new_sea(wind: F32) -> Sea {
@@ -54,13 +56,9 @@ export fn Sea.step(edit self, wind: F32, hand: Hand?) {
       and tearing.snapped_fairly(repair.torn, earlier.torn.weave)
   }
 
-  // Only the shears cut.
+  // Only the shears cut, and no tool acts unless it's in the hand.
   claim never uses Weave.cut except [Shears.move, Shears.put_down]
-
-  // With no hand on the stage, nothing is cut, and no pin goes in or comes out.
-  claim if hand is none {
-    @cloth.weave.has_the_cuts_of(old @cloth.weave) and @cloth.has_the_pins_of(old @cloth)
-  }
+  claim only_its_tool_acted(hand, old @cloth, @cloth)
 
   @follow(hand)
   @time += step_seconds
@@ -72,6 +70,12 @@ export fn Sea.step(edit self, wind: F32, hand: Hand?) {
     repair.step(@air)
     if repair.is_done() { @mending = none }
   }
+}
+
+spec fn only_its_tool_acted(hand: Hand?, before: Cloth, after: Cloth) -> Bool {
+  (hand?.tool == Tool.shears or after.weave.has_the_cuts_of(before.weave))
+    and (hand?.tool == Tool.pin or after.has_the_pins_of(before))
+    and (hand?.tool == Tool.hook or after.snag is none)
 }
 
 export fn Sea.mend(edit self) {
@@ -93,9 +97,7 @@ export fn Sea.mend(edit self) {
 fn Sea.follow(edit self, hand: Hand?) {
   claim @cloth.weave.is_worn_from(old @cloth.weave) and identical(@mending, old @mending)
 
-  claim if hand is none {
-    @cloth.weave.has_the_cuts_of(old @cloth.weave) and @cloth.has_the_pins_of(old @cloth)
-  }
+  claim only_its_tool_acted(hand, old @cloth, @cloth)
 
   // No tool snaps a thread, except by stretching it as the cloth moves.
   claim every link in 0..link_count {
@@ -115,6 +117,8 @@ fn Sea.follow(edit self, hand: Hand?) {
 }
 
 fn Sea.begin_gesture(edit self, hand: Hand) {
+  proved require @gesture is none
+
   // A gesture may begin partway through a press, as when a drag reaches the silk or a mending ends.
   @may_be_tap = @hand?.is_pressed != true
   @gesture = match hand.tool {
