@@ -32,9 +32,7 @@ fn take_over() {
 pub fn pick_up(chosen: Tool) {
   take_over()
   @tool = chosen
-  if @hands is [.., some(latest)] and not latest.is_pressed {
-    queue(Hand { ..latest, tool: chosen })
-  }
+  if @hands is [.., some(latest)] { queue(Hand { ..latest, tool: chosen }) }
 }
 
 pub fn ask_to_mend() {

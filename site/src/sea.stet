@@ -20,6 +20,13 @@ import ./silk/tearing
 // What the hand has been doing since it was pressed.
 type Gesture = blowing(last_at: Vec2) | hooking(start: Vec2) | cutting(Shears) | pinning(Pinning)
 
+table tool_of(gesture: Gesture) -> Tool {
+  :blowing(_) => :gust
+  :hooking(_) => :hook
+  :cutting(_) => :shears
+  :pinning(_) => :pin
+}
+
 pub unique type Sea {
   cloth: Cloth,
   air: Air,
@@ -104,6 +111,7 @@ fn Sea.follow(edit self, hand: Hand?) {
     if (old @cloth.weave.joints)[link] == :whole { @cloth.weave.joints[link] is :whole | :cut }
   }
 
+  if @gesture is some(gesture) and hand?.tool != tool_of(gesture) { @drop_gesture() }
   match hand {
     some(lifted) if not lifted.is_pressed => @finish_gesture()
     some(held) if @mending is none => {
