@@ -229,6 +229,16 @@ test "a pin in the middle holds the silk still there, without tearing it" {
   expect sea.seen_at(sea.cloth.pins[4].link) == pinned_at and sea.census().pieces == 235
 }
 
+test "a tap on the head of a pin pulls out that one, and not its neighbor" {
+  var sea = new_sea(0.3)
+  sea.tap(:pin, vec2(0, 0))
+  sea.drag(:pin, vec2(7, 0), vec2(4, 0))
+  sea.blow(60)
+  [.., neighbor, tapped] = sea.cloth.pins else panic("it has six pins")
+  sea.tap(:pin, in_picture(tapped.at) - vec2(0, 4))
+  expect sea.cloth.pins[4..].map(pin => pin.link) == [neighbor.link]
+}
+
 test "a drag from the sky that ends at a pin doesn't pull it out" {
   var sea = new_sea(0.3)
   sea.drag(:pin, vec2(40, -50), vec2(77, -32), steps: 60)
