@@ -36,11 +36,11 @@ pub type Pinning { link: LinkId, start: Vec2, was_there: Bool, has_moved: Bool =
 
 // Takes hold of the pin at this point, or else puts in a new one if there's silk there.
 pub fn Pinning.begin(edit cloth: Cloth, start: Vec2) -> Pinning? {
-  if cloth.pins.first_where(pin => is_in_reach(pin.at, start)) is some(pin) {
+  if nearest_in_reach(cloth.pins, start, pin => pin.at) is some(pin) {
     return Pinning { link: pin.link, start, was_there: true }
   }
 
-  corner = hems.corners.first_where(link => is_in_reach(cloth.beads[link].at, start))
+  corner = nearest_in_reach(hems.corners, start, link => cloth.beads[link].at)
   link = corner else try cloth.link_near(start, :warp)
   cloth.pins.push(Pin { link, at: cloth.beads[link].at, goal: cloth.beads[link].at })
   Pinning { link, start, was_there: false }
@@ -57,9 +57,12 @@ pub fn Pinning.let_go(self, edit cloth: Cloth) {
   if @was_there and not @has_moved { cloth.pins.retain(pin => pin.link != @link) }
 }
 
-// A pin's head stands a little above its point.
-fn is_in_reach(place: Vec3, hand: Vec2) -> Bool {
-  (in_picture(place) - vec2(0, 2) - hand).length() < reach
+fn nearest_in_reach<T: Copy>(things: [T], hand: Vec2, place_of: fn(T) -> Vec3) -> T? {
+  nearest = try things.min_by(thing => distance_to(place_of(thing), hand))
+  if distance_to(place_of(nearest), hand) < reach { nearest } else { none }
 }
+
+// A pin's head stands a little above its point.
+fn distance_to(place: Vec3, hand: Vec2) -> F32 { (in_picture(place) - vec2(0, 2) - hand).length() }
 
 fn on_boards(point: Vec2) -> Vec3 { space.on_stage(point.max(top_left).min(bottom_right), 0) }
