@@ -321,6 +321,17 @@ test "the same sea is drawn again after the GPU has been lost" {
   expect is_pinhead(color(tab, 46.0, 151.0)) and not is_pinhead(color(tab, 692.0, 356.0))
 }
 
+test "a tap that's made while the GPU is lost doesn't rip the silk when it's back" {
+  set_time_limit(5m)
+  tab = open_stage()
+  tab.click("Shears")
+  tab.lose_gpu(missing_for: 1s)
+  wait(500ms)
+  tap(tab, 300.0, 268.0)
+  watch(tab, 2s)
+  expect figures_of(tab) == untouched
+}
+
 test "on a phone, the silk shows and the controls fit below it" {
   set_time_limit(5m)
   tab = open_stage(width: 390, height: 800)
