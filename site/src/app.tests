@@ -332,6 +332,33 @@ test "a tap that's made while the GPU is lost doesn't rip the silk when it's bac
   expect figures_of(tab) == untouched
 }
 
+// These are all the times when the sea isn't following the person's hand.
+type Interlude = lost_gpu | rehearsal | mending
+
+test "a press that ends during an interlude does nothing, and a tap after it cuts" {
+  set_time_limit(5m)
+  tab = open_stage()
+  tab.click("Shears")
+  tab.finger_down(css("canvas"), 300.0, 268.0)
+  watch(tab, 0ms)
+  match each(Interlude.all) {
+    :lost_gpu => tab.lose_gpu(missing_for: 1s)
+    :rehearsal => tab.press_in("Rehearse", "enter")
+    :mending => tab.press_in("Mend", "enter")
+  }
+
+  watch(tab, 0ms)
+  tab.finger_up()
+  watch(tab, 3.6s)
+  tab.press("3")
+  watch(tab, 0ms)
+  expect figures_of(tab) == untouched
+
+  tap(tab, 300.0, 268.0)
+  watch(tab, 0ms)
+  expect figures_of(tab) != untouched
+}
+
 test "on a phone, the silk shows and the controls fit below it" {
   set_time_limit(5m)
   tab = open_stage(width: 390, height: 800)
