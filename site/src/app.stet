@@ -43,8 +43,13 @@ task play {
     unspent = min(unspent + (now - last_frame) / 1000.0, 4.25 * step_seconds)
     last_frame = now
 
+    if @has_gpu != true {
+      desk.drop_hand()
+      continue
+    }
+
     // On a fast screen, some frames have nothing new to show.
-    if @has_gpu != true or unspent < step_seconds { continue }
+    if unspent < step_seconds { continue }
     if desk.take_request_to_mend() { ocean.mend() }
     while unspent >= step_seconds {
       ocean.step(wind(), desk.next_hand())

@@ -26,8 +26,11 @@ pub fn toggle_rehearsal() {
 
 // The rehearsal's hand leaves first, so that its gesture doesn't run on into the person's.
 fn take_over() {
-  if @show.take() is not none { @hands = [none] }
+  if @show.take() is not none { drop_hand() }
 }
+
+// Forgets the press that's under way, and any moves that the sea hasn't seen.
+pub fn drop_hand() { (@pressed_pointer, @hands) = (none, [none]) }
 
 pub fn pick_up(chosen: Tool) {
   take_over()
