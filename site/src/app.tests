@@ -367,6 +367,12 @@ test "on a phone, the silk shows and the controls fit below it" {
   expect footer.y > 500 and not tab.overflows_horizontally(css("footer"))
 }
 
+test "on a small phone on its side, the wind's slider is wide enough to drag" {
+  set_time_limit(5m)
+  tab = open_stage(width: 568, height: 320)
+  expect tab.bounding_box(css("input")).width >= 48.0
+}
+
 test "the fan and the shears show under the pointer, until it leaves the stage" {
   set_time_limit(5m)
   tab = open_stage()
