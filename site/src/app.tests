@@ -373,6 +373,33 @@ test "on a small phone on its side, the wind's slider is wide enough to drag" {
   expect tab.bounding_box(css("input")).width >= 48.0
 }
 
+test "in a window of any shape, each control has room of its own, below the silk" {
+  set_time_limit(5m)
+  tab = open_stage()
+  tab.set_gpu_drawing(false)
+  var cramped = List<(Int, Int)>()
+  for width in [320, 390, 480, 568, 667, 768, 844, 1000, 1030, 1400] {
+    for height in [320, 390, 500, 540, 600, 700, 900] {
+      tab.resize(width, height)
+      if max(width, height) >= 480 and not controls_fit(tab, F64(width), F64(height)) {
+        cramped.push((width, height))
+      }
+    }
+  }
+
+  expect cramped == []
+}
+
+fn controls_fit(tab: BrowserTab, width: F64, height: F64) -> Bool {
+  // The front corners are pinned 26 below the middle of the picture.
+  camera = scene.camera(width, height)
+  front_hem = F64((26 - camera.top_left.y) / camera.size.y) * height
+  boxes = tab.bounding_boxes(css("footer :is(input, button, .figures)"))
+  boxes.all(box => 0.0 <= box.x <= width - box.width and front_hem <= box.y <= height - box.height)
+    and boxes.all(box => boxes.count(other => other.overlaps(box)) == 1)
+    and tab.bounding_box(css("input")).width >= 48.0
+}
+
 test "the fan and the shears show under the pointer, until it leaves the stage" {
   set_time_limit(5m)
   tab = open_stage()
