@@ -35,7 +35,7 @@ footer :is(button, label) { pointer-events: auto; }
 .hint { grid-area: hint; text-align: center; font-size: 1rem; font-style: italic; }
 .tools { grid-area: tools; display: flex; flex-wrap: wrap; justify-content: center; gap: 0.4rem; }
 
-@media (max-width: 64rem) and (min-height: 32rem) {
+@media (max-width: 64rem) and (min-height: 32rem), (width < 30rem) {
   footer { grid-template: "hint hint" "tools tools" "wind figures" / 1fr auto; gap: 0.6rem; padding-inline: 0.75rem; }
 }
 
@@ -45,4 +45,12 @@ footer :is(button, label) { pointer-events: auto; }
   footer { gap: 0 0.5rem; padding: 0 0.5rem 0.2rem; }
   .hint { font-size: 0.75rem; }
   .figures { font-size: 0.62rem; white-space: nowrap; }
+}
+
+/* On a small one, the icons and the gaps give up their room to the wind's slider. */
+@media (max-height: 32rem) and (max-width: 40rem) {
+  footer, .wind { column-gap: 0.25rem; }
+  .tools { gap: 0; }
+  .tools svg { display: none; }
+  footer .tools button { padding-inline: 0.35rem; }
 }
