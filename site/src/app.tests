@@ -413,3 +413,19 @@ test "the fan and the shears show under the pointer, until it leaves the stage" 
     expect colors_in(tab, 570.0, 285.0, 45.0, 35.0).count(is_warm) > 2
   }
 }
+
+// This uses no pointer at all.
+fn open_stage_by_keys(tool_key: Str) -> BrowserTab {
+  tab = open_rehearsal()
+  tab.press(tool_key)
+  tab.press("tab")
+  tab
+}
+
+test "someone with only a keyboard can nick the silk" {
+  set_time_limit(5m)
+  tab = open_stage_by_keys("3")
+  tab.press("space")
+  watch(tab, 200ms)
+  expect figures_of(tab) != untouched
+}
