@@ -429,3 +429,35 @@ test "someone with only a keyboard can nick the silk" {
   watch(tab, 200ms)
   expect figures_of(tab) != untouched
 }
+
+// At this size, the middle of the sheet is at (368, 268), and an arrow moves the hand 8 pixels.
+test "each tool does by the keyboard just what it does by the pointer" {
+  set_time_limit(5m)
+  (tool_key, arrow, x, y) = each(
+    ("1", "left", -8.0, 0.0),
+    ("2", "up", 0.0, -8.0),
+    ("3", "down", 0.0, 8.0),
+    ("4", "right", 8.0, 0.0),
+  )
+
+  var outcomes = List<(Text, List<TestColor>)>()
+  for uses_keys in [true, false] {
+    tab = open_stage_by_keys(tool_key)
+    tab.set_gpu_drawing(false)
+    if uses_keys { tab.key_down("space") } else { drag(tab, (368.0, 268.0), (368.0, 268.0)) }
+    for move in 1..=6 {
+      wait(100ms)
+      if uses_keys {
+        tab.press(arrow)
+      } else {
+        tab.point_at(css("canvas"), 368.0 + x * F64(move), 268.0 + y * F64(move))
+      }
+    }
+
+    watch(tab, 200ms)
+    outcomes.push((figures_of(tab), colors_in(tab, 308.0, 208.0, 120.0, 120.0)))
+    tab.close()
+  }
+
+  expect outcomes[0] == outcomes[1]
+}
