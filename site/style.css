@@ -10,6 +10,11 @@ html, body { margin: 0; height: 100%; overflow: hidden; background: #0d0709; }
 canvas { position: fixed; inset: 0; width: 100%; height: 100%; touch-action: none; cursor: crosshair; }
 main > [role=alert] { position: fixed; inset: 40% 0 auto; text-align: center; }
 
+/* The keys are explained once the stage has the keyboard's focus. */
+canvas:focus-visible { outline: 2px solid var(--gold); outline-offset: -2px; }
+#keys { position: fixed; inset: 0.4rem 0 auto; margin: 0; text-align: center; font-style: italic; color: var(--gold); text-shadow: 0 0 0.3rem black; pointer-events: none; }
+canvas:not(:focus-visible) + #keys { display: none; }
+
 /* Only a tall window has room for the title, above the stage. */
 h1 { position: fixed; inset: 9vh 0 auto; margin: 0; text-align: center; font: italic 2.2rem var(--font-sans); color: var(--gold); opacity: 0; pointer-events: none; }
 @media (max-aspect-ratio: 2 / 3) { h1 { opacity: 1; } }

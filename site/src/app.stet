@@ -67,7 +67,9 @@ fn wind() -> F32 { F32(desk.wind_percent) / 100 }
 view Page() {
   <main class="dark" on.keydown={controls.hear_key(event)}>
     <canvas
-      role="img"
+      role="application"
+      tabindex="0"
+      aria-describedby="keys"
       aria-label="A sea of blue silk, billowing on a stage."
       on.mount={@screen = element}
       on.pointerdown={desk.press(event)}
@@ -75,7 +77,11 @@ view Page() {
       on.pointerup={desk.release(event)}
       on.pointerleave={desk.leave()}
       on.pointercancel={desk.cancel(event)}
+      on.keydown={desk.press_key(event)}
+      on.keyup={desk.release_key(event)}
+      on.blur={desk.lose_focus()}
     ></canvas>
+    <p id="keys">"The arrow keys move the tool. Space taps, or drags while it's held."</p>
     <h1>"A Sea of Silk"</h1>
     if @has_gpu == false { <p role="alert">"This page needs WebGPU."</p> }
     <Controls figures={@figures}/>

@@ -444,7 +444,9 @@ test "each tool does by the keyboard just what it does by the pointer" {
   for uses_keys in [true, false] {
     tab = open_stage_by_keys(tool_key)
     tab.set_gpu_drawing(false)
-    if uses_keys { tab.key_down("space") } else { drag(tab, (368.0, 268.0), (368.0, 268.0)) }
+    if not uses_keys { tab.point_at(css("canvas"), 368.0, 268.0) }
+    wait(100ms)
+    if uses_keys { tab.key_down("space") } else { tab.pointer_down() }
     for move in 1..=6 {
       wait(100ms)
       if uses_keys {
@@ -454,10 +456,34 @@ test "each tool does by the keyboard just what it does by the pointer" {
       }
     }
 
-    watch(tab, 200ms)
+    // A run takes 1.2 seconds in all, so that the next one's frames come at the same moments.
+    wait(400ms)
+    tab.set_gpu_drawing(true)
+    wait(50ms)
     outcomes.push((figures_of(tab), colors_in(tab, 308.0, 208.0, 120.0, 120.0)))
     tab.close()
   }
 
   expect outcomes[0] == outcomes[1]
+}
+
+test "the focused stage explains its keys, shows the hand with Pins, and lets go when it's left" {
+  set_time_limit(5m)
+  tab = open_stage_by_keys("4")
+  expect tab.is_visible(css("#keys")) and not is_warm(color(tab, 380.0, 268.0))
+  tab.press("right")
+  watch(tab, 0ms)
+  expect is_warm(color(tab, 380.0, 268.0))
+
+  tab.press("3")
+  tab.key_down("space")
+  watch(tab, 0ms)
+  tab.press("tab")
+  tab.key_up("space")
+  expect not tab.is_visible(css("#keys"))
+
+  tab.press("shift+tab")
+  tab.press("right")
+  watch(tab, 200ms)
+  expect figures_of(tab) == untouched
 }

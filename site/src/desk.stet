@@ -1,6 +1,6 @@
-// What the person has asked for: a tool, a wind, and the pointer's moves. Until they ask for
+// What the person has asked for: a tool, a wind, and the hand's moves. Until they ask for
 // anything, the rehearsal does.
-import shading { vec2 }
+import shading { Vec2, vec2 }
 import ./hand { Hand, Tool }
 import ./paint/scene
 import ./rehearsal { Rehearsal }
@@ -17,8 +17,12 @@ pub live caption = @show.map(playing => playing.scene().caption)
 // None stands for a hand that has left the stage.
 var hands: List<Hand?> = [none]
 
-// While one finger is down, the others are ignored.
-var pressed_pointer: Int? = none
+// While one finger or the space bar is down, nothing else can press.
+type Presser = pointer(Int) | space_bar
+var presser: Presser? = none
+
+// Where the person's hand last was, which is where the keys move it from.
+var aim = Vec2.zero()
 
 pub fn toggle_rehearsal() {
   if @show is none { (@show, @wants_mending) = (Rehearsal(), true) } else { take_over() }
@@ -30,7 +34,7 @@ fn take_over() {
 }
 
 // Forgets the press that's under way, and any moves that the sea hasn't seen.
-pub fn drop_hand() { (@pressed_pointer, @hands) = (none, [none]) }
+pub fn drop_hand() { (@presser, @hands) = (none, [none]) }
 
 pub fn pick_up(chosen: Tool) {
   take_over()
@@ -52,30 +56,61 @@ pub fn set_wind(percent: Int) {
 }
 
 pub fn press(event: PointerEvent) {
-  if @pressed_pointer is not none or event.button != 0 { return }
+  if @presser is not none or event.button != 0 { return }
   take_over()
-  @pressed_pointer = event.id
+  @presser = Presser.pointer(event.id)
   queue(hand_of(event))
 }
 
 pub fn release(event: PointerEvent) {
-  if @pressed_pointer != event.id { return }
-  @pressed_pointer = none
+  if @presser != Presser.pointer(event.id) { return }
+  @presser = none
   queue(hand_of(event))
 }
 
 pub fn cancel(event: PointerEvent) {
-  if @pressed_pointer != event.id { return }
-  @pressed_pointer = none
+  if @presser != Presser.pointer(event.id) { return }
+  @presser = none
   queue(none)
 }
 
 pub fn move(event: PointerEvent) {
-  if @pressed_pointer is none or @pressed_pointer == event.id { queue(hand_of(event)) }
+  if @presser is none or @presser == Presser.pointer(event.id) { queue(hand_of(event)) }
 }
 
 pub fn leave() {
-  if @pressed_pointer is none { queue(none) }
+  if @presser is none { queue(none) }
+}
+
+// An arrow moves the hand two threads, which is far enough to count as a drag.
+table stride_of(key: Str) -> Vec2? {
+  "ArrowLeft"  => vec2(-2, 0)
+  "ArrowRight" => vec2(2, 0)
+  "ArrowUp"    => vec2(0, -2)
+  "ArrowDown"  => vec2(0, 2)
+  " "          => Vec2.zero()
+  else         => none
+}
+
+pub fn press_key(event: KeyEvent) {
+  stride = stride_of(event.key) else return
+  if event.alt or event.ctrl or event.meta or @presser is some(:pointer(_)) { return }
+  event.prevent_default()
+  take_over()
+  if event.key == " " and not event.repeat { @presser = Presser.space_bar }
+  at = scene.keep_in_sight(@aim + stride)
+  queue(Hand { tool: @tool, at, is_pressed: @presser is not none })
+}
+
+pub fn release_key(event: KeyEvent) {
+  if event.key != " " or @presser != Presser.space_bar { return }
+  @presser = none
+  queue(Hand { tool: @tool, at: @aim })
+}
+
+// The stage would never hear the space bar come up.
+pub fn lose_focus() {
+  if @presser == Presser.space_bar { drop_hand() }
 }
 
 // A move takes the place of the move before it, but never of a press or a release.
@@ -87,6 +122,7 @@ fn queue(next: Hand?) {
   }
 
   @hands.push(next)
+  if next is some(moved) { @aim = moved.at }
 }
 
 fn is_pressed(queued: Hand?) -> Bool { queued?.is_pressed == true }
@@ -107,9 +143,5 @@ pub fn next_hand() -> Hand? {
 fn hand_of(event: PointerEvent) -> Hand {
   camera = scene.camera(event.width, event.height)
   across = vec2(F32(event.x / max(event.width, 1.0)), F32(event.y / max(event.height, 1.0)))
-  Hand {
-    tool: @tool,
-    at: camera.top_left + across * camera.size,
-    is_pressed: @pressed_pointer is not none,
-  }
+  Hand { tool: @tool, at: camera.top_left + across * camera.size, is_pressed: @presser is not none }
 }

@@ -2,7 +2,7 @@
 import browser
 import gpu
 import graphics { Frame }
-import shading { Camera2d, black, vec2 }
+import shading { Camera2d, Vec2, black, vec2 }
 import ../rules/loom
 import ../sea { Snapshot }
 import ../ship
@@ -18,11 +18,19 @@ import ./tools
 // In a tall window, the valance hangs no higher than this.
 const highest_valance: F32 = -100
 
+const stage_center = vec2(0, -9.5)
+const stage_size = vec2(184, 110)
+
 // The part of the picture that a window shows. The whole stage always fits.
 pub fn camera(width: F64, height: F64) -> Camera2d {
   aspect = F32(max(width, 1.0) / max(height, 1.0))
-  size = vec2(aspect, 1) * max(184 / aspect, 110)
-  Camera2d { top_left: vec2(0, -9.5) - size / 2, size }
+  size = vec2(aspect, 1) * max(stage_size.x / aspect, stage_size.y)
+  Camera2d { top_left: stage_center - size / 2, size }
+}
+
+// The nearest point that every window shows.
+pub fn keep_in_sight(point: Vec2) -> Vec2 {
+  point.max(stage_center - stage_size / 2).min(stage_center + stage_size / 2)
 }
 
 pub fn draw(canvas: HTMLCanvasElement, snapshot: Snapshot) {

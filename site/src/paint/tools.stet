@@ -35,7 +35,16 @@ pub fn draw(edit pass: RenderPass, snapshot: Snapshot, lighting: Light) {
         (edit brush, card) => shears(edit brush, card.action),
       )
     }
-    :pin => {}
+    :pin => {
+      // A ring shows where the hand is, since the keyboard has no cursor.
+      marker = Cutout { at: hand.at, radius: 1.5 }
+      cutout.draw(
+        edit pass,
+        [marker],
+        lighting,
+        (edit brush, _) => brush.paste(ring(brush.at, Vec2.zero(), 0.7, 0.2), brass),
+      )
+    }
   }
 }
 
