@@ -183,6 +183,11 @@ export fn Sea.snapshot(self) -> Snapshot {
   claim if @mending is none {
     every link in 0..24_000 {
       pose.is_packed_at(result.packed_poses, link, @cloth.beads[link].at)
+        and pose.is_packed_with_joint(
+          result.packed_poses,
+          link,
+          @cloth.weave.joints[link] == :whole,
+        )
     }
   }
 
@@ -204,6 +209,7 @@ export fn Sea.census(self) -> Census {
 
   claim result.in_sheet + result.flying == 24_000
   claim result.flying == counted.is_flying.count(flies => flies)
+  claim result.pieces == counted.joints.count(joint => joint != :whole)
 
   if @mending is some(repair) { Census.of(repair.torn.weave) } else { Census.of(@cloth.weave) }
 }

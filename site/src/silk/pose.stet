@@ -64,10 +64,17 @@ pub spec fn is_packed_at(floats: [F32], link: Int, at: Vec3) -> Bool {
     and identical(floats[start + 2], at.z)
 }
 
+// Whether these floats say that a link's thread goes on, or else that it's parted.
+pub spec fn is_packed_with_joint(floats: [F32], link: Int, is_joined: Bool) -> Bool {
+  at = link * floats_per_pose + 7
+  0 <= at < floats.size and (floats[at] > 0.5) == is_joined
+}
+
 // Plain numbers pass from Wasm to the GPU as one block, where each record would become an object.
 pub fn pack(poses: [Pose]) -> List<F32> {
   claim result.size == poses.size * floats_per_pose
   claim every link in 0..poses.size { is_packed_at(result, link, poses[link].at) }
+  claim every link in 0..poses.size { is_packed_with_joint(result, link, poses[link].is_joined) }
 
   var floats = List<F32>()
   floats.reserve(poses.size * floats_per_pose)
