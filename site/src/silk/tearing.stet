@@ -21,14 +21,30 @@ pub spec fn snapped_fairly(cloth: Cloth, earlier: Weave) -> Bool {
   }
 }
 
+spec fn is_overloaded(cloth: Cloth, link: LinkId) -> Bool {
+  tension_after(cloth, link) > cloth.weave.strengths[loom.thread_of(link)]
+}
+
 // Only the most overloaded joint gives way in each step. Its load then falls on the thread beside
 // it, so a tear runs along the grain one thread at a time, where it would otherwise shatter.
 pub fn snap_weakest(edit cloth: Cloth) {
   claim cloth.weave.is_worn_from(old cloth.weave) and cloth.weave.has_the_cuts_of(old cloth.weave)
   claim snapped_fairly(cloth, old cloth.weave)
 
+  // If any joint is measured to be overloaded, one does snap.
+  claim if any link in 0..link_count - 1 { is_overloaded(old cloth, link) } {
+    cloth.weave.joints != old cloth.weave.joints
+  }
+
   var weakest: LinkId = 0, most_urgent: Tension = 0
   for link in 0..link_count - 1 {
+    invariant most_urgent >= 0
+    invariant if most_urgent > 0 {
+      is_overloaded(cloth, weakest)
+    } else {
+      every earlier in 0..link { not is_overloaded(cloth, earlier) }
+    }
+
     overload = tension_after(cloth, link) - cloth.weave.strengths[loom.thread_of(link)]
     if overload <= 0 { continue }
 
