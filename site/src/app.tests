@@ -119,6 +119,9 @@ test "the stage opens on a sunset, which a gale darkens" {
   expect is_bright(color(tab, 604.0, 93.0))  // This is the lighthouse's lantern.
   expect is_warm(color(tab, 128.0, 72.0))    // This is a cloud.
 
+  // This is the wire on which the moon waits.
+  expect color(tab, 456.0, 80.0).g > color(tab, 452.0, 80.0).g + 5
+
   tab.type("Wind", "100")
   watch(tab, 4s)
   expect not is_warm(color(tab, 400.0, 136.0)) and not is_bright(color(tab, 232.0, 98.0))
@@ -203,6 +206,9 @@ test "night falls, and the moon and stars take the sun's place" {
   watch(tab, 36s)
   expect is_bright(color(tab, 456.0, 70.0)) and color(tab, 363.0, 96.0).g > 150
   expect is_blue(color(tab, 226.0, 98.0))
+
+  // The lighthouse's beam points left.
+  expect color(tab, 572.0, 94.0).r > 100 and color(tab, 636.0, 94.0).r < 60
 }
 
 // How many fine, pale lines cross 150 pixels of a row.
@@ -223,6 +229,9 @@ test "a tear has a fringe, and its loose threads are seen in the sky" {
 
   // The glints alone, without their threads, would come to about four.
   expect [100.0, 115.0, 130.0].map(y => threads_across(tab, 280.0, y)).sum() > 6
+
+  // Only a glint is as bright as this.
+  expect List.filled_by(150, k => color(tab, 280.0 + F64(k), 115.0).b).has(255)
 
   numbers = figures_of(tab).replace(",", "").split(' ').list().filter_map(word => word.to_int())
   [in_sheet, flying, total, _] = numbers else panic("the page shows four figures")
