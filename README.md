@@ -3,10 +3,14 @@
 A toy theater whose ocean is a sheet of blue silk, woven from 235 separate threads that can slide where they cross. Wind billows it, a paper ship rides it, and the lights go from sunset to moonlight to dawn. An unseen designer rehearses on it until you take over.
 
 - **Gust** (key 1) sweeps wind beneath the silk, and scatters the spray.
-- **Hook** (2) draws out one thread and puckers its whole line. Pull too far, and it snaps.
+- **Hook** (2) draws out one thread and puckers its whole line. Pull too far, and it snaps, though one in the strong border may hold.
 - **Shears** (3) make a small cut with a tap, which in taut silk runs into a long, fringed tear. Drag to cut out a scrap. Loose scraps and threads fly off as spray, and the ship sinks if it sails into a hole.
 - **Pins** (4) can be moved, pulled out or added. With none left, the whole sheet flies.
 - **Wind** goes from a calm to a gale, **Mend** weaves every link back, and **Rehearse** hands the stage back to the designer.
+
+With a keyboard, Tab to the stage. The arrows move the tool, and Space taps, or drags while it's held.
+
+A tap takes effect as the hand lifts, so a press that's broken off, as by an incoming call, isn't one. A tool that's picked up during a drag takes over the rest of it. The tools do nothing during a mending, or while the GPU is away.
 
 It needs a browser that has WebGPU.
 
@@ -21,24 +25,27 @@ A thread is a chain of links. A cut or a snap opens the joint between two links,
 These are **proved**, whatever the hand and the wind do. During a mending they hold of both the torn sheet and the new one.
 
 - **The length of thread never changes.** However it's cut or torn, each of the 75 warps keeps its 160 links, and each of the 160 wefts its 75. The figures that the page is given, for the sheet and for what flies, add up to 24,000.
-- **A thread snaps only above its own strength.** If a joint snaps in a step, its two links end that step further apart than their thread can bear. No strength ever changes, and only the shears cut.
+- **A thread snaps only above its own strength.** If a joint snaps in a step, its two links end that step further apart than their thread can bear. No strength ever changes. If any joint is measured to be overloaded, one does snap.
 - **A scrap flies only when no crossing ties it to the sheet.** Nothing that flies is ever joined or tied to anything that doesn't. After each step, just those links fly that hang from none of the pins.
+- **A tool acts only while it's in the hand.** Without the shears nothing is cut, without Pins no pin goes in or comes out, and without the hook no thread is held. For the torn sheet in a mending, it's only proved that Mend and the wind neither cut nor unpin it.
 - **No step undoes any damage.** A parted joint stays parted, and an undone crossing stays undone. Mend starts a sheet that's whole, with every crossing tied.
 - **A crossing stays on its own warp and weft.** It slides one link at a time, and a slide undoes it only at a loose end.
-- **Every link is sent to be drawn.** A frame's data has all 24,000, each where it lies unless it's gliding home in a mending. The frame asks the GPU for 24,000 turns, and each link has one of them.
+- **Every link is sent to be drawn.** A frame's data has all 24,000, each where it lies and joined or parted as it is, unless it's gliding home in a mending. The frame asks the GPU for 24,000 turns, and each link has one of them.
 
 The proofs stop at the numbers that the page and the GPU are given. They trust the browser and the page's runtime, and don't rule out a panic. That a new weave is given 235 strengths, all above zero, is **checked at run time**, as is any index that isn't proved to be in range.
 
 These are **only tested**:
 
-- That an overstretched thread does snap, one in each step. A plain model in referee.tests checks that, the spec's three rules and the figures after each step of the sea's tests. Those include snaps from the hook, a dragged pin and a flying scrap, and wild play with mendings and a changing wind.
+- That an overstretched thread is measured as overloaded, and that just one snaps in each step. A plain model in referee.tests checks that, the spec's three rules and the figures after each step of the sea's tests. Those include snaps from the hook, a dragged pin and a flying scrap, and wild play with mendings and a changing wind.
 - All motion: that a gale alone doesn't tear whole silk, that a cut runs straight and frays, that a hook puckers one line, that what flies rises and stays in sight, and what the shears, the pins, the ship, mending and the rehearsal do.
+- That the shears cut every thread that meets their blades, at any pace, and that a hand takes the nearest pin.
+- How the pointer and the keys become the hand: what counts as a tap, that no input is saved up and played late, and that each tool does the same by either.
 - What the shaders make of a link. Run on the CPU, they give each of the 24,000 a ribbon with some area, once and in its place, in whole, torn and mending silk. On a GPU, a test finds no row or column missing from whole silk, but can't look for each link, since one may hide another.
-- The rest of the picture, and the page's text. Tests with a GPU look for a tear, its fringe, a pucker and its shading, flying threads and scraps, the tools, the ship and the scenery. None looks for the glints on the spray, the wires or the lighthouse's beam.
+- The rest of the picture, the page's text, and that the controls fit windows of many shapes. Tests with a GPU look for a tear, its fringe, a pucker and its shading, flying threads and scraps, their glints, the tools, the ship and the scenery.
 
 ## Where it's stagecraft
 
-Tears aren't scripted: they run because a snapped thread's load falls on its neighbor. But only one joint snaps in each step, so an overloaded thread may wait its turn, and the border is stronger, so a tear stops or turns short of the hem. The hems' tautness, the creep that frays an edge, the feeding of thread to the hook and the pleats of a pucker are each modeled directly. Mending starts a new weave of the same links, and draws them gliding into it.
+Tears aren't scripted: they run because a snapped thread's load falls on its neighbor. But only one joint snaps in each step, so an overloaded thread may wait its turn, stretched well beyond its strength, and the border is stronger, so a tear stops or turns short of the hem. The hems' tautness, the creep that frays an edge, the feeding of thread to the hook and the pleats of a pucker are each modeled directly. Mending starts a new weave of the same links, and draws them gliding into it.
 
 ## The code
 
