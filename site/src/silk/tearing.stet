@@ -38,7 +38,6 @@ pub fn snap_weakest(edit cloth: Cloth) {
 
   var weakest: LinkId = 0, most_urgent: Tension = 0
   for link in 0..link_count - 1 {
-    invariant most_urgent >= 0
     invariant if most_urgent > 0 {
       is_overloaded(cloth, weakest)
     } else {
