@@ -27,7 +27,7 @@ These are **proved**, whatever the hand and the wind do. During a mending they h
 - **The length of thread never changes.** However it's cut or torn, each of the 75 warps keeps its 160 links, and each of the 160 wefts its 75. The figures that the page is given, for the sheet and for what flies, add up to 24,000.
 - **A thread snaps only above its own strength.** If a joint snaps in a step, its two links end that step further apart than their thread can bear. No strength ever changes. If any joint is measured to be overloaded, one does snap.
 - **A scrap flies only when no crossing ties it to the sheet.** Nothing that flies is ever joined or tied to anything that doesn't. After each step, just those links fly that hang from none of the pins.
-- **A tool acts only while it's in the hand.** Without the shears nothing is cut, without Pins no pin goes in or comes out, and without the hook no thread is held. For the torn sheet in a mending, it's only proved that Mend and the wind neither cut nor unpin it.
+- **A tool acts only while it's in the hand.** Without the shears nothing is cut, without Pins no pin goes in or comes out, and without the hook no thread is held. That last isn't proved of the torn sheet in a mending.
 - **No step undoes any damage.** A parted joint stays parted, and an undone crossing stays undone. Mend starts a sheet that's whole, with every crossing tied.
 - **A crossing stays on its own warp and weft.** It slides one link at a time, and a slide undoes it only at a loose end.
 - **Every link is sent to be drawn.** A frame's data has all 24,000, each where it lies and joined or parted as it is, unless it's gliding home in a mending. The frame asks the GPU for 24,000 turns, and each link has one of them.

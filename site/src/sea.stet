@@ -54,13 +54,16 @@ export fn new_sea(wind: F32) -> Sea {
 export fn Sea.step(edit self, wind: F32, hand: Hand?) {
   claim @cloth.hangs_from_its_pins() and @cloth.weave.is_worn_from(old @cloth.weave)
   claim tearing.snapped_fairly(@cloth, old @cloth.weave)
+  claim Cloth.step called
 
-  // The same goes for the torn sheet that's still on stage during a mending.
+  // The same goes for the torn sheet that's still on stage during a mending, which no tool touches.
   claim if @mending is some(repair) {
     repair.torn.hangs_from_its_pins()
       and old @mending is some(earlier)
       and repair.torn.weave.is_worn_from(earlier.torn.weave)
       and tearing.snapped_fairly(repair.torn, earlier.torn.weave)
+      and repair.torn.weave.has_the_cuts_of(earlier.torn.weave)
+      and repair.torn.has_the_pins_of(earlier.torn)
   }
 
   // Only the shears cut, and no tool acts unless it's in the hand.
@@ -103,7 +106,6 @@ export fn Sea.mend(edit self) {
 
 fn Sea.follow(edit self, hand: Hand?) {
   claim @cloth.weave.is_worn_from(old @cloth.weave) and identical(@mending, old @mending)
-
   claim only_its_tool_acted(hand, old @cloth, @cloth)
 
   // No tool snaps a thread, except by stretching it as the cloth moves.

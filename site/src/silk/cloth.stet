@@ -62,6 +62,7 @@ pub fn Cloth.step(edit self, air: Air) {
   // The wind and the pins can only part a thread by pulling on it.
   claim Weave.cut never called
   claim @weave.has_the_cuts_of(old @weave)
+  claim tearing.snap_weakest called
   claim tearing.snapped_fairly(self, old @weave)
   claim @weave.is_worn_from(old @weave)
 
