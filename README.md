@@ -18,6 +18,11 @@ It needs a browser that has WebGPU.
     stet prove    # proves the rules
     stet test     # runs the tests, which take a few minutes
 
+## Questions about the spec
+
+- **What's the sheet?** Here it's whatever hangs from a pin. So a pinned scrap counts as sheet, and with no pin, all the silk flies as one scrap. It could instead be the largest piece, which would never fly.
+- **Should every small cut run?** One in the strong border may not, and a tear stops or turns there. It could instead run on through the hem.
+
 ## The rules
 
 A thread is a chain of links. A cut or a snap opens the joint between two links, and a crossing ties a lengthwise link to a crosswise one. The sheet is whatever hangs together with a pin.
