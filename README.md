@@ -6,6 +6,7 @@ A toy theater whose ocean is a sheet of blue silk, woven from 235 separate threa
 - **Hook** (2) draws out one thread and puckers its whole line. Pull too far, and it snaps, though one in the strong border may hold.
 - **Shears** (3) make a small cut with a tap, which in taut silk runs into a long, fringed tear. Drag to cut out a scrap. Loose scraps and threads fly off as spray, and the ship sinks if it sails into a hole.
 - **Pins** (4) can be moved, pulled out or added. With none left, the whole sheet flies.
+- **Needle** (5) sews a seam of gold stitches with a drag, which stops a tear, laces one shut or saves a scrap. A tap unpicks a seam.
 - **Wind** goes from a calm to a gale, **Mend** weaves every link back, and **Rehearse** hands the stage back to the designer.
 
 With a keyboard, Tab to the stage. The arrows move the tool, and Space taps, or drags while it's held.
@@ -18,14 +19,23 @@ It needs a browser that has WebGPU.
     stet prove    # proves the rules
     stet test     # runs the tests, which take a few minutes
 
-## Questions about the spec
+## Sewing
 
-- **What's the sheet?** Here it's whatever hangs from a pin. So a pinned scrap counts as sheet, and with no pin, all the silk flies as one scrap. It could instead be the largest piece, which would never fly.
-- **Should every small cut run?** One in the strong border may not, and a tear stops or turns there. It could instead run on through the hem.
+- **A drag sews a seam** along its path, with about one stitch to every three threads, at any pace. Sewing whole silk damages nothing.
+- **A seam stops a tear.** It binds a band of silk up to seven threads wide, and takes load off it. In winds up to 60, a tear along either grain stops or turns there.
+- **A gap of up to 25 threads is laced.** One long stitch grips the woven cloth behind each fringe, and draws the edges together over a few seconds. A wider gap isn't bridged, and sewing goes on beyond it.
+- **A stitch ties as a crossing does.** A scrap that's sewn to the sheet counts as sheet, and flies when its last tie goes. Scraps that are sewn only to each other fly on together.
+- **A stitch comes out** by the shears, by unpicking, by Mend, or by a pull above its own strength, which is greater than that of the silk inside the border. A tap unpicks all that's left of one drag, for the nearest seam in reach.
+- **There are 500 stitches,** each either sewn or on the spool. With none left, the Needle sews nothing. Stitches aren't links or threads, and the Needle never rejoins a thread or reties a crossing.
 
 ## The rules
 
-A thread is a chain of links. A cut or a snap opens the joint between two links, and a crossing ties a lengthwise link to a crosswise one. The sheet is whatever hangs together with a pin.
+A thread is a chain of links. A cut or a snap opens the joint between two links, and a crossing ties a lengthwise link to a crosswise one. A stitch ties any two links.
+
+- The sheet is whatever hangs from a pin. So a pinned scrap counts as sheet, and with no pin, all the silk flies.
+- A cut in the strong border needn't run, and a border thread may withstand the hook.
+- One joint of silk snaps in a step.
+- Mend starts a new weave, pinned at its corners, with no stitches in it.
 
 These are **proved**, whatever the hand and the wind do. During a mending they hold of both the torn sheet and the new one.
 
