@@ -18,6 +18,8 @@ pub fn judge(before: Weave, cloth: Cloth) -> Census {
     in_sheet: flying.count(flies => not flies),
     flying: flying.count(flies => flies),
     pieces: pieces.count,
+    sewn: cloth.weave.stitches.count(place => place is not none),
+    on_spool: cloth.weave.stitches.count(place => place is none),
   }
 }
 
@@ -37,7 +39,7 @@ fn pieces_of(weave: Weave) -> Pieces {
   pieces
 }
 
-// A piece is held if it has a pin in it, or a crossing ties it to one that's held.
+// A piece is held if it has a pin in it, or a crossing or a stitch ties it to one that's held.
 fn held_pieces(cloth: Cloth, pieces: Pieces) -> List<Bool> {
   var tied_to = List.filled(pieces.count, List<Int>())
   for crossing in cloth.weave.crossings {
@@ -45,6 +47,13 @@ fn held_pieces(cloth: Cloth, pieces: Pieces) -> List<Bool> {
     (warp, weft) = (pieces.of_link[crossing.warp], pieces.of_link[crossing.weft])
     tied_to[warp].push(weft)
     tied_to[weft].push(warp)
+  }
+
+  for place in cloth.weave.stitches {
+    stitch = place else continue
+    (from, to) = (pieces.of_link[stitch.from], pieces.of_link[stitch.to])
+    tied_to[from].push(to)
+    tied_to[to].push(from)
   }
 
   var is_held = List.filled(pieces.count, false)

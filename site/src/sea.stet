@@ -212,6 +212,8 @@ export fn Sea.census(self) -> Census {
   claim result.in_sheet + result.flying == 24_000
   claim result.flying == counted.is_flying.count(flies => flies)
   claim result.pieces == counted.joints.count(joint => joint != :whole)
+  claim result.sewn + result.on_spool == 500
+  claim result.sewn == counted.stitches.count(place => place is not none)
 
   if @mending is some(repair) { Census.of(repair.torn.weave) } else { Census.of(@cloth.weave) }
 }

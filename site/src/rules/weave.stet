@@ -16,10 +16,21 @@ pub fn Crossing.link(self, grain: Grain) -> LinkId {
   if grain == :warp { @warp } else { @weft }
 }
 
+pub const stitch_count = 500
+pub type StitchId = Int where 0 <= it < stitch_count
+
+// The silk inside the border bears no more than 355.
+pub const stitch_strength: Tension = 2500
+
+// A stitch ties two links. Those that one drag has sewn have the same `seam`.
+pub data Stitch { from: LinkId, to: LinkId, seam: Int }
+
+// `stitches` has a place for each stitch, which is none while that one is on the spool.
 pub type Weave {
   pub readonly strengths: List<Tension>,
   pub readonly joints: List<Joint>,
   pub readonly crossings: List<Crossing>,
+  pub readonly stitches: List<Stitch?>,
   pub readonly is_flying: List<Bool>,
 }
   claim @strengths.size == thread_count and @crossings.size == crossing_count
@@ -40,11 +51,18 @@ pub type Weave {
   claim every link in 0..link_count {
     if @joints[link] is :snapped(tension) { tension > @strengths[thread_of(link)] }
   }
-  // Nothing that flies is joined or tied to anything that doesn't.
-  claim stands_apart(@is_flying, @joints, @crossings)
+  // No stitch is ever made or lost.
+  claim @stitches.size == 500
+  // Nothing that flies is joined, tied or sewn to anything that doesn't.
+  claim stands_apart(@is_flying, @joints, @crossings, @stitches)
 
-// Whether no whole joint and no tied crossing leads from a marked link to an unmarked one.
-spec fn stands_apart(marks: [Bool], joints: [Joint], crossings: [Crossing]) -> Bool {
+// Whether no whole joint, tied crossing or stitch leads from a marked link to an unmarked one.
+spec fn stands_apart(
+  marks: [Bool],
+  joints: [Joint],
+  crossings: [Crossing],
+  stitches: [Stitch?],
+) -> Bool {
   marks.size == link_count
     and joints.size == link_count
     and (every link in 0..link_count - 1 {
@@ -52,6 +70,9 @@ spec fn stands_apart(marks: [Bool], joints: [Joint], crossings: [Crossing]) -> B
     })
     and (every crossing in crossings {
       if crossing.is_tied { marks[crossing.warp] == marks[crossing.weft] }
+    })
+    and (every place in stitches {
+      if place is some(stitch) { marks[stitch.from] == marks[stitch.to] }
     })
 }
 
@@ -63,10 +84,11 @@ pub proof fn keeps_its_length(weave: Weave, thread: loom.ThreadId) {
   }
 }
 
-// Whether nothing is cut, snapped, untied or flying.
+// Whether nothing is cut, snapped, untied, sewn or flying.
 pub spec fn Weave.is_whole(self) -> Bool {
   (every joint in @joints { joint is :whole | :thread_end })
     and (every crossing in @crossings { crossing.is_tied })
+    and (every place in @stitches { place is none })
     and (every flies in @is_flying { not flies })
 }
 
@@ -84,7 +106,10 @@ pub spec fn Weave.is_worn_from(self, earlier: Weave) -> Bool {
 
 // The same, where nothing but its crossings has changed.
 pub spec fn Weave.has_only_slid_from(self, earlier: Weave) -> Bool {
-  @is_worn_from(earlier) and @joints == earlier.joints and @is_flying == earlier.is_flying
+  @is_worn_from(earlier)
+    and @joints == earlier.joints
+    and @stitches == earlier.stitches
+    and @is_flying == earlier.is_flying
 }
 
 pub spec fn Weave.has_the_cuts_of(self, earlier: Weave) -> Bool {
@@ -107,7 +132,8 @@ pub fn Weave.new(take strengths: List<Tension>) -> Weave {
 
   joints = List.filled_by(link_count, link => fresh_joint(link))
   crossings = List.filled_by(crossing_count, id => fresh_crossing(id))
-  Weave { strengths, joints, crossings, is_flying: List.filled(link_count, false) }
+  stitches: List<Stitch?> = List.filled(stitch_count, none)
+  Weave { strengths, joints, crossings, stitches, is_flying: List.filled(link_count, false) }
 }
 
 fn fresh_joint(link: LinkId) -> Joint {
@@ -182,37 +208,89 @@ pub fn Weave.slide(edit self, id: CrossingId, along: Grain, way: Way) {
   }
 }
 
+// Takes a stitch from the spool, if there's one left. A scrap that it ties to the sheet stops
+// flying.
+pub fn Weave.sew(edit self, stitch: Stitch) -> StitchId? {
+  claim (result is none) == every place in old @stitches { place is not none }
+  claim if result is some(id) { (old @stitches)[id] is none and @stitches[id] == stitch }
+  claim every other in 0..stitch_count {
+    result == other or @stitches[other] == (old @stitches)[other]
+  }
+
+  claim identical(self, Weave { ..old self, stitches: @stitches, is_flying: @is_flying })
+
+  id = try @stitches.find_where(place => place is none)
+  @stitches[id] = stitch
+  if @is_flying[stitch.from] != @is_flying[stitch.to] {
+    hold_down(edit @is_flying, @joints, @crossings, @stitches)
+  }
+
+  id
+}
+
+// Cuts one stitch, as a blade does, which puts it back on the spool.
+pub fn Weave.cut_stitch(edit self, id: StitchId) {
+  claim @stitches[id] is none
+  claim every other in 0..stitch_count { other == id or @stitches[other] == (old @stitches)[other] }
+  claim identical(self, Weave { ..old self, stitches: @stitches })
+
+  @stitches[id] = none
+}
+
+// Pulls on a stitch, which snaps and goes back on the spool if that's more than it can bear.
+pub fn Weave.pull_stitch(edit self, id: StitchId, tension: Tension) {
+  claim @stitches[id] == (if tension > stitch_strength { none } else { old @stitches[id] })
+  claim every other in 0..stitch_count { other == id or @stitches[other] == (old @stitches)[other] }
+  claim identical(self, Weave { ..old self, stitches: @stitches })
+
+  if tension > stitch_strength { @stitches[id] = none }
+}
+
+// Puts all that's left of one seam back on the spool.
+pub fn Weave.unpick(edit self, seam: Int) {
+  claim every id, before in old @stitches {
+    @stitches[id] == (if before?.seam == seam { none } else { before })
+  }
+
+  claim identical(self, Weave { ..old self, stitches: @stitches })
+
+  @stitches = @stitches.map(place => if place?.seam == seam { none } else { place })
+}
+
 // The sheet is whatever hangs together with a pinned link. This lets all the rest fly.
 pub fn Weave.release_scraps(edit self, pinned: [LinkId]) {
   claim every link in pinned { not @is_flying[link] }
 
   // Every scrap that has no tie to the rest, and no pin in it, does fly.
   claim every scrap: List<Bool> {
-    if is_loose(scrap, pinned, @joints, @crossings) { is_within(scrap, @is_flying) }
+    if is_loose(scrap, pinned, @joints, @crossings, @stitches) { is_within(scrap, @is_flying) }
   }
 
   claim identical(self, Weave { ..old self, is_flying: @is_flying })
 
   var flying = List.filled(link_count, true)
   for link in pinned { flying[link] = false }
-  loop {
-    if not @hold_neighbors(edit flying) { break }
-  }
-
+  hold_down(edit flying, @joints, @crossings, @stitches)
   @is_flying = flying
 }
 
 // Whether the links that fly are just those that hang from none of these. A Weave's own claim has
-// the rest: whatever is joined or tied to a link that doesn't fly can't fly either.
+// the rest: whatever is joined, tied or sewn to a link that doesn't fly can't fly either.
 pub spec fn Weave.hangs_from(self, pinned: [LinkId]) -> Bool {
   (every link in pinned { not @is_flying[link] })
     and (every scrap: List<Bool> {
-      if is_loose(scrap, pinned, @joints, @crossings) { is_within(scrap, @is_flying) }
+      if is_loose(scrap, pinned, @joints, @crossings, @stitches) { is_within(scrap, @is_flying) }
     })
 }
 
-spec fn is_loose(scrap: [Bool], pinned: [LinkId], joints: [Joint], crossings: [Crossing]) -> Bool {
-  stands_apart(scrap, joints, crossings) and every link in pinned { not scrap[link] }
+spec fn is_loose(
+  scrap: [Bool],
+  pinned: [LinkId],
+  joints: [Joint],
+  crossings: [Crossing],
+  stitches: [Stitch?],
+) -> Bool {
+  stands_apart(scrap, joints, crossings, stitches) and every link in pinned { not scrap[link] }
 }
 
 spec fn is_within(part: [Bool], whole: [Bool]) -> Bool {
@@ -221,31 +299,47 @@ spec fn is_within(part: [Bool], whole: [Bool]) -> Bool {
   }
 }
 
-// Holds down links that are joined or tied to a held one, and returns whether there were any. It
-// runs along the threads both ways, so that a few calls reach everything.
-fn Weave.hold_neighbors(self, edit flying: [Bool]) -> Bool {
-  require flying.size == link_count
-  claim result or stands_apart(flying, @joints, @crossings)
+// Holds down each link that a chain of joints, crossings and stitches leads to from a held one.
+fn hold_down(edit flying: [Bool], joints: [Joint], crossings: [Crossing], stitches: [Stitch?]) {
+  loop {
+    if not hold_neighbors(edit flying, joints, crossings, stitches) { break }
+  }
+}
+
+// Holds down links that are joined, tied or sewn to a held one, and returns whether there were any.
+// It runs along the threads both ways, so that a few calls reach everything.
+fn hold_neighbors(
+  edit flying: [Bool],
+  joints: [Joint],
+  crossings: [Crossing],
+  stitches: [Stitch?],
+) -> Bool {
+  require flying.size == link_count and joints.size == link_count
+  claim result or stands_apart(flying, joints, crossings, stitches)
   claim is_within(flying, old flying)
   claim every scrap: List<Bool> {
-    if stands_apart(scrap, @joints, @crossings) and is_within(scrap, old flying) {
+    if stands_apart(scrap, joints, crossings, stitches) and is_within(scrap, old flying) {
       is_within(scrap, flying)
     }
   }
 
   var found = false
   for link in 0..link_count - 1 {
-    if @joints[link] == :whole and hold_together(edit flying, link, link + 1) { found = true }
+    if joints[link] == :whole and hold_together(edit flying, link, link + 1) { found = true }
   }
 
   for link in reverse 0..link_count - 1 {
-    if @joints[link] == :whole and hold_together(edit flying, link, link + 1) { found = true }
+    if joints[link] == :whole and hold_together(edit flying, link, link + 1) { found = true }
   }
 
-  for crossing in @crossings {
+  for crossing in crossings {
     if crossing.is_tied and hold_together(edit flying, crossing.warp, crossing.weft) {
       found = true
     }
+  }
+
+  for place in stitches {
+    if place is some(stitch) and hold_together(edit flying, stitch.from, stitch.to) { found = true }
   }
 
   found

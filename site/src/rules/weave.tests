@@ -62,14 +62,18 @@ test "a piece of thread flies only when its last crossing is undone" {
   expect weave.is_flying[link_at(:warp, 50, 20)] and weave.is_flying[link_at(:warp, 51, 20)]
 }
 
-test "a patch that's cut all round flies, unless it has a pin in it" {
-  var weave = sample_weave()
-  for row in 20..25 { cut_out(edit weave, row, 50, 59) }
-  for column in 50..60 {
+// Cuts round a patch of 100 links, from this column on, in rows 20 to 24.
+fn cut_patch(edit weave: Weave, first: loom.Column) {
+  for row in 20..25 { cut_out(edit weave, row, first, first + 9) }
+  for column in first..first + 10 {
     weave.cut(link_at(:weft, column, 19))
     weave.cut(link_at(:weft, column, 24))
   }
+}
 
+test "a patch that's cut all round flies, unless it has a pin in it" {
+  var weave = sample_weave()
+  cut_patch(edit weave, 50)
   weave.release_scraps([0])
   expect weave.is_flying.count(flies => flies) == 100
 
@@ -81,4 +85,49 @@ test "with no pins, the whole sheet flies" {
   var weave = sample_weave()
   weave.release_scraps([])
   expect not weave.is_flying.has(false)
+}
+
+fn stitch_between(from: loom.Column, to: loom.Column, seam: Int) -> Stitch {
+  Stitch { from: link_at(:warp, from, 22), to: link_at(:warp, to, 22), seam }
+}
+
+test "scraps that are sewn together fly together, until one is sewn to the sheet" {
+  var weave = sample_weave()
+  cut_patch(edit weave, 50)
+  cut_patch(edit weave, 70)
+  weave.release_scraps([0])
+  _ = weave.sew(stitch_between(55, 75, 1))
+  expect weave.is_flying.count(flies => flies) == 200
+
+  tie = weave.sew(stitch_between(75, 90, 2)) else panic("the spool is full")
+  expect not weave.is_flying.has(true)
+  weave.release_scraps([0])
+  expect not weave.is_flying.has(true)
+
+  match each(0..3) {
+    0 => weave.cut_stitch(tie)
+    1 => weave.unpick(2)
+    else => weave.pull_stitch(tie, 2501)
+  }
+
+  weave.release_scraps([0])
+  expect weave.is_flying.count(flies => flies) == 200
+  expect weave.stitches.filter_map(place => place) == [stitch_between(55, 75, 1)]
+}
+
+test "a stitch bears exactly its own strength" {
+  var weave = sample_weave()
+  id = weave.sew(stitch_between(5, 8, 1)) else panic("the spool is full")
+  weave.pull_stitch(id, 2500)
+  expect weave.stitches[id] is not none
+}
+
+test "the spool has 500 stitches, and one that comes out can be sewn again" {
+  var weave = sample_weave()
+  for seam in 0..500 { expect weave.sew(stitch_between(5, 8, seam)) is not none }
+  expect weave.sew(stitch_between(5, 8, 500)) is none
+
+  weave.unpick(77)
+  expect weave.sew(stitch_between(5, 8, 500)) is not none
+  expect weave.sew(stitch_between(5, 8, 500)) is none
 }
