@@ -36,20 +36,36 @@ footer {
 footer p { margin: 0; }
 footer :is(button, label) { pointer-events: auto; }
 .wind { grid-area: wind; display: flex; align-items: center; gap: 0.75rem; max-width: 14rem; color: inherit; }
-.figures { grid-area: figures; display: grid; text-align: right; font-size: 0.85rem; line-height: 1.25; font-variant-numeric: lining-nums tabular-nums; }
-.hint { grid-area: hint; text-align: center; font-size: 1rem; font-style: italic; }
+footer .figures { grid-area: figures; display: grid; text-align: right; margin-block: -0.25rem; font-size: 0.8rem; line-height: 1.1; font-variant-numeric: lining-nums tabular-nums; }
+.hint { grid-area: hint; text-align: center; font-size: 1rem; font-style: italic; text-shadow: 0 0 0.15rem black, 0 0 0.3rem black; }
 .tools { grid-area: tools; display: flex; flex-wrap: wrap; justify-content: center; gap: 0.4rem; }
+.needle { width: 1em; height: 1em; fill: none; stroke: currentColor; stroke-width: 2; stroke-linecap: round; stroke-linejoin: round; }
 
-@media (max-width: 64rem) and (min-height: 32rem), (width < 30rem) {
-  footer { grid-template: "hint hint" "tools tools" "wind figures" / 1fr auto; gap: 0.6rem; padding-inline: 0.75rem; }
+/* A narrower window has the figures on a line of their own. */
+@media (30rem <= width <= 46rem), (30rem <= width <= 68rem) and (min-height: 32rem) {
+  footer { grid-template: "hint hint" "wind tools" "figures figures" / minmax(0, 14rem) auto; justify-content: center; }
+  footer .figures { display: flex; margin: 0; justify-content: center; column-gap: 0.3em; }
+  .spool { margin-left: 1em; }
 }
 
-/* A phone on its side has room for only one small row. */
+@media (max-width: 50rem) and (min-height: 32rem), (width < 30rem) {
+  footer { grid-template: "hint hint" "tools tools" "wind figures" / 1fr auto; gap: 0.6rem; padding-inline: 0.75rem; }
+  footer .figures { display: grid; }
+}
+
+/* An upright phone has no room for five tools with their icons. */
+@media (width < 27rem) {
+  .tools .segmented { flex-basis: 100%; justify-content: space-around; }
+  .segmented svg { display: none; }
+  footer .segmented button { padding-inline: 0.6rem; }
+}
+
+/* A phone on its side has room for only small controls. */
 @media (max-height: 32rem) {
   :root { --font-size: 11px; --spacing: 2.6px; }
   footer { gap: 0 0.5rem; padding: 0 0.5rem 0.2rem; }
   .hint { font-size: 0.75rem; }
-  .figures { font-size: 0.62rem; white-space: nowrap; }
+  footer .figures { margin: 0; font-size: 0.62rem; white-space: nowrap; }
 }
 
 /* On a small one, the icons and the gaps give up their room to the wind's slider. */

@@ -147,6 +147,38 @@ test "a button or a number picks up a tool, and the page says how to use it" {
   expect tab.has_text(css(".hint"), "Drag to sweep wind")
 }
 
+fn spool_of(tab: BrowserTab) -> Text { tab.texts(css(".spool")).join(" ") }
+
+const full_spool = "0 stitches sewn + 500 on the spool"
+
+// In a calm, each of these takes 25 stitches.
+fn sew_hem_to_hem(tab: BrowserTab, x: F64) {
+  drag(tab, (x, 130.0), (x, 385.0))
+  tab.pointer_up()
+}
+
+test "the page counts the stitches, and says when the spool is empty, until Mend fills it" {
+  set_time_limit(5m)
+  tab = open_stage()
+  tab.type("Wind", "0")
+  tab.press("5")
+  watch(tab, 3s)
+  expect tab.has_text(css(".hint"), "Drag to sew a seam") and spool_of(tab) == full_spool
+  sew_hem_to_hem(tab, 70.0)
+  watch(tab, 0ms)
+  expect spool_of(tab) == "25 stitches sewn + 475 on the spool"
+
+  for seam in 1..=21 { sew_hem_to_hem(tab, 70.0 + F64(seam) * 27.0) }
+  watch(tab, 2s)
+  expect spool_of(tab) == "500 stitches sewn + 0 on the spool" and figures_of(tab) == untouched
+  expect tab.has_text(css(".hint"), "The spool is empty")
+
+  tab.click("Mend")
+  watch(tab, 4s)
+  expect spool_of(tab) == full_spool and figures_of(tab) == untouched
+  expect tab.has_text(css(".hint"), "Drag to sew a seam")
+}
+
 // The pointer is still down at the end.
 fn drag(tab: BrowserTab, from: (F64, F64), to: (F64, F64)) {
   tab.point_at(css("canvas"), from.0, from.1)
@@ -447,6 +479,7 @@ test "each tool does by the keyboard just what it does by the pointer" {
     ("2", "up", 0.0, -8.0),
     ("3", "down", 0.0, 8.0),
     ("4", "right", 8.0, 0.0),
+    ("5", "down", 0.0, 8.0),
   )
 
   var outcomes = List<(Text, List<TestColor>)>()
@@ -469,7 +502,7 @@ test "each tool does by the keyboard just what it does by the pointer" {
     wait(400ms)
     tab.set_gpu_drawing(true)
     wait(50ms)
-    outcomes.push((figures_of(tab), colors_in(tab, 308.0, 208.0, 120.0, 120.0)))
+    outcomes.push((figures_of(tab) + spool_of(tab), colors_in(tab, 308.0, 208.0, 120.0, 120.0)))
     tab.close()
   }
 

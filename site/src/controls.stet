@@ -15,12 +15,13 @@ pub fn hear_key(event: KeyEvent) {
   if @listener.press(event, @commands) is some(tool) { desk.pick_up(tool) }
 }
 
-fn icon_of(tool: Tool) -> icons.Drawing {
+fn icon_of(tool: Tool) -> icons.Drawing? {
   match tool {
     :gust => icons.wind
     :hook => icons.fishing_hook
     :shears => icons.scissors
     :pin => icons.pin
+    :needle => none
   }
 }
 
@@ -29,6 +30,8 @@ pub view Controls(figures: Census?) {
     <p class="hint">
       if desk.caption is some(caption) {
         "{caption} " <small>"Touch the silk to take over."</small>
+      } else if desk.tool == :needle and figures?.on_spool == 0 {
+        "The spool is empty. Tap a seam to unpick it, or press Mend."
       } else {
         {desk.tool.hint}
       }
@@ -75,8 +78,17 @@ view ToolButton(tool: Tool) {
     data-tip-keys={key_of(tool)}
     on.click={desk.pick_up(tool)}
   >
-    <Icon name={icon_of(tool)}/>{tool.label}
+    if icon_of(tool) is some(icon) { <Icon name={icon}/> } else { <NeedleIcon/> }
+    {tool.label}
   </button>
+}
+
+// Stet's icons have no needle, so this is one in their style.
+view NeedleIcon() {
+  <svg class="needle" viewBox="0 0 24 24" aria-hidden="true">
+    <path d="M3 21 15.5 5.2a2.4 2.4 0 0 1 3.3 3.3Z"/>
+    <path d="M17 7c6 4 5 8 1 9s-4 4-1 5"/>
+  </svg>
 }
 
 view Figures(counts: Census) {
@@ -87,5 +99,6 @@ view Figures(counts: Census) {
     <span>
       "= {(counts.in_sheet + counts.flying).with_commas()} links, in {counts.pieces.with_commas()} threads"
     </span>
+    <em class="spool">"{counts.sewn} stitches sewn + {counts.on_spool} on the spool"</em>
   </p>
 }

@@ -6,6 +6,7 @@ pub table Tool | label: Str | hint: Str {
   hook         | "Hook"     | "Drag up to snag a lengthwise thread, or sideways for a crosswise one. Too far, and it snaps."
   shears       | "Shears"   | "Tap to make a small cut and watch it run, or drag to cut out a scrap."
   pin          | "Pins"     | "Drag a pin to move it, or tap it to pull it out. Tap the silk to put in another."
+  needle       | "Needle"   | "Drag to sew a seam that stops a tear, or zigzag to lace one shut. Tap a seam to unpick it."
 }
 
 // `at` is a point in the picture. A press that's followed by no hand at all was broken off, and so

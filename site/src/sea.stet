@@ -11,6 +11,7 @@ import ./silk/bead { step_seconds }
 import ./silk/cloth { Cloth, spun_strengths }
 import ./silk/hook
 import ./silk/mending { Mending }
+import ./silk/needle { Sewing }
 import ./silk/pins { Pinning }
 import ./silk/pose
 import ./silk/shears { Shears }
@@ -18,13 +19,19 @@ import ./silk/space { in_picture }
 import ./silk/tearing
 
 // What the hand has been doing since it was pressed.
-type Gesture = blowing(last_at: Vec2) | hooking(start: Vec2) | cutting(Shears) | pinning(Pinning)
+type Gesture =
+  | blowing(last_at: Vec2)
+  | hooking(start: Vec2)
+  | cutting(Shears)
+  | pinning(Pinning)
+  | sewing(Sewing)
 
 table tool_of(gesture: Gesture) -> Tool {
   :blowing(_) => :gust
   :hooking(_) => :hook
   :cutting(_) => :shears
   :pinning(_) => :pin
+  :sewing(_)  => :needle
 }
 
 pub unique type Sea {
@@ -136,6 +143,7 @@ fn Sea.begin_gesture(edit self, hand: Hand) {
     :hook => :hooking(hand.at)
     :shears => :cutting(Shears(@cloth, hand.at))
     :pin => :pinning(Pinning.begin(edit @cloth, hand.at) else return)
+    :needle => :sewing(Sewing(@cloth, hand.at))
   }
 }
 
@@ -148,6 +156,7 @@ fn Sea.continue_gesture(edit self, hand: Hand) {
     some(:hooking(start)) => hook.draw_out(edit @cloth, start, hand.at)
     some(:cutting(blades)) => blades.move(edit @cloth, hand.at)
     some(:pinning(grasp)) => grasp.move(edit @cloth, hand.at)
+    some(:sewing(thread)) => thread.move(edit @cloth, hand.at)
     none => {}
   }
 }

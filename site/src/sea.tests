@@ -3,6 +3,7 @@ import shading { vec2 }
 import ./hand { Tool }
 import ./referee
 import ./rules/loom { Grain, LinkId, link_count }
+import ./rules/weave { Stitch }
 import ./silk/bead { link_length }
 import ./silk/pucker
 
@@ -326,6 +327,9 @@ test "a thread in a flying scrap snaps when it's stretched, and not before" {
   expect sea.snaps() > 0 and sea.census().flying == 24_000
 }
 
+// Wild play with the needle has a test of its own.
+const spoilers = [Tool.gust, Tool.hook, Tool.shears, Tool.pin]
+
 fn anywhere(edit dice: random.Rng) -> Vec2 {
   vec2(F32(dice.float()) * 200 - 100, F32(dice.float()) * 100 - 60)
 }
@@ -342,7 +346,7 @@ test "wild play never flings a link far from the stage, or pulls a tied crossing
   set_time_limit(5m)
   var dice = random.new(each(1, 2, 3, 4)), sea = new_sea(1)
   for _ in 0..40 {
-    tool = Tool.all[dice.below(Tool.all.size)]
+    tool = spoilers[dice.below(spoilers.size)]
     from = if dice.below(4) == 0 { sea.seen_at(front_right) } else { anywhere(edit dice) }
     sea.drag(tool, from, anywhere(edit dice), steps: 1 + dice.below(50))
     sea.blow(5)
@@ -352,10 +356,10 @@ test "wild play never flings a link far from the stage, or pulls a tied crossing
   expect sea.census().pieces > 400
 }
 
-// One stroke of any tool, in any wind. Mend may be pressed at any moment of it, and the hand may
-// lift, vanish, or jump to the next stroke without letting go.
-fn Sea.play_wildly(edit self, edit dice: random.Rng, mends: Bool) {
-  (tool, wind) = (Tool.all[dice.below(Tool.all.size)], F32(dice.below(5)) / 4)
+// One stroke of any of these tools, in any wind. Mend may be pressed at any moment of it, and the
+// hand may lift, vanish, or jump to the next stroke without letting go.
+fn Sea.play_wildly(edit self, edit dice: random.Rng, mends: Bool, tools: [Tool]) {
+  (tool, wind) = (tools[dice.below(tools.size)], F32(dice.below(5)) / 4)
   from = match dice.below(3) {
     0 => anywhere(edit dice)
     1 => corners[dice.below(corners.size)]
@@ -380,7 +384,7 @@ test "the three rules hold through wild play, with mendings and a changing wind"
   var dice = random.new(each(5, 6, 7)), sea = new_sea(0.6), figures = List<Census>()
   for stroke in 0..45 {
     // The second Mend comes while the first is still under way.
-    sea.play_wildly(edit dice, stroke is 14 | 16 | 37)
+    sea.play_wildly(edit dice, stroke is 14 | 16 | 37, spoilers)
     sea.expect_it_holds_together()
     figures.push(sea.census())
   }
@@ -456,4 +460,70 @@ test "lifting the hand changes the silk after a tap, and never after a drag, whe
   held = sea.cloth
   sea.follow(Hand { tool, at: to })
   expect (sea.cloth != held) == (from == to)
+}
+
+// Drags the needle through each point in turn, taking this many steps for each leg, and lifts it.
+fn Sea.sew(edit self, points: [Vec2], steps: Int = 12) {
+  for leg in 1..points.size { @drag(:needle, points[leg - 1], points[leg], steps: steps) }
+  @judged_step(@air.strength, Hand { tool: :needle, at: points[points.size - 1] })
+}
+
+// Sews from the back hem to the front hem, this many threads to the right of the middle.
+fn Sea.sew_across(edit self, x: F32, steps: Int = 12) {
+  @sew([vec2(x, -34), vec2(x, 34)], steps: steps)
+}
+
+fn Sea.stitches(self) -> List<Stitch> { @cloth.weave.stitches.filter_map(place => place) }
+
+fn whole_with(sewn: Int) -> Census {
+  Census { in_sheet: 24_000, flying: 0, pieces: 235, sewn, on_spool: 500 - sewn }
+}
+
+test "a seam from hem to hem takes 20 to 35 stitches at any pace, and a gale then does no harm" {
+  set_time_limit(5m)
+  var sea = new_sea(0.6)
+  sea.sew_across(10, steps: each(12, 300))
+  sewn = sea.stitches()
+  expect 20 <= sewn.size <= 35
+  expect sewn.all(stitch => 87 <= loom.column_of(stitch.to) <= 92)
+  expect spread(sewn.map(stitch => Int(loom.row_of(stitch.to)))) > 68
+
+  for _ in 0..1200 { sea.judged_step(1, none) }
+  expect sea.stitches() == sewn and sea.census() == whole_with(sewn.size)
+}
+
+test "a seam has about one stitch to three threads, however the waves move under the needle" {
+  set_time_limit(5m)
+  (from, to, threads) = each((vec2(-60, 0), vec2(60, 0), 120), (vec2(-30, -34), vec2(-30, 34), 75))
+  var sea = new_sea(each(0.0, 1.0))
+  steps = each(1, 40, 600)
+  for step in 0..=steps {
+    sea.step(sea.air.strength, Hand {
+      tool: :needle,
+      at: from.mix(to, F32(step) / F32(steps)),
+      is_pressed: true,
+    })
+  }
+
+  expect threads * 10 / 36 <= sea.census().sewn <= threads * 10 / 24
+}
+
+test "a needle sews nothing in the sky, or while it's held still on the waves" {
+  set_time_limit(5m)
+  var sea = new_sea(0.6)
+  sea.sew([vec2(-70, -50), vec2(70, -45)])
+  sea.sew([vec2(0, 0), vec2(0, 0)], steps: 120)
+  expect sea.census() == whole_with(0)
+}
+
+test "the rules hold through wild play in which nearly half the strokes are sewing" {
+  set_time_limit(10m)
+  var dice = random.new(each(8, 9, 10)), sea = new_sea(0.6), figures = List<Census>()
+  for stroke in 0..50 {
+    sea.play_wildly(edit dice, stroke == 35, Tool.all + [Tool.needle, Tool.needle])
+    sea.expect_it_holds_together()
+    figures.push(sea.census())
+  }
+
+  expect figures.any(counts => counts.sewn > 100 and counts.pieces > 300)
 }

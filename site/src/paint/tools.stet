@@ -45,6 +45,11 @@ pub fn draw(edit pass: RenderPass, snapshot: Snapshot, lighting: Light) {
         (edit brush, _) => brush.paste(ring(brush.at, Vec2.zero(), 0.7, 0.2), brass),
       )
     }
+    :needle => {
+      bob: F32 = if hand.is_pressed { sin(lighting.time * 18) * 0.12 } else { 0 }
+      card = Cutout { at: hand.at, radius: 11, turn: 0.6 + bob }
+      cutout.draw(edit pass, [card], lighting, (edit brush, _) => needle(edit brush))
+    }
   }
 }
 
@@ -87,6 +92,15 @@ fn shears(edit brush: Brush, gape: F32) {
   }
 
   brush.paint(disc(brush.at, pivot, 0.028), brass * 0.3)
+}
+
+// Its point is at the hand, and a tail of gold thread hangs from its eye.
+fn needle(edit brush: Brush) {
+  at = brush.at
+  eye = rod(at, vec2(0, -0.7), vec2(0, -0.79), 0.01, 0.016)
+  brush.paste(max(rod(at, Vec2.zero(), vec2(0, -0.8), 0.004, 0.042), -eye), steel)
+  tail = max(ring(at, vec2(0.14, -0.56), 0.23, 0.036), min(-at.x, 0.3 - at.x) + max(at.y + 0.56, 0))
+  brush.paste(tail, brass)
 }
 
 fn paper_fan(edit brush: Brush) {

@@ -9,7 +9,7 @@ pub const tick_seconds: F32 = step_seconds / F32(ticks_per_step)
 
 // A link is shorter than the gap between two threads, so a pinned sheet is taut.
 pub const link_length: F32 = 0.88
-const stiffness: F32 = 0.7
+pub const stiffness: F32 = 0.7
 const viscosity: F32 = 0.06
 
 pub data Bead {

@@ -1,7 +1,7 @@
 // The silk in motion. The weave says what's joined to what, and the beads say where it all is.
 import shading { Vec2, Vec3, clamp, random }
 import ../rules/loom { Grain, LinkId, ThreadId, link_count }
-import ../rules/weave { Tension, Weave }
+import ../rules/weave { Tension, Weave, stitch_count }
 import ./air { Air }
 import ./bead { Bead, tick_seconds, ticks_per_step }
 import ./crossings { Slip }
@@ -12,6 +12,7 @@ import ./pins { Pin }
 import ./pucker
 import ./space
 import ./spray
+import ./stitches { Tack }
 import ./tearing
 
 // These are accelerations, for each unit of the cushion's height, of a link's distance from where
@@ -27,6 +28,7 @@ pub data Cloth {
   weave: Weave,
   beads: List<Bead>,
   slips: List<Slip>,
+  tacks: List<Tack>,
   pins: List<Pin>,
   snag: Snag? = none,
 }
@@ -46,6 +48,7 @@ pub fn Cloth.new() -> Cloth {
     weave: Weave(spun_strengths),
     beads: List.filled_by(link_count, link => Bead { at: space.home_of(link) }),
     slips: List.filled(loom.crossing_count, Slip {}),
+    tacks: List.filled(stitch_count, Tack {}),
     pins: pins.at_corners(),
   }
 }
@@ -81,12 +84,14 @@ pub fn Cloth.step(edit self, air: Air) {
   for _ in 0..ticks_per_step {
     hems.stretch(edit self)
     @move_beads()
+    stitches.pull_all(edit self)
     crossings.hold_all(edit self)
     for edit pin in @pins { pin.hold(edit @beads) }
     if @snag is some(snag) { snag.pull(edit @beads) }
   }
 
   tearing.snap_weakest(edit self)
+  stitches.snap_overloaded(edit self)
   fraying.step(edit self, air)
   fraying.mark_bare_links(edit self)
   @weave.release_scraps(@pins.map(pin => pin.link))

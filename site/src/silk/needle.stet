@@ -1,0 +1,131 @@
+// A needle, which sews a seam through the woven cloth that it's dragged over.
+import shading { Vec2, saturate }
+import ../rules/loom { CrossingId, crossing_count }
+import ./cloth { Cloth }
+import ./space { in_picture }
+import ./stitches
+import ./woven { place_of }
+
+const shortest_drag: F32 = 1.5
+const threads_per_stitch = 3
+
+// The needle is over cloth if a crossing is drawn this near its point.
+const touch: F32 = 1.5
+
+// A wave can hide this many threads. Cloth that's further away than that is another layer.
+const deepest_trough = 30
+
+// One drag. `at` is where the needle is in the picture, and `over` the crossing that's under it, if
+// there's one. `hole` is where the seam has got to.
+pub type Sewing { seam: Int, at: Vec2, over: CrossingId?, hole: CrossingId? }
+
+pub fn Sewing.new(cloth: Cloth, at: Vec2) -> Sewing {
+  newest = cloth.weave.stitches.filter_map(place => place?.seam).max() else 0
+  over = seen_at(cloth, woven_along(cloth, at, at), at)
+  Sewing { seam: newest + 1, at, over, hole: over }
+}
+
+// The needle only sews as the hand moves, however the silk moves under it.
+pub fn Sewing.move(edit self, edit cloth: Cloth, to: Vec2) {
+  path = to - @at
+  if path.length() < shortest_drag { return }
+
+  heading = space.on_stage(path, 0).xy().normalize_or_zero()
+  nearby = woven_along(cloth, @at, to)
+  strides = path.length().to_int_clamped(1, 10_000)
+  for stride in 1..=strides {
+    over = seen_at(cloth, nearby, @at.mix(to, F32(stride) / F32(strides)))
+    @pass(edit cloth, over, heading)
+    @over = over
+  }
+
+  @at = to
+}
+
+fn Sewing.pass(edit self, edit cloth: Cloth, over: CrossingId?, heading: Vec2) {
+  if @over is not none and over is some(next) and @leads_to(cloth, next) {
+    @follow(edit cloth, next, heading)
+    return
+  }
+
+  // The needle has left the cloth that it was sewing, so the seam is finished as far as its edge.
+  if @over is some(last) and @leads_to(cloth, last) { @sew_straight(edit cloth, last) }
+  if over is some(next) { @hole = next }
+}
+
+fn Sewing.leads_to(self, cloth: Cloth, next: CrossingId) -> Bool {
+  hole = @hole else return false
+  woven.threads_between(hole, next) <= deepest_trough and woven.is_unbroken(cloth.weave, hole, next)
+}
+
+// Waves carry the cloth to and fro under a slow needle. So the seam steers toward it, but each
+// stitch has to gain ground in the way that the hand is heading.
+fn Sewing.follow(edit self, edit cloth: Cloth, needle: CrossingId, heading: Vec2) {
+  while @hole is some(hole) and gain(cloth, hole, needle, heading) > 2.5 {
+    onward = a_stitch_from(hole).filter(next => {
+      gain(cloth, hole, next, heading) > 2 and woven.is_unbroken(cloth.weave, hole, next)
+    })
+
+    next = onward.min_by(next => woven.span(next, needle).length()) else return
+    @stitch_to(edit cloth, next)
+  }
+}
+
+fn gain(cloth: Cloth, from: CrossingId, to: CrossingId, heading: Vec2) -> F32 {
+  (place_of(cloth, to) - place_of(cloth, from)).xy().dot(heading)
+}
+
+fn a_stitch_from(hole: CrossingId) -> List<CrossingId> {
+  var ring = List<CrossingId>()
+  for down in -threads_per_stitch..=threads_per_stitch {
+    for across in -threads_per_stitch..=threads_per_stitch {
+      next = woven.offset(hole, across, down) else continue
+      if woven.threads_between(hole, next) == threads_per_stitch { ring.push(next) }
+    }
+  }
+
+  ring
+}
+
+fn Sewing.sew_straight(edit self, edit cloth: Cloth, to: CrossingId) {
+  from = @hole else return
+  threads = woven.threads_between(from, to)
+  count = (threads + 1) / threads_per_stitch
+  for stitch in 1..=count {
+    @stitch_to(edit cloth, woven.on_line(from, to, threads * stitch / count))
+  }
+
+  @hole = to
+}
+
+fn Sewing.stitch_to(edit self, edit cloth: Cloth, next: CrossingId) {
+  if @hole is some(hole) { stitches.sew(edit cloth, hole, next, @seam) }
+  @hole = next
+}
+
+// The woven crossings that the needle could touch, on its way between two points of the picture.
+fn woven_along(cloth: Cloth, from: Vec2, to: Vec2) -> List<CrossingId> {
+  var nearby = List<CrossingId>()
+  for id in 0..crossing_count {
+    is_near = distance_to_line(in_picture(place_of(cloth, id)), from, to) < touch
+    if is_near and woven.is_woven(cloth.weave, id) { nearby.push(id) }
+  }
+
+  nearby
+}
+
+fn distance_to_line(point: Vec2, from: Vec2, to: Vec2) -> F32 {
+  along = saturate((point - from).dot(to - from) / max((to - from).length_squared(), 0.0001))
+  (point - from.mix(to, along)).length()
+}
+
+// Where a crest hides a trough, this is the crossing in front.
+fn seen_at(cloth: Cloth, nearby: [CrossingId], point: Vec2) -> CrossingId? {
+  var touched = List<(CrossingId, F32)>()
+  for id in nearby {
+    distance = (in_picture(place_of(cloth, id)) - point).length()
+    if distance < touch { touched.push((id, distance)) }
+  }
+
+  (try touched.min_by(((id, distance)) => distance - F32(id / loom.columns) * 0.3)).0
+}

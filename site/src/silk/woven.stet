@@ -1,0 +1,67 @@
+// Finds the way about cloth that's still woven, from crossing to crossing. A needle can't hold in
+// anything else, such as a fringe or a loose thread.
+import shading { Vec2, Vec3, vec2 }
+import ../rules/loom { Column, CrossingId, Grain, Row, columns }
+import ../rules/weave { Way, Weave }
+import ./cloth { Cloth }
+
+// The crossing that was woven this many columns and rows from another, unless that's off the sheet.
+pub fn offset(id: CrossingId, across: Int, down: Int) -> CrossingId? {
+  loom.crossing_at(try Column.of(id % columns + across), try Row.of(id / columns + down))
+}
+
+fn next_to(id: CrossingId, grain: Grain, way: Way) -> CrossingId? {
+  step = if way == :forward { 1 } else { -1 }
+  if grain == :warp { offset(id, step, 0) } else { offset(id, 0, step) }
+}
+
+// The next crossing along a thread, if it's tied and the thread is whole as far as that.
+pub fn neighbor(weave: Weave, id: CrossingId, grain: Grain, way: Way) -> CrossingId? {
+  next = try next_to(id, grain, way)
+  if not weave.crossings[next].is_tied { return none }
+  (here, there) = (weave.crossings[id].link(grain), weave.crossings[next].link(grain))
+  for link in min(here, there)..max(here, there) {
+    if weave.joints[link] is not :whole { return none }
+  }
+
+  next
+}
+
+// Whether a crossing has cloth on every side where the loom gave it some.
+pub fn is_woven(weave: Weave, id: CrossingId) -> Bool {
+  weave.crossings[id].is_tied and Grain.all.all(grain => Way.all.all(way => {
+    next_to(id, grain, way) is none or neighbor(weave, id, grain, way) is not none
+  }))
+}
+
+// Where a crossing is on the stage.
+pub fn place_of(cloth: Cloth, id: CrossingId) -> Vec3 {
+  cloth.beads[cloth.weave.crossings[id].warp].at
+}
+
+// How far it is from one crossing to another when the sheet is spread out flat.
+pub fn span(from: CrossingId, to: CrossingId) -> Vec2 {
+  vec2(F32(to % columns - from % columns), F32(to / columns - from / columns))
+}
+
+// How many threads a straight line between two crossings meets, in the grain that has more.
+pub fn threads_between(from: CrossingId, to: CrossingId) -> Int {
+  max((to % columns - from % columns).abs(), (to / columns - from / columns).abs())
+}
+
+// The crossing that's this many steps along a straight line, which has one for each thread.
+pub fn on_line(from: CrossingId, to: CrossingId, step: Int) -> CrossingId {
+  steps = max(threads_between(from, to), 1)
+  across = (2 * step * (to % columns - from % columns) + steps).floor_div(2 * steps)
+  down = (2 * step * (to / columns - from / columns) + steps).floor_div(2 * steps)
+  offset(from, across, down) else panic("the step is beyond the line's end")
+}
+
+// Whether there's woven cloth all along the line from one crossing to another.
+pub fn is_unbroken(weave: Weave, from: CrossingId, to: CrossingId) -> Bool {
+  for step in 0..=threads_between(from, to) {
+    if not is_woven(weave, on_line(from, to, step)) { return false }
+  }
+
+  true
+}
