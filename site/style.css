@@ -42,7 +42,7 @@ footer .figures { grid-area: figures; display: grid; text-align: right; margin-b
 .needle { width: 1em; height: 1em; fill: none; stroke: currentColor; stroke-width: 2; stroke-linecap: round; stroke-linejoin: round; }
 
 /* A narrower window has the figures on a line of their own. */
-@media (30rem <= width <= 46rem), (30rem <= width <= 68rem) and (min-height: 32rem) {
+@media (30rem <= width <= 45rem), (30rem <= width <= 68rem) and (min-height: 32rem) {
   footer { grid-template: "hint hint" "wind tools" "figures figures" / minmax(0, 14rem) auto; justify-content: center; }
   footer .figures { display: flex; margin: 0; justify-content: center; column-gap: 0.3em; }
   .spool { margin-left: 1em; }

@@ -157,6 +157,55 @@ fn sew_hem_to_hem(tab: BrowserTab, x: F64) {
   tab.pointer_up()
 }
 
+fn is_gold(seen: TestColor) -> Bool { seen.r > 190 and seen.g > 140 and seen.r > seen.b + 50 }
+
+// How many pixels of gold there are in part of a column of the window.
+fn gold_down(tab: BrowserTab, x: F64, top: F64, bottom: F64) -> Int {
+  List.filled_by(40, k => color(tab, x, top + (bottom - top) * F64(k) / 40.0)).count(is_gold)
+}
+
+fn gold_along(tab: BrowserTab, y: F64) -> Int {
+  List.filled_by(300, k => color(tab, 60.0 + F64(k) * 2.0, y)).count(is_gold)
+}
+
+test "a seam shows as gold at sunset, in a storm, at night and on a phone" {
+  set_time_limit(5m)
+  tab = open_stage()
+  expect gold_down(tab, 202.0, 190.0, 340.0) == 0
+  tab.click("Needle")
+  sew_hem_to_hem(tab, 202.0)
+  for (wind, time) in [("60", 1s), ("100", 4s), ("0", 32s)] {
+    tab.type("Wind", wind)
+    watch(tab, time)
+    expect List.filled_by(7, k => gold_down(tab, 199.0 + F64(k), 190.0, 340.0)).sum() > 60
+  }
+
+  tab.resize(368, 800)
+  watch(tab, 0ms)
+  expect [100.0, 101.0, 102.0].map(x => gold_down(tab, x, 380.0, 460.0)).sum() > 25
+}
+
+test "a seam flies with the sheet when its pins are pulled" {
+  set_time_limit(5m)
+  tab = open_stage()
+  tab.type("Wind", "0")
+  tab.click("Needle")
+  watch(tab, 2s)
+  drag(tab, (200.0, 268.0), (540.0, 268.0))
+  tab.pointer_up()
+  tab.click("Pins")
+  for (x, y) in [(46.0, 155.0), (690.0, 155.0), (46.0, 360.0), (690.0, 360.0)] { tap(tab, x, y) }
+  tab.hover("Mend")
+  watch(tab, 0ms)
+  expect gold_down(tab, 368.0, 250.0, 290.0) > 0
+
+  watch(tab, 3s)
+  expect figures_of(tab).starts_with("0 in the sheet + 24,000 flying")
+  expect spool_of(tab) == "28 stitches sewn + 472 on the spool"
+  expect gold_down(tab, 368.0, 250.0, 290.0) == 0
+  expect gold_down(tab, 384.0, 85.0, 125.0) > 0 and is_silk(color(tab, 384.0, 128.0))
+}
+
 test "the page counts the stitches, and says when the spool is empty, until Mend fills it" {
   set_time_limit(5m)
   tab = open_stage()
@@ -172,10 +221,12 @@ test "the page counts the stitches, and says when the spool is empty, until Mend
   watch(tab, 2s)
   expect spool_of(tab) == "500 stitches sewn + 0 on the spool" and figures_of(tab) == untouched
   expect tab.has_text(css(".hint"), "The spool is empty")
+  expect gold_along(tab, 300.0) > 15
 
   tab.click("Mend")
   watch(tab, 4s)
   expect spool_of(tab) == full_spool and figures_of(tab) == untouched
+  expect gold_along(tab, 300.0) == 0
   expect tab.has_text(css(".hint"), "Drag to sew a seam")
 }
 
@@ -419,7 +470,7 @@ test "in a window of any shape, each control has room of its own, below the silk
   tab = open_stage()
   tab.set_gpu_drawing(false)
   var cramped = List<(Int, Int)>()
-  for width in [320, 390, 480, 568, 667, 768, 844, 1000, 1030, 1400] {
+  for width in [320, 390, 480, 568, 667, 724, 768, 844, 1000, 1030, 1400] {
     for height in [320, 390, 500, 540, 600, 700, 900] {
       tab.resize(width, height)
       if max(width, height) >= 480 and not controls_fit(tab, F64(width), F64(height)) {
@@ -441,17 +492,19 @@ fn controls_fit(tab: BrowserTab, width: F64, height: F64) -> Bool {
     and tab.bounding_box(css("input")).width >= 48.0
 }
 
-test "the fan and the shears show under the pointer, until it leaves the stage" {
+test "the fan, the shears and the needle show under the pointer, until it leaves the stage" {
   set_time_limit(5m)
   tab = open_stage()
-  for tool in ["Gust", "Shears"] {
+  for (tool, left, top) in [
+    ("Gust", 570.0, 285.0), ("Shears", 570.0, 285.0), ("Needle", 600.0, 265.0),
+  ] {
     tab.click(tool)
     watch(tab, 0ms)
-    expect colors_in(tab, 570.0, 285.0, 45.0, 35.0).count(is_warm) == 0
+    expect colors_in(tab, left, top, 45.0, 35.0).count(is_warm) == 0
 
     tab.point_at(css("canvas"), 600.0, 300.0)
     watch(tab, 0ms)
-    expect colors_in(tab, 570.0, 285.0, 45.0, 35.0).count(is_warm) > 2
+    expect colors_in(tab, left, top, 45.0, 35.0).count(is_warm) > 2
   }
 }
 

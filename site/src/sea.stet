@@ -13,7 +13,7 @@ import ./silk/hook
 import ./silk/mending { Mending }
 import ./silk/needle { Sewing }
 import ./silk/pins { Pinning }
-import ./silk/pose
+import ./silk/pose { StitchPose }
 import ./silk/shears { Shears }
 import ./silk/space { in_picture }
 import ./silk/tearing
@@ -183,6 +183,7 @@ pub data Snapshot {
   wind: F32,
   ship: Ship,
   packed_poses: List<F32>,
+  stitches: List<StitchPose>,
   pins: List<Vec2>,
   hand: Hand?,
   hooked_at: Vec2?,
@@ -208,6 +209,11 @@ export fn Sea.snapshot(self) -> Snapshot {
     wind: @air.strength,
     ship: @ship,
     packed_poses: pose.pack(poses),
+    stitches: if @mending is some(repair) {
+      repair.stitches(poses)
+    } else {
+      pose.of_stitches(@cloth, poses)
+    },
     pins: @cloth.pins.map(pin => in_picture(pin.at)),
     hand: @hand,
     hooked_at: @cloth.snag.map(snag => in_picture(@cloth.beads[snag.link].at)),

@@ -1,17 +1,19 @@
 // Puts a frame together, from back to front.
 import browser
 import gpu
-import graphics { Frame }
+import graphics { Frame, RenderPass }
 import shading { Camera2d, Vec2, black, vec2 }
 import ../rules/loom
 import ../sea { Snapshot }
 import ../ship
+import ../silk/pose { StitchPose }
 import ./backdrop
 import ./droplets
 import ./light { Light }
+import ./needlework
 import ./paper_ship
 import ./proscenium
-import ./ribbons
+import ./ribbons { Ribbon }
 import ./scenery
 import ./tools
 
@@ -56,10 +58,11 @@ pub fn draw(canvas: HTMLCanvasElement, snapshot: Snapshot) {
     )
     scenery.draw(edit pass, top, lighting)
     pass.fill_with_alpha(:premultiplied, pixel => backdrop.ground(pixel.position_2d(), lighting))
-    ribbons.draw_rows(edit pass, silk, 0, ship.row, lighting)
+    draw_sheet(edit pass, silk, snapshot.stitches, 0, ship.row, lighting)
     paper_ship.draw(edit pass, snapshot.ship, lighting)
-    ribbons.draw_rows(edit pass, silk, ship.row, loom.rows, lighting)
+    draw_sheet(edit pass, silk, snapshot.stitches, ship.row, loom.rows, lighting)
     ribbons.draw_links_in_front(edit pass, silk, lighting)
+    needlework.draw_rows(edit pass, snapshot.stitches, loom.rows, loom.rows + 1, lighting)
     droplets.draw(edit pass, silk)
     pass.fill_with_alpha(
       :premultiplied,
@@ -67,4 +70,22 @@ pub fn draw(canvas: HTMLCanvasElement, snapshot: Snapshot) {
     )
     tools.draw(edit pass, snapshot, lighting)
   })
+}
+
+// Silk that has stitches is drawn three rows at a time, so that a crest hides those behind it.
+fn draw_sheet(
+  edit pass: RenderPass,
+  silk: gpu.Buffer<Ribbon>,
+  stitches: [StitchPose],
+  from: Size,
+  to: Size,
+  lighting: Light,
+) {
+  var row = from
+  while row < to {
+    next = if stitches.is_empty() { to } else { min(row + 3, to) }
+    ribbons.draw_rows(edit pass, silk, row, next, lighting)
+    needlework.draw_rows(edit pass, stitches, row, next, lighting)
+    row = next
+  }
 }

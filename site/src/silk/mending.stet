@@ -1,11 +1,11 @@
 // Mending weaves the same links into a whole sheet again. The new sheet is there from the start,
 // and each link is drawn gliding to its place in it, from left to right.
 import shading { smoothstep }
-import ../rules/loom { link_count }
+import ../rules/loom { LinkId, link_count }
 import ./air { Air }
 import ./bead { step_seconds }
 import ./cloth { Cloth }
-import ./pose { Pose }
+import ./pose { Pose, StitchPose }
 
 const mending_seconds: F32 = 3.5
 
@@ -23,10 +23,20 @@ pub fn Mending.is_done(self) -> Bool { @progress >= 1 }
 
 pub fn Mending.poses(self, whole: Cloth) -> List<Pose> {
   (before, after) = (pose.of_links(@torn), pose.of_links(whole))
-  List.filled_by(link_count, link => {
-    across_sheet = F32(loom.column_of(link)) / F32(loom.columns)
-    between(before[link], after[link], @progress * 2.5 - across_sheet * 1.5)
+  List.filled_by(link_count, link => between(before[link], after[link], @stage_of(link)))
+}
+
+// The torn sheet's stitches fade away as their links glide home.
+pub fn Mending.stitches(self, poses: [Pose]) -> List<StitchPose> {
+  @torn.weave.stitches.filter_map(place => {
+    stitch = try place
+    stage = max(@stage_of(stitch.from), @stage_of(stitch.to))
+    StitchPose { ..pose.of_stitch(stitch, poses), presence: smoothstep(0.7, 0.2, stage) }
   })
+}
+
+fn Mending.stage_of(self, link: LinkId) -> F32 {
+  @progress * 2.5 - F32(loom.column_of(link)) / F32(loom.columns) * 1.5
 }
 
 // A link first glides home. Then it's bare for a moment, as a band of light weaves it in.

@@ -1,8 +1,10 @@
 // What the GPU is told about each link.
-import shading { Vec3, vec3 }
+import shading { Vec2, Vec3, vec3 }
 import ../rules/loom { LinkId, link_count }
+import ../rules/weave { Stitch }
 import ./bead { link_length }
 import ./cloth { Cloth }
+import ./space { in_picture }
 import ./tearing
 
 // `partner` is the link that crosses this one, or itself if none does. `strain` is 1 at the
@@ -51,6 +53,27 @@ fn is_in_front(cloth: Cloth, link: LinkId) -> Bool {
   is_drawn_weft =
     bead.pleat != 0 and loom.grain_of(link) == :weft and tearing.strain_after(cloth, link) > 0.55
   cloth.weave.is_flying[link] or bead.exposure > 0 or is_on_hook or is_drawn_weft
+}
+
+// A stitch's ends are in the picture. It's drawn over the silk as far forward as `row`, or over all
+// of it if that's `loom.rows`. `presence` falls from 1 to 0 as a mending takes it out.
+pub data StitchPose { from: Vec2, to: Vec2, row: Int, presence: F32 = 1 }
+
+// Each stitch goes wherever its two links are drawn.
+pub fn of_stitch(stitch: Stitch, poses: [Pose]) -> StitchPose {
+  (from, to) = (poses[stitch.from], poses[stitch.to])
+  front_row = max(loom.row_of(stitch.from), loom.row_of(stitch.to))
+  row = if from.is_in_front or to.is_in_front {
+    loom.rows
+  } else {
+    min(front_row + 1, loom.rows - 1)
+  }
+
+  StitchPose { from: in_picture(from.at), to: in_picture(to.at), row }
+}
+
+pub fn of_stitches(cloth: Cloth, poses: [Pose]) -> List<StitchPose> {
+  cloth.weave.stitches.filter_map(place => of_stitch(try place, poses))
 }
 
 pub const floats_per_pose = 9
