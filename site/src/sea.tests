@@ -527,3 +527,91 @@ test "the rules hold through wild play in which nearly half the strokes are sewi
 
   expect figures.any(counts => counts.sewn > 100 and counts.pieces > 300)
 }
+
+fn Sea.parted(self, grain: Grain) -> List<LinkId> {
+  links_where(
+    link => loom.grain_of(link) == grain and @cloth.weave.joints[link] is :cut | :snapped(_)
+  )
+}
+
+// The first and last columns in which a crosswise thread has parted.
+fn Sea.ends_of_tear(self) -> (Int, Int) {
+  columns = @parted(:weft).map(link => Int(loom.column_of(link)))
+  (columns.min() else panic("nothing is torn"), columns.max() else panic("nothing is torn"))
+}
+
+// The seams are in columns 60 and 100. The waves have rolled for `wait` steps before they're sewn.
+fn torn_between_seams(wind: F32, wait: Int) -> Sea {
+  var sea = new_sea(wind)
+  sea.blow(wait)
+  sea.sew_across(-20)
+  sea.sew_across(20)
+  sea.tap(:shears, vec2(0, 0))
+  sea.blow(600)
+  sea
+}
+
+test "a tear stops between two seams" {
+  set_time_limit(5m)
+  sea = torn_between_seams(0.6, each(0, 70))
+  (left, right) = sea.ends_of_tear()
+  expect 55 <= left < 66 and 94 < right <= 104
+}
+
+test "a seam stops a tear that has run most of the sheet, even if it lies aslant" {
+  set_time_limit(5m)
+  var sea = new_sea(0.6)
+  sea.sew([vec2(each(45, 15), -34), vec2(45, 34)])
+  sea.tap(:shears, vec2(-35, 0))
+  sea.blow(600)
+  (left, right) = sea.ends_of_tear()
+  expect left < 20 and 95 < right <= 125
+}
+
+test "a tear across the sheet stops or turns at seams that run along it" {
+  set_time_limit(5m)
+  var sea = new_sea(0.6)
+  sea.blow(each(0, 110))
+  for y in [F32(-10), 10] { sea.sew([vec2(-85, y), vec2(85, y)]) }
+  (from, to) = (loom.link_at(:warp, 90, 32), loom.link_at(:warp, 90, 43))
+  sea.drag(:shears, sea.seen_at(from), sea.seen_at(to), steps: 4)
+  sea.blow(400)
+  expect not sea.snapped(:warp).is_empty()
+
+  holes = sea.stitches().map(stitch => stitch.to)
+  for link in sea.parted(:warp) {
+    beside = holes.filter(hole => (Int(loom.column_of(hole)) - loom.column_of(link)).abs() <= 3)
+    expect beside.any(hole => loom.row_of(hole) < loom.row_of(link))
+    expect beside.any(hole => loom.row_of(hole) > loom.row_of(link))
+  }
+}
+
+test "a seam binds a band five to seven threads wide, in which nothing slides" {
+  set_time_limit(5m)
+  var sea = new_sea(0.3)
+  sea.sew_across(20)
+  sea.drag(:hook, vec2(-15, 5), vec2(-15, -12), steps: 120)
+  row = loom.row_of(sea.hooked())
+  expect 5 <= sea.cloth.band.crossings.count(id => id / loom.columns == row) <= 7
+
+  // The pucker ends at the seam, as it would at a hem.
+  expect 80 < sea.gathers_in_row(row) < 97 and sea.census().pieces == 235
+  for column in 97..160 {
+    expect sea.cloth.weave.crossings[loom.crossing_at(column, row)].warp
+      == loom.link_at(:warp, column, row)
+  }
+}
+
+test "a whole spool of seams doesn't harm whole silk in a gale" {
+  set_time_limit(5m)
+  var dice = random.new(11), sea = new_sea(1)
+  while sea.census().on_spool > 0 {
+    sea.sew(
+      [anywhere(edit dice), anywhere(edit dice), anywhere(edit dice)],
+      steps: 1 + dice.below(20),
+    )
+  }
+
+  sea.blow(600)
+  expect sea.census() == whole_with(500)
+}

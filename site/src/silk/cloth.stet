@@ -3,6 +3,7 @@ import shading { Vec2, Vec3, clamp, random }
 import ../rules/loom { Grain, LinkId, ThreadId, link_count }
 import ../rules/weave { Tension, Weave, stitch_count }
 import ./air { Air }
+import ./band { Band }
 import ./bead { Bead, tick_seconds, ticks_per_step }
 import ./crossings { Slip }
 import ./fraying
@@ -29,6 +30,7 @@ pub data Cloth {
   beads: List<Bead>,
   slips: List<Slip>,
   tacks: List<Tack>,
+  band: Band,
   pins: List<Pin>,
   snag: Snag? = none,
 }
@@ -49,6 +51,7 @@ pub fn Cloth.new() -> Cloth {
     beads: List.filled_by(link_count, link => Bead { at: space.home_of(link) }),
     slips: List.filled(loom.crossing_count, Slip {}),
     tacks: List.filled(stitch_count, Tack {}),
+    band: Band(),
     pins: pins.at_corners(),
   }
 }
@@ -80,12 +83,15 @@ pub fn Cloth.step(edit self, air: Air) {
     @beads[link].push = @wind_on(link, air) * (tick_seconds * tick_seconds)
   }
 
+  @band.bind(@weave, stitches.holes(self), edit @beads)
   pucker.ruffle_gathered_threads(edit self)
   for _ in 0..ticks_per_step {
     hems.stretch(edit self)
+    @band.bear(@weave, edit @beads)
     @move_beads()
     stitches.pull_all(edit self)
     crossings.hold_all(edit self)
+    @band.adjust(@weave, edit @beads)
     for edit pin in @pins { pin.hold(edit @beads) }
     if @snag is some(snag) { snag.pull(edit @beads) }
   }

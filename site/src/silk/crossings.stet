@@ -1,5 +1,5 @@
 // A crossing holds a warp and a weft together by friction. Under a harder pull it slides along
-// either of them, unless it's stitched into the hem.
+// either of them, unless it's stitched into the hem or bound by a seam.
 import shading { Vec3, abs, clamp }
 import ../rules/loom { CrossingId, Grain, LinkId, crossing_count }
 import ../rules/weave { Way, Weave }
@@ -29,6 +29,10 @@ inline fn Contact.at(self, beads: [Bead]) -> Vec3 { beads[@near].at.mix(beads[@f
 inline fn Contact.nudge(self, edit beads: [Bead], by: Vec3) {
   beads[@near].nudge(by * (1 - @share))
   beads[@far].nudge(by * @share)
+}
+
+pub fn is_sewn_down(cloth: Cloth, id: CrossingId) -> Bool {
+  loom.is_on_hem(id) or cloth.band.has(id)
 }
 
 fn way_of(slip: F32) -> Way {
@@ -63,7 +67,7 @@ fn hold(edit cloth: Cloth, id: CrossingId) {
   warp = Contact(cloth.weave, crossing.warp, slip.warp)
   weft = Contact(cloth.weave, crossing.weft, slip.weft)
   var gap = weft.at(cloth.beads) - warp.at(cloth.beads)
-  if gap.length_squared() > grip * grip and not loom.is_on_hem(id) {
+  if gap.length_squared() > grip * grip and not is_sewn_down(cloth, id) {
     gap -= give_way(edit cloth, id, :warp, gap)
     gap += give_way(edit cloth, id, :weft, -gap)
   }

@@ -14,8 +14,9 @@ const top_speed: F32 = 0.1
 const tug: F32 = 0.13
 const yank: F32 = 1
 
-// The hook holds `link`, of the piece of thread that runs from `first` to `last`.
-pub data Snag { link: LinkId, first: LinkId, last: LinkId, velocity: Vec3, force: F32 }
+// The hook holds `link`, of the piece of thread that runs from `first` to `last`. A seam holds a
+// thread as a hem does, so the piece also ends where it's bound.
+pub data Snag { link: LinkId, first: LinkId, last: LinkId, velocity: Vec3, force: F32, bound_ends: List<Way> }
 
 // The hook went in at `start`, and the hand is now at `to`. Once the thread has no more to give,
 // the hook hangs back until the hand is far enough ahead to yank it.
@@ -24,13 +25,14 @@ pub fn draw_out(edit cloth: Cloth, start: Vec2, to: Vec2) {
   claim cloth.weave.has_only_slid_from(old cloth.weave)
 
   link = cloth.snag?.link else catch_thread(cloth, start, to) else return
-  (first, last) =
-    (end_of_piece(cloth.weave, link, :back), end_of_piece(cloth.weave, link, :forward))
+  bound = cloth.band.crossings.map(id => cloth.weave.crossings[id].link(loom.grain_of(link)))
+  (first, last) = (end_of_piece(cloth.weave, bound, link, :back), end_of_piece(cloth.weave, bound, link, :forward))
+  bound_ends = Way.all.filter(way => bound.has(if way == :back { first } else { last }))
   lead = to - space.in_picture(cloth.beads[link].at)
   is_spent = greatest_strain(cloth, first, last) > 0.85
   velocity = space.along_picture(lead).normalize_or_zero() * min(lead.length() * 0.03, top_speed)
   force = if is_spent and lead.length() > 18 { yank } else { tug }
-  var snag = Snag { link, first, last, velocity, force }
+  var snag = Snag { link, first, last, velocity, force, bound_ends }
   if not is_spent {
     feed_loop(edit cloth, edit snag, saturate(lead.length() * 0.3 - 0.3) * 0.16)
   }
@@ -43,16 +45,17 @@ pub fn Snag.pull(self, edit beads: [Bead]) {
   beads[@link].nudge(change)
 }
 
-fn end_of_piece(weave: Weave, from: LinkId, way: Way) -> LinkId {
+fn end_of_piece(weave: Weave, bound: [LinkId], from: LinkId, way: Way) -> LinkId {
   var link = from
-  while weave.neighbor(link, way) is some(next) { link = next }
+  while not bound.has(link) and weave.neighbor(link, way) is some(next) { link = next }
   link
 }
 
 pub fn Snag.has(self, link: LinkId) -> Bool { @first <= link <= @last }
 
-// Whether that end of the piece is stitched into the hem.
+// Whether that end of the piece is stitched into the hem, or bound by a seam.
 fn Snag.is_stitched(self, way: Way) -> Bool {
+  if @bound_ends.has(way) { return true }
   if way == :forward {
     loom.is_last_of_thread(@last)
   } else {
@@ -85,7 +88,7 @@ fn feed_loop(edit cloth: Cloth, edit snag: Snag, links: F32) {
     if not snag.has(link) or not cloth.weave.crossings[id].is_tied { continue }
     way: Way = if link < hooked { :back } else { :forward }
     if way == :back { loop_start = max(loop_start, link) } else { loop_end = min(loop_end, link) }
-    if not loom.is_on_hem(id) {
+    if not crossings.is_sewn_down(cloth, id) {
       crossings.slide(edit cloth, id, grain, links * snag.share_of_feed(link, way))
     }
   }

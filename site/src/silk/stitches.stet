@@ -29,6 +29,18 @@ fn distance_across(cloth: Cloth, stitch: Stitch) -> F32 {
   (cloth.beads[stitch.to].at - cloth.beads[stitch.from].at).length()
 }
 
+// The crossings that stitches go through. They're bound, so each stays on its stitch's link.
+pub fn holes(cloth: Cloth) -> List<CrossingId> {
+  var found = List<CrossingId>()
+  for id, tack in cloth.tacks {
+    if cloth.weave.stitches[id] is none { continue }
+    if found.last() != tack.from { found.push(tack.from) }
+    found.push(tack.to)
+  }
+
+  found
+}
+
 pub fn pull_all(edit cloth: Cloth) {
   for id in 0..stitch_count {
     stitch = cloth.weave.stitches[id] else continue
