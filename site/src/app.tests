@@ -389,6 +389,25 @@ test "a touch that the browser cancels isn't a tap of the shears" {
   expect figures_of(tab) != untouched
 }
 
+test "a touch on a seam unpicks it, unless the browser cancels the touch" {
+  set_time_limit(5m)
+  tab = open_stage()
+  tab.click("Needle")
+  sew_hem_to_hem(tab, 300.0)
+  watch(tab, 0ms)
+  sewn = spool_of(tab)
+  tab.finger_down(css("canvas"), 300.0, 268.0)
+  watch(tab, 100ms)
+  tab.cancel_touch()
+  watch(tab, 200ms)
+  expect spool_of(tab) == sewn and sewn != full_spool
+
+  tab.finger_down(css("canvas"), 300.0, 268.0)
+  tab.finger_up()
+  watch(tab, 200ms)
+  expect spool_of(tab) == full_spool and figures_of(tab) == untouched
+}
+
 test "a fan that's picked up partway through a drag of the shears doesn't cut" {
   set_time_limit(5m)
   tab = open_stage()

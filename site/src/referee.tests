@@ -1,14 +1,16 @@
-// A plain model of the spec's three rules, which judges a cloth after each step. It shares no code
-// with the rules or their claims, so it lays out the threads and measures them for itself.
+// A plain model of the spec's three rules and the spool's, which judges a cloth after each step. It
+// shares no code with the rules or their claims, so it lays out and measures the threads for itself.
+import ./hand { Hand, Tool }
 import ./rules/census { Census }
 import ./rules/weave { Weave }
 import ./silk/cloth { Cloth }
 
 const thread_lengths: List<Int> = List.filled(75, 160) + List.filled(160, 75)
 
-// Expects all three rules of a step that began with this weave, and returns the true figures.
-pub fn judge(before: Weave, cloth: Cloth) -> Census {
+// Expects all the rules of a step that began with this weave, and returns the true figures.
+pub fn judge(before: Weave, hand: Hand?, cloth: Cloth) -> Census {
   judge_snaps(before, cloth)
+  judge_stitches(before, hand, cloth)
   pieces = pieces_of(cloth.weave)
   is_held = held_pieces(cloth, pieces)
   flying = pieces.of_link.map(piece => not is_held[piece])
@@ -92,9 +94,36 @@ fn judge_snaps(before: Weave, cloth: Cloth) {
   expect Int(is_one_due) <= snaps <= 1
 }
 
-// In thousandths of the gap between two threads.
-fn stretch_after(cloth: Cloth, link: Int) -> F64 {
-  (from, to) = (cloth.beads[link].at, cloth.beads[link + 1].at)
+// Only a pressed needle puts a stitch in. It comes out by the shears, with the whole of one seam as
+// a needle lifts, or just when it's stretched by more than two and a half threads.
+fn judge_stitches(before: Weave, hand: Hand?, cloth: Cloth) {
+  expect cloth.weave.stitches.size == 500
+
+  var unpicked = Set<Int>()
+  for id, now in cloth.weave.stitches {
+    stitch = before.stitches[id] else {
+      expect now is none or (hand?.tool == Tool.needle and hand?.is_pressed == true)
+      continue
+    }
+
+    stretch = distance_between(cloth, stitch.from, stitch.to) - F64(cloth.tacks[id].length) * 1000
+    if now is not none {
+      expect now == stitch and stretch < 2502
+    } else if stretch < 2500 and hand?.tool != Tool.shears {
+      expect hand?.tool == Tool.needle and hand?.is_pressed == false
+      unpicked.add(stitch.seam)
+    }
+  }
+
+  expect unpicked.size <= 1
+  expect not cloth.weave.stitches.any(place => place is some(left) and unpicked.has(left.seam))
+}
+
+// These are in thousandths of the gap between two threads.
+fn stretch_after(cloth: Cloth, link: Int) -> F64 { distance_between(cloth, link, link + 1) - 880 }
+
+fn distance_between(cloth: Cloth, one: Int, other: Int) -> F64 {
+  (from, to) = (cloth.beads[one].at, cloth.beads[other].at)
   (x, y, z) = (F64(to.x) - F64(from.x), F64(to.y) - F64(from.y), F64(to.z) - F64(from.z))
-  (x * x + y * y + z * z).sqrt() * 1000 - 880
+  (x * x + y * y + z * z).sqrt() * 1000
 }

@@ -166,6 +166,7 @@ fn Sea.finish_gesture(edit self) {
   match @gesture {
     some(:cutting(blades)) if @may_be_tap => blades.put_down(edit @cloth)
     some(:pinning(grasp)) if @may_be_tap => grasp.let_go(edit @cloth)
+    some(:sewing(thread)) if @may_be_tap => thread.put_down(edit @cloth)
     else => {}
   }
 

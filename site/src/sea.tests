@@ -3,17 +3,18 @@ import shading { vec2 }
 import ./hand { Tool }
 import ./referee
 import ./rules/loom { Grain, LinkId, link_count }
-import ./rules/weave { Stitch }
+import ./rules/weave { Stitch, stitch_strength }
 import ./silk/bead { link_length }
+import ./silk/pins { Pin }
 import ./silk/pucker
 
 // The referee judges each step that these helpers take, and the figures that the page would show.
 fn Sea.judged_step(edit self, wind: F32, hand: Hand?) {
   (before, torn_before) = (@cloth.weave, @mending?.torn.weave)
   @step(wind, hand)
-  var figures = referee.judge(before, @cloth)
+  var figures = referee.judge(before, hand, @cloth)
   if @mending is some(repair) {
-    figures = referee.judge(torn_before else panic("a step began a mending"), repair.torn)
+    figures = referee.judge(torn_before else panic("a step began a mending"), none, repair.torn)
   }
 
   expect @census() == figures
@@ -404,7 +405,7 @@ test "the wind follows its slider, and jumps between a calm and a gale don't tea
 
 test "no tool harms the new sheet while it's being woven" {
   var sea = new_sea(0.6)
-  tool = each(Tool.hook, Tool.shears, Tool.pin)
+  tool = each(Tool.hook, Tool.shears, Tool.pin, Tool.needle)
   sea.drag(tool, vec2(0, 0), vec2(0, 0), steps: 1)
   sea.mend()
   sea.drag(tool, vec2(0, 0), vec2(60, -30), steps: 200)
@@ -614,4 +615,79 @@ test "a whole spool of seams doesn't harm whole silk in a gale" {
 
   sea.blow(600)
   expect sea.census() == whole_with(500)
+}
+
+test "a tap unpicks one seam, and the tear that it was holding runs on" {
+  set_time_limit(5m)
+  var sea = torn_between_seams(0.3, each(0, 148))
+  left_seam = sea.stitches().filter(stitch => loom.column_of(stitch.to) < 80)
+  sea.tap(:needle, vec2(21, 12))
+  expect sea.stitches() == left_seam and sea.census().on_spool == 500 - left_seam.size
+
+  sea.blow(600)
+  (left, right) = sea.ends_of_tear()
+  expect left >= 55 and right > 130
+}
+
+test "a tap unpicks the nearest seam in reach, and only as the hand lifts from it" {
+  set_time_limit(5m)
+  var sea = new_sea(0)
+  sea.sew_across(0)
+  sea.sew_across(5)
+  (x, is_lifted, unpicked) = each(
+    (F32(2), true, 1),
+    (F32(3), true, 2),
+    (F32(-3), true, 1),
+    (F32(11), true, 0),
+    (F32(0), false, 0),
+  )
+
+  at = sea.seen_at(sea.stitches()[12].to) + vec2(x, 0)
+  expected = sea.stitches().filter(stitch => stitch.seam != unpicked)
+  sea.drag(:needle, at, at, steps: 5)
+  sea.judged_step(0, if is_lifted { Hand { tool: :needle, at } } else { none })
+  expect sea.stitches() == expected and sea.census() == whole_with(expected.size)
+}
+
+test "a drag that starts on a seam leaves it in, and keeps what it has sewn if it's broken off" {
+  var sea = new_sea(0)
+  sea.sew_across(0)
+  first = sea.stitches()
+  sea.drag(:needle, vec2(0, 0), vec2(31, 0), steps: 10)
+  sea.judged_step(0, each(none, some(Hand { tool: :needle, at: vec2(31, 0) })))
+  expect sea.stitches()[..first.size] == first and sea.census().sewn == first.size + 10
+}
+
+test "the shears cut just the stitch that they cross, and a tap unpicks both halves of its seam" {
+  var sea = new_sea(0)
+  sea.sew_across(0)
+  sewn = sea.stitches()
+  middle = sea.seen_at(sewn[12].from).mix(sea.seen_at(sewn[12].to), 0.5)
+  if each(true, false) {
+    sea.tap(:shears, middle)
+  } else {
+    sea.drag(:shears, middle - vec2(2, 0), middle + vec2(2, 0), steps: 1)
+  }
+
+  sea.blow(1)
+  expect sea.stitches() == sewn[..12] + sewn[13..]
+
+  sea.tap(:needle, vec2(0, -15))
+  expect sea.census().on_spool == 500
+}
+
+test "a stitch is stronger than the silk inside the border, but two pins can pull it apart" {
+  set_time_limit(5m)
+  inside = spun_strengths[17..58] + spun_strengths[75 + 21..75 + 139]
+  expect inside.all(strength => strength < stitch_strength)
+
+  var sea = new_sea(0)
+  sea.sew([vec2(-30, 0), vec2(10, 0)])
+  sewn = sea.stitches()
+  for link in [sewn[4].to, sewn[8].to] {
+    sea.cloth.pins.push(Pin { link, at: sea.cloth.beads[link].at, goal: sea.cloth.beads[link].at })
+  }
+
+  sea.drag(:pin, sea.seen_at(sewn[8].to), vec2(40, 0), steps: 120)
+  expect 0 < sea.census().sewn < sewn.size
 }

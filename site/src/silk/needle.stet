@@ -1,4 +1,5 @@
-// A needle, which sews a seam through the woven cloth that it's dragged over.
+// A needle, which sews a seam through the woven cloth that it's dragged over, and unpicks one
+// with a tap.
 import shading { Vec2, saturate }
 import ../rules/loom { CrossingId, crossing_count }
 import ./cloth { Cloth }
@@ -9,20 +10,23 @@ import ./woven { place_of }
 const shortest_drag: F32 = 1.5
 const threads_per_stitch = 3
 
+// A tap unpicks a seam that passes this near.
+const reach: F32 = 4
+
 // The needle is over cloth if a crossing is drawn this near its point.
 const touch: F32 = 1.5
 
 // A wave can hide this many threads. Cloth that's further away than that is another layer.
 const deepest_trough = 30
 
-// One drag. `at` is where the needle is in the picture, and `over` the crossing that's under it, if
-// there's one. `hole` is where the seam has got to.
-pub type Sewing { seam: Int, at: Vec2, over: CrossingId?, hole: CrossingId? }
+// One press. `at` is where the needle is in the picture, and `over` the crossing that's under it, if
+// there's one. `hole` is where the seam has got to. Until the hand moves, `tapped` is the seam that it came down on.
+pub type Sewing { seam: Int, at: Vec2, over: CrossingId?, hole: CrossingId?, tapped: Int? }
 
 pub fn Sewing.new(cloth: Cloth, at: Vec2) -> Sewing {
   newest = cloth.weave.stitches.filter_map(place => place?.seam).max() else 0
   over = seen_at(cloth, woven_along(cloth, at, at), at)
-  Sewing { seam: newest + 1, at, over, hole: over }
+  Sewing { seam: newest + 1, at, over, hole: over, tapped: seam_near(cloth, at) }
 }
 
 // The needle only sews as the hand moves, however the silk moves under it.
@@ -39,7 +43,22 @@ pub fn Sewing.move(edit self, edit cloth: Cloth, to: Vec2) {
     @over = over
   }
 
-  @at = to
+  (@at, @tapped) = (to, none)
+}
+
+pub fn Sewing.put_down(self, edit cloth: Cloth) {
+  if @tapped is some(seam) { cloth.weave.unpick(seam) }
+}
+
+fn seam_near(cloth: Cloth, point: Vec2) -> Int? {
+  seams = cloth.weave.stitches.filter_map(place => {
+    stitch = try place
+    (from, to) = (in_picture(cloth.beads[stitch.from].at), in_picture(cloth.beads[stitch.to].at))
+    (stitch.seam, distance_to_line(point, from, to))
+  })
+
+  (seam, distance) = try seams.min_by(((_, distance)) => distance)
+  if distance < reach { seam } else { none }
 }
 
 fn Sewing.pass(edit self, edit cloth: Cloth, over: CrossingId?, heading: Vec2) {
