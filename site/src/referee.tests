@@ -1,5 +1,6 @@
 // A plain model of the spec's three rules and the spool's, which judges a cloth after each step. It
-// shares no code with the rules or their claims, so it lays out and measures the threads for itself.
+// shares no code with the rules or their claims, so it lays out and measures the threads for
+// itself.
 import ./hand { Hand, Tool }
 import ./rules/census { Census }
 import ./rules/weave { Weave }

@@ -691,3 +691,126 @@ test "a stitch is stronger than the silk inside the border, but two pins can pul
   sea.drag(:pin, sea.seen_at(sewn[8].to), vec2(40, 0), steps: 120)
   expect 0 < sea.census().sewn < sewn.size
 }
+
+// The last woven link behind a lengthwise tear, and the first in front of it, in each torn column.
+fn Sea.edges_of_tear(self) -> List<(LinkId, LinkId)> {
+  var edges = List<(LinkId, LinkId)>()
+  for column in 0..loom.columns {
+    parted =
+      @cloth.weave.joints[loom.link_at(:weft, column, 0)..].find_where(joint => joint != :whole)
+    end = loom.link_at(:weft, column, parted else panic("a thread has an end"))
+    if @cloth.weave.joints[end] == :thread_end { continue }
+    tied = List
+      .filled_by(loom.rows, row => @cloth.weave.crossings[loom.crossing_at(column, row)])
+      .filter_map(crossing => if crossing.is_tied { crossing.weft } else { none })
+    edges.push(
+      (
+        tied.last_where(link => link <= end) else continue,
+        tied.first_where(link => link > end) else continue,
+      )
+    )
+  }
+
+  edges
+}
+
+// How many threads' room there is between the woven edges, in each torn column.
+fn Sea.gaps(self) -> List<F32> {
+  @edges_of_tear()
+    .map(((back, front)) => (@cloth.beads[front].at - @cloth.beads[back].at).length() - 1)
+}
+
+// Crosses the tear at every third column, going five threads into the cloth on each side.
+fn Sea.zigzag(edit self, steps: Int) {
+  edges = @edges_of_tear()
+  var at = @seen_at(edges[0].0 - 5)
+  for column in 0..edges.size by 3 {
+    (from, aim) = (at, if column % 2 == 0 { edges[column].0 - 5 } else { edges[column].1 + 5 })
+    for step in 1..=steps {
+      at = from.mix(@seen_at(aim), F32(step) / F32(steps))
+      @judged_step(@air.strength, Hand { tool: :needle, at, is_pressed: true })
+    }
+  }
+}
+
+test "a close zigzag laces a tear shut, and rejoins no thread" {
+  set_time_limit(5m)
+  var sea = new_sea(0.3)
+  sea.tap(:shears, vec2(0, 0))
+  sea.blow(300)
+  torn = sea.census()
+  expect sea.gaps().count(gap => gap > 10) > 110
+
+  sea.zigzag(each(2, 15))
+  expect sea.gaps().any(gap => gap > 10)
+  sea.blow(600)
+  gaps = sea.gaps()
+  expect gaps.count(gap => gap <= 2) * 10 >= gaps.size * 9
+  expect sea.census().on_spool > 0 and sea.census().pieces >= torn.pieces
+  expect sea.parted(:weft).size < 140
+}
+
+test "one lace across a wide tear pulls at it without ripping anything" {
+  set_time_limit(5m)
+  var sea = new_sea(0.6)
+  sea.tap(:shears, vec2(0, 0))
+  sea.blow(300)
+  (back, front) = sea.edges_of_tear()[60]
+  (parted, gap) = (sea.parted(:weft), sea.gaps()[60])
+  sea.sew([sea.seen_at(back - 5), sea.seen_at(front + 5)], steps: 2)
+  sewn = sea.stitches()
+  sea.blow(480)
+  expect sea.gaps()[60] < gap - 4 and sea.stitches() == sewn and sea.parted(:weft) == parted
+}
+
+// A flat sheet that's been cut in two after row 37, with three threads of fringe on each side.
+fn parted_sea(gap: F32) -> Sea {
+  var sea = flat_sea()
+  for column in 0..loom.columns {
+    sea.cloth.weave.cut(loom.link_at(:weft, column, 37))
+    for row in 35..=40 {
+      for _ in 0..3 {
+        sea.cloth.weave.slide(
+          loom.crossing_at(column, row),
+          :weft,
+          if row <= 37 { :forward } else { :back },
+        )
+      }
+    }
+  }
+
+  for link, edit bead in sea.cloth.beads {
+    if loom.row_of(link) > 37 { bead.at.y += gap - 1 }
+  }
+
+  sea
+}
+
+test "one stitch bridges a gap of up to 25 threads, from behind each fringe, and none a wider one" {
+  gap: F32 = each(1, 12, 24.9, 25.5, 40)
+  var sea = parted_sea(gap)
+  (steps, way) = (each(1, 90), each(F32(1), -1))
+  for step in 0..=steps {
+    at = vec2(0.5, 12 + way * (F32(step) / F32(steps) * 90 - 45))
+    sea.follow(Hand { tool: :needle, at, is_pressed: true })
+  }
+
+  rows = sea.stitches().map(stitch => [loom.row_of(stitch.from), loom.row_of(stitch.to)].sorted())
+  expect rows.count(ends => ends[1] <= 34) >= 9 and rows.count(ends => ends[0] >= 41) >= 9
+  expect rows.filter(ends => ends[1] > 34 and ends[0] < 41)
+    == (if gap <= 25 { [[33, 42]] } else { [] })
+}
+
+test "a needle that strays over a hem and comes back doesn't gather the silk" {
+  set_time_limit(5m)
+  var sea = new_sea(0)
+  width: F32 = each(20, 40)
+  sea.sew([vec2(0, 15), vec2(0, 35), vec2(width, 35), vec2(width, 15)], steps: 4)
+  long = sea.stitches()
+    .filter(stitch => (sea.seen_at(stitch.to) - sea.seen_at(stitch.from)).length() > 6)
+  expect long.size == (if width == 20 { 1 } else { 0 }) and sea.census().sewn < 14
+
+  sea.blow(240)
+  expect sea.seen_at(loom.link_at(:warp, 100, 74)).x - sea.seen_at(loom.link_at(:warp, 80, 74)).x
+    > 19.5
+}

@@ -9,6 +9,7 @@ import ./crossings { Slip }
 import ./fraying
 import ./hems
 import ./hook { Snag }
+import ./lacing
 import ./pins { Pin }
 import ./pucker
 import ./space
@@ -84,12 +85,15 @@ pub fn Cloth.step(edit self, air: Air) {
   }
 
   @band.bind(@weave, stitches.holes(self), edit @beads)
+  laces = lacing.laces_in(self)
+  is_laced = lacing.laced_threads(laces)
+  lacing.draw_in(edit self, laces)
   pucker.ruffle_gathered_threads(edit self)
   for _ in 0..ticks_per_step {
-    hems.stretch(edit self)
+    hems.stretch(edit self, is_laced)
     @band.bear(@weave, edit @beads)
     @move_beads()
-    stitches.pull_all(edit self)
+    stitches.pull_all(edit self, laces)
     crossings.hold_all(edit self)
     @band.adjust(@weave, edit @beads)
     for edit pin in @pins { pin.hold(edit @beads) }

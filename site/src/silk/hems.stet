@@ -27,10 +27,18 @@ fn side_hem(column: loom.Column, from: LinkId, to: LinkId) -> Hem {
 // A hem holds its line on the stage firmly, but gives enough to rise and fall with the waves.
 const hem_stiffness = vec3(0.12, 0.12, 0.002)
 
+// A hem pulls harder the further it's drawn from its line, up to this far.
+const firm_reach: F32 = 1.3
+
+// A tear has lost the threads that frayed out of it, and lacing would have to stretch the rest to
+// breaking if the hems didn't give.
+const laced_reach: F32 = 0.3
+
 // A real hem is a cord far stiffer than the silk, and would need far shorter ticks. So its links
 // are simply drawn to the line between its pins, for as long as it has both of them and is in one
 // piece.
-pub fn stretch(edit cloth: Cloth) {
+// `is_laced` has a Bool for each thread.
+pub fn stretch(edit cloth: Cloth, is_laced: [Bool]) {
   for hem in hems {
     from = cloth.pins.first_where(pin => pin.link == hem.from) else continue
     to = cloth.pins.first_where(pin => pin.link == hem.to) else continue
@@ -39,9 +47,16 @@ pub fn stretch(edit cloth: Cloth) {
     line = (to.at - from.at).normalize_or_zero()
     for link in hem.first..=hem.last {
       place = from.at.mix(to.at, F32(link - hem.first) / F32(hem.last - hem.first))
+      crossed = if loom.grain_of(link) == :warp {
+        rows + loom.column_of(link)
+      } else {
+        loom.row_of(link)
+      }
+
+      reach = if is_laced[crossed] { laced_reach } else { firm_reach }
       edit bead = cloth.beads[link]
       offset = place - bead.at - bead.velocity * 2
-      bead.velocity += space.at_most(offset - line * line.dot(offset), 1.3) * hem_stiffness
+      bead.velocity += space.at_most(offset - line * line.dot(offset), reach) * hem_stiffness
     }
   }
 }

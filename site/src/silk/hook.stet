@@ -16,7 +16,14 @@ const yank: F32 = 1
 
 // The hook holds `link`, of the piece of thread that runs from `first` to `last`. A seam holds a
 // thread as a hem does, so the piece also ends where it's bound.
-pub data Snag { link: LinkId, first: LinkId, last: LinkId, velocity: Vec3, force: F32, bound_ends: List<Way> }
+pub data Snag {
+  link: LinkId,
+  first: LinkId,
+  last: LinkId,
+  velocity: Vec3,
+  force: F32,
+  bound_ends: List<Way>,
+}
 
 // The hook went in at `start`, and the hand is now at `to`. Once the thread has no more to give,
 // the hook hangs back until the hand is far enough ahead to yank it.
@@ -26,7 +33,10 @@ pub fn draw_out(edit cloth: Cloth, start: Vec2, to: Vec2) {
 
   link = cloth.snag?.link else catch_thread(cloth, start, to) else return
   bound = cloth.band.crossings.map(id => cloth.weave.crossings[id].link(loom.grain_of(link)))
-  (first, last) = (end_of_piece(cloth.weave, bound, link, :back), end_of_piece(cloth.weave, bound, link, :forward))
+  (first, last) = (
+    end_of_piece(cloth.weave, bound, link, :back),
+    end_of_piece(cloth.weave, bound, link, :forward),
+  )
   bound_ends = Way.all.filter(way => bound.has(if way == :back { first } else { last }))
   lead = to - space.in_picture(cloth.beads[link].at)
   is_spent = greatest_strain(cloth, first, last) > 0.85

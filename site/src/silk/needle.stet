@@ -1,6 +1,6 @@
 // A needle, which sews a seam through the woven cloth that it's dragged over, and unpicks one
 // with a tap.
-import shading { Vec2, saturate }
+import shading { Vec2, Vec3, saturate }
 import ../rules/loom { CrossingId, crossing_count }
 import ./cloth { Cloth }
 import ./space { in_picture }
@@ -9,6 +9,7 @@ import ./woven { place_of }
 
 const shortest_drag: F32 = 1.5
 const threads_per_stitch = 3
+const widest_gap: F32 = 25
 
 // A tap unpicks a seam that passes this near.
 const reach: F32 = 4
@@ -16,11 +17,15 @@ const reach: F32 = 4
 // The needle is over cloth if a crossing is drawn this near its point.
 const touch: F32 = 1.5
 
+// An edge can lie this many threads behind the crest that hides it.
+const hidden_edge = 12
+
 // A wave can hide this many threads. Cloth that's further away than that is another layer.
 const deepest_trough = 30
 
-// One press. `at` is where the needle is in the picture, and `over` the crossing that's under it, if
-// there's one. `hole` is where the seam has got to. Until the hand moves, `tapped` is the seam that it came down on.
+// One press. `at` is where the needle is in the picture, and `over` the crossing that's under it,
+// if there's one. `hole` is where the seam has got to. Until the hand moves, `tapped` is the seam
+// that it came down on.
 pub type Sewing { seam: Int, at: Vec2, over: CrossingId?, hole: CrossingId?, tapped: Int? }
 
 pub fn Sewing.new(cloth: Cloth, at: Vec2) -> Sewing {
@@ -69,7 +74,58 @@ fn Sewing.pass(edit self, edit cloth: Cloth, over: CrossingId?, heading: Vec2) {
 
   // The needle has left the cloth that it was sewing, so the seam is finished as far as its edge.
   if @over is some(last) and @leads_to(cloth, last) { @sew_straight(edit cloth, last) }
-  if over is some(next) { @hole = next }
+  if over is some(next) { @bridge(edit cloth, next, heading) }
+}
+
+// The needle has met cloth again. If the gap is too wide, the seam starts afresh beyond it.
+fn Sewing.bridge(edit self, edit cloth: Cloth, next: CrossingId, heading: Vec2) {
+  if @hole is some(last) and cloth.weave.crossings[last].is_tied {
+    if not woven.is_unbroken(cloth.weave, last, next) {
+      @lace(edit cloth, last, next)
+    } else if gap_between(cloth, last, next, span => span.length()) <= widest_gap {
+      // It only strayed over a hem and came back, so there's nothing to draw together. If a wave did
+      // that, the seam may have got this far already.
+      is_long = woven.threads_between(last, next) >= threads_per_stitch
+      if not is_long or gain(cloth, last, next, heading) < -2 { return }
+      @stitch_to(edit cloth, next)
+    }
+  }
+
+  @hole = next
+}
+
+fn Sewing.lace(edit self, edit cloth: Cloth, last: CrossingId, next: CrossingId) {
+  seen_gap = gap_between(cloth, last, next, span => min(span.length(), in_picture(span).length()))
+  (near, far) = (edge_toward(cloth, last, next), edge_toward(cloth, next, last))
+  if max(seen_gap, gap_between(cloth, near, far, span => span.length())) > widest_gap { return }
+
+  @sew_straight(edit cloth, near)
+  @stitch_to(edit cloth, far, is_lace: true)
+  @sew_straight(edit cloth, next)
+}
+
+// A crest may have hidden the edge of a gap from the needle, so this goes on through the cloth to
+// it.
+fn edge_toward(cloth: Cloth, from: CrossingId, other: CrossingId) -> CrossingId {
+  var edge = from
+  for step in 1..=min(woven.threads_between(from, other), hidden_edge) {
+    next = woven.on_line(from, other, step)
+    is_nearer = distance_between(cloth, next, other) < distance_between(cloth, edge, other)
+    if not is_nearer or not woven.is_woven(cloth.weave, next) { break }
+    edge = next
+  }
+
+  edge
+}
+
+fn distance_between(cloth: Cloth, one: CrossingId, other: CrossingId) -> F32 {
+  (place_of(cloth, other) - place_of(cloth, one)).length()
+}
+
+// In threads, from fringe to fringe.
+fn gap_between(cloth: Cloth, one: CrossingId, other: CrossingId, length_of: fn(Vec3) -> F32) -> F32 {
+  (near, far) = (woven.rim_of(cloth, one), woven.rim_of(cloth, other))
+  near.flat_map(from => far.map(to => length_of(to - from))).min() else panic("a rim has a place")
 }
 
 fn Sewing.leads_to(self, cloth: Cloth, next: CrossingId) -> Bool {
@@ -117,8 +173,8 @@ fn Sewing.sew_straight(edit self, edit cloth: Cloth, to: CrossingId) {
   @hole = to
 }
 
-fn Sewing.stitch_to(edit self, edit cloth: Cloth, next: CrossingId) {
-  if @hole is some(hole) { stitches.sew(edit cloth, hole, next, @seam) }
+fn Sewing.stitch_to(edit self, edit cloth: Cloth, next: CrossingId, is_lace: Bool = false) {
+  if @hole is some(hole) { stitches.sew(edit cloth, hole, next, @seam, is_lace) }
   @hole = next
 }
 

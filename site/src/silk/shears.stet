@@ -1,4 +1,5 @@
-// Shears, which nick the silk with a tap, and in a drag cut each thread and stitch that meets their blades.
+// Shears, which nick the silk with a tap, and in a drag cut each thread and stitch that meets their
+// blades.
 import shading { Vec2, vec2 }
 import ../rules/loom { link_count }
 import ../rules/weave { Stitch, stitch_count }
@@ -34,7 +35,8 @@ fn offsets_from(cloth: Cloth, blades: Vec2) -> List<Vec2> {
   cloth.beads.map(bead => in_picture(bead.at) - blades)
 }
 
-// Cuts every joint and stitch that has swept over the blades, as its links went from one offset to another.
+// Cuts every joint and stitch that has swept over the blades, as its links went from one offset to
+// another.
 fn snip(edit cloth: Cloth, before: [Vec2], after: [Vec2]) {
   for link in 0..link_count - 1 {
     if surrounds_blades(before[link], before[link + 1], after[link + 1], after[link]) {
@@ -44,7 +46,9 @@ fn snip(edit cloth: Cloth, before: [Vec2], after: [Vec2]) {
 
   for id in 0..stitch_count {
     Stitch { from, to, .. } = cloth.weave.stitches[id] else continue
-    if surrounds_blades(before[from], before[to], after[to], after[from]) { cloth.weave.cut_stitch(id) }
+    if surrounds_blades(before[from], before[to], after[to], after[from]) {
+      cloth.weave.cut_stitch(id)
+    }
   }
 }
 

@@ -1,19 +1,27 @@
 // The stitches in motion. Each is a spring like a link, but longer and far stronger.
+import shading { Vec3 }
 import ../rules/loom { CrossingId }
 import ../rules/weave { Stitch, StitchId, Tension, stitch_count }
 import ./bead { stiffness }
 import ./cloth { Cloth }
+import ./lacing { Lace }
 import ./woven
 
 // A stitch leaves the silk under it this much room to stretch over a wave.
 const ease: F32 = 1.1
 
 // The weave says which links a stitch ties. This has the holes that it goes through, and its
-// length.
-pub data Tack { from: CrossingId = 0, to: CrossingId = 0, length: F32 = 0 }
+// length. A lace is a stitch that bridges a gap, and gets shorter.
+pub data Tack {
+  from: CrossingId = 0,
+  to: CrossingId = 0,
+  length: F32 = 0,
+  sewn_length: F32 = 0,
+  is_lace: Bool = false,
+}
 
 // Sews one stitch, unless the spool is empty.
-pub fn sew(edit cloth: Cloth, from: CrossingId, to: CrossingId, seam: Int) {
+pub fn sew(edit cloth: Cloth, from: CrossingId, to: CrossingId, seam: Int, is_lace: Bool) {
   stitch = Stitch {
     from: cloth.weave.crossings[from].warp,
     to: cloth.weave.crossings[to].warp,
@@ -21,12 +29,13 @@ pub fn sew(edit cloth: Cloth, from: CrossingId, to: CrossingId, seam: Int) {
   }
 
   id = cloth.weave.sew(stitch) else return
-  length = max(distance_across(cloth, stitch), woven.span(from, to).length()) * ease
-  cloth.tacks[id] = Tack { from, to, length }
+  distance = span_of(cloth, stitch).length()
+  length = if is_lace { distance } else { max(distance, woven.span(from, to).length()) * ease }
+  cloth.tacks[id] = Tack { from, to, length, sewn_length: length, is_lace }
 }
 
-fn distance_across(cloth: Cloth, stitch: Stitch) -> F32 {
-  (cloth.beads[stitch.to].at - cloth.beads[stitch.from].at).length()
+fn span_of(cloth: Cloth, stitch: Stitch) -> Vec3 {
+  cloth.beads[stitch.to].at - cloth.beads[stitch.from].at
 }
 
 // The crossings that stitches go through. They're bound, so each stays on its stitch's link.
@@ -41,17 +50,26 @@ pub fn holes(cloth: Cloth) -> List<CrossingId> {
   found
 }
 
-pub fn pull_all(edit cloth: Cloth) {
+pub fn pull_all(edit cloth: Cloth, laces: [Lace]) {
   for id in 0..stitch_count {
     stitch = cloth.weave.stitches[id] else continue
-    span = cloth.beads[stitch.to].at - cloth.beads[stitch.from].at
-    stretch = span.length() - cloth.tacks[id].length
-    if stretch <= 0 { continue }
-
-    pull = span.normalize_or_zero() * (stretch * stiffness * 0.5)
+    if cloth.tacks[id].is_lace { continue }
+    pull = pull_of(cloth, id) * 0.5
     cloth.beads[stitch.from].nudge(pull)
     cloth.beads[stitch.to].nudge(-pull)
   }
+
+  for lace in laces {
+    pull = pull_of(cloth, lace.id)
+    for link in lace.from { cloth.beads[link].nudge(pull / F32(lace.from.size)) }
+    for link in lace.to { cloth.beads[link].nudge(-pull / F32(lace.to.size)) }
+  }
+}
+
+// A slack stitch doesn't push back.
+fn pull_of(cloth: Cloth, id: StitchId) -> Vec3 {
+  span = span_of(cloth, cloth.weave.stitches[id] else return Vec3.zero())
+  span.normalize_or_zero() * (max(span.length() - cloth.tacks[id].length, 0) * stiffness)
 }
 
 pub fn snap_overloaded(edit cloth: Cloth) {
@@ -61,8 +79,8 @@ pub fn snap_overloaded(edit cloth: Cloth) {
   }
 }
 
-fn tension_in(cloth: Cloth, id: StitchId) -> Tension {
+pub fn tension_in(cloth: Cloth, id: StitchId) -> Tension {
   stitch = cloth.weave.stitches[id] else return 0
-  stretch = distance_across(cloth, stitch) - cloth.tacks[id].length
+  stretch = span_of(cloth, stitch).length() - cloth.tacks[id].length
   i32((stretch * 1000).to_int_clamped(0, 1_000_000))
 }

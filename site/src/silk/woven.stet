@@ -1,9 +1,12 @@
 // Finds the way about cloth that's still woven, from crossing to crossing. A needle can't hold in
 // anything else, such as a fringe or a loose thread.
 import shading { Vec2, Vec3, vec2 }
-import ../rules/loom { Column, CrossingId, Grain, Row, columns }
+import ../rules/loom { Column, CrossingId, Grain, LinkId, Row, columns }
 import ../rules/weave { Way, Weave }
 import ./cloth { Cloth }
+
+// Even a gale leaves no more links than this between woven cloth and a loose end.
+const deepest_fringe = 8
 
 // The crossing that was woven this many columns and rows from another, unless that's off the sheet.
 pub fn offset(id: CrossingId, across: Int, down: Int) -> CrossingId? {
@@ -64,4 +67,23 @@ pub fn is_unbroken(weave: Weave, from: CrossingId, to: CrossingId) -> Bool {
   }
 
   true
+}
+
+// A crossing's place, and the tips of any fringe that stands out from it.
+pub fn rim_of(cloth: Cloth, id: CrossingId) -> List<Vec3> {
+  var rim: List<Vec3> = [place_of(cloth, id)]
+  for grain in Grain.all {
+    for way in Way.all {
+      tip = end_nearby(cloth.weave, cloth.weave.crossings[id].link(grain), way) else continue
+      rim.push(cloth.beads[tip].at)
+    }
+  }
+
+  rim
+}
+
+fn end_nearby(weave: Weave, from: LinkId, way: Way) -> LinkId? {
+  var link = from
+  for _ in 0..=deepest_fringe { link = weave.neighbor(link, way) else return link }
+  none
 }
