@@ -814,3 +814,60 @@ test "a needle that strays over a hem and comes back doesn't gather the silk" {
   expect sea.seen_at(loom.link_at(:warp, 100, 74)).x - sea.seen_at(loom.link_at(:warp, 80, 74)).x
     > 19.5
 }
+
+// Cuts out a scrap that's 15 threads across, and returns the link in its middle.
+fn Sea.cut_scrap(edit self, column: loom.Column, row: loom.Row) -> LinkId {
+  middle = loom.link_at(:warp, column, row)
+  center = @seen_at(middle)
+  for step in 0..=28 {
+    at = center + shading.direction(F32(step) * 0.26) * vec2(7.5, 5.1)
+    @judged_step(@air.strength, Hand { tool: :shears, at, is_pressed: true })
+  }
+
+  @blow(1)
+  expect @cloth.weave.is_flying[middle]
+  middle
+}
+
+test "a flying scrap that's sewn to the sheet counts as sheet, until its last tie goes" {
+  set_time_limit(5m)
+  var sea = new_sea(0)
+  middle = sea.cut_scrap(80, 37)
+  sea.blow(each(20, 100))
+  (flying, from) = (sea.flying(), sea.seen_at(middle))
+  sea.sew([from, vec2(from.x - 14, -18)])
+
+  // A few threads had already come loose from it.
+  scrap = flying.filter(link => not sea.cloth.weave.is_flying[link])
+  expect scrap.has(middle) and scrap.size > flying.size * 3 / 4
+
+  sea.blow(330)
+  expect not scrap.any(link => sea.cloth.weave.is_flying[link])
+  expect (sea.seen_at(middle + 3) - sea.seen_at(middle - 3)).length() > 4
+
+  ties = sea.stitches().filter(stitch => scrap.has(stitch.from) != scrap.has(stitch.to))
+  [tie] = ties else panic("one long stitch ties it")
+  (start, end) = (sea.seen_at(tie.from), sea.seen_at(tie.to))
+  expect (end - start).length() < 4
+  (at, across) = (start.mix(end, 0.5), (end - start).normalize_or_zero().perpendicular())
+  if each(true, false) {
+    sea.tap(:needle, at)
+  } else {
+    sea.drag(:shears, at - across, at + across, steps: 1)
+  }
+
+  expect sea.cloth.weave.is_flying[middle]
+}
+
+test "flying scraps that are sewn only to each other fly on together" {
+  set_time_limit(5m)
+  var sea = new_sea(0)
+  (one, other) = (sea.cut_scrap(66, 25), sea.cut_scrap(88, 25))
+  sea.blow(120)
+  sea.sew([sea.seen_at(one), sea.seen_at(other)], steps: 3)
+  expect sea.census().sewn > 0
+
+  sea.blow(600)
+  expect sea.cloth.weave.is_flying[one] and sea.cloth.weave.is_flying[other]
+  expect (sea.seen_at(one) - sea.seen_at(other)).length() < 18
+}

@@ -274,6 +274,14 @@ pub fn Weave.release_scraps(edit self, pinned: [LinkId]) {
   @is_flying = flying
 }
 
+// For each link, whether it's part of the sheet, but would fly if there were no stitches.
+pub fn Weave.sewn_on(self, pinned: [LinkId]) -> List<Bool> {
+  var would_fly = List.filled(link_count, true)
+  for link in pinned { would_fly[link] = false }
+  hold_down(edit would_fly, @joints, @crossings, [])
+  List.filled_by(link_count, link => would_fly[link] and not @is_flying[link])
+}
+
 // Whether the links that fly are just those that hang from none of these. A Weave's own claim has
 // the rest: whatever is joined, tied or sewn to a link that doesn't fly can't fly either.
 pub spec fn Weave.hangs_from(self, pinned: [LinkId]) -> Bool {

@@ -30,6 +30,9 @@ pub data Bead {
 
   // In a pucker, this runs from -1 in a pleat's fold to 1 on its ridge.
   pleat: F32 = 0,
+
+  // Whether it's in a scrap that only stitches tie to the sheet.
+  is_sewn_on: Bool = false,
 }
 
 // The pull of the next bead along the thread. A slack thread doesn't push back.

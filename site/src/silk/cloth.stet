@@ -80,6 +80,7 @@ pub fn Cloth.step(edit self, air: Air) {
   // The wind never carries off a link that's still part of the sheet.
   claim before spray.carry(link, _, _) { (old @weave).is_flying[link] }
 
+  @mark_sewn_scraps()
   for link in 0..link_count {
     @beads[link].push = @wind_on(link, air) * (tick_seconds * tick_seconds)
   }
@@ -107,10 +108,18 @@ pub fn Cloth.step(edit self, air: Air) {
   @weave.release_scraps(@pins.map(pin => pin.link))
 }
 
+fn Cloth.mark_sewn_scraps(edit self) {
+  // The band is still the last step's, so the marks are cleared once the last stitch has gone.
+  if @band.crossings.is_empty() and @weave.stitches.all(place => place is none) { return }
+  is_sewn_on = @weave.sewn_on(@pins.map(pin => pin.link))
+  for link, edit bead in @beads { bead.is_sewn_on = is_sewn_on[link] }
+}
+
 fn Cloth.wind_on(self, link: LinkId, air: Air) -> Vec3 {
   bead = @beads[link]
   if @weave.is_flying[link] { return spray.carry(link, bead, air) }
   billowing = billow(bead, space.home_of(link), air)
+  if bead.is_sewn_on and bead.exposure == 0 { return billowing + spray.unfurl(link, bead) }
   if bead.bareness == 0 or (@snag is some(snag) and snag.has(link)) { return billowing }
   sheltered = billowing + spray.ruffle(link, bead, air) * bead.bareness
   sheltered.mix(spray.stream(link, bead, air), bead.exposure)

@@ -21,7 +21,8 @@ pub fn step(edit cloth: Cloth, air: Air) {
     if not crossing.is_tied or crossings.is_sewn_down(cloth, id) { continue }
     for grain in Grain.all {
       speed = creep[crossing.link(grain)]
-      if speed == 0 { continue }
+      // A scrap that's been saved frays no further, or a small one would soon be gone.
+      if speed == 0 or cloth.beads[crossing.warp].is_sewn_on { continue }
 
       // A scrap goes with the wind, and so is shaken far less.
       shaking: F32 = if cloth.weave.is_flying[crossing.warp] { 0.05 } else { 1 }
@@ -60,7 +61,7 @@ pub fn mark_bare_links(edit cloth: Cloth) {
   for link, edit bead in cloth.beads {
     bead.bareness = saturate(bead.bareness + (if distances[link] == 0 { -0.25 } else { 0.08 }))
     bead.exposure = bead.bareness * smoothstep(6, open_air, distances[link])
-    if bead.bareness == 0 and not cloth.weave.is_flying[link] { continue }
+    if bead.bareness == 0 and not cloth.weave.is_flying[link] and not bead.is_sewn_on { continue }
     behind = cloth.weave.neighbor(link, :back).map(next => distances[next]) else open_air
     ahead = cloth.weave.neighbor(link, :forward).map(next => distances[next]) else open_air
     bead.outward = sign(ahead - behind)

@@ -11,8 +11,10 @@ import ./woven
 // Each end of a lace is a thread back from its edge, so the edges meet when it's this long.
 const laced_length: F32 = 2.4
 
-// These are in threads a second.
-const draw_speed: F32 = 3.5
+// A lace is drawn in over this long, however wide its gap.
+const drawing_seconds: F32 = 5.5
+
+// This is in threads a second.
 const slip_speed: F32 = 15
 
 // A lace waits while it's under this much pull, or any thread that it pulls on is this near to
@@ -81,7 +83,7 @@ pub fn draw_in(edit cloth: Cloth, laces: [Lace]) {
     if strain > unsafe_strain and tension > 0 {
       tack.length = min(tack.length + slip_speed * step_seconds, tack.sewn_length)
     } else if strain < safe_strain and tension < firmest_draw and tack.length > laced_length {
-      tack.length -= draw_speed * step_seconds
+      tack.length -= tack.sewn_length / drawing_seconds * step_seconds
     }
   }
 }

@@ -3,6 +3,7 @@
 import shading { Vec2, Vec3, saturate }
 import ../rules/loom { CrossingId, crossing_count }
 import ./cloth { Cloth }
+import ./pose
 import ./space { in_picture }
 import ./stitches
 import ./woven { place_of }
@@ -96,13 +97,24 @@ fn Sewing.bridge(edit self, edit cloth: Cloth, next: CrossingId, heading: Vec2) 
 
 fn Sewing.lace(edit self, edit cloth: Cloth, last: CrossingId, next: CrossingId) {
   seen_gap = gap_between(cloth, last, next, span => min(span.length(), in_picture(span).length()))
+  if seen_gap > widest_gap { return }
+
+  // Nobody can tell how high a scrap is flying, so it's as near to the sheet as it looks.
+  if is_aloft(cloth, last) or is_aloft(cloth, next) {
+    @stitch_to(edit cloth, next, is_lace: true)
+    return
+  }
+
   (near, far) = (edge_toward(cloth, last, next), edge_toward(cloth, next, last))
-  if max(seen_gap, gap_between(cloth, near, far, span => span.length())) > widest_gap { return }
+  if gap_between(cloth, near, far, span => span.length()) > widest_gap { return }
 
   @sew_straight(edit cloth, near)
   @stitch_to(edit cloth, far, is_lace: true)
   @sew_straight(edit cloth, next)
 }
+
+// Whether this cloth has left its place in the sheet, and is drawn in front of it.
+fn is_aloft(cloth: Cloth, id: CrossingId) -> Bool { pose.is_in_front(cloth, cloth.weave.crossings[id].warp) }
 
 // A crest may have hidden the edge of a gap from the needle, so this goes on through the cloth to
 // it.
@@ -194,7 +206,7 @@ fn distance_to_line(point: Vec2, from: Vec2, to: Vec2) -> F32 {
   (point - from.mix(to, along)).length()
 }
 
-// Where a crest hides a trough, this is the crossing in front.
+// Where a scrap hides the sheet, or a crest hides a trough, this is the crossing in front.
 fn seen_at(cloth: Cloth, nearby: [CrossingId], point: Vec2) -> CrossingId? {
   var touched = List<(CrossingId, F32)>()
   for id in nearby {
@@ -202,5 +214,6 @@ fn seen_at(cloth: Cloth, nearby: [CrossingId], point: Vec2) -> CrossingId? {
     if distance < touch { touched.push((id, distance)) }
   }
 
+  if touched.any(((id, _)) => is_aloft(cloth, id)) { touched.retain(((id, _)) => is_aloft(cloth, id)) }
   (try touched.min_by(((id, distance)) => distance - F32(id / loom.columns) * 0.3)).0
 }

@@ -46,13 +46,15 @@ pub fn of_links(cloth: Cloth) -> List<Pose> {
 }
 
 // Links are drawn in the order of the rows that they were woven in, which would hide those that
-// have left their rows: spray, loose threads, and a weft that's been drawn tight.
-fn is_in_front(cloth: Cloth, link: LinkId) -> Bool {
+// have left their rows: spray, loose threads, a weft that's been drawn tight, and a scrap that's
+// been sewn on somewhere else.
+pub fn is_in_front(cloth: Cloth, link: LinkId) -> Bool {
   bead = cloth.beads[link]
   is_on_hook = bead.bareness > 0 and cloth.snag is some(snag) and snag.has(link)
   is_drawn_weft =
     bead.pleat != 0 and loom.grain_of(link) == :weft and tearing.strain_after(cloth, link) > 0.55
-  cloth.weave.is_flying[link] or bead.exposure > 0 or is_on_hook or is_drawn_weft
+  is_patch = bead.is_sewn_on and (bead.at - space.home_of(link)).xy().length() > 8
+  cloth.weave.is_flying[link] or is_patch or bead.exposure > 0 or is_on_hook or is_drawn_weft
 }
 
 // A stitch's ends are in the picture. It's drawn over the silk as far forward as `row`, or over all

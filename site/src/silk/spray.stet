@@ -10,14 +10,17 @@ const flying_drag: F32 = 3.5
 const streaming_drag: F32 = 12
 
 // The acceleration of a link in a scrap that flies. Each bare thread has its own way of fluttering,
-// so that those which leave together soon part. A patch of cloth is drawn out by its edges, or it
-// would crumple.
+// so that those which leave together soon part.
 pub fn carry(link: LinkId, bead: Bead, air: Air) -> Vec3 {
   wind = air.breeze_at(bead.at)
     + (if bead.bareness == 1 { flutter(link, air) } else { ripple(link, air) }) * 7
+  (wind - bead.velocity / tick_seconds) * flying_drag + unfurl(link, bead)
+}
+
+// A patch of cloth is drawn out by its edges, or it would crumple.
+pub fn unfurl(link: LinkId, bead: Bead) -> Vec3 {
   grain = if loom.grain_of(link) == :warp { vec3(1, 0, 0) } else { vec3(0, 1, 0) }
-  unfurling = grain * (bead.outward * (1 - bead.exposure) * (420 - bead.bareness * 260))
-  (wind - bead.velocity / tick_seconds) * flying_drag + unfurling
+  grain * (bead.outward * (1 - bead.exposure) * (420 - bead.bareness * 260))
 }
 
 // The acceleration of a link in a fringe, which stands out from the cloth and sways as hair does.
