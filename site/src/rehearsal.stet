@@ -1,6 +1,6 @@
 // Until the person takes over, an unseen designer plays with the silk, using the same tools.
 import math { tau }
-import shading { Vec2, direction, smoothstep, vec2 }
+import shading { Vec2, abs, direction, fract, smoothstep, vec2 }
 import ./hand { Hand, Tool }
 import ./silk/bead { step_seconds }
 
@@ -13,6 +13,7 @@ type Business =
   | watch
   | stroke(tool: Tool, from: Vec2, to: Vec2, seconds: F32)
   | cut_around(center: Vec2)
+  | zigzag(from: Vec2, to: Vec2)
   | mend
 
 pub data Scene { caption: Text, seconds: F32, wind_percent: Int, business: Business }
@@ -45,6 +46,11 @@ const script: List<Scene> = [
   scene(7, 65, "A corner is unpinned.", :stroke(:pin, vec2(-79, 25), vec2(-79, 25), 0.1)),
   scene(7, 65, "The fan scatters the spray.", :stroke(:gust, vec2(55, -30), vec2(-55, -42), 3)),
   scene(9, 45, "Every link is woven back.", :mend),
+  scene(3, 25, "The needle sews two seams.", :stroke(:needle, vec2(-30, -31), vec2(-30, 31), 1.2)),
+  scene(3, 15, "The needle sews two seams.", :stroke(:needle, vec2(30, 31), vec2(30, -31), 1.2)),
+  scene(7, 15, "A tear stops at a seam.", :stroke(:shears, vec2(-6, 0), vec2(7, 0), 0.4)),
+  scene(15, 15, "A zigzag laces it shut.", :zigzag(vec2(-27, 0), vec2(27, 0))),
+  scene(7, 45, "Mend takes out every stitch.", :mend),
 ]
 
 // `played` counts the scenes that are over, and `steps` is how far into this one it is.
@@ -69,12 +75,20 @@ pub fn Rehearsal.hand(self) -> Hand? {
     :stroke(tool, from, to, seconds) => try @act(tool, seconds, progress => from.mix(to, progress))
     :cut_around(center) =>
       try @act(:shears, 0.7, progress => center + direction(progress * tau * 1.2) * vec2(9, 6))
+    :zigzag(from, to) => try @act(
+      :needle,
+      6,
+      progress => from.mix(to, progress) + vec2(0, 12) * to_and_fro(progress * 9),
+    )
     else => return none
   }
 
   if @played / script.size % 2 == 1 { acting.at.x = -acting.at.x }
   acting
 }
+
+// Goes from 1 to -1 and back in each lap, at an even pace.
+fn to_and_fro(laps: F32) -> F32 { abs(fract(laps) * 4 - 2) - 1 }
 
 fn Rehearsal.act(self, tool: Tool, seconds: F32, path: fn(F32) -> Vec2) -> Hand? {
   elapsed = @seconds() - approach_seconds
