@@ -16,6 +16,7 @@ import ./silk/pins { Pinning }
 import ./silk/pose { StitchPose }
 import ./silk/shears { Shears }
 import ./silk/space { in_picture }
+import ./silk/stitches
 import ./silk/tearing
 
 // What the hand has been doing since it was pressed.
@@ -69,6 +70,7 @@ export fn Sea.step(edit self, wind: F32, hand: Hand?) {
       and old @mending is some(earlier)
       and repair.torn.weave.is_worn_from(earlier.torn.weave)
       and tearing.snapped_fairly(repair.torn, earlier.torn.weave)
+      and stitches.snapped_fairly(repair.torn, earlier.torn.weave)
       and repair.torn.weave.has_the_cuts_of(earlier.torn.weave)
       and repair.torn.has_the_pins_of(earlier.torn)
   }
@@ -76,6 +78,18 @@ export fn Sea.step(edit self, wind: F32, hand: Hand?) {
   // Only the shears cut, and no tool acts unless it's in the hand.
   claim never uses Weave.cut except [Shears.move, Shears.put_down]
   claim only_its_tool_acted(hand, old @cloth, @cloth)
+
+  // Only a pressed needle puts a stitch in. One comes out only by the shears, as a needle lifts, or
+  // by a pull above its strength.
+  claim never uses Weave.sew except [Sewing.move]
+  claim never uses Weave.unpick except [Sewing.put_down]
+  claim never uses Weave.cut_stitch except [Shears.move, Shears.put_down]
+  claim may_sew(hand) or @cloth.weave.adds_no_stitch_to(old @cloth.weave)
+  claim may_unsew(hand) or every id, place in old @cloth.weave.stitches {
+    if place is some(stitch) {
+      @cloth.weave.stitches[id] == stitch or stitches.is_overstretched(@cloth, id, stitch)
+    }
+  }
 
   @follow(hand)
   @time += step_seconds
@@ -93,6 +107,14 @@ spec fn only_its_tool_acted(hand: Hand?, before: Cloth, after: Cloth) -> Bool {
   (hand?.tool == Tool.shears or after.weave.has_the_cuts_of(before.weave))
     and (hand?.tool == Tool.pin or after.has_the_pins_of(before))
     and (hand?.tool == Tool.hook or after.snag is none)
+}
+
+spec fn may_sew(hand: Hand?) -> Bool {
+  hand is some(held) and held.tool == :needle and held.is_pressed
+}
+
+spec fn may_unsew(hand: Hand?) -> Bool {
+  hand is some(held) and (held.tool == :shears or (held.tool == :needle and not held.is_pressed))
 }
 
 export fn Sea.mend(edit self) {
@@ -114,6 +136,12 @@ export fn Sea.mend(edit self) {
 fn Sea.follow(edit self, hand: Hand?) {
   claim @cloth.weave.is_worn_from(old @cloth.weave) and identical(@mending, old @mending)
   claim only_its_tool_acted(hand, old @cloth, @cloth)
+
+  claim may_sew(hand) or @cloth.weave.adds_no_stitch_to(old @cloth.weave)
+  claim may_unsew(hand) or @cloth.weave.keeps_the_stitches_of(old @cloth.weave)
+
+  // The needle itself does nothing to a thread or a crossing.
+  claim if hand?.tool == Tool.needle { @cloth.weave.has_the_silk_of(old @cloth.weave) }
 
   // No tool snaps a thread, except by stretching it as the cloth moves.
   claim every link in 0..link_count {
@@ -202,6 +230,11 @@ export fn Sea.snapshot(self) -> Snapshot {
           @cloth.weave.joints[link] == :whole,
         )
     }
+  }
+
+  // So is every stitch.
+  claim if @mending is none {
+    result.stitches.size == @cloth.weave.stitches.count(place => place is not none)
   }
 
   poses = if @mending is some(repair) { repair.poses(@cloth) } else { pose.of_links(@cloth) }

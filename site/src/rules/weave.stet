@@ -112,6 +112,28 @@ pub spec fn Weave.has_only_slid_from(self, earlier: Weave) -> Bool {
     and @is_flying == earlier.is_flying
 }
 
+// Whether every thread and crossing is just as it was, whatever has become of the stitches.
+pub spec fn Weave.has_the_silk_of(self, earlier: Weave) -> Bool {
+  @strengths == earlier.strengths and @joints == earlier.joints and @crossings == earlier.crossings
+}
+
+// Whether every stitch of an earlier weave is still in.
+pub spec fn Weave.keeps_the_stitches_of(self, earlier: Weave) -> Bool {
+  every id in 0..stitch_count {
+    earlier.stitches[id] is none or @stitches[id] == earlier.stitches[id]
+  }
+}
+
+// Whether this is an earlier weave with more stitches in it, or just the same.
+pub spec fn Weave.is_sewn_from(self, earlier: Weave) -> Bool {
+  @has_the_silk_of(earlier) and @keeps_the_stitches_of(earlier)
+}
+
+// Whether every stitch was in an earlier weave too.
+pub spec fn Weave.adds_no_stitch_to(self, earlier: Weave) -> Bool {
+  earlier.keeps_the_stitches_of(self)
+}
+
 pub spec fn Weave.has_the_cuts_of(self, earlier: Weave) -> Bool {
   every link in 0..link_count { (@joints[link] == :cut) == (earlier.joints[link] == :cut) }
 }

@@ -71,6 +71,7 @@ pub fn Cloth.step(edit self, air: Air) {
   claim @weave.has_the_cuts_of(old @weave)
   claim tearing.snap_weakest called
   claim tearing.snapped_fairly(self, old @weave)
+  claim stitches.snapped_fairly(self, old @weave)
   claim @weave.is_worn_from(old @weave)
 
   // Just those links fly that hang from none of the pins, and no pin comes out by itself.

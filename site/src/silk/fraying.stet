@@ -21,6 +21,7 @@ pub fn step(edit cloth: Cloth, air: Air) {
     if not crossing.is_tied or crossings.is_sewn_down(cloth, id) { continue }
     for grain in Grain.all {
       speed = creep[crossing.link(grain)]
+
       // A scrap that's been saved frays no further, or a small one would soon be gone.
       if speed == 0 or cloth.beads[crossing.warp].is_sewn_on { continue }
 

@@ -37,6 +37,8 @@ pub fn Sewing.new(cloth: Cloth, at: Vec2) -> Sewing {
 
 // The needle only sews as the hand moves, however the silk moves under it.
 pub fn Sewing.move(edit self, edit cloth: Cloth, to: Vec2) {
+  claim cloth.weave.is_sewn_from(old cloth.weave)
+
   path = to - @at
   if path.length() < shortest_drag { return }
 
@@ -68,6 +70,8 @@ fn seam_near(cloth: Cloth, point: Vec2) -> Int? {
 }
 
 fn Sewing.pass(edit self, edit cloth: Cloth, over: CrossingId?, heading: Vec2) {
+  claim cloth.weave.is_sewn_from(old cloth.weave)
+
   if @over is not none and over is some(next) and @leads_to(cloth, next) {
     @follow(edit cloth, next, heading)
     return
@@ -84,8 +88,8 @@ fn Sewing.bridge(edit self, edit cloth: Cloth, next: CrossingId, heading: Vec2) 
     if not woven.is_unbroken(cloth.weave, last, next) {
       @lace(edit cloth, last, next)
     } else if gap_between(cloth, last, next, span => span.length()) <= widest_gap {
-      // It only strayed over a hem and came back, so there's nothing to draw together. If a wave did
-      // that, the seam may have got this far already.
+      // It only strayed over a hem and came back, so there's nothing to draw together. If a wave
+      // did that, the seam may have got this far already.
       is_long = woven.threads_between(last, next) >= threads_per_stitch
       if not is_long or gain(cloth, last, next, heading) < -2 { return }
       @stitch_to(edit cloth, next)
@@ -114,7 +118,9 @@ fn Sewing.lace(edit self, edit cloth: Cloth, last: CrossingId, next: CrossingId)
 }
 
 // Whether this cloth has left its place in the sheet, and is drawn in front of it.
-fn is_aloft(cloth: Cloth, id: CrossingId) -> Bool { pose.is_in_front(cloth, cloth.weave.crossings[id].warp) }
+fn is_aloft(cloth: Cloth, id: CrossingId) -> Bool {
+  pose.is_in_front(cloth, cloth.weave.crossings[id].warp)
+}
 
 // A crest may have hidden the edge of a gap from the needle, so this goes on through the cloth to
 // it.
@@ -135,7 +141,12 @@ fn distance_between(cloth: Cloth, one: CrossingId, other: CrossingId) -> F32 {
 }
 
 // In threads, from fringe to fringe.
-fn gap_between(cloth: Cloth, one: CrossingId, other: CrossingId, length_of: fn(Vec3) -> F32) -> F32 {
+fn gap_between(
+  cloth: Cloth,
+  one: CrossingId,
+  other: CrossingId,
+  length_of: fn(Vec3) -> F32,
+) -> F32 {
   (near, far) = (woven.rim_of(cloth, one), woven.rim_of(cloth, other))
   near.flat_map(from => far.map(to => length_of(to - from))).min() else panic("a rim has a place")
 }
@@ -214,6 +225,9 @@ fn seen_at(cloth: Cloth, nearby: [CrossingId], point: Vec2) -> CrossingId? {
     if distance < touch { touched.push((id, distance)) }
   }
 
-  if touched.any(((id, _)) => is_aloft(cloth, id)) { touched.retain(((id, _)) => is_aloft(cloth, id)) }
+  if touched.any(((id, _)) => is_aloft(cloth, id)) {
+    touched.retain(((id, _)) => is_aloft(cloth, id))
+  }
+
   (try touched.min_by(((id, distance)) => distance - F32(id / loom.columns) * 0.3)).0
 }

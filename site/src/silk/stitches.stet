@@ -1,7 +1,7 @@
 // The stitches in motion. Each is a spring like a link, but longer and far stronger.
 import shading { Vec3 }
 import ../rules/loom { CrossingId }
-import ../rules/weave { Stitch, StitchId, Tension, stitch_count }
+import ../rules/weave { Stitch, StitchId, Tension, Weave, stitch_count }
 import ./bead { stiffness }
 import ./cloth { Cloth }
 import ./lacing { Lace }
@@ -22,6 +22,8 @@ pub data Tack {
 
 // Sews one stitch, unless the spool is empty.
 pub fn sew(edit cloth: Cloth, from: CrossingId, to: CrossingId, seam: Int, is_lace: Bool) {
+  claim cloth.weave.is_sewn_from(old cloth.weave)
+
   stitch = Stitch {
     from: cloth.weave.crossings[from].warp,
     to: cloth.weave.crossings[to].warp,
@@ -72,14 +74,42 @@ fn pull_of(cloth: Cloth, id: StitchId) -> Vec3 {
   span.normalize_or_zero() * (max(span.length() - cloth.tacks[id].length, 0) * stiffness)
 }
 
+// Whether a stitch's links lie more than two and a half threads further apart than it's long.
+pub spec fn is_overstretched(cloth: Cloth, id: StitchId, stitch: Stitch) -> Bool {
+  if max(stitch.from, stitch.to) >= cloth.beads.size or id >= cloth.tacks.size { return false }
+  distance = (cloth.beads[stitch.to].at - cloth.beads[stitch.from].at).length()
+  (distance - cloth.tacks[id].length) * 1000 > 2500
+}
+
+// Whether no stitch has gone in since an earlier weave, and each that has come out is really
+// overstretched now.
+pub spec fn snapped_fairly(cloth: Cloth, earlier: Weave) -> Bool {
+  every id in 0..stitch_count {
+    cloth.weave.stitches[id] == earlier.stitches[id]
+      or (cloth.weave.stitches[id] is none
+        and earlier.stitches[id] is some(stitch)
+        and is_overstretched(cloth, id, stitch))
+  }
+}
+
 pub fn snap_overloaded(edit cloth: Cloth) {
+  claim snapped_fairly(cloth, old cloth.weave)
+  claim identical(cloth, Cloth { ..old cloth, weave: cloth.weave })
+  claim cloth.weave.has_the_silk_of(old cloth.weave)
+
   for id in 0..stitch_count {
+    invariant snapped_fairly(cloth, old cloth.weave)
+
     tension = tension_in(cloth, id)
     cloth.weave.pull_stitch(id, tension)
   }
 }
 
 pub fn tension_in(cloth: Cloth, id: StitchId) -> Tension {
+  claim if result > 2500 {
+    cloth.weave.stitches[id] is some(sewn) and is_overstretched(cloth, id, sewn)
+  }
+
   stitch = cloth.weave.stitches[id] else return 0
   stretch = span_of(cloth, stitch).length() - cloth.tacks[id].length
   i32((stretch * 1000).to_int_clamped(0, 1_000_000))

@@ -29,6 +29,7 @@ spec fn is_overloaded(cloth: Cloth, link: LinkId) -> Bool {
 // it, so a tear runs along the grain one thread at a time, where it would otherwise shatter.
 pub fn snap_weakest(edit cloth: Cloth) {
   claim cloth.weave.is_worn_from(old cloth.weave) and cloth.weave.has_the_cuts_of(old cloth.weave)
+  claim cloth.weave.stitches == old cloth.weave.stitches
   claim snapped_fairly(cloth, old cloth.weave)
 
   // If any joint is measured to be overloaded, one does snap.
