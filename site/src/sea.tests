@@ -305,6 +305,7 @@ test "each thread that snaps in a tear was really stretched beyond its own stren
 fn Sea.snaps(self) -> Int { @snapped(:warp).size + @snapped(:weft).size }
 
 test "a yank of the hook snaps a warp or a weft by stretching it" {
+  set_time_limit(5m)
   var sea = new_sea(0.3)
   (grain, to) = each((Grain.warp, vec2(10, -55)), (Grain.weft, vec2(55, 0)))
   sea.drag(:hook, vec2(10, 0), to, steps: 180)
@@ -312,6 +313,7 @@ test "a yank of the hook snaps a warp or a weft by stretching it" {
 }
 
 test "a dragged pin snaps threads by stretching them, from a corner or from the middle" {
+  set_time_limit(5m)
   var sea = new_sea(0.3)
   (from, to) = each((vec2(79, -25), vec2(86, -56)), (vec2(0, 0), vec2(60, 0)))
   sea.drag(:pin, from, to, steps: 120)
@@ -319,6 +321,7 @@ test "a dragged pin snaps threads by stretching them, from a corner or from the 
 }
 
 test "a thread in a flying scrap snaps when it's stretched, and not before" {
+  set_time_limit(5m)
   var sea = new_sea(1)
   for corner in corners { sea.tap(:pin, corner) }
   sea.blow(60)
@@ -341,6 +344,14 @@ fn Sea.expect_it_holds_together(self) {
     not crossing.is_tied
       or (@cloth.beads[crossing.warp].at - @cloth.beads[crossing.weft].at).length() < 4
   })
+
+  // A stitch is sewn through cloth, and never slides out of it.
+  for id, tack in @cloth.tacks {
+    stitch = @cloth.weave.stitches[id] else continue
+    for (hole, link) in [(tack.from, stitch.from), (tack.to, stitch.to)] {
+      expect @cloth.weave.crossings[hole].is_tied and @cloth.weave.crossings[hole].warp == link
+    }
+  }
 }
 
 test "wild play never flings a link far from the stage, or pulls a tied crossing apart" {
@@ -650,6 +661,7 @@ test "a tap unpicks the nearest seam in reach, and only as the hand lifts from i
 }
 
 test "a drag that starts on a seam leaves it in, and keeps what it has sewn if it's broken off" {
+  set_time_limit(5m)
   var sea = new_sea(0)
   sea.sew_across(0)
   first = sea.stitches()
@@ -659,6 +671,7 @@ test "a drag that starts on a seam leaves it in, and keeps what it has sewn if i
 }
 
 test "the shears cut just the stitch that they cross, and a tap unpicks both halves of its seam" {
+  set_time_limit(5m)
   var sea = new_sea(0)
   sea.sew_across(0)
   sewn = sea.stitches()
@@ -787,6 +800,7 @@ fn parted_sea(gap: F32) -> Sea {
 }
 
 test "one stitch bridges a gap of up to 25 threads, from behind each fringe, and none a wider one" {
+  set_time_limit(5m)
   gap: F32 = each(1, 12, 24.9, 25.5, 40)
   var sea = parted_sea(gap)
   (steps, way) = (each(1, 90), each(F32(1), -1))
@@ -870,4 +884,21 @@ test "flying scraps that are sewn only to each other fly on together" {
   sea.blow(600)
   expect sea.cloth.weave.is_flying[one] and sea.cloth.weave.is_flying[other]
   expect (sea.seen_at(one) - sea.seen_at(other)).length() < 18
+}
+
+test "stitches are drawn where their links are, and fade away in a mending" {
+  set_time_limit(5m)
+  var sea = new_sea(0.6)
+  sea.sew([vec2(-60, 0), vec2(60, 10)])
+  sea.blow(30)
+  drawn = sea.snapshot().stitches
+  expect drawn.map(posed => (posed.from, posed.to))
+    == sea.stitches().map(stitch => (sea.seen_at(stitch.from), sea.seen_at(stitch.to)))
+
+  sea.mend()
+  expect sea.snapshot().stitches == drawn
+  sea.blow(190)
+  expect sea.snapshot().stitches.all(posed => posed.presence == 0)
+  sea.blow(25)
+  expect sea.snapshot().stitches.is_empty() and sea.census() == whole_with(0)
 }

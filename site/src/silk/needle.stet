@@ -190,7 +190,9 @@ fn Sewing.sew_straight(edit self, edit cloth: Cloth, to: CrossingId) {
   threads = woven.threads_between(from, to)
   count = (threads + 1) / threads_per_stitch
   for stitch in 1..=count {
-    @stitch_to(edit cloth, woven.on_line(from, to, threads * stitch / count))
+    // Beside a ragged edge, the line may graze a fringe.
+    next = woven.on_line(from, to, threads * stitch / count)
+    if woven.is_woven(cloth.weave, next) { @stitch_to(edit cloth, next) }
   }
 
   @hole = to
