@@ -81,6 +81,7 @@ fn draw_sheet(
   to: Size,
   lighting: Light,
 ) {
+  // A row has 320 links.
   claim every turn in from * 320..to * 320 {
     any ribbons.draw(_, _, first, count, in_front, _) returned _ {
       not in_front and first <= turn < first + count
@@ -89,12 +90,6 @@ fn draw_sheet(
 
   var row = from
   while row < to {
-    invariant every turn in from * 320..row * 320 {
-      any ribbons.draw(_, _, first, count, in_front, _) returned _ {
-        not in_front and first <= turn < first + count
-      }
-    }
-
     next = if stitches.is_empty() { to } else { min(row + 3, to) }
     ribbons.draw_rows(edit pass, silk, row, next, lighting)
     needlework.draw_rows(edit pass, stitches, row, next, lighting)

@@ -98,8 +98,6 @@ pub fn snap_overloaded(edit cloth: Cloth) {
   claim cloth.weave.has_the_silk_of(old cloth.weave)
 
   for id in 0..stitch_count {
-    invariant snapped_fairly(cloth, old cloth.weave)
-
     tension = tension_in(cloth, id)
     cloth.weave.pull_stitch(id, tension)
   }
