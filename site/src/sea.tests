@@ -902,3 +902,16 @@ test "stitches are drawn where their links are, and fade away in a mending" {
   sea.blow(25)
   expect sea.snapshot().stitches.is_empty() and sea.census() == whole_with(0)
 }
+
+test "a zigzag laces a tear across the sheet too" {
+  set_time_limit(5m)
+  var sea = new_sea(0.3)
+  sea.drag(:shears, vec2(10, -5), vec2(10, 5), steps: 4)
+  sea.blow(300)
+  tear = sea.parted(:warp).filter(link => 16 < loom.row_of(link) < 58)
+  expect tear.count(link => sea.seen_at(link + 1).x - sea.seen_at(link).x > 8) > 30
+
+  sea.sew(List.filled_by(19, leg => vec2(if leg % 2 == 0 { -10 } else { 30 }, F32(leg) * 2 - 18)))
+  sea.blow(600)
+  expect tear.count(link => sea.seen_at(link + 1).x > sea.seen_at(link).x) * 10 < tear.size
+}
