@@ -17,14 +17,14 @@ It needs a browser that has WebGPU.
 
     stet run      # serves it at http://127.0.0.1:8080
     stet prove    # proves the rules
-    stet test     # runs the tests, which take a few minutes
+    stet test     # runs the tests, which take about ten minutes
 
 ## Sewing
 
 - **A drag sews a seam** along its path, with about one stitch to every three threads, at any pace. Sewing whole silk damages nothing.
-- **A seam stops a tear.** It binds a band of silk up to seven threads wide, and takes load off it. In winds up to 60, a tear along either grain stops or turns there.
-- **A gap of up to 25 threads is laced.** One long stitch grips the woven cloth behind each fringe, and draws the edges together over a few seconds. A wider gap isn't bridged, and sewing goes on beyond it.
-- **A stitch ties as a crossing does.** A scrap that's sewn to the sheet counts as sheet, and flies when its last tie goes. Scraps that are sewn only to each other fly on together.
+- **A seam stops a tear.** It binds a band of silk up to seven threads wide, and takes load off it. In winds up to 60, a tear along either grain stops or turns there, and may go round the end of a short seam. Nothing in the band slides or frays, so a pucker ends at a seam, and the hook can't draw a thread out of one.
+- **A gap of up to 25 threads is laced.** One long stitch grips the woven cloth behind each fringe, and draws the edges together over a few seconds. A wider gap isn't bridged, and sewing goes on beyond it. The gap is measured from fringe to fringe, and a flying scrap is as near as it looks. The needle passes over loose threads and strips under three threads wide.
+- **A stitch ties as a crossing does.** A scrap that's sewn to the sheet counts as sheet and frays no further, and flies when its last tie goes. Scraps that are sewn only to each other fly on together.
 - **A stitch comes out** by the shears, by unpicking, by Mend, or by a pull above its own strength, which is greater than that of the silk inside the border. A tap unpicks all that's left of one drag, for the nearest seam in reach.
 - **There are 500 stitches,** each either sewn or on the spool. With none left, the Needle sews nothing. Stitches aren't links or threads, and the Needle never rejoins a thread or reties a crossing.
 
@@ -39,31 +39,37 @@ A thread is a chain of links. A cut or a snap opens the joint between two links,
 
 These are **proved**, whatever the hand and the wind do. During a mending they hold of both the torn sheet and the new one.
 
-- **The length of thread never changes.** However it's cut or torn, each of the 75 warps keeps its 160 links, and each of the 160 wefts its 75. The figures that the page is given, for the sheet and for what flies, add up to 24,000.
+- **The length of thread never changes.** However it's cut, torn or sewn, each of the 75 warps keeps its 160 links, and each of the 160 wefts its 75. The figures that the page is given, for the sheet and for what flies, add up to 24,000.
 - **A thread snaps only above its own strength.** If a joint snaps in a step, its two links end that step further apart than their thread can bear. No strength ever changes. If any joint is measured to be overloaded, one does snap.
-- **A scrap flies only when no crossing ties it to the sheet.** Nothing that flies is ever joined or tied to anything that doesn't. After each step, just those links fly that hang from none of the pins.
+- **Silk flies just when no chain of threads, crossings and stitches ties it to a pin.** Nothing that flies is ever joined, tied or sewn to anything that doesn't. After each step, just those links fly that hang from none of the pins.
+- **The stitches sewn and those on the spool add up to 500,** in the weave and in the figures that the page is given.
+- **Only a pressed Needle puts a stitch in,** and the Needle itself changes no thread or crossing. What its stitches then do to the silk is only tested.
+- **A stitch comes out only** with the shears in the hand, as the Needle lifts, by Mend, or when its links end a step more than 2.5 threads further apart than it's long. Which stitches the shears or a tap pick is only tested.
 - **A tool acts only while it's in the hand.** Without the shears nothing is cut, without Pins no pin goes in or comes out, and without the hook no thread is held. That last isn't proved of the torn sheet in a mending.
-- **No step undoes any damage.** A parted joint stays parted, and an undone crossing stays undone. Mend starts a sheet that's whole, with every crossing tied.
+- **No step undoes any damage.** A parted joint stays parted, and an undone crossing stays undone. Mend starts a sheet that's whole, with every crossing tied and no stitch in it.
 - **A crossing stays on its own warp and weft.** It slides one link at a time, and a slide undoes it only at a loose end.
-- **Every link is sent to be drawn.** A frame's data has all 24,000, each where it lies and joined or parted as it is, unless it's gliding home in a mending. The frame asks the GPU for 24,000 turns, and each link has one of them.
+- **Every link is sent to be drawn.** A frame's data has all 24,000, each where it lies and joined or parted as it is, unless it's gliding home in a mending. The frame asks the GPU for 24,000 turns, and each link has one of them. Outside a mending, it also has as many stitches as are sewn.
 
 The proofs stop at the numbers that the page and the GPU are given. They trust the browser and the page's runtime, and don't rule out a panic. That a new weave is given 235 strengths, all above zero, is **checked at run time**, as is any index that isn't proved to be in range.
 
 These are **only tested**:
 
-- That an overstretched thread is measured as overloaded, and that just one snaps in each step. A plain model in referee.tests checks that, the spec's three rules and the figures after each step of the sea's tests. Those include snaps from the hook, a dragged pin and a flying scrap, and wild play with mendings and a changing wind.
+- That an overstretched thread is measured as overloaded, and that just one snaps in each step. A plain model in referee.tests checks that, the spec's three rules, the stitches' rules, that an overstretched stitch does snap, and the figures after each step of the sea's tests. Those include snaps from the hook, a dragged pin and a flying scrap, and wild play with mendings and a changing wind.
 - All motion: that a gale alone doesn't tear whole silk, that a cut runs straight and frays, that a hook puckers one line, that what flies rises and stays in sight, and what the shears, the pins, the ship, mending and the rehearsal do.
+- All that a seam does in motion: where the stitches go and how many, that whole silk takes no harm, that a tear stops or turns, which gaps are bridged, that a zigzag closes a tear, and that a sewn scrap stays on. So is that a stitch is stronger than the silk inside the border.
 - That the shears cut every thread that meets their blades, at any pace, and that a hand takes the nearest pin.
 - How the pointer and the keys become the hand: what counts as a tap, that no input is saved up and played late, and that each tool does the same by either.
 - What the shaders make of a link. Run on the CPU, they give each of the 24,000 a ribbon with some area, once and in its place, in whole, torn and mending silk. On a GPU, a test finds no row or column missing from whole silk, but can't look for each link, since one may hide another.
-- The rest of the picture, the page's text, and that the controls fit windows of many shapes. Tests with a GPU look for a tear, its fringe, a pucker and its shading, flying threads and scraps, their glints, the tools, the ship and the scenery.
+- The rest of the picture, the page's text, and that the controls fit windows of many shapes. Tests with a GPU look for a tear, its fringe, a pucker and its shading, flying threads and scraps, their glints, the stitches in each light, the tools, the ship and the scenery.
 
 ## Where it's stagecraft
 
 Tears aren't scripted: they run because a snapped thread's load falls on its neighbor. But only one joint snaps in each step, so an overloaded thread may wait its turn, stretched well beyond its strength, and the border is stronger, so a tear stops or turns short of the hem. The hems' tautness, the creep that frays an edge, the feeding of thread to the hook and the pleats of a pucker are each modeled directly. Mending starts a new weave of the same links, and draws them gliding into it.
 
+A seam's band is modeled directly too, as a limit on how far its links stretch. When a seam comes out, its load falls on the silk with a jolt, which restarts a tear that it was holding. A tear has lost the threads that frayed out of it, so the hems give where it's laced, and the sheet narrows. A lace waits or slips while the threads that it pulls on are near to snapping. Where a tear has turned a corner, the branch needs a zigzag of its own.
+
 ## The code
 
 It's in site/src. rules/ has the weave in whole numbers, with its proofs. silk/ moves it, and sea.stet runs that as Wasm. paint/ draws it, as flat shapes from back to front. desk.stet has the person's input, and controls.stet the buttons.
 
-The controls use Stet's look, icons, tooltips and shortcuts. None of its other parts has a job here.
+The controls use Stet's look, icons, tooltips and shortcuts. The icons have no needle, so that one is drawn here. None of its other parts has a job here.
