@@ -1,10 +1,10 @@
 # A Sea of Silk
 
-A toy theater whose ocean is a sheet of blue silk, woven from 235 separate threads that can slide where they cross. Wind billows it, a paper ship rides it, and the lights go from sunset to moonlight to dawn. An unseen designer rehearses on it until you take over.
+A toy theater whose ocean is a sheet of blue silk, woven from 235 separate threads that can slide where they cross. Wind billows it, a paper ship rides it, and the lights go from sunset to moonlight to dawn. An unseen designer rehearses on it until you take over, with the Needle's act last.
 
 - **Gust** (key 1) sweeps wind beneath the silk, and scatters the spray.
 - **Hook** (2) draws out one thread and puckers its whole line. Pull too far, and it snaps, though one in the strong border may hold.
-- **Shears** (3) make a small cut with a tap, which in taut silk runs into a long, fringed tear. Drag to cut out a scrap. Loose scraps and threads fly off as spray, and the ship sinks if it sails into a hole.
+- **Shears** (3) make a small cut with a tap, which in taut silk runs into a long, fringed tear. Drag a loop to free a scrap. Loose scraps and threads fly off as spray, and the ship sinks if it sails into a hole.
 - **Pins** (4) can be moved, pulled out or added. With none left, the whole sheet flies.
 - **Needle** (5) sews a seam of gold stitches with a drag, which stops a tear, laces one shut or saves a scrap. A tap unpicks a seam.
 - **Wind** goes from a calm to a gale, **Mend** weaves every link back, and **Rehearse** hands the stage back to the designer.
@@ -18,6 +18,14 @@ It needs a browser that has WebGPU.
     stet run      # serves it at http://127.0.0.1:8080
     stet prove    # proves the rules
     stet test     # runs the tests, which take about ten minutes
+
+## Cutting a loop
+
+- **A drag is a loop** if it has been more than 10 threads from where it began, and the hand lifts within 8 threads of that place, as seen on the stage. Any other drag cuts only what meets its blades.
+- **As the hand lifts from a loop, the shears cut the rest of the way round,** through threads and stitches alike, however the waves have moved the silk. What the loop surrounds flies off, still woven, unless there's a pin in it.
+- **The loop surrounds the silk that the blades went round,** either way and any number of times. Waves carry the silk about under the blades, so in a wind the scrap isn't quite the shape that the hand drew.
+- **Finishing cuts only along that loop.** It leaves passing spray alone, and any silk that's been carried more than 20 threads from the hand's path, which is about as far as a gale's waves can move it. Flying silk is cut only if the loop begins and ends in the same piece of it.
+- **A drag that's broken off, or that another tool takes over, isn't finished.** Nor is one that the Shears take over, or that began during a mending.
 
 ## Sewing
 
