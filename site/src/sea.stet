@@ -41,7 +41,7 @@ pub unique type Sea {
   ship: Ship = Ship {},
   hand: Hand? = none,
   gesture: Gesture? = none,
-  may_be_tap: Bool = false,
+  has_whole_press: Bool = false,
   mending: Mending? = none,
   time: F64 = 0.0,
 }
@@ -150,7 +150,7 @@ fn Sea.follow(edit self, hand: Hand?) {
 
   if @gesture is some(gesture) and hand?.tool != tool_of(gesture) { @drop_gesture() }
   match hand {
-    some(lifted) if not lifted.is_pressed => @finish_gesture()
+    some(lifted) if not lifted.is_pressed => @finish_gesture(lifted.at)
     some(held) if @mending is none => {
       if @gesture is none { @begin_gesture(held) }
       @continue_gesture(held)
@@ -165,7 +165,7 @@ fn Sea.begin_gesture(edit self, hand: Hand) {
   proved require @gesture is none
 
   // A gesture may begin partway through a press, as when a drag reaches the silk or a mending ends.
-  @may_be_tap = @hand?.is_pressed != true
+  @has_whole_press = @hand?.is_pressed != true
   @gesture = match hand.tool {
     :gust => :blowing(hand.at)
     :hook => :hooking(hand.at)
@@ -189,12 +189,12 @@ fn Sea.continue_gesture(edit self, hand: Hand) {
   }
 }
 
-// A tap takes effect as the hand lifts.
-fn Sea.finish_gesture(edit self) {
+// A tap or a loop takes effect as the hand lifts, if one gesture has had the whole press.
+fn Sea.finish_gesture(edit self, at: Vec2) {
   match @gesture {
-    some(:cutting(blades)) if @may_be_tap => blades.put_down(edit @cloth)
-    some(:pinning(grasp)) if @may_be_tap => grasp.let_go(edit @cloth)
-    some(:sewing(thread)) if @may_be_tap => thread.put_down(edit @cloth)
+    some(:cutting(blades)) if @has_whole_press => blades.put_down(edit @cloth, at)
+    some(:pinning(grasp)) if @has_whole_press => grasp.let_go(edit @cloth)
+    some(:sewing(thread)) if @has_whole_press => thread.put_down(edit @cloth)
     else => {}
   }
 

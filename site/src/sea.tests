@@ -1,3 +1,4 @@
+import math { tau }
 import random
 import shading { vec2 }
 import ./hand { Tool }
@@ -456,7 +457,7 @@ test "shears that cross the sheet cut every thread, at their blades, however bot
   expect Set.of(cut.map(loom.thread_of)).size == threads
 }
 
-test "lifting the hand changes the silk after a tap, and never after a drag, wherever that began" {
+test "lifting the hand changes the silk after a tap, and never after a straight drag from anywhere" {
   (tool, to) = each((Tool.pin, vec2(79, -25)), (Tool.shears, vec2(0, 0)))
   from = each(to, to + vec2(-3, 0), vec2(0, -50), vec2(-30, 10))
   steps = each(1, 3, 40)
@@ -914,4 +915,195 @@ test "a zigzag laces a tear across the sheet too" {
   sea.sew(List.filled_by(19, leg => vec2(if leg % 2 == 0 { -10 } else { 30 }, F32(leg) * 2 - 18)))
   sea.blow(600)
   expect tear.count(link => sea.seen_at(link + 1).x > sea.seen_at(link).x) * 10 < tear.size
+}
+
+// A path round an oval that's 28 threads wide and 20 tall, from its right end.
+fn oval(laps: F32, steps: Int = 45, center: Vec2 = vec2(10, 0)) -> List<Vec2> {
+  List.filled_by(steps + 1, step => {
+    center + shading.direction(laps * tau * F32(step) / F32(steps)) * vec2(14, 10)
+  })
+}
+
+// This much of a lap ends five threads short of the start.
+const nearly: F32 = 0.922
+
+const oval_center = loom.link_at(:warp, 90, 37)
+
+// The shears are still pressed at the end.
+fn Sea.cut_along(edit self, path: [Vec2]) {
+  for at in path {
+    @judged_step(@air.strength, Hand { tool: :shears, at, is_pressed: true })
+  }
+}
+
+// Lifts the shears, and returns the joints that this cuts. The silk doesn't move meanwhile.
+fn Sea.lift(edit self, at: Vec2) -> List<LinkId> {
+  joints = @cloth.weave.joints
+  @follow(Hand { tool: :shears, at })
+  links_where(link => @cloth.weave.joints[link] != joints[link])
+}
+
+// Expects that the lift cuts nothing that's seen further than `slack` from a point of the path.
+fn Sea.cut_loop(edit self, path: [Vec2], slack: F32) {
+  @cut_along(path)
+  for link in @lift(path[path.size - 1]) {
+    expect path.any(point => (@seen_at(link) - point).length() <= slack)
+  }
+}
+
+fn Sea.expect_the_oval_flies(edit self) {
+  @blow(30)
+  expect 800 <= @census().flying < 1800
+  expect @cloth.weave.is_flying[oval_center] and @cloth.beads[oval_center].bareness == 0
+}
+
+// In a calm, the longest waves take about five seconds to pass.
+test "an oval that ends where it began frees its scrap, at any moment of the waves" {
+  set_time_limit(5m)
+  var sea = new_sea(0)
+  for _ in 0..each(0..12) * 25 { sea.step(0, none) }
+  sea.cut_loop(oval(1), 4)
+  sea.expect_the_oval_flies()
+}
+
+test "an oval that ends five threads short frees its scrap, in a wind, slowly and either way" {
+  set_time_limit(5m)
+  var sea = new_sea(each(0.0, 0.3, 0.6))
+  path = oval(each(nearly, -nearly), steps: each(45, 120))
+  expect ((path[path.size - 1] - path[0]).length() - 5).abs() < 0.1
+  sea.cut_loop(path, 8)
+  sea.expect_the_oval_flies()
+}
+
+test "a loop is closed in the silk, however far the waves move it while the hand rests" {
+  set_time_limit(5m)
+  var sea = new_sea(0.6)
+  (path, (before, after)) = (oval(nearly), each((100, 0), (0, 60)))
+  sea.cut_loop(List.filled(before, path[0]) + path + List.filled(after, path[45]), 12)
+  sea.expect_the_oval_flies()
+}
+
+test "three quarters of an oval leaves its middle in the sheet" {
+  set_time_limit(5m)
+  var sea = new_sea(0)
+  sea.cut_along(oval(0.75))
+  expect sea.lift(vec2(10, -10)) == []
+  sea.blow(300)
+  expect not sea.cloth.weave.is_flying[oval_center]
+}
+
+test "a loop isn't finished if it's broken off, or if the tool changes partway" {
+  set_time_limit(5m)
+  var sea = new_sea(0)
+  path = oval(nearly)
+  fan = Hand { tool: :gust, at: path[45], is_pressed: true }
+  shears = Hand { ..fan, tool: :shears }
+  (before, after): (List<Hand?>, List<Hand?>) = each(
+    ([], [none, Hand { ..shears, is_pressed: false }]),
+    ([], [fan, Hand { ..fan, is_pressed: false }]),
+    ([], [fan, shears, Hand { ..shears, is_pressed: false }]),
+    ([Hand { ..fan, at: path[0] }], [Hand { ..shears, is_pressed: false }]),
+  )
+
+  for hand in before { sea.follow(hand) }
+  sea.cut_along(path)
+  held = sea.cloth
+  for hand in after { sea.follow(hand) }
+  expect sea.cloth == held and not sea.cloth.weave.is_flying[oval_center]
+}
+
+test "a loop cuts a seam that runs through its gap, and the scrap keeps its own stitches" {
+  set_time_limit(5m)
+  var sea = new_sea(0)
+  for _ in 0..each(0, 100, 200) { sea.step(0, none) }
+  sea.sew([vec2(-85, -2.4), vec2(85, -2.4)])
+  sewn = sea.stitches()
+  sea.cut_loop(oval(nearly), 4)
+  sea.expect_the_oval_flies()
+
+  // The oval reaches from column 75.5 to 103.5, and the seam crosses it once on each side.
+  (left, is_flying) = (sea.stitches(), sea.cloth.weave.is_flying)
+  expect sea.census().on_spool == 500 - sewn.size + 2
+  for stitch in sewn {
+    (from, to) = (loom.column_of(stitch.from), loom.column_of(stitch.to))
+    expect left.has(stitch) == (is_flying[stitch.from] == is_flying[stitch.to])
+    if from >= 79 and to <= 100 { expect is_flying[stitch.from] and is_flying[stitch.to] }
+    if to < 74 or from > 105 {
+      expect not is_flying[stitch.from] and not is_flying[stitch.to]
+    }
+  }
+}
+
+test "six threads out and back isn't a loop, and the lift cuts nothing" {
+  set_time_limit(5m)
+  var sea = new_sea(0)
+  sea.drag(:shears, vec2(0, 0), vec2(6, 0))
+  sea.drag(:shears, vec2(6, 0), vec2(0, 0))
+  expect sea.lift(vec2(0, 0)) == []
+}
+
+// Moves the shears through each point in turn, on silk that keeps still.
+fn Sea.trace_out(edit self, path: [Vec2]) {
+  for at in path { @follow(Hand { tool: :shears, at, is_pressed: true }) }
+}
+
+test "a loop goes more than 10 threads from its start, and lifts within 8, as they're seen" {
+  set_time_limit(5m)
+  (furthest, gap, is_loop) = each(
+    (F32(10), F32(4), false),
+    (F32(10.25), F32(4), true),
+    (F32(20), F32(8), true),
+    (F32(20), F32(8.25), false),
+  )
+
+  (out, side) = each((vec2(1, 0), vec2(0, 1)), (vec2(0, -1), vec2(1, 0)))
+  (start, end) = (vec2(0.25, 0.25), vec2(0.25, 0.25) + side * gap)
+  var sea = flat_sea()
+  sea.trace_out([start, start + out * furthest])
+
+  // What counts is where the hand lifts, which needn't be where it was last seen pressed.
+  sea.trace_out([end + side * each(0, 4)])
+  expect sea.lift(end).is_empty() != is_loop
+}
+
+test "in still silk, finishing a loop cuts just what the blades would on their way back" {
+  set_time_limit(5m)
+  var dice = random.new(each(0..6)), finished = flat_sea(), by_hand = flat_sea()
+
+  // Some of these loops cross a hem.
+  center = vec2(between(edit dice, -80, 80), between(edit dice, -25, 25))
+  path = oval(each(nearly, -nearly), steps: 5 + dice.below(20), center: center)
+  finished.trace_out(path)
+  _ = finished.lift(path[path.size - 1])
+  by_hand.trace_out(path + [path[0]])
+  expect finished.cloth == by_hand.cloth
+}
+
+test "a figure of eight, or two laps of a spiral, frees all that it goes round" {
+  set_time_limit(5m)
+  eight: List<Vec2> = [
+    vec2(12, 7), vec2(20, 0), vec2(12, -7), vec2(-20, 10), vec2(-20, -10), vec2(6, 4),
+  ]
+  lap = oval(1, center: vec2(0, 0))
+  spiral = List.filled_by(91, step => lap[step % 45] * (1.5 - F32(step) / 180))
+  path = each(eight, spiral)
+  var sea = flat_sea()
+  sea.trace_out(path)
+  expect not sea.lift(path[path.size - 1]).is_empty()
+  sea.blow(1)
+  expect [68, 91].all(column => sea.cloth.weave.is_flying[loom.link_at(:warp, column, 37)])
+}
+
+// In moving silk, the scrap's recoil may tear it off the pin.
+test "a scrap with a pin in it is cut out, and flies once that's pulled" {
+  set_time_limit(5m)
+  var sea = flat_sea()
+  sea.tap(:pin, vec2(10, 0))
+  path = oval(nearly)
+  sea.trace_out(path)
+  expect not sea.lift(path[45]).is_empty()
+  sea.blow(1)
+  expect not sea.cloth.weave.is_flying[oval_center]
+  sea.tap(:pin, vec2(10, 0))
+  sea.expect_the_oval_flies()
 }

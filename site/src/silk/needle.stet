@@ -1,10 +1,10 @@
 // A needle, which sews a seam through the woven cloth that it's dragged over, and unpicks one
 // with a tap.
-import shading { Vec2, Vec3, saturate }
+import shading { Vec2, Vec3 }
 import ../rules/loom { CrossingId, crossing_count }
 import ./cloth { Cloth }
 import ./pose
-import ./space { in_picture }
+import ./space { distance_to_line, in_picture }
 import ./stitches
 import ./woven { place_of }
 
@@ -212,11 +212,6 @@ fn woven_along(cloth: Cloth, from: Vec2, to: Vec2) -> List<CrossingId> {
   }
 
   nearby
-}
-
-fn distance_to_line(point: Vec2, from: Vec2, to: Vec2) -> F32 {
-  along = saturate((point - from).dot(to - from) / max((to - from).length_squared(), 0.0001))
-  (point - from.mix(to, along)).length()
 }
 
 // Where a scrap hides the sheet, or a crest hides a trough, this is the crossing in front.

@@ -1,9 +1,10 @@
 // Shears, which nick the silk with a tap, and in a drag cut each thread and stitch that meets their
-// blades.
+// blades. As they lift from a loop, they cut the rest of the way round.
 import shading { Vec2, vec2 }
 import ../rules/loom { link_count }
 import ../rules/weave { Stitch, stitch_count }
 import ./cloth { Cloth }
+import ./scrap
 import ./space { in_picture }
 
 const shortest_drag: F32 = 1.5
@@ -11,24 +12,64 @@ const shortest_drag: F32 = 1.5
 // A tap cuts this far to each side, which is just enough to start a tear in a fresh wind.
 const nick = vec2(4, 0)
 
-// The silk moves as well as the hand, so `offsets` keeps where each link last lay from the blades.
-pub type Shears { start: Vec2, offsets: List<Vec2>, is_dragging: Bool = false }
+// A drag is a loop if it has been further than this from its start, and ends within the gap.
+const smallest_loop: F32 = 10
+const widest_gap: F32 = 8
+
+// The silk moves as well as the hand, so `offsets` keeps where each link last lay from the blades,
+// and `first_offsets` where it lay as they began to cut. `turns` counts the times that they've gone
+// round it since. `path` is where they've been in the picture.
+pub type Shears {
+  start: Vec2,
+  path: List<Vec2>,
+  offsets: List<Vec2>,
+  first_offsets: List<Vec2>,
+  turns: List<Int>,
+  is_dragging: Bool = false,
+}
 
 pub fn Shears.new(cloth: Cloth, start: Vec2) -> Shears {
-  Shears { start, offsets: offsets_from(cloth, start) }
+  (offsets, turns) = (offsets_from(cloth, start), List.filled(link_count, 0))
+  Shears { start, path: [start], offsets, first_offsets: offsets, turns }
 }
 
 pub fn Shears.move(edit self, edit cloth: Cloth, to: Vec2) {
   if (to - @start).length() >= shortest_drag { @is_dragging = true }
   offsets = offsets_from(cloth, if @is_dragging { to } else { @start })
-  if @is_dragging { snip(edit cloth, @offsets, offsets) }
+  if @is_dragging {
+    snip(edit cloth, @offsets, offsets)
+    for link, edit turns in @turns { turns += turn(@offsets[link], offsets[link]) }
+    if @path.last() != to { @path.push(to) }
+  } else {
+    @first_offsets = offsets
+  }
+
   @offsets = offsets
 }
 
-pub fn Shears.put_down(self, edit cloth: Cloth) {
-  if @is_dragging { return }
-  (before, after) = (offsets_from(cloth, @start - nick), offsets_from(cloth, @start + nick))
-  snip(edit cloth, before, after)
+pub fn Shears.put_down(self, edit cloth: Cloth, at: Vec2) {
+  if not @is_dragging {
+    (before, after) = (offsets_from(cloth, @start - nick), offsets_from(cloth, @start + nick))
+    snip(edit cloth, before, after)
+  } else if @is_loop(at) {
+    scrap.cut_out(edit cloth, @surrounded(cloth, at), @path + [at, @start])
+  }
+}
+
+fn Shears.is_loop(self, end: Vec2) -> Bool {
+  (end - @start).length() <= widest_gap
+    and @path.any(point => (point - @start).length() > smallest_loop)
+}
+
+// Whether the loop goes round each link. It's closed as each link sees it, by going back to its
+// first offset, and so it meets the start of the cut wherever the waves have taken that.
+fn Shears.surrounded(self, cloth: Cloth, end: Vec2) -> List<Bool> {
+  last_offsets = offsets_from(cloth, end)
+  List.filled_by(link_count, link => {
+    last = last_offsets[link]
+    turns = @turns[link] + turn(@offsets[link], last) + turn(last, @first_offsets[link])
+    turns != 0 and not cloth.weave.is_flying[link]
+  })
 }
 
 fn offsets_from(cloth: Cloth, blades: Vec2) -> List<Vec2> {
@@ -55,6 +96,11 @@ fn snip(edit cloth: Cloth, before: [Vec2], after: [Vec2]) {
 // A point is inside a shape if an odd number of its sides pass to the right of it.
 fn surrounds_blades(a: Vec2, b: Vec2, c: Vec2, d: Vec2) -> Bool {
   (passes_right(a, b) != passes_right(b, c)) != (passes_right(c, d) != passes_right(d, a))
+}
+
+// A link that goes once round the blades passes to their right once more one way than the other.
+fn turn(before: Vec2, after: Vec2) -> Int {
+  if not passes_right(before, after) { 0 } else if before.y < after.y { 1 } else { -1 }
 }
 
 fn passes_right(one: Vec2, other: Vec2) -> Bool {

@@ -2,7 +2,7 @@
 // is how far the wind has lifted it. The unit is the gap between two threads.
 //
 // The picture is flat, like a paper theater's: what's further upstage or lifted is drawn higher.
-import shading { Vec2, Vec3, vec2, vec3 }
+import shading { Vec2, Vec3, saturate, vec2, vec3 }
 import ../rules/loom { LinkId }
 
 pub const rake: F32 = 0.68
@@ -30,4 +30,9 @@ pub fn along_picture(move: Vec2) -> Vec3 {
 // The vector, shortened to this length if it's longer.
 pub fn at_most(vector: Vec3, length: F32) -> Vec3 {
   vector * (length / max(vector.length(), length))
+}
+
+pub fn distance_to_line(point: Vec2, from: Vec2, to: Vec2) -> F32 {
+  along = saturate((point - from).dot(to - from) / max((to - from).length_squared(), 0.0001))
+  (point - from.mix(to, along)).length()
 }
