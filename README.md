@@ -24,7 +24,7 @@ It needs a browser that has WebGPU.
 - **A drag is a loop** if it has been more than 10 threads from where it began, and the hand lifts within 8 threads of that place, as seen on the stage. Any other drag cuts only what meets its blades.
 - **As the hand lifts from a loop, the shears cut the rest of the way round,** through threads and stitches alike, however the waves have moved the silk. What the loop surrounds flies off, still woven, unless a pin holds it.
 - **The loop surrounds the silk that the blades went round,** either way and any number of times. Waves carry the silk about under the blades, so in a wind the scrap isn't quite the shape that the hand drew.
-- **Finishing cuts only along that loop.** It leaves passing spray alone, and any silk that's been carried more than 20 threads from the hand's path, which is about as far as a gale's waves can move it. Flying silk is cut only if the loop begins and ends in the same piece of it.
+- **Finishing cuts only along that loop.** It leaves alone passing spray, a loose thread that only streams by, and any silk that's been carried more than 20 threads from the hand's path, which is about as far as a gale's waves can move it. Flying silk is cut only if the loop begins and ends in the same piece of it.
 - **A drag that's broken off, or that another tool takes over, isn't finished.** Nor is one that the Shears take over, or that began during a mending.
 
 ## Sewing

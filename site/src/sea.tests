@@ -1107,3 +1107,56 @@ test "a scrap with a pin in it is cut out, and flies once that's pulled" {
   sea.tap(:pin, vec2(10, 0))
   sea.expect_the_oval_flies()
 }
+
+// A flat sheet whose middle warp has frayed out of a slit, from column 20 to column 139.
+fn frayed_sea() -> Sea {
+  var sea = flat_sea()
+  for column in 20..140 {
+    sea.cloth.weave.cut(loom.link_at(:weft, column, 37))
+    sea.cloth.weave.slide(loom.crossing_at(column, 37), :weft, :forward)
+  }
+
+  sea
+}
+
+test "a loose thread that runs through a loop's gap is cut there, and doesn't hold the scrap" {
+  set_time_limit(5m)
+  var sea = frayed_sea()
+
+  // This goes round the slit's left end, which is 45 threads from the gap.
+  sea.trace_out([
+    vec2(-15, 2), vec2(-15, 9), vec2(-70, 9), vec2(-70, -9), vec2(-15, -9), vec2(-15, -2),
+  ])
+  expect sea.lift(vec2(-15, -2)).filter(link => loom.thread_of(link) == 37)
+    == [loom.link_at(:warp, 64, 37)]
+  sea.blow(1)
+  expect sea.cloth.weave.is_flying[loom.link_at(:warp, 15, 37)]
+}
+
+// Cuts a loop from its left end, at (-34, -12). While the blades are at its right end, these links
+// blow upstage by `rise`. This returns those of them that the lift cuts.
+fn Sea.loop_as_they_pass(edit self, links: [LinkId], rise: F32) -> List<LinkId> {
+  path = oval(nearly, center: vec2(20, 12)).map(point => -point)
+  @trace_out(path[..25])
+  for link in links { @cloth.beads[link].at += space.on_stage(vec2(0, -rise), 0) }
+  @trace_out(path[25..])
+  cut = @lift(path[45])
+  expect not cut.is_empty()
+  cut.filter(link => links.has(link))
+}
+
+test "a loose thread that streams past the start of a loop isn't cut by finishing it" {
+  set_time_limit(5m)
+  var sea = frayed_sea()
+  sea.cloth.weave.cut(loom.link_at(:warp, 60, 37))
+  tail = links_where(link => loom.thread_of(link) == 37 and 20 <= loom.column_of(link) <= 60)
+  expect sea.loop_as_they_pass(tail, 26) == []
+}
+
+test "finishing a slow loop spares the threads that have streamed out of its own tear" {
+  set_time_limit(5m)
+  var sea = new_sea(each(0.0, 0.3))
+  for _ in 0..each(62, 155, 248) { sea.step(sea.air.strength, none) }
+  sea.cut_loop(oval(nearly, steps: 120), 7)
+  sea.expect_the_oval_flies()
+}

@@ -9,23 +9,57 @@ import ./space { distance_to_line, in_picture }
 // A gale's waves can move the silk about this far. What's further from the loop has blown away.
 const reach: F32 = 20
 
+// A loose thread lies on the loop if it's this near.
+const touch: F32 = 2
+
 // `outline` is the loop in the picture, and `is_surrounded` has a Bool for each link.
 pub fn cut_out(edit cloth: Cloth, is_surrounded: [Bool], outline: [Vec2]) {
-  var in_scrap: List<Bool> = is_surrounded
-  keep_crossings_whole(edit in_scrap, cloth.weave.crossings)
+  stays = what_stays(cloth, is_surrounded, outline)
   for link in 0..link_count - 1 {
-    if in_scrap[link] != in_scrap[link + 1] and is_near(cloth, link, outline, reach) {
+    if stays[link] != stays[link + 1] and is_near(cloth, link, outline, reach) {
       cloth.weave.cut(link)
     }
   }
 
   for id in 0..stitch_count {
     Stitch { from, to, .. } = cloth.weave.stitches[id] else continue
-    if in_scrap[from] == in_scrap[to] { continue }
+    if stays[from] == stays[to] { continue }
     if is_near(cloth, from, outline, reach) or is_near(cloth, to, outline, reach) {
       cloth.weave.cut_stitch(id)
     }
   }
+}
+
+// Loose threads stream too far for it to matter whether the loop went round them. So unless one
+// lies on the loop, it goes with the cloth that it hangs from.
+fn what_stays(cloth: Cloth, is_surrounded: [Bool], outline: [Vec2]) -> List<Bool> {
+  is_held = held_links(cloth)
+  var in_scrap = List.filled_by(link_count, link => {
+    is_surrounded[link] and (is_held[link] or is_near(cloth, link, outline, touch))
+  })
+
+  keep_crossings_whole(edit in_scrap, cloth.weave.crossings)
+  var stays = List.filled_by(link_count, link => is_held[link] and not in_scrap[link])
+  for link in 0..link_count - 1 {
+    if cloth.weave.joints[link] == :whole and stays[link] { stays[link + 1] = not in_scrap[link + 1] }
+  }
+
+  for link in reverse 0..link_count - 1 {
+    if cloth.weave.joints[link] == :whole and stays[link + 1] { stays[link] = not in_scrap[link] }
+  }
+
+  stays
+}
+
+// For each link, whether a crossing or a pin holds it.
+fn held_links(cloth: Cloth) -> List<Bool> {
+  var is_held = List.filled(link_count, false)
+  for crossing in cloth.weave.crossings {
+    if crossing.is_tied { (is_held[crossing.warp], is_held[crossing.weft]) = (true, true) }
+  }
+
+  for pin in cloth.pins { is_held[pin.link] = true }
+  is_held
 }
 
 // The blades can pass between the two links of a crossing, which would still tie the scrap to the
