@@ -142,6 +142,7 @@ test "a button or a number picks up a tool, and the page says how to use it" {
   tab.click("Shears")
   expect tab.texts(css(".segmented [aria-pressed=true]")) == ["Shears"]
   expect tab.has_text(css(".hint"), "Tap to make a small cut")
+  expect tab.has_text(css(".hint"), "drag a loop to free a scrap")
   tab.press("1")
   expect tab.texts(css(".segmented [aria-pressed=true]")) == ["Gust"]
   expect tab.has_text(css(".hint"), "Drag to sweep wind")
@@ -600,4 +601,62 @@ test "the focused stage explains its keys, shows the hand with Pins, and lets go
   tab.press("right")
   watch(tab, 200ms)
   expect figures_of(tab) == untouched
+}
+
+fn flying_on(tab: BrowserTab) -> Int {
+  numbers = figures_of(tab).replace(",", "").split(' ').list().filter_map(word => word.to_int())
+  numbers[1]
+}
+
+fn open_calm_with_shears() -> BrowserTab {
+  tab = open_stage_by_keys("3")
+  tab.type("Wind", "0")
+  tab.set_gpu_drawing(false)
+  wait(4s)
+  tab
+}
+
+type Ending = lifted | canceled | fan_picked_up
+
+test "an oval that stops short frees its scrap as the finger lifts, unless it's been interrupted" {
+  set_time_limit(5m)
+  tab = open_calm_with_shears()
+  tab.finger_down(css("canvas"), 464.0, 268.0)
+  for step in 1..=15 {
+    wait(50ms)
+    angle = F64(step) / 15.0 * 5.79
+    tab.finger_move(css("canvas"), 408.0 + angle.cos() * 56.0, 268.0 + angle.sin() * 40.0)
+  }
+
+  wait(50ms)
+  expect flying_on(tab) < 100
+  ending = each(Ending.all)
+  if ending == :fan_picked_up { tab.press("1") }
+  if ending == :canceled { tab.cancel_touch() } else { tab.finger_up() }
+  wait(100ms)
+  expect if ending == :lifted { flying_on(tab) >= 800 } else { flying_on(tab) < 100 }
+}
+
+test "a loop of the arrow keys frees its scrap as Space comes up" {
+  set_time_limit(5m)
+  tab = open_calm_with_shears()
+  tab.press_in(css("canvas"), "shift")  // This takes the focus back from the wind's slider.
+
+  // At some moments of the waves, the blades meet their own cut by themselves. This isn't one.
+  wait(2.5s)
+  tab.key_down("space")
+  for (arrow, times) in [("right", 10), ("down", 7), ("left", 10), ("up", 5)] {
+    for _ in 0..times {
+      wait(33ms)
+      tab.press(arrow)
+    }
+  }
+
+  wait(33ms)
+  expect flying_on(tab) < 100
+  tab.key_up("space")
+  wait(500ms)
+
+  // The path would surround 800 links of still silk, but part of it runs through its own tear.
+  expect 500 < flying_on(tab) < 800
 }

@@ -1160,3 +1160,68 @@ test "finishing a slow loop spares the threads that have streamed out of its own
   sea.cut_loop(oval(nearly, steps: 120), 7)
   sea.expect_the_oval_flies()
 }
+
+// A flat sheet with a patch cut out of it, and the links of that patch.
+fn sea_with_patch(center: Vec2) -> (Sea, List<LinkId>) {
+  var sea = flat_sea()
+  sea.trace_out(oval(1, center: Vec2.zero()).map(point => center + point * 0.4))
+  _ = sea.lift(center + vec2(5.6, 0))
+  sea.cloth.weave.release_scraps(sea.cloth.pins.map(pin => pin.link))
+  patch = sea.flying()
+  expect patch.size > 150
+  (sea, patch)
+}
+
+test "a scrap that flies past a loop isn't cut by finishing it, even if the loop began on it" {
+  set_time_limit(5m)
+  var (sea, patch) = sea_with_patch(vec2(-38, each(4, -12)))
+  expect sea.loop_as_they_pass(patch, 27) == []
+}
+
+test "a loop that's drawn on flying silk cuts a scrap out of it" {
+  set_time_limit(5m)
+  var sea = new_sea(0.3)
+  for corner in corners { sea.tap(:pin, corner) }
+  sea.blow(each(0, 30))
+  sea.cut_loop(oval(nearly, steps: 20, center: sea.seen_at(oval_center)), 8)
+
+  // If it's a piece of its own, a pin in it holds nothing else.
+  sea.cloth.weave.release_scraps([oval_center])
+  expect 800 <= sea.census().in_sheet < 3000
+}
+
+test "a scrap that has flown before the hand lifts is left whole" {
+  set_time_limit(5m)
+  var sea = new_sea(0)
+  path = oval(1.08)
+  sea.cut_along(path + List.filled(each(20, 60, 150), path[45]))
+  expect sea.cloth.weave.is_flying[oval_center]
+  expect not sea.lift(path[45]).any(link => sea.cloth.weave.is_flying[link])
+}
+
+test "finishing a loop follows the start of its cut for up to 20 threads, and no further" {
+  set_time_limit(5m)
+  var sea = flat_sea()
+  sea.trace_out([vec2(0, 0.3), vec2(-12, 0.3), vec2(-12, -7), vec2(0, -7)])
+
+  // A joint is seen at the link to its left.
+  (drift, expected) = each((F32(15), F32(13.5)), (F32(40), F32(19.5)))
+  for edit bead in sea.cloth.beads { bead.at.x += drift }
+  furthest = sea.lift(vec2(0, -7)).map(link => sea.seen_at(link).x).max() else 0
+  expect furthest == expected
+}
+
+test "a square of the arrows' strides frees its middle, at any pace" {
+  set_time_limit(5m)
+  var sea = new_sea(0), path: List<Vec2> = [Vec2.zero()]
+  for _ in 0..each(0, 160) { sea.step(0, none) }
+  pause = each(1, 6, 20)
+  for (stride, times) in [(vec2(2, 0), 10), (vec2(0, 2), 7), (vec2(-2, 0), 10), (vec2(0, -2), 5)] {
+    for _ in 0..times { path += List.filled(pause, path[path.size - 1] + stride) }
+  }
+
+  sea.cut_loop(path, 8)
+  sea.blow(30)
+  middle = loom.link_at(:warp, 90, 47)
+  expect sea.cloth.weave.is_flying[middle] and sea.cloth.beads[middle].bareness == 0
+}

@@ -304,6 +304,13 @@ pub fn Weave.sewn_on(self, pinned: [LinkId]) -> List<Bool> {
   List.filled_by(link_count, link => would_fly[link] and not @is_flying[link])
 }
 
+// For each link, whether a chain of joints, crossings and stitches leads to it from a marked one.
+pub fn Weave.pieces_with(self, marks: [Bool]) -> List<Bool> {
+  var is_apart = marks.map(is_marked => not is_marked)
+  hold_down(edit is_apart, @joints, @crossings, @stitches)
+  is_apart.map(apart => not apart)
+}
+
 // Whether the links that fly are just those that hang from none of these. A Weave's own claim has
 // the rest: whatever is joined, tied or sewn to a link that doesn't fly can't fly either.
 pub spec fn Weave.hangs_from(self, pinned: [LinkId]) -> Bool {

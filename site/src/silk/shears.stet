@@ -16,6 +16,9 @@ const nick = vec2(4, 0)
 const smallest_loop: F32 = 10
 const widest_gap: F32 = 8
 
+// The blades are over a link that's drawn this near them.
+const touch: F32 = 1.5
+
 // The silk moves as well as the hand, so `offsets` keeps where each link last lay from the blades,
 // and `first_offsets` where it lay as they began to cut. `turns` counts the times that they've gone
 // round it since. `path` is where they've been in the picture.
@@ -65,11 +68,18 @@ fn Shears.is_loop(self, end: Vec2) -> Bool {
 // first offset, and so it meets the start of the cut wherever the waves have taken that.
 fn Shears.surrounded(self, cloth: Cloth, end: Vec2) -> List<Bool> {
   last_offsets = offsets_from(cloth, end)
+  (began_in, ended_in) = (pieces_under(cloth, @first_offsets), pieces_under(cloth, last_offsets))
   List.filled_by(link_count, link => {
+    // Spray can circle the blades by itself, so flying silk counts only if the loop is drawn on it.
+    if cloth.weave.is_flying[link] and not (began_in[link] and ended_in[link]) { return false }
     last = last_offsets[link]
-    turns = @turns[link] + turn(@offsets[link], last) + turn(last, @first_offsets[link])
-    turns != 0 and not cloth.weave.is_flying[link]
+    @turns[link] + turn(@offsets[link], last) + turn(last, @first_offsets[link]) != 0
   })
+}
+
+// For each link, whether it's in one piece with any silk that's under the blades at these offsets.
+fn pieces_under(cloth: Cloth, offsets: [Vec2]) -> List<Bool> {
+  cloth.weave.pieces_with(offsets.map(offset => offset.length() < touch))
 }
 
 fn offsets_from(cloth: Cloth, blades: Vec2) -> List<Vec2> {
