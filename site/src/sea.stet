@@ -143,6 +143,11 @@ fn Sea.follow(edit self, hand: Hand?) {
   // The needle itself does nothing to a thread or a crossing.
   claim if hand?.tool == Tool.needle { @cloth.weave.has_the_silk_of(old @cloth.weave) }
 
+  // As the shears lift from a drag, they cut only if it's a loop, and then only along it.
+  claim if old @gesture is some(:cutting(blades)) and hand is some(lifted) {
+    lifted.is_pressed or blades.lifted_fairly(lifted.at, old @cloth, @cloth.weave)
+  }
+
   // No tool snaps a thread, except by stretching it as the cloth moves.
   claim every link in 0..link_count {
     if (old @cloth.weave.joints)[link] == :whole { @cloth.weave.joints[link] is :whole | :cut }
@@ -176,6 +181,9 @@ fn Sea.begin_gesture(edit self, hand: Hand) {
 }
 
 fn Sea.continue_gesture(edit self, hand: Hand) {
+  claim @cloth.weave.is_worn_without_snaps_from(old @cloth.weave)
+  claim old @gesture is some(:sewing(_)) or @cloth.weave.adds_no_stitch_to(old @cloth.weave)
+
   match edit @gesture {
     some(:blowing(last_at)) => {
       @air.puff(last_at, hand.at)

@@ -104,6 +104,13 @@ pub spec fn Weave.is_worn_from(self, earlier: Weave) -> Bool {
     })
 }
 
+// The same, where each joint that has parted was cut.
+pub spec fn Weave.is_worn_without_snaps_from(self, earlier: Weave) -> Bool {
+  @is_worn_from(earlier) and every link in 0..link_count {
+    @joints[link] == earlier.joints[link] or @joints[link] == :cut
+  }
+}
+
 // The same, where nothing but its crossings has changed.
 pub spec fn Weave.has_only_slid_from(self, earlier: Weave) -> Bool {
   @is_worn_from(earlier)

@@ -2,7 +2,7 @@
 // rest.
 import shading { Vec2 }
 import ../rules/loom { LinkId, link_count }
-import ../rules/weave { Crossing, Stitch, stitch_count }
+import ../rules/weave { Crossing, Stitch, Weave, stitch_count }
 import ./cloth { Cloth }
 import ./space { distance_to_line, in_picture }
 
@@ -12,8 +12,31 @@ const reach: F32 = 20
 // A loose thread lies on the loop if it's this near.
 const touch: F32 = 2
 
+// Whether a link is seen within 20 threads of some leg of the outline.
+spec fn is_along(cloth: Cloth, link: LinkId, outline: [Vec2]) -> Bool {
+  link < cloth.beads.size and any leg in 1..outline.size {
+    distance_to_line(in_picture(cloth.beads[link].at), outline[leg - 1], outline[leg]) <= 20
+  }
+}
+
+// Whether every thread and stitch that's been parted since an earlier cloth lay along the outline.
+pub spec fn parted_only_along(outline: [Vec2], earlier: Cloth, weave: Weave) -> Bool {
+  (every link in 0..link_count {
+    weave.joints[link] == earlier.weave.joints[link] or is_along(earlier, link, outline)
+  })
+    and (every id in 0..stitch_count {
+      weave.stitches[id] == earlier.weave.stitches[id]
+        or (earlier.weave.stitches[id] is some(stitch)
+          and (is_along(earlier, stitch.from, outline) or is_along(earlier, stitch.to, outline)))
+    })
+}
+
 // `outline` is the loop in the picture, and `is_surrounded` has a Bool for each link.
 pub fn cut_out(edit cloth: Cloth, is_surrounded: [Bool], outline: [Vec2]) {
+  claim parted_only_along(outline, old cloth, cloth.weave)
+  claim cloth.weave.is_worn_without_snaps_from(old cloth.weave)
+  claim cloth.weave.adds_no_stitch_to(old cloth.weave)
+
   stays = what_stays(cloth, is_surrounded, outline)
   for link in 0..link_count - 1 {
     if stays[link] != stays[link + 1] and is_near(cloth, link, outline, reach) {
@@ -41,7 +64,9 @@ fn what_stays(cloth: Cloth, is_surrounded: [Bool], outline: [Vec2]) -> List<Bool
   keep_crossings_whole(edit in_scrap, cloth.weave.crossings)
   var stays = List.filled_by(link_count, link => is_held[link] and not in_scrap[link])
   for link in 0..link_count - 1 {
-    if cloth.weave.joints[link] == :whole and stays[link] { stays[link + 1] = not in_scrap[link + 1] }
+    if cloth.weave.joints[link] == :whole and stays[link] {
+      stays[link + 1] = not in_scrap[link + 1]
+    }
   }
 
   for link in reverse 0..link_count - 1 {
@@ -55,7 +80,9 @@ fn what_stays(cloth: Cloth, is_surrounded: [Bool], outline: [Vec2]) -> List<Bool
 fn held_links(cloth: Cloth) -> List<Bool> {
   var is_held = List.filled(link_count, false)
   for crossing in cloth.weave.crossings {
-    if crossing.is_tied { (is_held[crossing.warp], is_held[crossing.weft]) = (true, true) }
+    if crossing.is_tied {
+      (is_held[crossing.warp], is_held[crossing.weft]) = (true, true)
+    }
   }
 
   for pin in cloth.pins { is_held[pin.link] = true }

@@ -2,7 +2,7 @@
 // blades. As they lift from a loop, they cut the rest of the way round.
 import shading { Vec2, vec2 }
 import ../rules/loom { link_count }
-import ../rules/weave { Stitch, stitch_count }
+import ../rules/weave { Stitch, Weave, stitch_count }
 import ./cloth { Cloth }
 import ./scrap
 import ./space { in_picture }
@@ -32,11 +32,17 @@ pub type Shears {
 }
 
 pub fn Shears.new(cloth: Cloth, start: Vec2) -> Shears {
+  claim identical(result.start, start) and identical(result.path, [start])
+
   (offsets, turns) = (offsets_from(cloth, start), List.filled(link_count, 0))
   Shears { start, path: [start], offsets, first_offsets: offsets, turns }
 }
 
 pub fn Shears.move(edit self, edit cloth: Cloth, to: Vec2) {
+  // The path only has places where the hand has been.
+  claim identical(@start, old @start)
+  claim identical(@path, old @path) or identical(@path, old @path + [to])
+
   if (to - @start).length() >= shortest_drag { @is_dragging = true }
   offsets = offsets_from(cloth, if @is_dragging { to } else { @start })
   if @is_dragging {
@@ -50,7 +56,23 @@ pub fn Shears.move(edit self, edit cloth: Cloth, to: Vec2) {
   @offsets = offsets
 }
 
+// Whether lifting from a drag has cut no more than it may. After a loop, that's only along it, and
+// after any other drag it's nothing at all.
+pub spec fn Shears.lifted_fairly(self, at: Vec2, earlier: Cloth, weave: Weave) -> Bool {
+  if not @is_dragging { return true }
+  has_been_far = any point in @path { (point - @start).length() > 10 }
+  if has_been_far and (at - @start).length() <= 8 {
+    scrap.parted_only_along(@path + [at, @start], earlier, weave)
+  } else {
+    identical(weave, earlier.weave)
+  }
+}
+
 pub fn Shears.put_down(self, edit cloth: Cloth, at: Vec2) {
+  claim @lifted_fairly(at, old cloth, cloth.weave)
+  claim cloth.weave.is_worn_without_snaps_from(old cloth.weave)
+  claim cloth.weave.adds_no_stitch_to(old cloth.weave)
+
   if not @is_dragging {
     (before, after) = (offsets_from(cloth, @start - nick), offsets_from(cloth, @start + nick))
     snip(edit cloth, before, after)
