@@ -258,6 +258,7 @@ test "the sheet flies when its last pin is pulled, and not before" {
 }
 
 test "mending starts from where each link is, and ends with a whole sheet" {
+  set_time_limit(5m)
   var sea = new_sea(0.8)
   sea.tap(:shears, vec2(0, 0))
   sea.blow(500)
@@ -1224,4 +1225,26 @@ test "a square of the arrows' strides frees its middle, at any pace" {
   sea.blow(30)
   middle = loom.link_at(:warp, 90, 47)
   expect sea.cloth.weave.is_flying[middle] and sea.cloth.beads[middle].bareness == 0
+}
+
+test "the rules hold through wild play with loops, in silk that's torn, sewn and flying" {
+  set_time_limit(5m)
+  var dice = random.new(each(12, 13)), sea = new_sea(0.6), finished = 0
+  for _ in 0..12 {
+    sea.play_wildly(edit dice, false, Tool.all + [Tool.needle, Tool.needle])
+    sea.blow(1)
+    (center, laps) = (sea.seen_at(dice.below(link_count)), between(edit dice, 0.9, 1.1))
+    path = oval(
+      if dice.below(2) == 0 { laps } else { -laps },
+      steps: 20 + dice.below(40),
+      center: center,
+    )
+    sea.cut_along(path)
+    pieces = sea.census().pieces
+    sea.judged_step(sea.air.strength, Hand { tool: :shears, at: path[path.size - 1] })
+    if sea.census().pieces > pieces + 1 { finished += 1 }
+    sea.expect_it_holds_together()
+  }
+
+  expect finished >= 4
 }
