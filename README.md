@@ -17,13 +17,13 @@ It needs a browser that has WebGPU.
 
     stet run      # serves it at http://127.0.0.1:8080
     stet prove    # proves the rules
-    stet test     # runs the tests, which take about ten minutes
+    stet test     # runs the tests, which take about a quarter of an hour
 
 ## Cutting a loop
 
 - **A drag is a loop** if it has been more than 10 threads from where it began, and the hand lifts within 8 threads of that place, as seen on the stage. Any other drag cuts only what meets its blades.
 - **As the hand lifts from a loop, the shears cut the rest of the way round,** through threads and stitches alike, however the waves have moved the silk. What the loop surrounds flies off, still woven, unless a pin holds it.
-- **The loop surrounds the silk that the blades went round,** either way and any number of times. Waves carry the silk about under the blades, so in a wind the scrap isn't quite the shape that the hand drew.
+- **The loop surrounds the silk that the blades went round,** either way and any number of times. Waves carry the silk about under the blades, and a slow cut tears open ahead of them. So the scrap can be smaller than the shape that the hand drew, and in a fresh wind what lay at its middle may have slipped out.
 - **Finishing cuts only along that loop.** It leaves alone passing spray, a loose thread that only streams by, and any silk that's been carried more than 20 threads from the hand's path, which is about as far as a gale's waves can move it. Flying silk is cut only if the loop begins and ends in the same piece of it.
 - **A drag that's broken off, or that another tool takes over, isn't finished.** Nor is one that the Shears take over, or that began during a mending.
 
@@ -54,6 +54,7 @@ These are **proved**, whatever the hand and the wind do. During a mending they h
 - **Only a pressed Needle puts a stitch in,** and the Needle itself changes no thread or crossing. What its stitches then do to the silk is only tested.
 - **A stitch comes out only** with the shears in the hand, as the Needle lifts, by Mend, or when its links end a step more than 2.5 threads further apart than it's long. Which stitches the shears or a tap pick is only tested.
 - **A tool acts only while it's in the hand.** Without the shears nothing is cut, without Pins no pin goes in or comes out, and without the hook no thread is held. That last isn't proved of the torn sheet in a mending.
+- **Lifting the shears from a drag cuts nothing unless it's a loop,** and then only what's seen within 20 threads of its outline. A stitch is as near as its nearer end. That a loop does free its scrap is only tested, as is the measuring of a distance from its outline.
 - **No step undoes any damage.** A parted joint stays parted, and an undone crossing stays undone. Mend starts a sheet that's whole, with every crossing tied and no stitch in it.
 - **A crossing stays on its own warp and weft.** It slides one link at a time, and a slide undoes it only at a loose end.
 - **Every link is sent to be drawn.** A frame's data has all 24,000, each where it lies and joined or parted as it is, unless it's gliding home in a mending. The frame asks the GPU for 24,000 turns, and each link has one of them. Outside a mending, it also has as many stitches as are sewn.
@@ -66,6 +67,7 @@ These are **only tested**:
 - All motion: that a gale alone doesn't tear whole silk, that a cut runs straight and frays, that a hook puckers one line, that what flies rises and stays in sight, and what the shears, the pins, the ship, mending and the rehearsal do.
 - All that a seam does in motion: where the stitches go and how many, that whole silk takes no harm, that a tear stops or turns, which gaps are bridged, that a zigzag closes a tear, and that a sewn scrap stays on. So is that a stitch is stronger than the silk inside the border.
 - That the shears cut every thread that meets their blades, at any pace, and that a hand takes the nearest pin.
+- That a loop frees its scrap, still woven, in waves, through a seam and on flying silk. So is that finishing it keeps far closer to the loop than 20 threads, that it spares passing spray and loose threads, and that a drag isn't finished once its tool has changed.
 - How the pointer and the keys become the hand: what counts as a tap, that no input is saved up and played late, and that each tool does the same by either.
 - What the shaders make of a link. Run on the CPU, they give each of the 24,000 a ribbon with some area, once and in its place, in whole, torn and mending silk. On a GPU, a test finds no row or column missing from whole silk, but can't look for each link, since one may hide another.
 - The rest of the picture, the page's text, and that the controls fit windows of many shapes. Tests with a GPU look for a tear, its fringe, a pucker and its shading, flying threads and scraps, their glints, the stitches in each light, the tools, the ship and the scenery.
