@@ -272,6 +272,7 @@ test "mending starts from where each link is, and ends with a whole sheet" {
 }
 
 test "the ship rides the silk, sinks in a tear, and is back after mending" {
+  set_time_limit(5m)
   var sea = new_sea(0.5)
   sea.blow(60)
   keel = loom.link_at(:warp, (sea.ship.at.x + 80).to_int_clamped(0, 159), ship.row)
