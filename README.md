@@ -38,26 +38,26 @@ It needs a browser that has WebGPU.
 
 ## The rules
 
-A thread is a chain of links. A cut or a snap opens the joint between two links, and a crossing ties a lengthwise link to a crosswise one. A stitch ties any two links.
+A thread is a chain of links. Warps run lengthwise, and wefts crosswise. A cut or a snap opens the joint between two links, and a crossing ties a warp's link to a weft's. A stitch ties any two links. Time passes in steps of a sixtieth of a second.
 
 - The sheet is whatever hangs from a pin. So a pinned scrap counts as sheet, and with no pin, all the silk flies.
 - A cut in the strong border needn't run, and a border thread may withstand the hook.
-- One joint of silk snaps in a step.
+- No more than one joint of silk snaps in a step.
 - Mend starts a new weave, pinned at its corners, with no stitches in it.
 
 These are **proved**, whatever the hand and the wind do. During a mending they hold of both the torn sheet and the new one.
 
 - **The length of thread never changes.** However it's cut, torn or sewn, each of the 75 warps keeps its 160 links, and each of the 160 wefts its 75. The figures that the page is given, for the sheet and for what flies, add up to 24,000.
-- **A thread snaps only above its own strength.** If a joint snaps in a step, its two links end that step further apart than their thread can bear. No strength ever changes. If any joint is measured to be overloaded, one does snap.
-- **Silk flies just when no chain of threads, crossings and stitches ties it to a pin.** Nothing that flies is ever joined, tied or sewn to anything that doesn't. After each step, just those links fly that hang from none of the pins.
+- **A thread snaps only above its own strength.** If a joint snaps in a step, its two links end that step further apart than their thread can bear. No strength ever changes. Whenever joints are found to be overloaded, a joint does snap. Finding them is only tested.
+- **Silk flies just when no chain of threads, crossings and stitches ties it to a pin.** Nothing that flies is ever joined, tied or sewn to anything that doesn't. A pin holds just one link, and the proof doesn't stop a scrap from tearing off it, as most do (see REVIEWS.md).
 - **The stitches sewn and those on the spool add up to 500,** in the weave and in the figures that the page is given.
 - **Only a pressed Needle puts a stitch in,** and the Needle itself changes no thread or crossing. What its stitches then do to the silk is only tested.
-- **A stitch comes out only** with the shears in the hand, as the Needle lifts, by Mend, or when its links end a step more than 2.5 threads further apart than it's long. Which stitches the shears or a tap pick is only tested.
-- **A tool acts only while it's in the hand.** Without the shears nothing is cut, without Pins no pin goes in or comes out, and without the hook no thread is held. That last isn't proved of the torn sheet in a mending.
-- **Lifting the shears from a drag cuts nothing unless it's a loop,** and then only what's seen within 20 threads of its outline. A stitch is as near as its nearer end. That a loop does free its scrap is only tested, as is the measuring of a distance from its outline.
-- **No step undoes any damage.** A parted joint stays parted, and an undone crossing stays undone. Mend starts a sheet that's whole, with every crossing tied and no stitch in it.
+- **A stitch comes out only** with the shears in the hand, with the Needle in the hand and not pressed, by Mend, or when it's stretched by more than 2.5 threads. Which stitches the shears or a tap pick is only tested.
+- **A tool acts only while it's in the hand.** Without the shears nothing is cut. Without Pins, only Mend puts a pin in or takes one out. Without the hook no thread is held, though that isn't proved of the torn sheet in a mending. It isn't proved that these three tools wait for a press, or for a tap to end.
+- **Lifting the shears from a drag cuts nothing unless it's a loop,** and then only threads and stitches that are seen to come within 20 threads of its outline. That's a loose limit, which takes in the whole of a small scrap. So it's only tested that a loop frees its scrap, and leaves it whole. Telling a drag from a tap, and measuring the distance from the outline, are only tested too.
+- **No step undoes any damage.** A parted joint stays parted, and an undone crossing stays undone. Mend starts a sheet that's whole, with every crossing tied and no stitch in it. Pressed during a mending, it does nothing.
 - **A crossing stays on its own warp and weft.** It slides one link at a time, and a slide undoes it only at a loose end.
-- **Every link is sent to be drawn.** A frame's data has all 24,000, each where it lies and joined or parted as it is, unless it's gliding home in a mending. The frame asks the GPU for 24,000 turns, and each link has one of them. Outside a mending, it also has as many stitches as are sewn.
+- **Every link is sent to be drawn.** In each frame, the GPU is given all 24,000 and asked to draw each one. Outside a mending, each is given where it lies, joined or parted as it is, along with as many stitches as are sewn.
 
 The proofs stop at the numbers that the page and the GPU are given. They trust the browser and the page's runtime, and don't rule out a panic. That a new weave is given 235 strengths, all above zero, is **checked at run time**, as is any index that isn't proved to be in range.
 
@@ -67,7 +67,7 @@ These are **only tested**:
 - All motion: that a gale alone doesn't tear whole silk, that a cut runs straight and frays, that a hook puckers one line, that what flies rises and stays in sight, and what the shears, the pins, the ship, mending and the rehearsal do.
 - All that a seam does in motion: where the stitches go and how many, that whole silk takes no harm, that a tear stops or turns, which gaps are bridged, that a zigzag closes a tear, and that a sewn scrap stays on. So is that a stitch is stronger than the silk inside the border.
 - That the shears cut every thread that meets their blades, at any pace, and that a hand takes the nearest pin.
-- That a loop frees its scrap, still woven, in waves, through a seam and on flying silk. So is that finishing it keeps far closer to the loop than 20 threads, that it spares passing spray and loose threads, and that a drag isn't finished once its tool has changed.
+- That a loop frees its scrap, still woven, in waves, through a seam and on flying silk. So is that finishing it keeps far closer to the loop than 20 threads, that it spares passing spray and loose threads, and that a drag isn't finished once its tool has changed. These tests try only some moments of the waves, and REVIEWS.md has others at which a loop falls short.
 - How the pointer and the keys become the hand: what counts as a tap, that no input is saved up and played late, and that each tool does the same by either.
 - What the shaders make of a link. Run on the CPU, they give each of the 24,000 a ribbon with some area, once and in its place, in whole, torn and mending silk. On a GPU, a test finds no row or column missing from whole silk, but can't look for each link, since one may hide another.
 - The rest of the picture, the page's text, and that the controls fit windows of many shapes. Tests with a GPU look for a tear, its fringe, a pucker and its shading, flying threads and scraps, their glints, the stitches in each light, the tools, the ship and the scenery.
