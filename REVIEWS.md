@@ -39,3 +39,46 @@ I drove the sea through about a thousand scripted runs in a native build, and sa
 - On the page, a drag that's let go over a button ends there, and a tool's key works from the wind's slider.
 
 I didn't try a real GPU, a real touch screen or a screen reader, and didn't run the gate.
+
+## 2027-01-08, at a5d42ae
+
+The review above was mostly of loops, so this one is of lacing, the hook, the rehearsal, long runs and the controls. Its three bugs are still open. I made about 900 scripted runs in a native build, and saw each bug below on the page too. Pixels are those of a 736 by 460 window, unless another is named.
+
+### Bugs, worst first
+
+1. **Lacing a tear can rip a second one, as long as the first.**
+   - **Input:** Open the page, wait 50 ms, press 3, set the wind to 30, and wait 3.9 seconds. Tap (368, 268), wait five seconds, and press 5. Press at (104, 212), and zigzag between y = 212 and y = 324 to (632, 212). Each of the 44 legs goes 12 pixels to the right, in eight even moves, one to a frame. Lift, and wait ten seconds.
+   - **Right answer:** The tear closes, apart from the branch at its left end, and the cloth beside it stays whole. README.md says that a zigzag laces a tear shut, and that "a lace waits or slips while the threads that it pulls on are near to snapping". The Needle's ticket (ab3aef5) asks in its case 4 that the sea then look closed.
+   - **What it did:** After the hand had lifted, a new tear opened in front of the stitches, and ran the length of the sheet. Another 128 crosswise threads snapped, and the page went from 401 threads to 534. With no zigzag, no more crosswise threads snap, and it ends at 404.
+   - **How often:** In 2 of 162 runs at wind 30, and 5 of 246 at wind 60. That includes 3 of 38 at wind 60 in which the zigzag followed the tear's edges, as the tests' does. To see it at wind 60, leave the wind alone, and wait 5.6 seconds instead of 3.9. The page goes from 459 threads to 595. Both tears that I looked at had turned a corner at one end.
+
+2. **Sewing along a pucker snaps its thread.**
+   - **Input:** Open the page, press 2, set the wind to 0, and wait four seconds. Drag from (308, 288) up to (308, 208) in a second and a half, lift, and wait two seconds. The page shows 235 threads. Press 5, and drag from (88, 288) to (648, 288) in a second.
+   - **Right answer:** It still shows 235 threads. Nothing was cut or torn, and README.md says that "sewing whole silk damages nothing", and that a seam takes load off the silk in its band.
+   - **What it did:** The puckered thread snapped in five places as the needle passed, and the page showed 240 threads.
+   - **How often:** In 20 of 30 runs, with puckers of five sizes along either grain, at winds 0, 30 and 60. With no seam, it snapped in none of the 30. No tear ran from it.
+
+3. **In a window 480 pixels wide, the wind's slider shrinks as the silk tears.**
+   - **Input:** In a 480 by 320 window, press 3, tap the middle of the sheet, and wait ten seconds.
+   - **Right answer:** The slider stays wide enough to drag. The test of the controls asks for 48 pixels in this very window, but only with the opening figures.
+   - **What it did:** It went from 49 pixels to 31, about half of which is its thumb. With 8,263 links flying, 1,987 threads and 201 stitches, it was 14 pixels wide, at heights from 320 to 500. At the 17 other widths that I tried, from 320 to 1,400, the controls still fit.
+
+### For the owner to decide
+
+- **Should a finger have more room to tap?** On a phone 390 pixels wide, a touch that drifts 4 pixels is a drag. On a pin it leaves the pin in, and on a seam it doesn't unpick. At 5 pixels it sews another stitch. I saw this with Chromium's emulated touches, and a real phone may filter some drift.
+- **Should Rehearse say that it wipes the stage?** It's beside Mend, and its tip says only "Sit back, and watch the designer play". One click mends away every seam and tear, and resets the wind. A second click doesn't bring them back, and README.md doesn't mention it.
+
+I saw these three only in the native build:
+
+- **Should the ship sink in a tear that's laced shut?** It goes right under there, though the edges overlap, and comes up beyond the seam.
+- **Should the rehearsal's last act always work?** In 2 of 72 performances, "A zigzag laces it shut" left a gap of 28 threads, and closed only about an eighth of the tear. A page that's left alone got it right in each of its first 12.
+- **May Gust tear whole silk in a gale?** Twelve brisk sweeps to and fro did in 1 of 4 runs at wind 100, and in none at 0 or 60.
+
+### What held
+
+- A tap ran into a straight tear of over 120 threads in all 24 tries. The hook snapped only its own thread, and moved nothing in a seam's band.
+- In 40 runs at wind 60, no tear along either grain got through a seam. One stitch across a tear bridged it in all 24 tries. Twelve scraps that were sewn on stayed on through half a minute of gale. The ticket's case 5 held at eight moments of the waves.
+- Sewing slack or flying silk harmed nothing. Nor did 11 minutes of gale, or a gale with the waves' clock set days ahead. With 500 stitches in, or the silk in 8,000 pieces, a step took at most half as long again as usual.
+- In Chromium itself, with a software GPU, a release outside the window ended its drag, and a right click during one left no press stuck. Windows from 1 by 1 to 9,000 by 40 did no harm.
+
+I didn't try a real GPU, a real touch screen or a screen reader, and didn't run the gate.
