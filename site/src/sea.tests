@@ -1249,3 +1249,34 @@ test "the rules hold through wild play with loops, in silk that's torn, sewn and
 
   expect finished >= 4
 }
+
+// The referee has nothing to judge while whole silk only waits for its moment of the waves.
+fn sea_after(steps: Int, wind: F32) -> Sea {
+  var sea = new_sea(wind)
+  for _ in 0..steps { sea.step(wind, none) }
+  sea
+}
+
+// Drags a tool in a straight line, and lifts it.
+fn Sea.stroke(edit self, tool: Tool, from: Vec2, to: Vec2, steps: Int) {
+  @drag(tool, from, to, steps: steps)
+  @judged_step(@air.strength, Hand { tool, at: to })
+}
+
+test "a seam along a pucker of either grain snaps nothing" {
+  set_time_limit(5m)
+  var sea = sea_after(240, each(0.0, 0.3, 0.6))
+  (hooked_at, drawn_to, from, to) = each(
+    (vec2(-15, 5), vec2(-15, -15), vec2(-70, 5), vec2(70, 5)),
+    (vec2(-15, 5), vec2(-15, -10), vec2(-70, 5), vec2(70, 5)),
+    (vec2(10, 0), vec2(20, 0), vec2(10, -24), vec2(10, 24)),
+  )
+
+  sea.stroke(:hook, hooked_at, drawn_to, 90)
+  sea.blow(120)
+  expect sea.cloth.beads.count(bead => bead.pleat > 0.5) > 100
+  sea.stroke(:needle, from, to, 60)
+  sewn = sea.census().sewn
+  sea.blow(300)
+  expect sewn > 18 and sea.census() == whole_with(sewn)
+}
