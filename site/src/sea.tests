@@ -1280,3 +1280,41 @@ test "a seam along a pucker of either grain snaps nothing" {
   sea.blow(300)
   expect sewn > 18 and sea.census() == whole_with(sewn)
 }
+
+// Each of these leaves the silk whole, but tauter than it was woven.
+type Tautening = warp_hooked | weft_hooked | corners_pulled
+
+test "sewing snaps nothing in whole silk, however it's been puckered or stretched" {
+  set_time_limit(5m)
+  var dice = random.new(each(14, 15, 16))
+  var sea = sea_after(dice.below(200), between(edit dice, 0, 0.6))
+  at = vec2(between(edit dice, -40, 40), between(edit dice, -8, 8))
+  along = match each(Tautening.all) {
+    :warp_hooked => {
+      sea.stroke(:hook, at, at - vec2(0, between(edit dice, 12, 28)), 120)
+      vec2(1, 0)
+    }
+    :weft_hooked => {
+      sea.stroke(:hook, at, at + vec2(between(edit dice, 6, 18), 0), 90)
+      vec2(0, 1)
+    }
+    :corners_pulled => {
+      for corner in corners[..2] {
+        sea.stroke(:pin, corner, corner * vec2(1.08, between(edit dice, 1.1, 1.2)), 60)
+      }
+
+      vec2(1, 0)
+    }
+  }
+
+  sea.blow(30)
+  expect sea.census() == whole_with(0)
+
+  // This wanders along the taut threads, and then all over the sheet.
+  reach = along * vec2(between(edit dice, 40, 70), between(edit dice, 12, 20))
+  sea.sew(List.filled_by(5, leg => at + reach * (F32(leg) / 2 - 1) + between(edit dice, -1, 1)))
+  sea.sew(List.filled_by(10, _ => anywhere(edit dice)), steps: 4)
+  sewn = sea.census().sewn
+  sea.blow(180)
+  expect sewn > 50 and sea.census() == whole_with(sewn)
+}
