@@ -29,7 +29,7 @@ It needs a browser that has WebGPU.
 
 ## Sewing
 
-- **A drag sews a seam** along its path, with about one stitch to every three threads, at any pace. Sewing whole silk damages nothing.
+- **A drag sews a seam** along its path, with about one stitch to every three threads, at any pace. Sewing whole silk damages nothing, even where it's puckered or stretched.
 - **A seam stops a tear.** It binds a band of silk up to seven threads wide, and takes load off it. In winds up to 60, a tear along either grain stops or turns there, and may go round the end of a short seam. Nothing in the band slides or frays, so a pucker ends at a seam, and the hook can't draw a thread out of one.
 - **A gap of up to 25 threads is laced.** One long stitch grips the woven cloth behind each fringe, and draws the edges together over a few seconds. A wider gap isn't bridged, and sewing goes on beyond it. The gap is measured from fringe to fringe, and a flying scrap is as near as it looks. The needle passes over loose threads and strips under three threads wide.
 - **A stitch ties as a crossing does.** A scrap that's sewn to the sheet counts as sheet and frays no further, and flies when its last tie goes. Scraps that are sewn only to each other fly on together.
@@ -76,7 +76,7 @@ These are **only tested**:
 
 Tears aren't scripted: they run because a snapped thread's load falls on its neighbor. But only one joint snaps in each step, so an overloaded thread may wait its turn, stretched well beyond its strength, and the border is stronger, so a tear stops or turns short of the hem. The hems' tautness, the creep that frays an edge, the feeding of thread to the hook and the pleats of a pucker are each modeled directly. Mending starts a new weave of the same links, and draws them gliding into it.
 
-A seam's band is modeled directly too, as a limit on how far its links stretch. When a seam comes out, its load falls on the silk with a jolt, which restarts a tear that it was holding. A tear has lost the threads that frayed out of it, so the hems give where it's laced, and the sheet narrows. A lace waits or slips while the threads that it pulls on are near to snapping. Where a tear has turned a corner, the branch needs a zigzag of its own.
+A seam's band is modeled directly too, as a limit on how far its links stretch. A link that's already taut keeps its length, unless it's near to snapping. When a seam comes out, its load falls on the silk with a jolt, which restarts a tear that it was holding. A tear has lost the threads that frayed out of it, so the hems give where it's laced, and the sheet narrows. A lace waits or slips while the threads that it pulls on are near to snapping. Where a tear has turned a corner, the branch needs a zigzag of its own.
 
 ## The code
 

@@ -1,9 +1,10 @@
 // A seam binds the silk on both sides of it. The crossings in that band can't slide, and the seam
-// takes whatever load would stretch its threads further than a gale does.
+// takes whatever load would stretch its threads further than a gale does, or much further than they
+// were when it was sewn.
 import shading { clamp }
 import ../rules/loom { CrossingId, Grain, LinkId, crossing_count, link_count }
 import ../rules/weave { Way, Weave }
-import ./bead { Bead }
+import ./bead { Bead, link_length }
 import ./woven
 
 // The band around a hole is round. It reaches this many rows, at each distance in columns.
@@ -12,20 +13,32 @@ const reach = [3, 3, 2, 1]
 // A link in the band can be this long before the seam helps it. The weakest snaps at 1.185.
 const easy_length: F32 = 1.07
 
+// Shortening a taut link, as in a pucker, would stretch the rest of its thread to breaking. So it
+// keeps its length, with this much more for the waves, up to this share of its strength.
+const wave_room: F32 = 0.04
+const greatest_strain: F32 = 0.85
+
 // The most that a seam can take off one joint, as a change of speed in one tick.
 const most_support: F32 = 1.5
 
 // When a seam comes out, its load falls on the silk with a jolt of this many ticks' worth.
 const jolt: F32 = 3
 
-// `support` is the load that the seam is taking off the joint after each link.
-pub type Band { pub readonly crossings: List<CrossingId>, is_bound: List<Bool>, support: List<F32> }
+// `support` is the load that the seam is taking off the joint after each link, to hold it to its
+// length in `limits`.
+pub type Band {
+  pub readonly crossings: List<CrossingId>,
+  is_bound: List<Bool>,
+  support: List<F32>,
+  limits: List<F32>,
+}
 
 pub fn Band.new() -> Band {
   Band {
     crossings: [],
     is_bound: List.filled(crossing_count, false),
     support: List.filled(link_count, F32(0)),
+    limits: List.filled(link_count, easy_length),
   }
 }
 
@@ -34,10 +47,12 @@ pub fn Band.has(self, id: CrossingId) -> Bool { @is_bound[id] }
 // Finds the band afresh, since stitches come and go, and the cloth around them may be cut.
 pub fn Band.bind(edit self, weave: Weave, holes: [CrossingId], edit beads: [Bead]) {
   earlier = replace(edit @crossings, [])
-  for id in earlier { @is_bound[id] = false }
+  was_bound = replace(edit @is_bound, List.filled(crossing_count, false))
   for hole in holes {
     for id in around(weave, hole) {
-      if not replace(edit @is_bound[id], true) { @crossings.push(id) }
+      if replace(edit @is_bound[id], true) { continue }
+      @crossings.push(id)
+      if not was_bound[id] { @set_limits(weave, id, beads) }
     }
   }
 
@@ -48,6 +63,16 @@ pub fn Band.bind(edit self, weave: Weave, holes: [CrossingId], edit beads: [Bead
       load = replace(edit @support[link], 0)
       if weave.joints[link] is :whole { draw_together(edit beads, link, load * -jolt) }
     }
+  }
+}
+
+fn Band.set_limits(edit self, weave: Weave, id: CrossingId, beads: [Bead]) {
+  for grain in Grain.all {
+    link = weave.crossings[id].link(grain)
+    if weave.joints[link] is not :whole { continue }
+    length = (beads[link + 1].at - beads[link].at).length()
+    longest = link_length + F32(weave.strengths[loom.thread_of(link)]) / 1000 * greatest_strain
+    @limits[link] = clamp(length + wave_room, easy_length, longest)
   }
 }
 
@@ -98,7 +123,7 @@ pub fn Band.adjust(edit self, weave: Weave, edit beads: [Bead]) {
       link = weave.crossings[id].link(grain)
       if weave.joints[link] is not :whole { continue }
       span = beads[link + 1].at - beads[link].at
-      excess = span.length() - easy_length
+      excess = span.length() - @limits[link]
       if @support[link] == 0 and excess <= 0 { continue }
 
       heading = span.normalize_or_zero()
