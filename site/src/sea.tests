@@ -1318,3 +1318,53 @@ test "sewing snaps nothing in whole silk, however it's been puckered or stretche
   sea.blow(180)
   expect sewn > 50 and sea.census() == whole_with(sewn)
 }
+
+// The links that are in one piece with the newest pin.
+fn Sea.on_last_pin(self) -> List<LinkId> {
+  pin = @cloth.pins.last() else panic("there's no pin")
+  is_on_pin = @cloth.weave.pieces_with(List.filled_by(link_count, link => link == pin.link))
+  links_where(link => is_on_pin[link])
+}
+
+// Expects that the five by five crossings round the newest pin are tied, with no thread parted.
+fn Sea.expect_cloth_round_last_pin(self) {
+  pin = @cloth.pins.last() else panic("there's no pin")
+  for column in loom.column_of(pin.link) - 2..=loom.column_of(pin.link) + 2 {
+    for row in loom.row_of(pin.link) - 2..=loom.row_of(pin.link) + 2 {
+      crossing = @cloth.weave.crossings[loom.crossing_at(column, row)]
+      expect crossing.is_tied
+      expect [crossing.warp, crossing.weft].all(link => @cloth.weave.joints[link] == :whole)
+    }
+  }
+}
+
+fn pinned_in_the_oval(wind: F32, wait: Int) -> Sea {
+  var sea = sea_after(wait, wind)
+  sea.tap(:pin, vec2(10, 0))
+  sea.blow(60)
+  sea
+}
+
+test "a pin keeps the scrap that's cut out round it in the waves, until it's pulled" {
+  set_time_limit(5m)
+  var sea = pinned_in_the_oval(each(0.0, 0.3, 0.6), each(0, 80, 160))
+  path = oval(nearly)
+  sea.cut_along(path)
+  _ = sea.lift(path[45])
+  sea.blow(300)
+  scrap = sea.on_last_pin()
+  expect 600 <= scrap.size < 1800 and not scrap.any(link => sea.cloth.weave.is_flying[link])
+
+  sea.tap(:pin, vec2(10, 0))
+  expect scrap.all(link => sea.cloth.weave.is_flying[link])
+}
+
+test "a pin stays in the sheet, and in its place, when that's cut 14 threads away" {
+  set_time_limit(5m)
+  var sea = pinned_in_the_oval(each(0.0, 0.3, 0.6), each(0, 120))
+  sea.stroke(:shears, vec2(24, -10), vec2(24, 10), 20)
+  sea.blow(300)
+  expect sea.on_last_pin().has(front_right)
+  sea.expect_cloth_round_last_pin()
+  expect (sea.snapshot().pins[4] - vec2(10, 0)).length() < 2
+}
