@@ -1368,3 +1368,36 @@ test "a pin stays in the sheet, and in its place, when that's cut 14 threads awa
   sea.expect_cloth_round_last_pin()
   expect (sea.snapshot().pins[4] - vec2(10, 0)).length() < 2
 }
+
+// These are the ways of throwing a load on a pin, short of yanking it or cutting right up to it.
+type Upset = slit_across | slit_along | small_loop | corners_unpinned | gust | nudge
+
+test "a standing pin keeps the cloth round it, wherever it is and whatever pulls on the silk" {
+  set_time_limit(5m)
+  upset = each(Upset.all)
+  var dice = random.new(Int(upset) * 10 + each(0, 1))
+  var sea = sea_after(dice.below(200), between(edit dice, 0.3, 0.6))
+  sea.tap(:pin, vec2(between(edit dice, -50, 50), between(edit dice, -8, 8)))
+  sea.blow(30)
+  at = sea.snapshot().pins[4]
+  aside = between(edit dice, 8, 14) * (if dice.below(2) == 0 { 1 } else { -1 })
+  match upset {
+    :slit_across => sea.stroke(:shears, vec2(at.x + aside, -34), vec2(at.x + aside, 34), 30)
+    :slit_along => sea.stroke(:shears, vec2(-85, at.y + aside), vec2(85, at.y + aside), 30)
+    :small_loop => sea.cut_loop(oval(1, center: Vec2.zero()).map(point => at + point * 0.7), 8)
+    :corners_unpinned => for corner in corners { sea.tap(:pin, corner) }
+    :gust => sea.stroke(:gust, at + vec2(aside, 0), at, 120)
+    :nudge => sea.stroke(:pin, at, at + shading.direction(between(edit dice, 0, tau)) * 6, 40)
+  }
+
+  sea.blow(240)
+  sea.expect_cloth_round_last_pin()
+  expect sea.on_last_pin().size > 200
+
+  // Nor does the pin itself tear whole silk, even as it's pulled out.
+  if upset is :corners_unpinned | :gust | :nudge {
+    sea.tap(:pin, sea.snapshot().pins.last() else panic("there's no pin"))
+    sea.blow(60)
+    expect sea.cloth.pins.size is 0 | 4 and sea.census().pieces == 235
+  }
+}
