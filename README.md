@@ -27,6 +27,12 @@ It needs a browser that has WebGPU.
 - **Finishing cuts only along that loop.** It leaves alone passing spray, a loose thread that only streams by, and any silk that's been carried more than 20 threads from the hand's path, which is about as far as a gale's waves can move it. Flying silk is cut only if the loop begins and ends in the same piece of it.
 - **A drag that's broken off, or that another tool takes over, isn't finished.** Nor is one that the Shears take over, or that began during a mending.
 
+## Pinning
+
+- **A standing pin keeps the cloth round it** in winds up to 60, unless a cut or its tear runs right up to it. It binds a patch seven threads across as a seam does, so nothing there slides or frays. Pulling it frees its scrap.
+- **A pin gives way before its silk does.** Under a heavy pull it slides on the boards, and goes back when that eases. So in taut silk it also hangs back from the hand, until that's 12 threads ahead. Then it's yanked all the way, which can rip the silk.
+- **A pin in a corner of the sheet, or in a loose thread, holds just that link,** and never gives way.
+
 ## Sewing
 
 - **A drag sews a seam** along its path, with about one stitch to every three threads, at any pace. Sewing whole silk damages nothing, even where it's puckered or stretched.
@@ -49,7 +55,7 @@ These are **proved**, whatever the hand and the wind do. During a mending they h
 
 - **The length of thread never changes.** However it's cut, torn or sewn, each of the 75 warps keeps its 160 links, and each of the 160 wefts its 75. The figures that the page is given, for the sheet and for what flies, add up to 24,000.
 - **A thread snaps only above its own strength.** If a joint snaps in a step, its two links end that step further apart than their thread can bear. No strength ever changes. Whenever joints are found to be overloaded, a joint does snap. Finding them is only tested.
-- **Silk flies just when no chain of threads, crossings and stitches ties it to a pin.** Nothing that flies is ever joined, tied or sewn to anything that doesn't. A pin holds just one link, and the proof doesn't stop a scrap from tearing off it, as most do (see REVIEWS.md).
+- **Silk flies just when no chain of threads, crossings and stitches ties it to a pin.** Nothing that flies is ever joined, tied or sewn to anything that doesn't. The proof counts a pin as holding one link, so it's only tested that the cloth round that stays on it.
 - **The stitches sewn and those on the spool add up to 500,** in the weave and in the figures that the page is given.
 - **Only a pressed Needle puts a stitch in,** and the Needle itself changes no thread or crossing. What its stitches then do to the silk is only tested.
 - **A stitch comes out only** with the shears in the hand, with the Needle in the hand and not pressed, by Mend, or when it's stretched by more than 2.5 threads. Which stitches the shears or a tap pick is only tested.
@@ -74,7 +80,7 @@ These are **only tested**:
 
 ## Where it's stagecraft
 
-Tears aren't scripted: they run because a snapped thread's load falls on its neighbor. But only one joint snaps in each step, so an overloaded thread may wait its turn, stretched well beyond its strength, and the border is stronger, so a tear stops or turns short of the hem. The hems' tautness, the creep that frays an edge, the feeding of thread to the hook and the pleats of a pucker are each modeled directly. Mending starts a new weave of the same links, and draws them gliding into it.
+Tears aren't scripted: they run because a snapped thread's load falls on its neighbor. But only one joint snaps in each step, so an overloaded thread may wait its turn, stretched well beyond its strength, and the border is stronger, so a tear stops or turns short of the hem. The hems' tautness, the creep that frays an edge, the feeding of thread to the hook and the pleats of a pucker are each modeled directly. A pin takes its load through friction on the cloth within ten threads, since one link couldn't bear it. Mending starts a new weave of the same links, and draws them gliding into it.
 
 A seam's band is modeled directly too, as a limit on how far its links stretch. A link that's already taut keeps its length, unless it's near to snapping. When a seam comes out, its load falls on the silk with a jolt, which restarts a tear that it was holding. A tear has lost the threads that frayed out of it, so the hems give where it's laced, and the sheet narrows. A lace waits or slips while the threads that it pulls on are near to snapping. Where a tear has turned a corner, the branch needs a zigzag of its own.
 

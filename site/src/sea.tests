@@ -534,6 +534,9 @@ test "a needle sews nothing in the sky, or while it's held still on the waves" {
 test "the rules hold through wild play in which nearly half the strokes are sewing" {
   set_time_limit(10m)
   var dice = random.new(each(8, 9, 10)), sea = new_sea(0.6), figures = List<Census>()
+
+  // The play may soon leave little cloth to sew, so there are two seams in it from the start.
+  for x in [F32(-40), 40] { sea.sew_across(x) }
   for stroke in 0..50 {
     sea.play_wildly(edit dice, stroke == 35, Tool.all + [Tool.needle, Tool.needle])
     sea.expect_it_holds_together()
@@ -1096,7 +1099,6 @@ test "a figure of eight, or two laps of a spiral, frees all that it goes round" 
   expect [68, 91].all(column => sea.cloth.weave.is_flying[loom.link_at(:warp, column, 37)])
 }
 
-// In moving silk, the scrap's recoil may tear it off the pin.
 test "a scrap with a pin in it is cut out, and flies once that's pulled" {
   set_time_limit(5m)
   var sea = flat_sea()

@@ -1,6 +1,6 @@
 // A seam binds the silk on both sides of it. The crossings in that band can't slide, and the seam
 // takes whatever load would stretch its threads further than a gale does, or much further than they
-// were when it was sewn.
+// were when it was sewn. A pin binds the silk round its hole in the same way.
 import shading { clamp }
 import ../rules/loom { CrossingId, Grain, LinkId, crossing_count, link_count }
 import ../rules/weave { Way, Weave }
@@ -8,7 +8,7 @@ import ./bead { Bead, link_length }
 import ./woven
 
 // The band around a hole is round. It reaches this many rows, at each distance in columns.
-const reach = [3, 3, 2, 1]
+const band_reach = [3, 3, 2, 1]
 
 // A link in the band can be this long before the seam helps it. The weakest snaps at 1.185.
 const easy_length: F32 = 1.07
@@ -76,8 +76,8 @@ fn Band.set_limits(edit self, weave: Weave, id: CrossingId, beads: [Bead]) {
   }
 }
 
-// The cloth within three threads of a hole, as far as it's in one piece with it.
-pub fn around(weave: Weave, hole: CrossingId) -> List<CrossingId> {
+// The cloth within reach of a hole, as far as it's in one piece with it.
+pub fn around(weave: Weave, hole: CrossingId, reach: [Int] = band_reach) -> List<CrossingId> {
   var row = List<CrossingId>(), patch = List<CrossingId>()
   add_line(edit row, weave, hole, :warp, reach.size - 1)
   for id in row {

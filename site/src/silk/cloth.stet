@@ -10,6 +10,7 @@ import ./fraying
 import ./hems
 import ./hook { Snag }
 import ./lacing
+import ./pad
 import ./pins { Pin }
 import ./pucker
 import ./space
@@ -86,7 +87,9 @@ pub fn Cloth.step(edit self, air: Air) {
     @beads[link].push = @wind_on(link, air) * (tick_seconds * tick_seconds)
   }
 
-  @band.bind(@weave, stitches.holes(self), edit @beads)
+  pin_holes = @pins.map(pin => pad.hole_of(@weave, pin))
+  grips = pad.grips(@weave, pin_holes)
+  @band.bind(@weave, stitches.holes(self) + pin_holes.filter_map(hole => hole), edit @beads)
   laces = lacing.laces_in(self)
   is_laced = lacing.laced_threads(laces)
   lacing.draw_in(edit self, laces)
@@ -98,7 +101,8 @@ pub fn Cloth.step(edit self, air: Air) {
     stitches.pull_all(edit self, laces)
     crossings.hold_all(edit self)
     @band.adjust(@weave, edit @beads)
-    for edit pin in @pins { pin.hold(edit @beads) }
+    pad.press(grips, @pins, edit @beads)
+    for index, edit pin in @pins { pin.hold(edit @beads, pin_holes[index] is not none) }
     if @snag is some(snag) { snag.pull(edit @beads) }
   }
 

@@ -12,11 +12,17 @@ const reach: F32 = 5.5
 // A hand can jump, but a pin follows it no faster than this in a tick.
 const top_speed: F32 = 0.15
 
+// The most that a pin in cloth adds to its link's speed in one tick. Under a harder pull it gives
+// way, until the hand is this many threads ahead and yanks it.
+const firmest_hold: F32 = 0.1
+const yanking_lead: F32 = 12
+
 // Pins are kept inside these corners of the picture, where they can be seen.
 const top_left = vec2(-86, -56)
 const bottom_right = vec2(86, 32)
 
-pub data Pin { link: LinkId, at: Vec3, goal: Vec3 }
+// A yank lasts until the pin has reached its goal.
+pub data Pin { link: LinkId, at: Vec3, goal: Vec3, is_yanked: Bool = false }
 
 pub fn at_corners() -> List<Pin> {
   hems.corners.map(link => {
@@ -25,10 +31,20 @@ pub fn at_corners() -> List<Pin> {
   })
 }
 
-pub fn Pin.hold(edit self, edit beads: [Bead]) {
-  stride = space.at_most((@goal - @at) * 0.05, top_speed)
-  @at += stride
-  (beads[@link].at, beads[@link].velocity) = (@at, stride)
+pub fn Pin.stride(self) -> Vec3 { space.at_most((@goal - @at) * 0.05, top_speed) }
+
+pub fn Pin.hold(edit self, edit beads: [Bead], has_pad: Bool) {
+  if (@goal - @at).length() < 1 { @is_yanked = false }
+  stride = @stride()
+  edit bead = beads[@link]
+  pull = @at + stride - bead.at
+  if has_pad and not @is_yanked and pull.length() > firmest_hold {
+    bead.nudge(space.at_most(pull, firmest_hold))
+    @at = bead.at
+  } else {
+    @at += stride
+    (bead.at, bead.velocity) = (@at, stride)
+  }
 }
 
 // A hand on the pin that's in `link`. A tap on a pin that was already there pulls it out.
@@ -49,7 +65,9 @@ pub fn Pinning.begin(edit cloth: Cloth, start: Vec2) -> Pinning? {
 pub fn Pinning.move(edit self, edit cloth: Cloth, to: Vec2) {
   if (to - @start).length() > 1.5 { @has_moved = true }
   for edit pin in cloth.pins {
-    if pin.link == @link and @has_moved { pin.goal = on_boards(to) }
+    if pin.link != @link or not @has_moved { continue }
+    pin.goal = on_boards(to)
+    if in_picture(pin.goal - pin.at).length() > yanking_lead { pin.is_yanked = true }
   }
 }
 
