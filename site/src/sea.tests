@@ -1403,3 +1403,48 @@ test "a standing pin keeps the cloth round it, wherever it is and whatever pulls
     expect sea.cloth.pins.size is 0 | 4 and sea.census().pieces == 235
   }
 }
+
+// A zigzag of 44 legs from end to end of a tear through the middle, wherever its edges are.
+const blind_zigzag: List<Vec2> =
+  List.filled_by(45, leg => vec2(F32(leg) * 3 - 66, if leg % 2 == 0 { -14 } else { 14 }))
+
+// How many joints have snapped in what was woven cloth, as against its fringes and loose threads.
+fn Sea.ripped_since(self, earlier: Cloth) -> Int {
+  (@snapped(:warp) + @snapped(:weft)).count(
+    link => earlier.weave.joints[link] == :whole and earlier.beads[link].bareness == 0
+  )
+}
+
+// The share of a lengthwise tear along which the edges have met, though they may have slid aside.
+fn Sea.share_shut(self) -> F32 {
+  edges = @edges_of_tear()
+  shut = edges.count(((back, front)) => @cloth.beads[front].at.y - @cloth.beads[back].at.y <= 3)
+  F32(shut) / F32(edges.size)
+}
+
+test "a zigzag over a tear that has turned a corner shuts it, and opens no second one" {
+  set_time_limit(5m)
+  (opening, wind, wait) = each((2, F32(0.3), 233), (3, F32(0.3), 236), (2, F32(0.6), 335))
+  var sea = sea_after(opening, 0.6)
+  for _ in 0..wait { sea.step(wind, none) }
+  for is_pressed in [true, false] {
+    sea.judged_step(wind, Hand { tool: :shears, at: vec2(0, 0), is_pressed })
+  }
+
+  for _ in 0..300 { sea.judged_step(wind, none) }
+  expect spread(sea.snapped(:warp).map(link => Int(loom.row_of(link)))) > 20
+
+  torn = sea.cloth
+  for leg in 1..blind_zigzag.size {
+    for move in (if leg == 1 { 0 } else { 1 })..=8 {
+      at = blind_zigzag[leg - 1].mix(blind_zigzag[leg], F32(move) / 8)
+      sea.judged_step(wind, Hand { tool: :needle, at, is_pressed: true })
+    }
+  }
+
+  sea.judged_step(wind, Hand { tool: :needle, at: blind_zigzag[44] })
+  sea.blow(600)
+
+  // The waves alone take the ends of such a tear a few threads further.
+  expect sea.ripped_since(torn) <= 5 and sea.share_shut() > 0.85
+}
