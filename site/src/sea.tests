@@ -1448,3 +1448,32 @@ test "a zigzag over a tear that has turned a corner shuts it, and opens no secon
   // The waves alone take the ends of such a tear a few threads further.
   expect sea.ripped_since(torn) <= 5 and sea.share_shut() > 0.85
 }
+
+type Rent = crosswise | slanting | lengthwise
+
+test "lacing starts no new tear, wherever the old one runs and however the waves lie" {
+  set_time_limit(10m)
+  rent = each(Rent.all)
+  var dice = random.new(each(17, 21, 24))
+  var sea = sea_after(dice.below(300), between(edit dice, 0.3, 0.6))
+  at = vec2(between(edit dice, -35, 35), 0)
+  match rent {
+    :lengthwise => sea.tap(:shears, at)
+    :crosswise => sea.stroke(:shears, at - vec2(0, 5), at + vec2(0, 5), 4)
+    :slanting => sea.stroke(:shears, at - vec2(12, 8), at + vec2(12, 8), 12)
+  }
+
+  sea.blow(250)
+  torn = sea.cloth
+  expect sea.snaps() > 20
+  zigzag = if rent == :crosswise {
+    List.filled_by(21, leg => at + vec2(if leg % 2 == 0 { -18 } else { 18 }, F32(leg) * 2 - 20))
+  } else {
+    blind_zigzag
+  }
+
+  sea.sew(if dice.below(2) == 0 { zigzag } else { zigzag.reversed() }, steps: 2 + dice.below(4))
+  expect sea.cloth.tacks.count(tack => tack.is_lace) > 5
+  sea.blow(500)
+  expect sea.ripped_since(torn) <= 5
+}
