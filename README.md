@@ -38,6 +38,7 @@ It needs a browser that has WebGPU.
 - **A drag sews a seam** along its path, with about one stitch to every three threads, at any pace. Sewing whole silk damages nothing, even where it's puckered or stretched.
 - **A seam stops a tear.** It binds a band of silk up to seven threads wide, and takes load off it. In winds up to 60, a tear along either grain stops or turns there, and may go round the end of a short seam. Nothing in the band slides or frays, so a pucker ends at a seam, and the hook can't draw a thread out of one.
 - **A gap of up to 25 threads is laced.** One long stitch grips the woven cloth behind each fringe, and draws the edges together over a few seconds. A wider gap isn't bridged, and sewing goes on beyond it. The gap is measured from fringe to fringe, and a flying scrap is as near as it looks. The needle passes over loose threads and strips under three threads wide.
+- **Lacing starts no new tear** in winds up to 60. Where it can't close a gap safely, it leaves the gap. A lace also binds the whole rim of its tear, out to the tips of any branch, so that frays no further and seldom runs on.
 - **A stitch ties as a crossing does.** A scrap that's sewn to the sheet counts as sheet and frays no further, and flies when its last tie goes. Scraps that are sewn only to each other fly on together.
 - **A stitch comes out** by the shears, by unpicking, by Mend, or by a pull above its own strength, which is greater than that of the silk inside the border. A tap unpicks all that's left of one drag, for the nearest seam in reach.
 - **There are 500 stitches,** each either sewn or on the spool. With none left, the Needle sews nothing. Stitches aren't links or threads, and the Needle never rejoins a thread or reties a crossing.
@@ -82,7 +83,7 @@ These are **only tested**:
 
 Tears aren't scripted: they run because a snapped thread's load falls on its neighbor. But only one joint snaps in each step, so an overloaded thread may wait its turn, stretched well beyond its strength, and the border is stronger, so a tear stops or turns short of the hem. The hems' tautness, the creep that frays an edge, the feeding of thread to the hook and the pleats of a pucker are each modeled directly. A pin takes its load through friction on the cloth within ten threads, since one link couldn't bear it. Mending starts a new weave of the same links, and draws them gliding into it.
 
-A seam's band is modeled directly too, as a limit on how far its links stretch. A link that's already taut keeps its length, unless it's near to snapping. When a seam comes out, its load falls on the silk with a jolt, which restarts a tear that it was holding. A tear has lost the threads that frayed out of it, so the hems give where it's laced, and the sheet narrows. A lace waits or slips while the threads that it pulls on are near to snapping. Where a tear has turned a corner, the branch needs a zigzag of its own.
+A seam's band is modeled directly too, as a limit on how far its links stretch. A link that's already taut keeps its length, unless it's near to snapping. When a seam comes out, its load falls on the silk with a jolt, which restarts a tear that it was holding. A tear has lost the threads that frayed out of it, so the hems give where it's laced, and the sheet narrows. A lace waits or slips while the threads that it pulls on are near to snapping, which include the hems, and both grains if it lies aslant. Where a tear has turned a corner, the branch needs a zigzag of its own.
 
 ## The code
 

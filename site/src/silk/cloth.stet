@@ -89,8 +89,9 @@ pub fn Cloth.step(edit self, air: Air) {
 
   pin_holes = @pins.map(pin => pad.hole_of(@weave, pin))
   grips = pad.grips(@weave, pin_holes)
-  @band.bind(@weave, stitches.holes(self) + pin_holes.filter_map(hole => hole), edit @beads)
   laces = lacing.laces_in(self)
+  holes = stitches.holes(self) + pin_holes.filter_map(hole => hole) + lacing.rims(self, laces)
+  @band.bind(@weave, holes, edit @beads)
   is_laced = lacing.laced_threads(laces)
   lacing.draw_in(edit self, laces)
   pucker.ruffle_gathered_threads(edit self)
