@@ -660,3 +660,38 @@ test "a loop of the arrow keys frees its scrap as Space comes up" {
   // The path would surround 800 links of still silk, but part of it runs through its own tear.
   expect 500 < flying_on(tab) < 800
 }
+
+// The pin would stand a little above the place that was touched.
+fn has_pin_in_the_middle(tab: BrowserTab) -> Bool {
+  colors_in(tab, 358.0, 240.0, 20.0, 28.0).any(is_pinhead)
+}
+
+test "a touch puts a pin in as the finger lifts, unless it's been interrupted" {
+  set_time_limit(5m)
+  tab = open_stage()
+  tab.click("Pins")
+  tab.finger_down(css("canvas"), 368.0, 268.0)
+  watch(tab, 100ms)
+  ending = each(Ending.all)
+  if ending == :fan_picked_up { tab.press("1") }
+  if ending == :canceled { tab.cancel_touch() } else { tab.finger_up() }
+  watch(tab, 100ms)
+  expect has_pin_in_the_middle(tab) == (ending == :lifted)
+}
+
+test "a canceled touch doesn't pin a flying sheet, and one that lifts does" {
+  set_time_limit(5m)
+  tab = open_stage()
+  tab.click("Pins")
+  for (x, y) in [(46.0, 155.0), (690.0, 155.0), (46.0, 360.0), (690.0, 360.0)] { tap(tab, x, y) }
+  watch(tab, 100ms)
+  tab.finger_down(css("canvas"), 368.0, 240.0)
+  watch(tab, 0ms)
+  tab.cancel_touch()
+  watch(tab, 0ms)
+  expect figures_of(tab) == "0 in the sheet + 24,000 flying = 24,000 links, in 235 threads"
+
+  tap(tab, 368.0, 220.0)
+  watch(tab, 0ms)
+  expect flying_on(tab) == 0
+}
