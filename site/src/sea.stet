@@ -79,6 +79,10 @@ export fn Sea.step(edit self, wind: F32, hand: Hand?) {
   claim never uses Weave.cut except [Shears.move, Shears.put_down]
   claim only_its_tool_acted(hand, old @cloth, @cloth)
 
+  // A pin goes in or comes out only in a drag, or as the hand lifts from a press that was all its
+  // own.
+  claim may_pin(hand, old @gesture, old @has_whole_press) or @cloth.has_the_pins_of(old @cloth)
+
   // Only a pressed needle puts a stitch in. One comes out only by the shears, as a needle lifts, or
   // by a pull above its strength.
   claim never uses Weave.sew except [Sewing.move]
@@ -109,6 +113,11 @@ spec fn only_its_tool_acted(hand: Hand?, before: Cloth, after: Cloth) -> Bool {
     and (hand?.tool == Tool.hook or after.snag is none)
 }
 
+spec fn may_pin(hand: Hand?, gesture: Gesture?, has_whole_press: Bool) -> Bool {
+  (some(held), some(:pinning(press))) = (hand, gesture) else return false
+  held.tool == :pin and (if held.is_pressed { press.is_drag_at(held.at) } else { has_whole_press })
+}
+
 spec fn may_sew(hand: Hand?) -> Bool {
   hand is some(held) and held.tool == :needle and held.is_pressed
 }
@@ -136,6 +145,7 @@ export fn Sea.mend(edit self) {
 fn Sea.follow(edit self, hand: Hand?) {
   claim @cloth.weave.is_worn_from(old @cloth.weave) and identical(@mending, old @mending)
   claim only_its_tool_acted(hand, old @cloth, @cloth)
+  claim may_pin(hand, old @gesture, old @has_whole_press) or @cloth.has_the_pins_of(old @cloth)
 
   claim may_sew(hand) or @cloth.weave.adds_no_stitch_to(old @cloth.weave)
   claim may_unsew(hand) or @cloth.weave.keeps_the_stitches_of(old @cloth.weave)

@@ -62,6 +62,11 @@ pub fn Pinning.begin(edit cloth: Cloth, start: Vec2) -> Pinning? {
   Pinning { link, start, was_there: false }
 }
 
+// Whether the press is a drag, once the hand has got here.
+pub spec fn Pinning.is_drag_at(self, at: Vec2) -> Bool {
+  @has_moved or (at - @start).length() > 1.5
+}
+
 pub fn Pinning.move(edit self, edit cloth: Cloth, to: Vec2) {
   if (to - @start).length() > 1.5 { @has_moved = true }
   for edit pin in cloth.pins {
