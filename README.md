@@ -11,7 +11,7 @@ A toy theater whose ocean is a sheet of blue silk, woven from 235 separate threa
 
 With a keyboard, Tab to the stage. The arrows move the tool, and Space taps, or drags while it's held.
 
-A tap takes effect as the hand lifts, so a press that's broken off, as by an incoming call, isn't one. A tool that's picked up during a drag takes over the rest of it. The tools do nothing during a mending, or while the GPU is away.
+A tap takes effect as the hand lifts, so a press that's broken off, as by an incoming call, isn't one. A tool that's picked up during a drag takes over the rest of it. A drag that's broken off leaves its pin in. The tools do nothing during a mending, or while the GPU is away.
 
 It needs a browser that has WebGPU.
 
@@ -60,7 +60,8 @@ These are **proved**, whatever the hand and the wind do. During a mending they h
 - **The stitches sewn and those on the spool add up to 500,** in the weave and in the figures that the page is given.
 - **Only a pressed Needle puts a stitch in,** and the Needle itself changes no thread or crossing. What its stitches then do to the silk is only tested.
 - **A stitch comes out only** with the shears in the hand, with the Needle in the hand and not pressed, by Mend, or when it's stretched by more than 2.5 threads. Which stitches the shears or a tap pick is only tested.
-- **A tool acts only while it's in the hand.** Without the shears nothing is cut. Without Pins, only Mend puts a pin in or takes one out. Without the hook no thread is held, though that isn't proved of the torn sheet in a mending. It isn't proved that these three tools wait for a press, or for a tap to end.
+- **A tool acts only while it's in the hand.** Without the shears nothing is cut. Without Pins, only Mend puts a pin in or takes one out. Without the hook no thread is held, though that isn't proved of the torn sheet in a mending. It isn't proved that the shears and the hook wait for a press, or for a tap to end.
+- **A pin goes in or comes out only in a drag, or as the hand lifts** from a press that Pins had from its start. So a press that's broken off or taken over before it has moved a thread and a half leaves the same pins in. That a tap or a drag does put one in is only tested.
 - **Lifting the shears from a drag cuts nothing unless it's a loop,** and then only threads and stitches that are seen to come within 20 threads of its outline. That's a loose limit, which takes in the whole of a small scrap. So it's only tested that a loop frees its scrap, and leaves it whole. Telling a drag from a tap, and measuring the distance from the outline, are only tested too.
 - **No step undoes any damage.** A parted joint stays parted, and an undone crossing stays undone. Mend starts a sheet that's whole, with every crossing tied and no stitch in it. Pressed during a mending, it does nothing.
 - **A crossing stays on its own warp and weft.** It slides one link at a time, and a slide undoes it only at a loose end.

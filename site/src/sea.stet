@@ -179,13 +179,13 @@ fn Sea.follow(edit self, hand: Hand?) {
 fn Sea.begin_gesture(edit self, hand: Hand) {
   proved require @gesture is none
 
-  // A gesture may begin partway through a press, as when a drag reaches the silk or a mending ends.
+  // A gesture may begin partway through a press, as when the tool changes or a mending ends.
   @has_whole_press = @hand?.is_pressed != true
   @gesture = match hand.tool {
     :gust => :blowing(hand.at)
     :hook => :hooking(hand.at)
     :shears => :cutting(Shears(@cloth, hand.at))
-    :pin => :pinning(Pinning.begin(edit @cloth, hand.at) else return)
+    :pin => :pinning(Pinning(@cloth, hand.at))
     :needle => :sewing(Sewing(@cloth, hand.at))
   }
 }

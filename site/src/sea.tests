@@ -1483,3 +1483,21 @@ test "lacing starts no new tear, wherever the old one runs and however the waves
     expect loom.threads_from_edge(loom.thread_of(link)) > 0
   }
 }
+
+test "an interrupted press leaves the silk as if untouched, but an interrupted drag leaves its pin" {
+  set_time_limit(5m)
+  var sea = new_sea(0.6), untouched = new_sea(0.6)
+  (from, drift) = (each(vec2(0, 0), corners[0]), each(F32(0), 1.4, 1.6))
+  sea.drag(:pin, from, from - vec2(drift, 0), steps: 10)
+  untouched.blow(11)
+  sea.follow(each(none, some(Hand { tool: :gust, at: from, is_pressed: true })))
+  sea.follow(Hand { tool: :pin, at: from })
+  expect (sea.cloth == untouched.cloth) == (drift < 1.5)
+  expect sea.cloth.pins.size == (if drift > 1.5 and from == vec2(0, 0) { 5 } else { 4 })
+}
+
+test "a drag from the sky puts in a pin where it meets the silk" {
+  var sea = flat_sea()
+  sea.stroke(:pin, vec2(0, -50), vec2(0, -20), 30)
+  expect sea.cloth.pins.size == 5 and loom.row_of(sea.cloth.pins[4].link) < 3
+}

@@ -6,6 +6,8 @@ import ./cloth { Cloth }
 import ./hems
 import ./space { in_picture }
 
+const shortest_drag: F32 = 1.5
+
 // How near a hand has to be to take hold of a pin or a corner.
 const reach: F32 = 5.5
 
@@ -47,37 +49,61 @@ pub fn Pin.hold(edit self, edit beads: [Bead], has_pad: Bool) {
   }
 }
 
-// A hand on the pin that's in `link`. A tap on a pin that was already there pulls it out.
-pub type Pinning { link: LinkId, start: Vec2, was_there: Bool, has_moved: Bool = false }
+// One press, which changes nothing until it's a drag or the hand lifts. `link` has the pin that the
+// hand is on, if there's one.
+pub type Pinning { start: Vec2, link: LinkId?, is_dragging: Bool = false }
 
-// Takes hold of the pin at this point, or else puts in a new one if there's silk there.
-pub fn Pinning.begin(edit cloth: Cloth, start: Vec2) -> Pinning? {
-  if nearest_in_reach(cloth.pins, start, pin => pin.at) is some(pin) {
-    return Pinning { link: pin.link, start, was_there: true }
-  }
+pub fn Pinning.new(cloth: Cloth, start: Vec2) -> Pinning {
+  claim identical(result.start, start) and not result.is_dragging
 
-  corner = nearest_in_reach(hems.corners, start, link => cloth.beads[link].at)
-  link = corner else try cloth.link_near(start, :warp)
-  cloth.pins.push(Pin { link, at: cloth.beads[link].at, goal: cloth.beads[link].at })
-  Pinning { link, start, was_there: false }
+  Pinning { start, link: pinned_near(cloth, start) }
 }
 
 // Whether the press is a drag, once the hand has got here.
 pub spec fn Pinning.is_drag_at(self, at: Vec2) -> Bool {
-  @has_moved or (at - @start).length() > 1.5
+  @is_dragging or (at - @start).length() > 1.5
 }
 
+// A drag takes hold where it began, or else at the first pin or silk that it comes to.
 pub fn Pinning.move(edit self, edit cloth: Cloth, to: Vec2) {
-  if (to - @start).length() > 1.5 { @has_moved = true }
+  claim identical(@start, old @start) and @is_dragging == (old self).is_drag_at(to)
+  claim @is_dragging or identical(cloth, old cloth)
+
+  if not @is_dragging {
+    if not ((to - @start).length() > shortest_drag) { return }
+    @is_dragging = true
+    if @link is none { @link = take_hold(edit cloth, @start) }
+  }
+
+  if @link is none { @link = take_hold(edit cloth, to) }
   for edit pin in cloth.pins {
-    if pin.link != @link or not @has_moved { continue }
+    if pin.link != @link { continue }
     pin.goal = on_boards(to)
     if in_picture(pin.goal - pin.at).length() > yanking_lead { pin.is_yanked = true }
   }
 }
 
+// A tap pulls out the pin that it was on, or else puts one in.
 pub fn Pinning.let_go(self, edit cloth: Cloth) {
-  if @was_there and not @has_moved { cloth.pins.retain(pin => pin.link != @link) }
+  if @is_dragging { return }
+  if @link is some(link) {
+    cloth.pins.retain(pin => pin.link != link)
+  } else {
+    _ = take_hold(edit cloth, @start)
+  }
+}
+
+fn pinned_near(cloth: Cloth, point: Vec2) -> LinkId? {
+  nearest_in_reach(cloth.pins, point, pin => pin.at)?.link
+}
+
+// Returns the link of the pin at this point, having put in a new one if there's only silk there.
+fn take_hold(edit cloth: Cloth, point: Vec2) -> LinkId? {
+  if pinned_near(cloth, point) is some(pinned) { return pinned }
+  corner = nearest_in_reach(hems.corners, point, link => cloth.beads[link].at)
+  link = corner else try cloth.link_near(point, :warp)
+  cloth.pins.push(Pin { link, at: cloth.beads[link].at, goal: cloth.beads[link].at })
+  link
 }
 
 fn nearest_in_reach<T: Copy>(things: [T], hand: Vec2, place_of: fn(T) -> Vec3) -> T? {

@@ -12,6 +12,6 @@ test "a hand takes the nearest pin or loose corner in reach" (places: [(Offset, 
   if each(false, true) { cloth.pins.clear() }
   squares = places.map(((x, y)) => x * x + y * y)
   nearest = squares.filter(square => square <= 30).min()
-  grasp = Pinning.begin(edit cloth, Vec2.zero()) else panic("there's silk under the hand")
-  expect hems.corners.find(grasp.link).map(corner => squares[corner]) == nearest
+  link = take_hold(edit cloth, Vec2.zero()) else panic("there's silk under the hand")
+  expect hems.corners.find(link).map(corner => squares[corner]) == nearest
 }
