@@ -695,3 +695,12 @@ test "a canceled touch doesn't pin a flying sheet, and one that lifts does" {
   watch(tab, 0ms)
   expect flying_on(tab) == 0
 }
+
+test "in a window 480 by 320, a tear leaves the controls their room" {
+  set_time_limit(5m)
+  tab = open_stage(width: 480, height: 320)
+  tab.press("3")
+  tap(tab, 240.0, 185.0)
+  watch(tab, 10s)
+  expect flying_on(tab) > 500 and controls_fit(tab, 480.0, 320.0)
+}
