@@ -317,8 +317,8 @@ test "a tear has a fringe, and its loose threads are seen in the sky" {
   // Only a glint is as bright as this.
   expect List.filled_by(150, k => color(tab, 280.0 + F64(k), 115.0).b).has(255)
 
-  numbers = figures_of(tab).replace(",", "").split(' ').list().filter_map(word => word.to_int())
-  [in_sheet, flying, total, _] = numbers else panic("the page shows four figures")
+  [in_sheet, flying, total, _] =
+    numbers_in(figures_of(tab)) else panic("the page shows four figures")
   expect flying > 500 and in_sheet + flying == 24_000 and total == 24_000
 }
 
@@ -487,10 +487,31 @@ test "on a small phone on its side, the wind's slider is wide enough to drag" {
 
 test "in a window of any shape, each control has room of its own, below the silk" {
   set_time_limit(5m)
+  expect cramped_windows(open_stage()) == []
+}
+
+test "the controls have room in those windows too when the figures are long" {
+  set_time_limit(10m)
   tab = open_stage()
+  tab.click("Needle")
+  for x in [70.0, 100.0, 130.0, 630.0, 660.0] { sew_hem_to_hem(tab, x) }
+  tab.click("Shears")
+  for slit in 0..16 {
+    drag(tab, (200.0 + F64(slit) * 22.0, 385.0), (200.0 + F64(slit) * 22.0, 60.0))
+    tab.pointer_up()
+  }
+
+  watch(tab, 2s)
+  [in_sheet, flying, _, threads] = numbers_in(figures_of(tab)) else panic("there are four figures")
+  expect in_sheet > 10_000 and flying > 10_000 and threads > 1000
+  expect numbers_in(spool_of(tab)).all(stitches => stitches > 100)
+  expect cramped_windows(tab) == []
+}
+
+fn cramped_windows(tab: BrowserTab) -> List<(Int, Int)> {
   tab.set_gpu_drawing(false)
   var cramped = List<(Int, Int)>()
-  for width in [320, 390, 480, 568, 667, 724, 768, 844, 1000, 1030, 1400] {
+  for width in [304, 320, 390, 480, 500, 568, 667, 724, 768, 844, 1000, 1030, 1400] {
     for height in [320, 390, 500, 540, 600, 700, 900] {
       tab.resize(width, height)
       if max(width, height) >= 480 and not controls_fit(tab, F64(width), F64(height)) {
@@ -499,7 +520,7 @@ test "in a window of any shape, each control has room of its own, below the silk
     }
   }
 
-  expect cramped == []
+  cramped
 }
 
 fn controls_fit(tab: BrowserTab, width: F64, height: F64) -> Bool {
@@ -603,10 +624,11 @@ test "the focused stage explains its keys, shows the hand with Pins, and lets go
   expect figures_of(tab) == untouched
 }
 
-fn flying_on(tab: BrowserTab) -> Int {
-  numbers = figures_of(tab).replace(",", "").split(' ').list().filter_map(word => word.to_int())
-  numbers[1]
+fn numbers_in(text: Str) -> List<Int> {
+  text.replace(",", "").split(' ').list().filter_map(word => word.to_int())
 }
+
+fn flying_on(tab: BrowserTab) -> Int { numbers_in(figures_of(tab))[1] }
 
 fn open_calm_with_shears() -> BrowserTab {
   tab = open_stage_by_keys("3")
