@@ -41,16 +41,17 @@ footer .figures { grid-area: figures; display: grid; text-align: right; margin-b
 .tools { grid-area: tools; display: flex; flex-wrap: wrap; justify-content: center; gap: 0.4rem; }
 .needle { width: 1em; height: 1em; fill: none; stroke: currentColor; stroke-width: 2; stroke-linecap: round; stroke-linejoin: round; }
 
-/* A narrower window has the figures on a line of their own. */
+/* A narrower window has the figures on a line of their own, whose length mustn't widen a column. */
 @media (30rem <= width <= 45rem), (30rem <= width <= 68rem) and (min-height: 32rem) {
   footer { grid-template: "hint hint" "wind tools" "figures figures" / minmax(0, 14rem) auto; justify-content: center; }
-  footer .figures { display: flex; margin: 0; justify-content: center; column-gap: 0.3em; }
+  footer .figures { display: flex; margin: 0; justify-content: center; column-gap: 0.3em; contain: inline-size; }
   .spool { margin-left: 1em; }
 }
 
+/* Beside the wind, the figures wrap before they squeeze its slider. */
 @media (max-width: 50rem) and (min-height: 32rem), (width < 30rem) {
-  footer { grid-template: "hint hint" "tools tools" "wind figures" / 1fr auto; gap: 0.6rem; padding-inline: 0.75rem; }
-  footer .figures { display: grid; }
+  footer { grid-template: "hint hint" "tools tools" "wind figures" / minmax(6rem, 1fr) auto; gap: 0.6rem; padding-inline: 0.75rem; }
+  footer .figures { display: grid; contain: none; }
 }
 
 /* An upright phone has no room for five tools with their icons. */
