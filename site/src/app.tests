@@ -726,3 +726,36 @@ test "in a window 480 by 320, a tear leaves the controls their room" {
   watch(tab, 10s)
   expect flying_on(tab) > 500 and controls_fit(tab, 480.0, 320.0)
 }
+
+fn threads_on(tab: BrowserTab) -> Int { numbers_in(figures_of(tab))[3] }
+
+test "a zigzag over a tear doesn't rip the sheet again" {
+  set_time_limit(10m)
+  tab = open_rehearsal()
+  tab.press("3")
+  (wind, pause) = each(("30", 3.9s), ("60", 5.6s))
+  tab.type("Wind", wind)
+  tab.set_gpu_drawing(false)
+  tab.set_frame_rate(15)
+  wait(pause)
+  tap(tab, 368.0, 268.0)
+  wait(5s)
+  torn = threads_on(tab)
+
+  tab.press("5")
+  tab.set_frame_rate(60)
+  tab.point_at(css("canvas"), 104.0, 212.0)
+  tab.pointer_down()
+  for move in 1..=44 * 8 {
+    wait(if move % 3 == 0 { 16ms } else { 17ms })
+    down = 8 - (move % 16 - 8).abs()
+    tab.point_at(css("canvas"), 104.0 + F64(move) * 1.5, 212.0 + F64(down) * 14.0)
+  }
+
+  tab.pointer_up()
+  tab.set_frame_rate(15)
+  wait(10s)
+
+  // A second tear would add over 120. The wind goes on snapping the first one's loose threads.
+  expect numbers_in(spool_of(tab))[0] > 300 and torn <= threads_on(tab) < torn + 70
+}
