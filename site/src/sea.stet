@@ -147,6 +147,11 @@ fn Sea.follow(edit self, hand: Hand?) {
   claim only_its_tool_acted(hand, old @cloth, @cloth)
   claim may_pin(hand, old @gesture, old @has_whole_press) or @cloth.has_the_pins_of(old @cloth)
 
+  // A press that's broken off or taken over is forgotten, so no later lift can finish it.
+  claim if @gesture is some(gesture) {
+    hand is some(held) and held.is_pressed and held.tool == tool_of(gesture)
+  }
+
   claim may_sew(hand) or @cloth.weave.adds_no_stitch_to(old @cloth.weave)
   claim may_unsew(hand) or @cloth.weave.keeps_the_stitches_of(old @cloth.weave)
 
