@@ -13,24 +13,31 @@ With a keyboard, Tab to the stage. The arrows move the tool, and Space taps, or 
 
 A tap takes effect as the hand lifts, so a press that's broken off, as by an incoming call, isn't one. A tool that's picked up during a drag takes over the rest of it. A drag that's broken off leaves its pin in. The tools do nothing during a mending, or while the GPU is away.
 
+There are a few limits:
+
+- A touch that drifts over a thread and a half is a drag, on a phone too.
+- Rehearse begins by mending away the designer's work, and its zigzag may now and then leave a gap.
+- Mend, pressed while the GPU is away, acts when that's back.
+- The ship sinks in a laced tear, and Gust may tear whole silk in a gale.
+
 It needs a browser that has WebGPU.
 
     stet run      # serves it at http://127.0.0.1:8080
     stet prove    # proves the rules
-    stet test     # runs the tests, which take about a quarter of an hour
+    stet test     # runs the tests, which take about twenty minutes
 
 ## Cutting a loop
 
 - **A drag is a loop** if it has been more than 10 threads from where it began, and the hand lifts within 8 threads of that place, as seen on the stage. Any other drag cuts only what meets its blades.
 - **As the hand lifts from a loop, the shears cut the rest of the way round,** through threads and stitches alike, however the waves have moved the silk. What the loop surrounds flies off, still woven, unless a pin holds it.
-- **The loop surrounds the silk that the blades went round,** either way and any number of times. Waves carry the silk about under the blades, and a slow cut tears open ahead of them. So the scrap can be smaller than the shape that the hand drew, and in a fresh wind what lay at its middle may have slipped out.
+- **The loop surrounds the silk that the blades went round,** either way and any number of times. Waves carry the silk about under the blades, and a slow cut tears open ahead of them. So the scrap can be smaller than the shape that the hand drew, and what lay at its middle may have slipped out. A slow loop, or a small one in a fresh wind, may free little or only loose threads, and one on rising silk may free nothing.
 - **Finishing cuts only along that loop.** It leaves alone passing spray, a loose thread that only streams by, and any silk that's been carried more than 20 threads from the hand's path, which is about as far as a gale's waves can move it. Flying silk is cut only if the loop begins and ends in the same piece of it.
 - **A drag that's broken off, or that another tool takes over, isn't finished.** Nor is one that the Shears take over, or that began during a mending.
 
 ## Pinning
 
 - **A standing pin keeps the cloth round it** in winds up to 60, unless a cut or its tear runs right up to it. It binds a patch seven threads across as a seam does, so nothing there slides or frays. Pulling it frees its scrap.
-- **A pin gives way before its silk does.** Under a heavy pull it slides on the boards, and goes back when that eases. So in taut silk it also hangs back from the hand, until that's 12 threads ahead. Then it's yanked all the way, which can rip the silk.
+- **A pin gives way before its silk does.** Under a heavy pull it slides on the boards, and goes back when that eases. So in taut silk it also hangs back from the hand, until that's 12 threads ahead. Then it's yanked to the hand, which can rip the silk.
 - **A pin in a corner of the sheet, or in a loose thread, holds just that link,** and never gives way.
 
 ## Sewing
@@ -38,7 +45,7 @@ It needs a browser that has WebGPU.
 - **A drag sews a seam** along its path, with about one stitch to every three threads, at any pace. Sewing whole silk damages nothing, even where it's puckered or stretched.
 - **A seam stops a tear.** It binds a band of silk up to seven threads wide, and takes load off it. In winds up to 60, a tear along either grain stops or turns there, and may go round the end of a short seam. Nothing in the band slides or frays, so a pucker ends at a seam, and the hook can't draw a thread out of one.
 - **A gap of up to 25 threads is laced.** One long stitch grips the woven cloth behind each fringe, and draws the edges together over a few seconds. A wider gap isn't bridged, and sewing goes on beyond it. The gap is measured from fringe to fringe, and a flying scrap is as near as it looks. The needle passes over loose threads and strips under three threads wide.
-- **Lacing starts no new tear** in winds up to 60. Where it can't close a gap safely, it leaves the gap. A lace also binds the whole rim of its tear, out to the tips of any branch, so that frays no further and seldom runs on.
+- **Lacing starts no new tear** in winds up to 60. Where it can't close a gap safely, it leaves the gap. A lace also binds the whole rim of its tear, out to the tips of any branch, so the tear frays no further and seldom runs on.
 - **A stitch ties as a crossing does.** A scrap that's sewn to the sheet counts as sheet and frays no further, and flies when its last tie goes. Scraps that are sewn only to each other fly on together.
 - **A stitch comes out** by the shears, by unpicking, by Mend, or by a pull above its own strength, which is greater than that of the silk inside the border. A tap unpicks all that's left of one drag, for the nearest seam in reach.
 - **There are 500 stitches,** each either sewn or on the spool. With none left, the Needle sews nothing. Stitches aren't links or threads, and the Needle never rejoins a thread or reties a crossing.
@@ -61,7 +68,7 @@ These are **proved**, whatever the hand and the wind do. During a mending they h
 - **Only a pressed Needle puts a stitch in,** and the Needle itself changes no thread or crossing. What its stitches then do to the silk is only tested.
 - **A stitch comes out only** with the shears in the hand, with the Needle in the hand and not pressed, by Mend, or when it's stretched by more than 2.5 threads. Which stitches the shears or a tap pick is only tested.
 - **A tool acts only while it's in the hand.** Without the shears nothing is cut. Without Pins, only Mend puts a pin in or takes one out. Without the hook no thread is held, though that isn't proved of the torn sheet in a mending. It isn't proved that the shears and the hook wait for a press, or for a tap to end.
-- **A pin goes in or comes out only in a drag, or as the hand lifts** from a press that Pins had from its start. So a press that's broken off or taken over before it has moved a thread and a half leaves the same pins in. That a tap or a drag does put one in is only tested.
+- **Apart from Mend, a pin goes in or comes out only in a drag, or as the hand lifts** from a press of Pins. A press that's broken off or taken over before it's a drag leaves the same pins in, and no later lift can finish it. It's only tested that a tap or a drag does put one in, and that a press which Pins took over isn't a tap.
 - **Lifting the shears from a drag cuts nothing unless it's a loop,** and then only threads and stitches that are seen to come within 20 threads of its outline. That's a loose limit, which takes in the whole of a small scrap. So it's only tested that a loop frees its scrap, and leaves it whole. Telling a drag from a tap, and measuring the distance from the outline, are only tested too.
 - **No step undoes any damage.** A parted joint stays parted, and an undone crossing stays undone. Mend starts a sheet that's whole, with every crossing tied and no stitch in it. Pressed during a mending, it does nothing.
 - **A crossing stays on its own warp and weft.** It slides one link at a time, and a slide undoes it only at a loose end.
@@ -73,12 +80,13 @@ These are **only tested**:
 
 - That an overstretched thread is measured as overloaded, and that just one snaps in each step. A plain model in referee.tests checks that, the spec's three rules, the stitches' rules, that an overstretched stitch does snap, and the figures after each step of the sea's tests. Those include snaps from the hook, a dragged pin and a flying scrap, and wild play with mendings and a changing wind.
 - All motion: that a gale alone doesn't tear whole silk, that a cut runs straight and frays, that a hook puckers one line, that what flies rises and stays in sight, and what the shears, the pins, the ship, mending and the rehearsal do.
-- All that a seam does in motion: where the stitches go and how many, that whole silk takes no harm, that a tear stops or turns, which gaps are bridged, that a zigzag closes a tear, and that a sewn scrap stays on. So is that a stitch is stronger than the silk inside the border.
+- All that a seam does in motion: where the stitches go and how many, that whole silk takes no harm, puckered or not, that a tear stops or turns, which gaps are bridged, that a zigzag closes a tear and starts no other, and that a sewn scrap stays on. So is that a stitch is stronger than the silk inside the border.
+- That a standing pin keeps its cloth through cuts, loops, gusts and nudges. Like those of lacing, these tests try only some moments of the waves.
 - That the shears cut every thread that meets their blades, at any pace, and that a hand takes the nearest pin.
 - That a loop frees its scrap, still woven, in waves, through a seam and on flying silk. So is that finishing it keeps far closer to the loop than 20 threads, that it spares passing spray and loose threads, and that a drag isn't finished once its tool has changed. These tests try only some moments of the waves, and REVIEWS.md has others at which a loop falls short.
 - How the pointer and the keys become the hand: what counts as a tap, that no input is saved up and played late, and that each tool does the same by either.
 - What the shaders make of a link. Run on the CPU, they give each of the 24,000 a ribbon with some area, once and in its place, in whole, torn and mending silk. On a GPU, a test finds no row or column missing from whole silk, but can't look for each link, since one may hide another.
-- The rest of the picture, the page's text, and that the controls fit windows of many shapes. Tests with a GPU look for a tear, its fringe, a pucker and its shading, flying threads and scraps, their glints, the stitches in each light, the tools, the ship and the scenery.
+- The rest of the picture, the page's text, and that the controls fit windows of many shapes, with short figures and long ones. Tests with a GPU look for a tear, its fringe, a pucker and its shading, flying threads and scraps, their glints, the stitches in each light, the tools, the ship and the scenery.
 
 ## Where it's stagecraft
 

@@ -1501,3 +1501,11 @@ test "a drag from the sky puts in a pin where it meets the silk" {
   sea.stroke(:pin, vec2(0, -50), vec2(0, -20), 30)
   expect sea.cloth.pins.size == 5 and loom.row_of(sea.cloth.pins[4].link) < 3
 }
+
+test "a still press that Pins takes over isn't a tap" {
+  var sea = flat_sea()
+  at = each(vec2(0, 0), corners[0])
+  for tool in [Tool.gust, Tool.pin] { sea.follow(Hand { tool, at, is_pressed: true }) }
+  sea.follow(Hand { tool: :pin, at })
+  expect sea.cloth == Cloth()
+}

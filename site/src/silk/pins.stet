@@ -1,4 +1,4 @@
-// Pins, each of which holds one link to the stage.
+// Pins, each of which holds one link to the stage. The cloth round that is held by its pad.
 import shading { Vec2, Vec3, vec2, vec3 }
 import ../rules/loom { LinkId }
 import ./bead { Bead }
