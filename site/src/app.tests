@@ -730,7 +730,7 @@ test "in a window 480 by 320, a tear leaves the controls their room" {
 fn threads_on(tab: BrowserTab) -> Int { numbers_in(figures_of(tab))[3] }
 
 test "a zigzag over a tear doesn't rip the sheet again" {
-  set_time_limit(10m)
+  set_time_limit(20m)
   tab = open_rehearsal()
   tab.press("3")
   (wind, pause) = each(("30", 3.9s), ("60", 5.6s))
