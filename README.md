@@ -15,7 +15,7 @@ A tap takes effect as the hand lifts, so a press that's broken off, as by an inc
 
 There are a few limits:
 
-- A touch that drifts over a thread and a half is a drag, on a phone too.
+- A press that drifts over a thread and a half is a drag, on a phone too. At exactly that distance, it's still a tap with Pins, but already a drag with the Shears or the Needle.
 - Rehearse begins by mending away the designer's work, and its zigzag may now and then leave a gap.
 - Mend, pressed while the GPU is away, acts when that's back.
 - The ship sinks in a laced tear, and Gust may tear whole silk in a gale.
