@@ -83,7 +83,7 @@ These are **only tested**:
 - All that a seam does in motion: where the stitches go and how many, that whole silk takes no harm, puckered or not, that a tear stops or turns, which gaps are bridged, that a zigzag closes a tear and starts no other, and that a sewn scrap stays on. So is that a stitch is stronger than the silk inside the border.
 - That a standing pin keeps its cloth through cuts, loops, gusts and nudges. Like those of lacing, these tests try only some moments of the waves.
 - That the shears cut every thread that meets their blades, at any pace, and that a hand takes the nearest pin.
-- That a loop frees its scrap, still woven, in waves, through a seam and on flying silk. So is that finishing it keeps far closer to the loop than 20 threads, that it spares passing spray and loose threads, and that a drag isn't finished once its tool has changed. These tests try only some moments of the waves, and REVIEWS.md has others at which a loop falls short.
+- That a loop frees its scrap, still woven, in waves, through a seam and on flying silk. So is that finishing it keeps far closer to the loop than 20 threads, that it spares passing spray and loose threads, and that a drag isn't finished once its tool has changed. These tests try only some moments of the waves, and at some others a loop falls short.
 - How the pointer and the keys become the hand: what counts as a tap, that no input is saved up and played late, and that each tool does the same by either.
 - What the shaders make of a link. Run on the CPU, they give each of the 24,000 a ribbon with some area, once and in its place, in whole, torn and mending silk. On a GPU, a test finds no row or column missing from whole silk, but can't look for each link, since one may hide another.
 - The rest of the picture, the page's text, and that the controls fit windows of many shapes, with short figures and long ones. Tests with a GPU look for a tear, its fringe, a pucker and its shading, flying threads and scraps, their glints, the stitches in each light, the tools, the ship and the scenery.
