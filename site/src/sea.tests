@@ -9,7 +9,7 @@ import ./silk/bead { link_length }
 import ./silk/pins { Pin }
 import ./silk/pucker
 
-// The referee judges each step that these helpers take, and the figures that the page would show.
+// The referee judges each step that's taken by this, and the figures that the page would show.
 fn Sea.judged_step(edit self, wind: F32, hand: Hand?) {
   (before, torn_before) = (@cloth.weave, @mending?.torn.weave)
   @step(wind, hand)
@@ -21,6 +21,7 @@ fn Sea.judged_step(edit self, wind: F32, hand: Hand?) {
   expect @census() == figures
 }
 
+// Lets time pass with no hand on the stage.
 fn Sea.blow(edit self, steps: Int) {
   for _ in 0..steps { @judged_step(@air.strength, none) }
 }
@@ -32,13 +33,19 @@ fn Sea.tap(edit self, tool: Tool, at: Vec2) {
 
 // The hand is still pressed at the end.
 fn Sea.drag(edit self, tool: Tool, from: Vec2, to: Vec2, steps: Int = 30) {
-  for step in 0..=steps {
-    @judged_step(@air.strength, Hand {
-      tool,
-      at: from.mix(to, F32(step) / F32(steps)),
-      is_pressed: true,
-    })
+  for at in line(from, to, steps) {
+    @judged_step(@air.strength, Hand { tool, at, is_pressed: true })
   }
+}
+
+// Where a hand is at each step of a straight move, which includes both of its ends.
+fn line(from: Vec2, to: Vec2, steps: Int) -> List<Vec2> {
+  List.filled_by(steps + 1, step => from.mix(to, F32(step) / F32(steps)))
+}
+
+// A path round an oval of any size, at about a 24th of a lap to each step.
+fn brisk_loop(center: Vec2, radii: Vec2, steps: Int) -> List<Vec2> {
+  List.filled_by(steps + 1, step => center + shading.direction(F32(step) * 0.26) * radii)
 }
 
 fn links_where(is_wanted: fn(LinkId) -> Bool) -> List<LinkId> {
@@ -60,7 +67,7 @@ test "a gale alone never tears whole silk" {
   set_time_limit(5m)
   var sea = new_sea(1)
   sea.blow(3600)
-  expect sea.census() == Census { in_sheet: 24_000, flying: 0, pieces: 235 }
+  expect sea.census() == whole_with(0)
 }
 
 test "the shears cut only the threads that they cross" {
@@ -122,11 +129,7 @@ test "threads that fray out of a tear fly above the waves, and stay in sight" {
 
 test "a patch that's cut all round flies off, still woven and spread out" {
   var sea = new_sea(0)
-  for step in 0..=26 {
-    at = shading.direction(F32(step) * 0.26) * vec2(14, 10)
-    sea.judged_step(0, Hand { tool: :shears, at, is_pressed: true })
-  }
-
+  sea.cut_along(brisk_loop(vec2(0, 0), vec2(14, 10), 26))
   sea.blow(240)
   middle = loom.link_at(:warp, 80, 37)
   expect sea.cloth.weave.is_flying[middle] and sea.cloth.beads[middle].bareness == 0
@@ -137,11 +140,8 @@ test "a patch that's cut all round flies off, still woven and spread out" {
 test "a patch that's cut round slowly flies off too" {
   set_time_limit(5m)
   var sea = new_sea(0.3)
-  for step in 0..=300 {
-    at = vec2(20, 0) + shading.direction(F32(step) / 300 * 7) * vec2(14, 10)
-    sea.judged_step(0.3, Hand { tool: :shears, at, is_pressed: true })
-  }
-
+  angles = List.filled_by(301, step => F32(step) / 300 * 7)
+  sea.cut_along(angles.map(angle => on_oval(vec2(20, 0), angle)))
   sea.blow(60)
   expect sea.flying().count(link => sea.cloth.beads[link].bareness == 0) > 200
 }
@@ -197,12 +197,13 @@ test "a sideways pull catches a weft, and snaps it if it goes too far" {
   expect sea.snapped(:weft).all(link => loom.thread_of(link) == loom.thread_of(sea.hooked()))
 }
 
-const front_right = loom.link_at(:warp, 159, 74)
+// Where the corner pins are seen. The first holds the link `front_right`.
 const corners = [vec2(79, 25), vec2(-79, 25), vec2(79, -25), vec2(-79, -25)]
+const front_right = loom.link_at(:warp, 159, 74)
 
 test "a corner follows its pin, and takes the hem with it" {
   var sea = new_sea(0.3)
-  sea.drag(:pin, vec2(79, 25), vec2(65, 5))
+  sea.drag(:pin, corners[0], vec2(65, 5))
   sea.blow(120)
   expect (sea.seen_at(front_right) - vec2(65, 5)).length() < 0.1
   expect 10 < sea.seen_at(loom.link_at(:warp, 80, 74)).y < 20
@@ -211,14 +212,14 @@ test "a corner follows its pin, and takes the hem with it" {
 
 test "a corner that's unpinned goes slack, and can be pinned out again" {
   var sea = new_sea(0.3)
-  sea.tap(:pin, vec2(79, 25))
+  sea.tap(:pin, corners[0])
   sea.blow(180)
-  expect (sea.seen_at(front_right) - vec2(79, 25)).length() > 6
+  expect (sea.seen_at(front_right) - corners[0]).length() > 6
 
   slack = sea.seen_at(front_right)
-  sea.drag(:pin, slack + vec2(2, 2), vec2(79, 25), steps: 60)
+  sea.drag(:pin, slack + vec2(2, 2), corners[0], steps: 60)
   sea.blow(60)
-  expect (sea.seen_at(front_right) - vec2(79, 25)).length() < 0.1 and sea.census().pieces == 235
+  expect (sea.seen_at(front_right) - corners[0]).length() < 0.1 and sea.census().pieces == 235
 }
 
 test "a pin in the middle holds the silk still there, without tearing it" {
@@ -244,16 +245,15 @@ test "a tap on the head of a pin pulls out that one, and not its neighbor" {
 
 test "a drag from the sky that ends at a pin doesn't pull it out" {
   var sea = new_sea(0.3)
-  sea.drag(:pin, vec2(40, -50), vec2(77, -32), steps: 60)
-  sea.judged_step(0.3, Hand { tool: :pin, at: vec2(77, -32) })
+  sea.stroke(:pin, vec2(40, -50), vec2(77, -32), 60)
   expect sea.cloth.pins.size == 4
 }
 
 test "the sheet flies when its last pin is pulled, and not before" {
   var sea = new_sea(0.3)
-  for corner in [vec2(79, 25), vec2(-79, 25), vec2(79, -25)] { sea.tap(:pin, corner) }
+  for corner in corners[..3] { sea.tap(:pin, corner) }
   expect sea.census().flying == 0
-  sea.tap(:pin, vec2(-79, -25))
+  sea.tap(:pin, corners[3])
   expect sea.census().flying == 24_000
 }
 
@@ -268,7 +268,7 @@ test "mending starts from where each link is, and ends with a whole sheet" {
   expect pose.unpack(sea.snapshot().packed_poses, stray).at == before
 
   sea.blow(215)
-  expect sea.census() == Census { in_sheet: 24_000, flying: 0, pieces: 235 }
+  expect sea.census() == whole_with(0)
 }
 
 test "the ship rides the silk, sinks in a tear, and is back after mending" {
@@ -304,9 +304,9 @@ test "each thread that snaps in a tear was really stretched beyond its own stren
   expect seen.size > 120
 }
 
-// In the next three tests, the referee measures each joint as it snaps.
 fn Sea.snaps(self) -> Int { @snapped(:warp).size + @snapped(:weft).size }
 
+// The referee measures each joint as it snaps.
 test "a yank of the hook snaps a warp or a weft by stretching it" {
   set_time_limit(5m)
   var sea = new_sea(0.3)
@@ -315,14 +315,16 @@ test "a yank of the hook snaps a warp or a weft by stretching it" {
   expect not sea.snapped(grain).is_empty()
 }
 
+// The referee measures each joint as it snaps.
 test "a dragged pin snaps threads by stretching them, from a corner or from the middle" {
   set_time_limit(5m)
   var sea = new_sea(0.3)
-  (from, to) = each((vec2(79, -25), vec2(86, -56)), (vec2(0, 0), vec2(60, 0)))
+  (from, to) = each((corners[2], vec2(86, -56)), (vec2(0, 0), vec2(60, 0)))
   sea.drag(:pin, from, to, steps: 120)
   expect sea.snaps() > 0
 }
 
+// The referee measures each joint as it snaps.
 test "a thread in a flying scrap snaps when it's stretched, and not before" {
   set_time_limit(5m)
   var sea = new_sea(1)
@@ -425,7 +427,7 @@ test "no tool harms the new sheet while it's being woven" {
   sea.drag(tool, vec2(0, 0), vec2(60, -30), steps: 200)
   sea.blow(15)
   expect sea.mending is none and sea.cloth.pins.size == 4
-  expect sea.census() == Census { in_sheet: 24_000, flying: 0, pieces: 235 }
+  expect sea.census() == whole_with(0)
 }
 
 // The tools can be tried on this by `follow` alone, so that nothing tears or frays.
@@ -460,16 +462,16 @@ test "shears that cross the sheet cut every thread, at their blades, however bot
 }
 
 test "lifting the hand changes the silk after a tap, and never after a straight drag from anywhere" {
-  (tool, to) = each((Tool.pin, vec2(79, -25)), (Tool.shears, vec2(0, 0)))
+  (tool, to) = each((Tool.pin, corners[2]), (Tool.shears, vec2(0, 0)))
   from = each(to, to + vec2(-3, 0), vec2(0, -50), vec2(-30, 10))
   steps = each(1, 3, 40)
   var sea = flat_sea()
 
   // A press can also outlast a mending, which ignores it.
   if from != to and each(false, true) { sea.mend() }
-  for step in 0..=steps {
+  for step, at in line(from, to, steps) {
     if step == steps { sea.mending = none }
-    sea.follow(Hand { tool, at: from.mix(to, F32(step) / F32(steps)), is_pressed: true })
+    sea.follow(Hand { tool, at, is_pressed: true })
   }
 
   held = sea.cloth
@@ -490,6 +492,7 @@ fn Sea.sew_across(edit self, x: F32, steps: Int = 12) {
 
 fn Sea.stitches(self) -> List<Stitch> { @cloth.weave.stitches.filter_map(place => place) }
 
+// The figures of whole silk that has this many stitches in it.
 fn whole_with(sewn: Int) -> Census {
   Census { in_sheet: 24_000, flying: 0, pieces: 235, sewn, on_spool: 500 - sewn }
 }
@@ -512,12 +515,8 @@ test "a seam has about one stitch to three threads, however the waves move under
   (from, to, threads) = each((vec2(-60, 0), vec2(60, 0), 120), (vec2(-30, -34), vec2(-30, 34), 75))
   var sea = new_sea(each(0.0, 1.0))
   steps = each(1, 40, 600)
-  for step in 0..=steps {
-    sea.step(sea.air.strength, Hand {
-      tool: :needle,
-      at: from.mix(to, F32(step) / F32(steps)),
-      is_pressed: true,
-    })
+  for at in line(from, to, steps) {
+    sea.step(sea.air.strength, Hand { tool: :needle, at, is_pressed: true })
   }
 
   expect threads * 10 / 36 <= sea.census().sewn <= threads * 10 / 24
@@ -838,12 +837,7 @@ test "a needle that strays over a hem and comes back doesn't gather the silk" {
 // Cuts out a scrap that's 15 threads across, and returns the link in its middle.
 fn Sea.cut_scrap(edit self, column: loom.Column, row: loom.Row) -> LinkId {
   middle = loom.link_at(:warp, column, row)
-  center = @seen_at(middle)
-  for step in 0..=28 {
-    at = center + shading.direction(F32(step) * 0.26) * vec2(7.5, 5.1)
-    @judged_step(@air.strength, Hand { tool: :shears, at, is_pressed: true })
-  }
-
+  @cut_along(brisk_loop(@seen_at(middle), vec2(7.5, 5.1), 28))
   @blow(1)
   expect @cloth.weave.is_flying[middle]
   middle
@@ -922,11 +916,12 @@ test "a zigzag laces a tear across the sheet too" {
   expect tear.count(link => sea.seen_at(link + 1).x > sea.seen_at(link).x) * 10 < tear.size
 }
 
-// A path round an oval that's 28 threads wide and 20 tall, from its right end.
+// A point of an oval that's 28 threads wide and 20 tall, at an angle from its right end.
+fn on_oval(center: Vec2, angle: F32) -> Vec2 { center + shading.direction(angle) * vec2(14, 10) }
+
+// A path round that oval, from its right end.
 fn oval(laps: F32, steps: Int = 45, center: Vec2 = vec2(10, 0)) -> List<Vec2> {
-  List.filled_by(steps + 1, step => {
-    center + shading.direction(laps * tau * F32(step) / F32(steps)) * vec2(14, 10)
-  })
+  List.filled_by(steps + 1, step => on_oval(center, laps * tau * F32(step) / F32(steps)))
 }
 
 // This much of a lap ends five threads short of the start.
@@ -942,7 +937,7 @@ fn Sea.cut_along(edit self, path: [Vec2]) {
 }
 
 // Lifts the shears, and returns the joints that this cuts. The silk doesn't move meanwhile.
-fn Sea.lift(edit self, at: Vec2) -> List<LinkId> {
+fn Sea.lift_shears(edit self, at: Vec2) -> List<LinkId> {
   joints = @cloth.weave.joints
   @follow(Hand { tool: :shears, at })
   links_where(link => @cloth.weave.joints[link] != joints[link])
@@ -951,7 +946,7 @@ fn Sea.lift(edit self, at: Vec2) -> List<LinkId> {
 // Expects that the lift cuts nothing that's seen further than `slack` from a point of the path.
 fn Sea.cut_loop(edit self, path: [Vec2], slack: F32) {
   @cut_along(path)
-  for link in @lift(path[path.size - 1]) {
+  for link in @lift_shears(path[path.size - 1]) {
     expect path.any(point => (@seen_at(link) - point).length() <= slack)
   }
 }
@@ -965,8 +960,7 @@ fn Sea.expect_the_oval_flies(edit self) {
 // In a calm, the longest waves take about five seconds to pass.
 test "an oval that ends where it began frees its scrap, at any moment of the waves" {
   set_time_limit(5m)
-  var sea = new_sea(0)
-  for _ in 0..each(0..12) * 25 { sea.step(0, none) }
+  var sea = sea_after(each(0..12) * 25, 0)
   sea.cut_loop(oval(1), 4)
   sea.expect_the_oval_flies()
 }
@@ -992,7 +986,7 @@ test "three quarters of an oval leaves its middle in the sheet" {
   set_time_limit(5m)
   var sea = new_sea(0)
   sea.cut_along(oval(0.75))
-  expect sea.lift(vec2(10, -10)) == []
+  expect sea.lift_shears(vec2(10, -10)) == []
   sea.blow(300)
   expect not sea.cloth.weave.is_flying[oval_center]
 }
@@ -1019,8 +1013,7 @@ test "a loop isn't finished if it's broken off, or if the tool changes partway" 
 
 test "a loop cuts a seam that runs through its gap, and the scrap keeps its own stitches" {
   set_time_limit(5m)
-  var sea = new_sea(0)
-  for _ in 0..each(0, 100, 200) { sea.step(0, none) }
+  var sea = sea_after(each(0, 100, 200), 0)
   sea.sew([vec2(-85, -2.4), vec2(85, -2.4)])
   sewn = sea.stitches()
   sea.cut_loop(oval(nearly), 4)
@@ -1044,7 +1037,7 @@ test "six threads out and back isn't a loop, and the lift cuts nothing" {
   var sea = new_sea(0)
   sea.drag(:shears, vec2(0, 0), vec2(6, 0))
   sea.drag(:shears, vec2(6, 0), vec2(0, 0))
-  expect sea.lift(vec2(0, 0)) == []
+  expect sea.lift_shears(vec2(0, 0)) == []
 }
 
 // Moves the shears through each point in turn, on silk that keeps still.
@@ -1068,7 +1061,7 @@ test "a loop goes more than 10 threads from its start, and lifts within 8, as th
 
   // What counts is where the hand lifts, which needn't be where it was last seen pressed.
   sea.trace_out([end + side * each(0, 4)])
-  expect sea.lift(end).is_empty() != is_loop
+  expect sea.lift_shears(end).is_empty() != is_loop
 }
 
 test "in still silk, finishing a loop cuts just what the blades would on their way back" {
@@ -1079,7 +1072,7 @@ test "in still silk, finishing a loop cuts just what the blades would on their w
   center = vec2(between(edit dice, -80, 80), between(edit dice, -25, 25))
   path = oval(each(nearly, -nearly), steps: 5 + dice.below(20), center: center)
   finished.trace_out(path)
-  _ = finished.lift(path[path.size - 1])
+  _ = finished.lift_shears(path[path.size - 1])
   by_hand.trace_out(path + [path[0]])
   expect finished.cloth == by_hand.cloth
 }
@@ -1094,7 +1087,7 @@ test "a figure of eight, or two laps of a spiral, frees all that it goes round" 
   path = each(eight, spiral)
   var sea = flat_sea()
   sea.trace_out(path)
-  expect not sea.lift(path[path.size - 1]).is_empty()
+  expect not sea.lift_shears(path[path.size - 1]).is_empty()
   sea.blow(1)
   expect [68, 91].all(column => sea.cloth.weave.is_flying[loom.link_at(:warp, column, 37)])
 }
@@ -1105,7 +1098,7 @@ test "a scrap with a pin in it is cut out, and flies once that's pulled" {
   sea.tap(:pin, vec2(10, 0))
   path = oval(nearly)
   sea.trace_out(path)
-  expect not sea.lift(path[45]).is_empty()
+  expect not sea.lift_shears(path[45]).is_empty()
   sea.blow(1)
   expect not sea.cloth.weave.is_flying[oval_center]
   sea.tap(:pin, vec2(10, 0))
@@ -1131,7 +1124,7 @@ test "a loose thread that runs through a loop's gap is cut there, and doesn't ho
   sea.trace_out([
     vec2(-15, 2), vec2(-15, 9), vec2(-70, 9), vec2(-70, -9), vec2(-15, -9), vec2(-15, -2),
   ])
-  expect sea.lift(vec2(-15, -2)).filter(link => loom.thread_of(link) == 37)
+  expect sea.lift_shears(vec2(-15, -2)).filter(link => loom.thread_of(link) == 37)
     == [loom.link_at(:warp, 64, 37)]
   sea.blow(1)
   expect sea.cloth.weave.is_flying[loom.link_at(:warp, 15, 37)]
@@ -1144,7 +1137,7 @@ fn Sea.loop_as_they_pass(edit self, links: [LinkId], rise: F32) -> List<LinkId> 
   @trace_out(path[..25])
   for link in links { @cloth.beads[link].at += space.on_stage(vec2(0, -rise), 0) }
   @trace_out(path[25..])
-  cut = @lift(path[45])
+  cut = @lift_shears(path[45])
   expect not cut.is_empty()
   cut.filter(link => links.has(link))
 }
@@ -1159,8 +1152,7 @@ test "a loose thread that streams past the start of a loop isn't cut by finishin
 
 test "finishing a slow loop spares the threads that have streamed out of its own tear" {
   set_time_limit(5m)
-  var sea = new_sea(each(0.0, 0.3))
-  for _ in 0..each(62, 155, 248) { sea.step(sea.air.strength, none) }
+  var sea = sea_after(each(62, 155, 248), each(0.0, 0.3))
   sea.cut_loop(oval(nearly, steps: 120), 7)
   sea.expect_the_oval_flies()
 }
@@ -1169,7 +1161,7 @@ test "finishing a slow loop spares the threads that have streamed out of its own
 fn sea_with_patch(center: Vec2) -> (Sea, List<LinkId>) {
   var sea = flat_sea()
   sea.trace_out(oval(1, center: Vec2.zero()).map(point => center + point * 0.4))
-  _ = sea.lift(center + vec2(5.6, 0))
+  _ = sea.lift_shears(center + vec2(5.6, 0))
   sea.cloth.weave.release_scraps(sea.cloth.pins.map(pin => pin.link))
   patch = sea.flying()
   expect patch.size > 150
@@ -1200,7 +1192,7 @@ test "a scrap that has flown before the hand lifts is left whole" {
   path = oval(1.08)
   sea.cut_along(path + List.filled(each(20, 60, 150), path[45]))
   expect sea.cloth.weave.is_flying[oval_center]
-  expect not sea.lift(path[45]).any(link => sea.cloth.weave.is_flying[link])
+  expect not sea.lift_shears(path[45]).any(link => sea.cloth.weave.is_flying[link])
 }
 
 test "finishing a loop follows the start of its cut for up to 20 threads, and no further" {
@@ -1211,14 +1203,13 @@ test "finishing a loop follows the start of its cut for up to 20 threads, and no
   // A joint is seen at the link to its left.
   (drift, expected) = each((F32(15), F32(13.5)), (F32(40), F32(19.5)))
   for edit bead in sea.cloth.beads { bead.at.x += drift }
-  furthest = sea.lift(vec2(0, -7)).map(link => sea.seen_at(link).x).max() else 0
+  furthest = sea.lift_shears(vec2(0, -7)).map(link => sea.seen_at(link).x).max() else 0
   expect furthest == expected
 }
 
 test "a square of the arrows' strides frees its middle, at any pace" {
   set_time_limit(5m)
-  var sea = new_sea(0), path: List<Vec2> = [Vec2.zero()]
-  for _ in 0..each(0, 160) { sea.step(0, none) }
+  var sea = sea_after(each(0, 160), 0), path: List<Vec2> = [Vec2.zero()]
   pause = each(1, 6, 20)
   for (stride, times) in [(vec2(2, 0), 10), (vec2(0, 2), 7), (vec2(-2, 0), 10), (vec2(0, -2), 5)] {
     for _ in 0..times { path += List.filled(pause, path[path.size - 1] + stride) }
@@ -1352,7 +1343,7 @@ test "a pin keeps the scrap that's cut out round it in the waves, until it's pul
   var sea = pinned_in_the_oval(each(0.0, 0.3, 0.6), each(0, 80, 160))
   path = oval(nearly)
   sea.cut_along(path)
-  _ = sea.lift(path[45])
+  _ = sea.lift_shears(path[45])
   sea.blow(300)
   scrap = sea.on_last_pin()
   expect 600 <= scrap.size < 1800 and not scrap.any(link => sea.cloth.weave.is_flying[link])
