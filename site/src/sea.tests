@@ -48,6 +48,9 @@ fn brisk_loop(center: Vec2, radii: Vec2, steps: Int) -> List<Vec2> {
   List.filled_by(steps + 1, step => center + shading.direction(F32(step) * 0.26) * radii)
 }
 
+// A mending takes 210 steps, so it's surely over after this many.
+const mending_steps = 215
+
 fn links_where(is_wanted: fn(LinkId) -> Bool) -> List<LinkId> {
   var links = List<LinkId>()
   for link in 0..link_count {
@@ -267,7 +270,7 @@ test "mending starts from where each link is, and ends with a whole sheet" {
   sea.mend()
   expect pose.unpack(sea.snapshot().packed_poses, stray).at == before
 
-  sea.blow(215)
+  sea.blow(mending_steps)
   expect sea.census() == whole_with(0)
 }
 
@@ -283,7 +286,7 @@ test "the ship rides the silk, sinks in a tear, and is back after mending" {
   expect sea.ship.afloat == 0
 
   sea.mend()
-  sea.blow(215)
+  sea.blow(mending_steps)
   expect sea.ship.afloat == 1
 }
 
@@ -732,10 +735,17 @@ fn Sea.edges_of_tear(self) -> List<(LinkId, LinkId)> {
   edges
 }
 
-// How many threads' room there is between the woven edges, in each torn column.
-fn Sea.gaps(self) -> List<F32> {
-  @edges_of_tear()
-    .map(((back, front)) => (@cloth.beads[front].at - @cloth.beads[back].at).length() - 1)
+// How many threads' room there is between the woven edges of a torn column. `width` is from edge to
+// edge, so it's the one to use for a straight tear. A tear that has turned a corner lets its edges
+// slide past each other as they meet, and `across` leaves that out.
+data Gap { width: F32, across: F32 }
+
+// The gap in each column of a lengthwise tear.
+fn Sea.gaps(self) -> List<Gap> {
+  @edges_of_tear().map(((back, front)) => {
+    span = @cloth.beads[front].at - @cloth.beads[back].at
+    Gap { width: span.length() - 1, across: span.y - 1 }
+  })
 }
 
 // Crosses the tear at every third column, going five threads into the cloth on each side.
@@ -757,13 +767,13 @@ test "a close zigzag laces a tear shut, and rejoins no thread" {
   sea.tap(:shears, vec2(0, 0))
   sea.blow(300)
   torn = sea.census()
-  expect sea.gaps().count(gap => gap > 10) > 110
+  expect sea.gaps().count(gap => gap.width > 10) > 110
 
   sea.zigzag(each(2, 15))
-  expect sea.gaps().any(gap => gap > 10)
+  expect sea.gaps().any(gap => gap.width > 10)
   sea.blow(600)
   gaps = sea.gaps()
-  expect gaps.count(gap => gap <= 2) * 10 >= gaps.size * 9
+  expect gaps.count(gap => gap.width <= 2) * 10 >= gaps.size * 9
   expect sea.census().on_spool > 0 and sea.census().pieces >= torn.pieces
   expect sea.parted(:weft).size < 140
 }
@@ -774,11 +784,12 @@ test "one lace across a wide tear pulls at it without ripping anything" {
   sea.tap(:shears, vec2(0, 0))
   sea.blow(300)
   (back, front) = sea.edges_of_tear()[60]
-  (parted, gap) = (sea.parted(:weft), sea.gaps()[60])
+  (parted, gap) = (sea.parted(:weft), sea.gaps()[60].width)
   sea.sew([sea.seen_at(back - 5), sea.seen_at(front + 5)], steps: 2)
   sewn = sea.stitches()
   sea.blow(480)
-  expect sea.gaps()[60] < gap - 4 and sea.stitches() == sewn and sea.parted(:weft) == parted
+  expect sea.gaps()[60].width < gap - 4
+  expect sea.stitches() == sewn and sea.parted(:weft) == parted
 }
 
 // A flat sheet that's been cut in two after row 37, with three threads of fringe on each side.
@@ -957,7 +968,6 @@ fn Sea.expect_the_oval_flies(edit self) {
   expect @cloth.weave.is_flying[oval_center] and @cloth.beads[oval_center].bareness == 0
 }
 
-// In a calm, the longest waves take about five seconds to pass.
 test "an oval that ends where it began frees its scrap, at any moment of the waves" {
   set_time_limit(5m)
   var sea = sea_after(each(0..12) * 25, 0)
@@ -1243,7 +1253,9 @@ test "the rules hold through wild play with loops, in silk that's torn, sewn and
   expect finished >= 4
 }
 
-// The referee has nothing to judge while whole silk only waits for its moment of the waves.
+// What a tool does depends on how the waves lie, so many tests wait for several moments of them. In
+// a calm, the longest take about 300 steps to pass. Unless a test says why it waits so long, its
+// numbers are only spread over that time. The referee has nothing to judge meanwhile.
 fn sea_after(steps: Int, wind: F32) -> Sea {
   var sea = new_sea(wind)
   for _ in 0..steps { sea.step(wind, none) }
@@ -1406,15 +1418,12 @@ fn Sea.ripped_since(self, earlier: Cloth) -> List<LinkId> {
   )
 }
 
-// The share of a lengthwise tear along which the edges have met, though they may have slid aside.
-fn Sea.share_shut(self) -> F32 {
-  edges = @edges_of_tear()
-  shut = edges.count(((back, front)) => @cloth.beads[front].at.y - @cloth.beads[back].at.y <= 3)
-  F32(shut) / F32(edges.size)
-}
-
 test "a zigzag over a tear that has turned a corner shuts it, and opens no second one" {
   set_time_limit(5m)
+
+  // A nick turns a corner at few moments of the waves, and lacing once ripped the sheet at these.
+  // They replay the page, which takes two or three steps at its opening wind before the slider
+  // moves, and then waits 3.9 or 5.6 seconds, give or take a frame or two.
   (opening, wind, wait) = each((2, F32(0.3), 233), (3, F32(0.3), 236), (2, F32(0.6), 335))
   var sea = sea_after(opening, 0.6)
   for _ in 0..wait { sea.step(wind, none) }
@@ -1437,7 +1446,9 @@ test "a zigzag over a tear that has turned a corner shuts it, and opens no secon
   sea.blow(600)
 
   // The waves alone take the ends of such a tear a few threads further.
-  expect sea.ripped_since(torn).size <= 5 and sea.share_shut() > 0.85
+  expect sea.ripped_since(torn).size <= 5
+  gaps = sea.gaps()
+  expect gaps.count(gap => gap.across <= 2) * 100 > gaps.size * 85
 }
 
 type Rent = crosswise | slanting | lengthwise
