@@ -1,3 +1,4 @@
+// The helpers for all of the sea's tests come first.
 import math { tau }
 import random
 import shading { vec2 }
@@ -8,6 +9,49 @@ import ./rules/weave { Stitch, stitch_strength }
 import ./silk/bead { link_length }
 import ./silk/pins { Pin }
 import ./silk/pucker
+
+// --- Places and paths ---
+
+// Where the corner pins are seen. The first holds the link `front_right`.
+const corners = [vec2(79, 25), vec2(-79, 25), vec2(79, -25), vec2(-79, -25)]
+const front_right = loom.link_at(:warp, 159, 74)
+
+fn anywhere(edit dice: random.Rng) -> Vec2 {
+  vec2(F32(dice.float()) * 200 - 100, F32(dice.float()) * 100 - 60)
+}
+
+fn between(edit dice: random.Rng, low: F32, high: F32) -> F32 {
+  shading.mix(low, high, F32(dice.float()))
+}
+
+// Where a hand is at each step of a straight move, which includes both of its ends.
+fn line(from: Vec2, to: Vec2, steps: Int) -> List<Vec2> {
+  List.filled_by(steps + 1, step => from.mix(to, F32(step) / F32(steps)))
+}
+
+// A point of an oval that's 28 threads wide and 20 tall, at an angle from its right end.
+fn on_oval(center: Vec2, angle: F32) -> Vec2 { center + shading.direction(angle) * vec2(14, 10) }
+
+// A path round that oval, from its right end.
+fn oval(laps: F32, steps: Int = 45, center: Vec2 = vec2(10, 0)) -> List<Vec2> {
+  List.filled_by(steps + 1, step => on_oval(center, laps * tau * F32(step) / F32(steps)))
+}
+
+// This much of a lap ends five threads short of the start.
+const nearly: F32 = 0.922
+
+const oval_center = loom.link_at(:warp, 90, 37)
+
+// A path round an oval of any size, at about a 24th of a lap to each step.
+fn brisk_loop(center: Vec2, radii: Vec2, steps: Int) -> List<Vec2> {
+  List.filled_by(steps + 1, step => center + shading.direction(F32(step) * 0.26) * radii)
+}
+
+// A zigzag of 44 legs from end to end of a tear through the middle, wherever its edges are.
+const blind_zigzag: List<Vec2> =
+  List.filled_by(45, leg => vec2(F32(leg) * 3 - 66, if leg % 2 == 0 { -14 } else { 14 }))
+
+// --- Playing ---
 
 // The referee judges each step that's taken by this, and the figures that the page would show.
 fn Sea.judged_step(edit self, wind: F32, hand: Hand?) {
@@ -26,6 +70,9 @@ fn Sea.blow(edit self, steps: Int) {
   for _ in 0..steps { @judged_step(@air.strength, none) }
 }
 
+// A mending takes 210 steps, so it's surely over after this many.
+const mending_steps = 215
+
 fn Sea.tap(edit self, tool: Tool, at: Vec2) {
   @judged_step(@air.strength, Hand { tool, at, is_pressed: true })
   @judged_step(@air.strength, Hand { tool, at })
@@ -38,18 +85,121 @@ fn Sea.drag(edit self, tool: Tool, from: Vec2, to: Vec2, steps: Int = 30) {
   }
 }
 
-// Where a hand is at each step of a straight move, which includes both of its ends.
-fn line(from: Vec2, to: Vec2, steps: Int) -> List<Vec2> {
-  List.filled_by(steps + 1, step => from.mix(to, F32(step) / F32(steps)))
+// Drags a tool in a straight line, and lifts it.
+fn Sea.stroke(edit self, tool: Tool, from: Vec2, to: Vec2, steps: Int) {
+  @drag(tool, from, to, steps: steps)
+  @judged_step(@air.strength, Hand { tool, at: to })
 }
 
-// A path round an oval of any size, at about a 24th of a lap to each step.
-fn brisk_loop(center: Vec2, radii: Vec2, steps: Int) -> List<Vec2> {
-  List.filled_by(steps + 1, step => center + shading.direction(F32(step) * 0.26) * radii)
+// Wild play with the needle has a test of its own.
+const spoilers = [Tool.gust, Tool.hook, Tool.shears, Tool.pin]
+
+// One stroke of any of these tools, in any wind. Mend may be pressed at any moment of it, and the
+// hand may lift, vanish, or jump to the next stroke without letting go.
+fn Sea.play_wildly(edit self, edit dice: random.Rng, mends: Bool, tools: [Tool]) {
+  (tool, wind) = (tools[dice.below(tools.size)], F32(dice.below(5)) / 4)
+  from = match dice.below(3) {
+    0 => anywhere(edit dice)
+    1 => corners[dice.below(corners.size)]
+    else => @seen_at(dice.below(link_count))
+  }
+
+  (to, steps) = (anywhere(edit dice), if dice.below(4) == 0 { 1 } else { 2 + dice.below(60) })
+  mending_step = dice.below(steps)
+  for step in 0..steps {
+    @judged_step(wind, Hand { tool, at: from.mix(to, F32(step) / F32(steps)), is_pressed: true })
+    if mends and step == mending_step { @mend() }
+  }
+
+  pause = dice.below(4) * 5
+  for _ in 0..pause {
+    @judged_step(wind, if pause == 5 { none } else { Hand { tool, at: to } })
+  }
 }
 
-// A mending takes 210 steps, so it's surely over after this many.
-const mending_steps = 215
+// --- Seas to start from ---
+
+// What a tool does depends on how the waves lie, so many tests wait for several moments of them. In
+// a calm, the longest take about 300 steps to pass. Unless a test says why it waits so long, its
+// numbers are only spread over that time. The referee has nothing to judge meanwhile.
+fn sea_after(steps: Int, wind: F32) -> Sea {
+  var sea = new_sea(wind)
+  for _ in 0..steps { sea.step(wind, none) }
+  sea
+}
+
+// The tools can be tried on this by `follow` alone, so that nothing tears or frays.
+fn flat_sea() -> Sea { Sea { cloth: Cloth(), air: Air(0) } }
+
+// A flat sheet whose middle warp has frayed out of a slit, from column 20 to column 139.
+fn frayed_sea() -> Sea {
+  var sea = flat_sea()
+  for column in 20..140 {
+    sea.cloth.weave.cut(loom.link_at(:weft, column, 37))
+    sea.cloth.weave.slide(loom.crossing_at(column, 37), :weft, :forward)
+  }
+
+  sea
+}
+
+// A flat sheet that's been cut in two after row 37, with three threads of fringe on each side.
+fn parted_sea(gap: F32) -> Sea {
+  var sea = flat_sea()
+  for column in 0..loom.columns {
+    sea.cloth.weave.cut(loom.link_at(:weft, column, 37))
+    for row in 35..=40 {
+      for _ in 0..3 {
+        sea.cloth.weave.slide(
+          loom.crossing_at(column, row),
+          :weft,
+          if row <= 37 { :forward } else { :back },
+        )
+      }
+    }
+  }
+
+  for link, edit bead in sea.cloth.beads {
+    if loom.row_of(link) > 37 { bead.at.y += gap - 1 }
+  }
+
+  sea
+}
+
+// A flat sheet with a patch cut out of it, and the links of that patch.
+fn sea_with_patch(center: Vec2) -> (Sea, List<LinkId>) {
+  var sea = flat_sea()
+  sea.trace_out(oval(1, center: Vec2.zero()).map(point => center + point * 0.4))
+  _ = sea.lift_shears(center + vec2(5.6, 0))
+  sea.cloth.weave.release_scraps(sea.cloth.pins.map(pin => pin.link))
+  patch = sea.flying()
+  expect patch.size > 150
+  (sea, patch)
+}
+
+// The seams are in columns 60 and 100. The waves have rolled for `wait` steps before they're sewn.
+fn torn_between_seams(wind: F32, wait: Int) -> Sea {
+  var sea = new_sea(wind)
+  sea.blow(wait)
+  sea.sew_across(-20)
+  sea.sew_across(20)
+  sea.tap(:shears, vec2(0, 0))
+  sea.blow(600)
+  sea
+}
+
+fn pinned_in_the_oval(wind: F32, wait: Int) -> Sea {
+  var sea = sea_after(wait, wind)
+  sea.tap(:pin, vec2(10, 0))
+  sea.blow(60)
+  sea
+}
+
+// --- Looking at the silk ---
+
+// The figures of whole silk that has this many stitches in it.
+fn whole_with(sewn: Int) -> Census {
+  Census { in_sheet: 24_000, flying: 0, pieces: 235, sewn, on_spool: 500 - sewn }
+}
 
 fn links_where(is_wanted: fn(LinkId) -> Bool) -> List<LinkId> {
   var links = List<LinkId>()
@@ -60,11 +210,210 @@ fn links_where(is_wanted: fn(LinkId) -> Bool) -> List<LinkId> {
   links
 }
 
+fn spread(numbers: [Int]) -> Int { (numbers.max() else 0) - (numbers.min() else 0) }
+
+fn Sea.seen_at(self, link: LinkId) -> Vec2 { in_picture(@cloth.beads[link].at) }
+
+fn Sea.flying(self) -> List<LinkId> { links_where(link => @cloth.weave.is_flying[link]) }
+
 fn Sea.snapped(self, grain: Grain) -> List<LinkId> {
   links_where(link => loom.grain_of(link) == grain and @cloth.weave.joints[link] is :snapped(_))
 }
 
-fn spread(numbers: [Int]) -> Int { (numbers.max() else 0) - (numbers.min() else 0) }
+fn Sea.snaps(self) -> Int { @snapped(:warp).size + @snapped(:weft).size }
+
+fn Sea.parted(self, grain: Grain) -> List<LinkId> {
+  links_where(
+    link => loom.grain_of(link) == grain and @cloth.weave.joints[link] is :cut | :snapped(_)
+  )
+}
+
+// The joints that have snapped in what was woven cloth, as against its fringes and loose threads.
+fn Sea.ripped_since(self, earlier: Cloth) -> List<LinkId> {
+  (@snapped(:warp) + @snapped(:weft)).filter(
+    link => earlier.weave.joints[link] == :whole and earlier.beads[link].bareness == 0
+  )
+}
+
+fn Sea.expect_it_holds_together(self) {
+  expect links_where(link => not (@seen_at(link).length() < 200)).is_empty()
+  expect @cloth.weave.crossings.all(crossing => {
+    not crossing.is_tied
+      or (@cloth.beads[crossing.warp].at - @cloth.beads[crossing.weft].at).length() < 4
+  })
+
+  // A stitch is sewn through cloth, and never slides out of it.
+  for id, tack in @cloth.tacks {
+    stitch = @cloth.weave.stitches[id] else continue
+    for (hole, link) in [(tack.from, stitch.from), (tack.to, stitch.to)] {
+      expect @cloth.weave.crossings[hole].is_tied and @cloth.weave.crossings[hole].warp == link
+    }
+  }
+}
+
+// --- Measuring a tear ---
+
+// The first and last columns in which a crosswise thread has parted.
+fn Sea.ends_of_tear(self) -> (Int, Int) {
+  columns = @parted(:weft).map(link => Int(loom.column_of(link)))
+  (columns.min() else panic("nothing is torn"), columns.max() else panic("nothing is torn"))
+}
+
+// The last woven link behind a lengthwise tear, and the first in front of it, in each torn column.
+fn Sea.edges_of_tear(self) -> List<(LinkId, LinkId)> {
+  var edges = List<(LinkId, LinkId)>()
+  for column in 0..loom.columns {
+    parted =
+      @cloth.weave.joints[loom.link_at(:weft, column, 0)..].find_where(joint => joint != :whole)
+    end = loom.link_at(:weft, column, parted else panic("a thread has an end"))
+    if @cloth.weave.joints[end] == :thread_end { continue }
+    tied = List
+      .filled_by(loom.rows, row => @cloth.weave.crossings[loom.crossing_at(column, row)])
+      .filter_map(crossing => if crossing.is_tied { crossing.weft } else { none })
+    edges.push(
+      (
+        tied.last_where(link => link <= end) else continue,
+        tied.first_where(link => link > end) else continue,
+      )
+    )
+  }
+
+  edges
+}
+
+// How many threads' room there is between the woven edges of a torn column. `width` is from edge to
+// edge, so it's the one to use for a straight tear. A tear that has turned a corner lets its edges
+// slide past each other as they meet, and `across` leaves that out.
+data Gap { width: F32, across: F32 }
+
+// The gap in each column of a lengthwise tear.
+fn Sea.gaps(self) -> List<Gap> {
+  @edges_of_tear().map(((back, front)) => {
+    span = @cloth.beads[front].at - @cloth.beads[back].at
+    Gap { width: span.length() - 1, across: span.y - 1 }
+  })
+}
+
+// --- Helpers for the hook ---
+
+fn Sea.hooked(self) -> LinkId { @cloth.snag?.link else panic("the hook caught nothing") }
+
+// How many of a warp's crossings are crowded together.
+fn Sea.gathers_in_row(self, row: loom.Row) -> Int {
+  var count = 0
+  for column in 1..loom.columns - 1 {
+    count += Int(pucker.gather(@cloth, :warp, column, row) > 0.04)
+  }
+
+  count
+}
+
+// --- Helpers for the shears ---
+
+// The shears are still pressed at the end.
+fn Sea.cut_along(edit self, path: [Vec2]) {
+  for at in path {
+    @judged_step(@air.strength, Hand { tool: :shears, at, is_pressed: true })
+  }
+}
+
+// Moves the shears through each point in turn, on silk that keeps still.
+fn Sea.trace_out(edit self, path: [Vec2]) {
+  for at in path { @follow(Hand { tool: :shears, at, is_pressed: true }) }
+}
+
+// Lifts the shears, and returns the joints that this cuts. The silk doesn't move meanwhile.
+fn Sea.lift_shears(edit self, at: Vec2) -> List<LinkId> {
+  joints = @cloth.weave.joints
+  @follow(Hand { tool: :shears, at })
+  links_where(link => @cloth.weave.joints[link] != joints[link])
+}
+
+// Expects that the lift cuts nothing that's seen further than `slack` from a point of the path.
+fn Sea.cut_loop(edit self, path: [Vec2], slack: F32) {
+  @cut_along(path)
+  for link in @lift_shears(path[path.size - 1]) {
+    expect path.any(point => (@seen_at(link) - point).length() <= slack)
+  }
+}
+
+// Cuts out a scrap that's 15 threads across, and returns the link in its middle.
+fn Sea.cut_scrap(edit self, column: loom.Column, row: loom.Row) -> LinkId {
+  middle = loom.link_at(:warp, column, row)
+  @cut_along(brisk_loop(@seen_at(middle), vec2(7.5, 5.1), 28))
+  @blow(1)
+  expect @cloth.weave.is_flying[middle]
+  middle
+}
+
+// Cuts a loop from its left end, at (-34, -12). While the blades are at its right end, these links
+// blow upstage by `rise`. This returns those of them that the lift cuts.
+fn Sea.loop_as_they_pass(edit self, links: [LinkId], rise: F32) -> List<LinkId> {
+  path = oval(nearly, center: vec2(20, 12)).map(point => -point)
+  @trace_out(path[..25])
+  for link in links { @cloth.beads[link].at += space.on_stage(vec2(0, -rise), 0) }
+  @trace_out(path[25..])
+  cut = @lift_shears(path[45])
+  expect not cut.is_empty()
+  cut.filter(link => links.has(link))
+}
+
+fn Sea.expect_the_oval_flies(edit self) {
+  @blow(30)
+  expect 800 <= @census().flying < 1800
+  expect @cloth.weave.is_flying[oval_center] and @cloth.beads[oval_center].bareness == 0
+}
+
+// --- Helpers for pins ---
+
+// The links that are in one piece with the newest pin.
+fn Sea.on_last_pin(self) -> List<LinkId> {
+  pin = @cloth.pins.last() else panic("there's no pin")
+  is_on_pin = @cloth.weave.pieces_with(List.filled_by(link_count, link => link == pin.link))
+  links_where(link => is_on_pin[link])
+}
+
+// Expects that the five by five crossings round the newest pin are tied, with no thread parted.
+fn Sea.expect_cloth_round_last_pin(self) {
+  pin = @cloth.pins.last() else panic("there's no pin")
+  for column in loom.column_of(pin.link) - 2..=loom.column_of(pin.link) + 2 {
+    for row in loom.row_of(pin.link) - 2..=loom.row_of(pin.link) + 2 {
+      crossing = @cloth.weave.crossings[loom.crossing_at(column, row)]
+      expect crossing.is_tied
+      expect [crossing.warp, crossing.weft].all(link => @cloth.weave.joints[link] == :whole)
+    }
+  }
+}
+
+// --- Helpers for the needle ---
+
+// Drags the needle through each point in turn, taking this many steps for each leg, and lifts it.
+fn Sea.sew(edit self, points: [Vec2], steps: Int = 12) {
+  for leg in 1..points.size { @drag(:needle, points[leg - 1], points[leg], steps: steps) }
+  @judged_step(@air.strength, Hand { tool: :needle, at: points[points.size - 1] })
+}
+
+// Sews from the back hem to the front hem, this many threads to the right of the middle.
+fn Sea.sew_across(edit self, x: F32, steps: Int = 12) {
+  @sew([vec2(x, -34), vec2(x, 34)], steps: steps)
+}
+
+// Crosses the tear at every third column, going five threads into the cloth on each side.
+fn Sea.zigzag(edit self, steps: Int) {
+  edges = @edges_of_tear()
+  var at = @seen_at(edges[0].0 - 5)
+  for column in 0..edges.size by 3 {
+    (from, aim) = (at, if column % 2 == 0 { edges[column].0 - 5 } else { edges[column].1 + 5 })
+    for step in 1..=steps {
+      at = from.mix(@seen_at(aim), F32(step) / F32(steps))
+      @judged_step(@air.strength, Hand { tool: :needle, at, is_pressed: true })
+    }
+  }
+}
+
+fn Sea.stitches(self) -> List<Stitch> { @cloth.weave.stitches.filter_map(place => place) }
+
+// --- Tests ---
 
 test "a gale alone never tears whole silk" {
   set_time_limit(5m)
@@ -115,10 +464,6 @@ test "both edges of a tear fray into a fringe, and the cloth beyond stays woven"
   }
 }
 
-fn Sea.flying(self) -> List<LinkId> { links_where(link => @cloth.weave.is_flying[link]) }
-
-fn Sea.seen_at(self, link: LinkId) -> Vec2 { in_picture(@cloth.beads[link].at) }
-
 test "threads that fray out of a tear fly above the waves, and stay in sight" {
   set_time_limit(5m)
   var sea = new_sea(0.6)
@@ -167,18 +512,6 @@ test "sweeping a fresh wind about doesn't tear whole silk" {
   expect sea.census().pieces == 235
 }
 
-fn Sea.hooked(self) -> LinkId { @cloth.snag?.link else panic("the hook caught nothing") }
-
-// How many of a warp's crossings are crowded together.
-fn Sea.gathers_in_row(self, row: loom.Row) -> Int {
-  var count = 0
-  for column in 1..loom.columns - 1 {
-    count += Int(pucker.gather(@cloth, :warp, column, row) > 0.04)
-  }
-
-  count
-}
-
 test "hooking one warp puckers its whole line and no other, and the pucker stays" {
   var sea = new_sea(0.6)
   sea.drag(:hook, vec2(-15, 5), vec2(-15, -18), steps: 120)
@@ -199,10 +532,6 @@ test "a sideways pull catches a weft, and snaps it if it goes too far" {
   expect sea.snapped(:weft).is_empty() == (distance == 8)
   expect sea.snapped(:weft).all(link => loom.thread_of(link) == loom.thread_of(sea.hooked()))
 }
-
-// Where the corner pins are seen. The first holds the link `front_right`.
-const corners = [vec2(79, 25), vec2(-79, 25), vec2(79, -25), vec2(-79, -25)]
-const front_right = loom.link_at(:warp, 159, 74)
 
 test "a corner follows its pin, and takes the hem with it" {
   var sea = new_sea(0.3)
@@ -307,8 +636,6 @@ test "each thread that snaps in a tear was really stretched beyond its own stren
   expect seen.size > 120
 }
 
-fn Sea.snaps(self) -> Int { @snapped(:warp).size + @snapped(:weft).size }
-
 // The referee measures each joint as it snaps.
 test "a yank of the hook snaps a warp or a weft by stretching it" {
   set_time_limit(5m)
@@ -339,29 +666,6 @@ test "a thread in a flying scrap snaps when it's stretched, and not before" {
   expect sea.snaps() > 0 and sea.census().flying == 24_000
 }
 
-// Wild play with the needle has a test of its own.
-const spoilers = [Tool.gust, Tool.hook, Tool.shears, Tool.pin]
-
-fn anywhere(edit dice: random.Rng) -> Vec2 {
-  vec2(F32(dice.float()) * 200 - 100, F32(dice.float()) * 100 - 60)
-}
-
-fn Sea.expect_it_holds_together(self) {
-  expect links_where(link => not (@seen_at(link).length() < 200)).is_empty()
-  expect @cloth.weave.crossings.all(crossing => {
-    not crossing.is_tied
-      or (@cloth.beads[crossing.warp].at - @cloth.beads[crossing.weft].at).length() < 4
-  })
-
-  // A stitch is sewn through cloth, and never slides out of it.
-  for id, tack in @cloth.tacks {
-    stitch = @cloth.weave.stitches[id] else continue
-    for (hole, link) in [(tack.from, stitch.from), (tack.to, stitch.to)] {
-      expect @cloth.weave.crossings[hole].is_tied and @cloth.weave.crossings[hole].warp == link
-    }
-  }
-}
-
 test "wild play never flings a link far from the stage, or pulls a tied crossing apart" {
   set_time_limit(5m)
   var dice = random.new(each(1, 2, 3, 4)), sea = new_sea(1)
@@ -374,29 +678,6 @@ test "wild play never flings a link far from the stage, or pulls a tied crossing
   }
 
   expect sea.census().pieces > 400
-}
-
-// One stroke of any of these tools, in any wind. Mend may be pressed at any moment of it, and the
-// hand may lift, vanish, or jump to the next stroke without letting go.
-fn Sea.play_wildly(edit self, edit dice: random.Rng, mends: Bool, tools: [Tool]) {
-  (tool, wind) = (tools[dice.below(tools.size)], F32(dice.below(5)) / 4)
-  from = match dice.below(3) {
-    0 => anywhere(edit dice)
-    1 => corners[dice.below(corners.size)]
-    else => @seen_at(dice.below(link_count))
-  }
-
-  (to, steps) = (anywhere(edit dice), if dice.below(4) == 0 { 1 } else { 2 + dice.below(60) })
-  mending_step = dice.below(steps)
-  for step in 0..steps {
-    @judged_step(wind, Hand { tool, at: from.mix(to, F32(step) / F32(steps)), is_pressed: true })
-    if mends and step == mending_step { @mend() }
-  }
-
-  pause = dice.below(4) * 5
-  for _ in 0..pause {
-    @judged_step(wind, if pause == 5 { none } else { Hand { tool, at: to } })
-  }
 }
 
 test "the three rules hold through wild play, with mendings and a changing wind" {
@@ -431,13 +712,6 @@ test "no tool harms the new sheet while it's being woven" {
   sea.blow(15)
   expect sea.mending is none and sea.cloth.pins.size == 4
   expect sea.census() == whole_with(0)
-}
-
-// The tools can be tried on this by `follow` alone, so that nothing tears or frays.
-fn flat_sea() -> Sea { Sea { cloth: Cloth(), air: Air(0) } }
-
-fn between(edit dice: random.Rng, low: F32, high: F32) -> F32 {
-  shading.mix(low, high, F32(dice.float()))
 }
 
 test "shears that cross the sheet cut every thread, at their blades, however both are moving" {
@@ -480,24 +754,6 @@ test "lifting the hand changes the silk after a tap, and never after a straight 
   held = sea.cloth
   sea.follow(Hand { tool, at: to })
   expect (sea.cloth != held) == (from == to)
-}
-
-// Drags the needle through each point in turn, taking this many steps for each leg, and lifts it.
-fn Sea.sew(edit self, points: [Vec2], steps: Int = 12) {
-  for leg in 1..points.size { @drag(:needle, points[leg - 1], points[leg], steps: steps) }
-  @judged_step(@air.strength, Hand { tool: :needle, at: points[points.size - 1] })
-}
-
-// Sews from the back hem to the front hem, this many threads to the right of the middle.
-fn Sea.sew_across(edit self, x: F32, steps: Int = 12) {
-  @sew([vec2(x, -34), vec2(x, 34)], steps: steps)
-}
-
-fn Sea.stitches(self) -> List<Stitch> { @cloth.weave.stitches.filter_map(place => place) }
-
-// The figures of whole silk that has this many stitches in it.
-fn whole_with(sewn: Int) -> Census {
-  Census { in_sheet: 24_000, flying: 0, pieces: 235, sewn, on_spool: 500 - sewn }
 }
 
 test "a seam from hem to hem takes 20 to 35 stitches at any pace, and a gale then does no harm" {
@@ -546,29 +802,6 @@ test "the rules hold through wild play in which nearly half the strokes are sewi
   }
 
   expect figures.any(counts => counts.sewn > 100 and counts.pieces > 300)
-}
-
-fn Sea.parted(self, grain: Grain) -> List<LinkId> {
-  links_where(
-    link => loom.grain_of(link) == grain and @cloth.weave.joints[link] is :cut | :snapped(_)
-  )
-}
-
-// The first and last columns in which a crosswise thread has parted.
-fn Sea.ends_of_tear(self) -> (Int, Int) {
-  columns = @parted(:weft).map(link => Int(loom.column_of(link)))
-  (columns.min() else panic("nothing is torn"), columns.max() else panic("nothing is torn"))
-}
-
-// The seams are in columns 60 and 100. The waves have rolled for `wait` steps before they're sewn.
-fn torn_between_seams(wind: F32, wait: Int) -> Sea {
-  var sea = new_sea(wind)
-  sea.blow(wait)
-  sea.sew_across(-20)
-  sea.sew_across(20)
-  sea.tap(:shears, vec2(0, 0))
-  sea.blow(600)
-  sea
 }
 
 test "a tear stops between two seams" {
@@ -713,54 +946,6 @@ test "a stitch is stronger than the silk inside the border, but two pins can pul
   expect 0 < sea.census().sewn < sewn.size
 }
 
-// The last woven link behind a lengthwise tear, and the first in front of it, in each torn column.
-fn Sea.edges_of_tear(self) -> List<(LinkId, LinkId)> {
-  var edges = List<(LinkId, LinkId)>()
-  for column in 0..loom.columns {
-    parted =
-      @cloth.weave.joints[loom.link_at(:weft, column, 0)..].find_where(joint => joint != :whole)
-    end = loom.link_at(:weft, column, parted else panic("a thread has an end"))
-    if @cloth.weave.joints[end] == :thread_end { continue }
-    tied = List
-      .filled_by(loom.rows, row => @cloth.weave.crossings[loom.crossing_at(column, row)])
-      .filter_map(crossing => if crossing.is_tied { crossing.weft } else { none })
-    edges.push(
-      (
-        tied.last_where(link => link <= end) else continue,
-        tied.first_where(link => link > end) else continue,
-      )
-    )
-  }
-
-  edges
-}
-
-// How many threads' room there is between the woven edges of a torn column. `width` is from edge to
-// edge, so it's the one to use for a straight tear. A tear that has turned a corner lets its edges
-// slide past each other as they meet, and `across` leaves that out.
-data Gap { width: F32, across: F32 }
-
-// The gap in each column of a lengthwise tear.
-fn Sea.gaps(self) -> List<Gap> {
-  @edges_of_tear().map(((back, front)) => {
-    span = @cloth.beads[front].at - @cloth.beads[back].at
-    Gap { width: span.length() - 1, across: span.y - 1 }
-  })
-}
-
-// Crosses the tear at every third column, going five threads into the cloth on each side.
-fn Sea.zigzag(edit self, steps: Int) {
-  edges = @edges_of_tear()
-  var at = @seen_at(edges[0].0 - 5)
-  for column in 0..edges.size by 3 {
-    (from, aim) = (at, if column % 2 == 0 { edges[column].0 - 5 } else { edges[column].1 + 5 })
-    for step in 1..=steps {
-      at = from.mix(@seen_at(aim), F32(step) / F32(steps))
-      @judged_step(@air.strength, Hand { tool: :needle, at, is_pressed: true })
-    }
-  }
-}
-
 test "a close zigzag laces a tear shut, and rejoins no thread" {
   set_time_limit(5m)
   var sea = new_sea(0.3)
@@ -792,29 +977,6 @@ test "one lace across a wide tear pulls at it without ripping anything" {
   expect sea.stitches() == sewn and sea.parted(:weft) == parted
 }
 
-// A flat sheet that's been cut in two after row 37, with three threads of fringe on each side.
-fn parted_sea(gap: F32) -> Sea {
-  var sea = flat_sea()
-  for column in 0..loom.columns {
-    sea.cloth.weave.cut(loom.link_at(:weft, column, 37))
-    for row in 35..=40 {
-      for _ in 0..3 {
-        sea.cloth.weave.slide(
-          loom.crossing_at(column, row),
-          :weft,
-          if row <= 37 { :forward } else { :back },
-        )
-      }
-    }
-  }
-
-  for link, edit bead in sea.cloth.beads {
-    if loom.row_of(link) > 37 { bead.at.y += gap - 1 }
-  }
-
-  sea
-}
-
 test "one stitch bridges a gap of up to 25 threads, from behind each fringe, and none a wider one" {
   set_time_limit(5m)
   gap: F32 = each(1, 12, 24.9, 25.5, 40)
@@ -843,15 +1005,6 @@ test "a needle that strays over a hem and comes back doesn't gather the silk" {
   sea.blow(240)
   expect sea.seen_at(loom.link_at(:warp, 100, 74)).x - sea.seen_at(loom.link_at(:warp, 80, 74)).x
     > 19.5
-}
-
-// Cuts out a scrap that's 15 threads across, and returns the link in its middle.
-fn Sea.cut_scrap(edit self, column: loom.Column, row: loom.Row) -> LinkId {
-  middle = loom.link_at(:warp, column, row)
-  @cut_along(brisk_loop(@seen_at(middle), vec2(7.5, 5.1), 28))
-  @blow(1)
-  expect @cloth.weave.is_flying[middle]
-  middle
 }
 
 test "a flying scrap that's sewn to the sheet counts as sheet, until its last tie goes" {
@@ -925,47 +1078,6 @@ test "a zigzag laces a tear across the sheet too" {
   sea.sew(List.filled_by(19, leg => vec2(if leg % 2 == 0 { -10 } else { 30 }, F32(leg) * 2 - 18)))
   sea.blow(600)
   expect tear.count(link => sea.seen_at(link + 1).x > sea.seen_at(link).x) * 10 < tear.size
-}
-
-// A point of an oval that's 28 threads wide and 20 tall, at an angle from its right end.
-fn on_oval(center: Vec2, angle: F32) -> Vec2 { center + shading.direction(angle) * vec2(14, 10) }
-
-// A path round that oval, from its right end.
-fn oval(laps: F32, steps: Int = 45, center: Vec2 = vec2(10, 0)) -> List<Vec2> {
-  List.filled_by(steps + 1, step => on_oval(center, laps * tau * F32(step) / F32(steps)))
-}
-
-// This much of a lap ends five threads short of the start.
-const nearly: F32 = 0.922
-
-const oval_center = loom.link_at(:warp, 90, 37)
-
-// The shears are still pressed at the end.
-fn Sea.cut_along(edit self, path: [Vec2]) {
-  for at in path {
-    @judged_step(@air.strength, Hand { tool: :shears, at, is_pressed: true })
-  }
-}
-
-// Lifts the shears, and returns the joints that this cuts. The silk doesn't move meanwhile.
-fn Sea.lift_shears(edit self, at: Vec2) -> List<LinkId> {
-  joints = @cloth.weave.joints
-  @follow(Hand { tool: :shears, at })
-  links_where(link => @cloth.weave.joints[link] != joints[link])
-}
-
-// Expects that the lift cuts nothing that's seen further than `slack` from a point of the path.
-fn Sea.cut_loop(edit self, path: [Vec2], slack: F32) {
-  @cut_along(path)
-  for link in @lift_shears(path[path.size - 1]) {
-    expect path.any(point => (@seen_at(link) - point).length() <= slack)
-  }
-}
-
-fn Sea.expect_the_oval_flies(edit self) {
-  @blow(30)
-  expect 800 <= @census().flying < 1800
-  expect @cloth.weave.is_flying[oval_center] and @cloth.beads[oval_center].bareness == 0
 }
 
 test "an oval that ends where it began frees its scrap, at any moment of the waves" {
@@ -1050,11 +1162,6 @@ test "six threads out and back isn't a loop, and the lift cuts nothing" {
   expect sea.lift_shears(vec2(0, 0)) == []
 }
 
-// Moves the shears through each point in turn, on silk that keeps still.
-fn Sea.trace_out(edit self, path: [Vec2]) {
-  for at in path { @follow(Hand { tool: :shears, at, is_pressed: true }) }
-}
-
 test "a loop goes more than 10 threads from its start, and lifts within 8, as they're seen" {
   set_time_limit(5m)
   (furthest, gap, is_loop) = each(
@@ -1115,17 +1222,6 @@ test "a scrap with a pin in it is cut out, and flies once that's pulled" {
   sea.expect_the_oval_flies()
 }
 
-// A flat sheet whose middle warp has frayed out of a slit, from column 20 to column 139.
-fn frayed_sea() -> Sea {
-  var sea = flat_sea()
-  for column in 20..140 {
-    sea.cloth.weave.cut(loom.link_at(:weft, column, 37))
-    sea.cloth.weave.slide(loom.crossing_at(column, 37), :weft, :forward)
-  }
-
-  sea
-}
-
 test "a loose thread that runs through a loop's gap is cut there, and doesn't hold the scrap" {
   set_time_limit(5m)
   var sea = frayed_sea()
@@ -1138,18 +1234,6 @@ test "a loose thread that runs through a loop's gap is cut there, and doesn't ho
     == [loom.link_at(:warp, 64, 37)]
   sea.blow(1)
   expect sea.cloth.weave.is_flying[loom.link_at(:warp, 15, 37)]
-}
-
-// Cuts a loop from its left end, at (-34, -12). While the blades are at its right end, these links
-// blow upstage by `rise`. This returns those of them that the lift cuts.
-fn Sea.loop_as_they_pass(edit self, links: [LinkId], rise: F32) -> List<LinkId> {
-  path = oval(nearly, center: vec2(20, 12)).map(point => -point)
-  @trace_out(path[..25])
-  for link in links { @cloth.beads[link].at += space.on_stage(vec2(0, -rise), 0) }
-  @trace_out(path[25..])
-  cut = @lift_shears(path[45])
-  expect not cut.is_empty()
-  cut.filter(link => links.has(link))
 }
 
 test "a loose thread that streams past the start of a loop isn't cut by finishing it" {
@@ -1165,17 +1249,6 @@ test "finishing a slow loop spares the threads that have streamed out of its own
   var sea = sea_after(each(62, 155, 248), each(0.0, 0.3))
   sea.cut_loop(oval(nearly, steps: 120), 7)
   sea.expect_the_oval_flies()
-}
-
-// A flat sheet with a patch cut out of it, and the links of that patch.
-fn sea_with_patch(center: Vec2) -> (Sea, List<LinkId>) {
-  var sea = flat_sea()
-  sea.trace_out(oval(1, center: Vec2.zero()).map(point => center + point * 0.4))
-  _ = sea.lift_shears(center + vec2(5.6, 0))
-  sea.cloth.weave.release_scraps(sea.cloth.pins.map(pin => pin.link))
-  patch = sea.flying()
-  expect patch.size > 150
-  (sea, patch)
 }
 
 test "a scrap that flies past a loop isn't cut by finishing it, even if the loop began on it" {
@@ -1253,21 +1326,6 @@ test "the rules hold through wild play with loops, in silk that's torn, sewn and
   expect finished >= 4
 }
 
-// What a tool does depends on how the waves lie, so many tests wait for several moments of them. In
-// a calm, the longest take about 300 steps to pass. Unless a test says why it waits so long, its
-// numbers are only spread over that time. The referee has nothing to judge meanwhile.
-fn sea_after(steps: Int, wind: F32) -> Sea {
-  var sea = new_sea(wind)
-  for _ in 0..steps { sea.step(wind, none) }
-  sea
-}
-
-// Drags a tool in a straight line, and lifts it.
-fn Sea.stroke(edit self, tool: Tool, from: Vec2, to: Vec2, steps: Int) {
-  @drag(tool, from, to, steps: steps)
-  @judged_step(@air.strength, Hand { tool, at: to })
-}
-
 test "a seam along a pucker of either grain snaps nothing" {
   set_time_limit(5m)
   var sea = sea_after(240, each(0.0, 0.3, 0.6))
@@ -1322,32 +1380,6 @@ test "sewing snaps nothing in whole silk, however it's been puckered or stretche
   sewn = sea.census().sewn
   sea.blow(180)
   expect sewn > 50 and sea.census() == whole_with(sewn)
-}
-
-// The links that are in one piece with the newest pin.
-fn Sea.on_last_pin(self) -> List<LinkId> {
-  pin = @cloth.pins.last() else panic("there's no pin")
-  is_on_pin = @cloth.weave.pieces_with(List.filled_by(link_count, link => link == pin.link))
-  links_where(link => is_on_pin[link])
-}
-
-// Expects that the five by five crossings round the newest pin are tied, with no thread parted.
-fn Sea.expect_cloth_round_last_pin(self) {
-  pin = @cloth.pins.last() else panic("there's no pin")
-  for column in loom.column_of(pin.link) - 2..=loom.column_of(pin.link) + 2 {
-    for row in loom.row_of(pin.link) - 2..=loom.row_of(pin.link) + 2 {
-      crossing = @cloth.weave.crossings[loom.crossing_at(column, row)]
-      expect crossing.is_tied
-      expect [crossing.warp, crossing.weft].all(link => @cloth.weave.joints[link] == :whole)
-    }
-  }
-}
-
-fn pinned_in_the_oval(wind: F32, wait: Int) -> Sea {
-  var sea = sea_after(wait, wind)
-  sea.tap(:pin, vec2(10, 0))
-  sea.blow(60)
-  sea
 }
 
 test "a pin keeps the scrap that's cut out round it in the waves, until it's pulled" {
@@ -1405,17 +1437,6 @@ test "a standing pin keeps the cloth round it, wherever it is and whatever pulls
     sea.blow(60)
     expect sea.cloth.pins.size is 0 | 4 and sea.census().pieces == 235
   }
-}
-
-// A zigzag of 44 legs from end to end of a tear through the middle, wherever its edges are.
-const blind_zigzag: List<Vec2> =
-  List.filled_by(45, leg => vec2(F32(leg) * 3 - 66, if leg % 2 == 0 { -14 } else { 14 }))
-
-// The joints that have snapped in what was woven cloth, as against its fringes and loose threads.
-fn Sea.ripped_since(self, earlier: Cloth) -> List<LinkId> {
-  (@snapped(:warp) + @snapped(:weft)).filter(
-    link => earlier.weave.joints[link] == :whole and earlier.beads[link].bareness == 0
-  )
 }
 
 test "a zigzag over a tear that has turned a corner shuts it, and opens no second one" {
