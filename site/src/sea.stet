@@ -75,9 +75,10 @@ export fn Sea.step(edit self, wind: F32, hand: Hand?) {
       and repair.torn.has_the_pins_of(earlier.torn)
   }
 
-  // Only the shears cut, and no tool acts unless it's in the hand.
+  // Only the shears cut and only the hook holds a thread, each while it's in the hand.
   claim never uses Weave.cut except [Shears.move, Shears.put_down]
-  claim only_its_tool_acted(hand, old @cloth, @cloth)
+  claim may_cut(hand) or @cloth.weave.has_the_cuts_of(old @cloth.weave)
+  claim may_hook(hand) or @cloth.snag is none
 
   // A pin goes in or comes out only in a drag, or as the hand lifts from a press that was all its
   // own.
@@ -107,11 +108,9 @@ export fn Sea.step(edit self, wind: F32, hand: Hand?) {
   }
 }
 
-spec fn only_its_tool_acted(hand: Hand?, before: Cloth, after: Cloth) -> Bool {
-  (hand?.tool == Tool.shears or after.weave.has_the_cuts_of(before.weave))
-    and (hand?.tool == Tool.pin or after.has_the_pins_of(before))
-    and (hand?.tool == Tool.hook or after.snag is none)
-}
+spec fn may_cut(hand: Hand?) -> Bool { hand?.tool == Tool.shears }
+
+spec fn may_hook(hand: Hand?) -> Bool { hand?.tool == Tool.hook }
 
 spec fn may_pin(hand: Hand?, gesture: Gesture?, has_whole_press: Bool) -> Bool {
   (some(held), some(:pinning(press))) = (hand, gesture) else return false
@@ -144,7 +143,8 @@ export fn Sea.mend(edit self) {
 
 fn Sea.follow(edit self, hand: Hand?) {
   claim @cloth.weave.is_worn_from(old @cloth.weave) and identical(@mending, old @mending)
-  claim only_its_tool_acted(hand, old @cloth, @cloth)
+  claim may_cut(hand) or @cloth.weave.has_the_cuts_of(old @cloth.weave)
+  claim may_hook(hand) or @cloth.snag is none
   claim may_pin(hand, old @gesture, old @has_whole_press) or @cloth.has_the_pins_of(old @cloth)
 
   // A press that's broken off or taken over is forgotten, so no later lift can finish it.
