@@ -19,6 +19,8 @@ import ./silk/space { in_picture }
 import ./silk/stitches
 import ./silk/tearing
 
+part sea/hook
+
 // What the hand has been doing since it was pressed.
 type Gesture =
   | blowing(last_at: Vec2)
@@ -109,8 +111,6 @@ export fn Sea.step(edit self, wind: F32, hand: Hand?) {
 }
 
 spec fn may_cut(hand: Hand?) -> Bool { hand?.tool == Tool.shears }
-
-spec fn may_hook(hand: Hand?) -> Bool { hand?.tool == Tool.hook }
 
 spec fn may_pin(hand: Hand?, gesture: Gesture?, has_whole_press: Bool) -> Bool {
   (some(held), some(:pinning(press))) = (hand, gesture) else return false

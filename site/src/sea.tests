@@ -512,27 +512,6 @@ test "sweeping a fresh wind about doesn't tear whole silk" {
   expect sea.census().pieces == 235
 }
 
-test "hooking one warp puckers its whole line and no other, and the pucker stays" {
-  var sea = new_sea(0.6)
-  sea.drag(:hook, vec2(-15, 5), vec2(-15, -18), steps: 120)
-  row = loom.row_of(sea.hooked())
-  sea.blow(120)
-  expect sea.cloth.snag is none and sea.census().pieces == 235
-  expect sea.gathers_in_row(row) > 140 and sea.gathers_in_row(row + 1) < 5
-
-  pleats = links_where(link => sea.cloth.beads[link].pleat > 0.5)
-  expect spread(pleats.map(link => Int(loom.column_of(link)))) > 145
-}
-
-test "a sideways pull catches a weft, and snaps it if it goes too far" {
-  var sea = new_sea(0.3)
-  distance: F32 = each(8, 35)
-  sea.drag(:hook, vec2(10, 0), vec2(10 + distance, 0), steps: 120)
-  expect loom.thread_of(sea.hooked()) - loom.rows is 88..=91
-  expect sea.snapped(:weft).is_empty() == (distance == 8)
-  expect sea.snapped(:weft).all(link => loom.thread_of(link) == loom.thread_of(sea.hooked()))
-}
-
 test "a corner follows its pin, and takes the hem with it" {
   var sea = new_sea(0.3)
   sea.drag(:pin, corners[0], vec2(65, 5))
@@ -637,33 +616,12 @@ test "each thread that snaps in a tear was really stretched beyond its own stren
 }
 
 // The referee measures each joint as it snaps.
-test "a yank of the hook snaps a warp or a weft by stretching it" {
-  set_time_limit(5m)
-  var sea = new_sea(0.3)
-  (grain, to) = each((Grain.warp, vec2(10, -55)), (Grain.weft, vec2(55, 0)))
-  sea.drag(:hook, vec2(10, 0), to, steps: 180)
-  expect not sea.snapped(grain).is_empty()
-}
-
-// The referee measures each joint as it snaps.
 test "a dragged pin snaps threads by stretching them, from a corner or from the middle" {
   set_time_limit(5m)
   var sea = new_sea(0.3)
   (from, to) = each((corners[2], vec2(86, -56)), (vec2(0, 0), vec2(60, 0)))
   sea.drag(:pin, from, to, steps: 120)
   expect sea.snaps() > 0
-}
-
-// The referee measures each joint as it snaps.
-test "a thread in a flying scrap snaps when it's stretched, and not before" {
-  set_time_limit(5m)
-  var sea = new_sea(1)
-  for corner in corners { sea.tap(:pin, corner) }
-  sea.blow(60)
-  expect sea.snaps() == 0 and sea.census().flying == 24_000
-
-  sea.drag(:hook, sea.seen_at(loom.link_at(:warp, 80, 37)), vec2(90, 20), steps: 120)
-  expect sea.snaps() > 0 and sea.census().flying == 24_000
 }
 
 test "wild play never flings a link far from the stage, or pulls a tied crossing apart" {
