@@ -19,7 +19,7 @@ import ./silk/space { in_picture }
 import ./silk/stitches
 import ./silk/tearing
 
-part sea/hook
+part sea/hook, sea/pins
 
 // What the hand has been doing since it was pressed.
 type Gesture =
@@ -111,11 +111,6 @@ export fn Sea.step(edit self, wind: F32, hand: Hand?) {
 }
 
 spec fn may_cut(hand: Hand?) -> Bool { hand?.tool == Tool.shears }
-
-spec fn may_pin(hand: Hand?, gesture: Gesture?, has_whole_press: Bool) -> Bool {
-  (some(held), some(:pinning(press))) = (hand, gesture) else return false
-  held.tool == :pin and (if held.is_pressed { press.is_drag_at(held.at) } else { has_whole_press })
-}
 
 spec fn may_sew(hand: Hand?) -> Bool {
   hand is some(held) and held.tool == :needle and held.is_pressed
