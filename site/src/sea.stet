@@ -19,7 +19,7 @@ import ./silk/space { in_picture }
 import ./silk/stitches
 import ./silk/tearing
 
-part sea/hook, sea/pins
+part sea/hook, sea/pins, sea/shears
 
 // What the hand has been doing since it was pressed.
 type Gesture =
@@ -109,8 +109,6 @@ export fn Sea.step(edit self, wind: F32, hand: Hand?) {
     if repair.is_done() { @mending = none }
   }
 }
-
-spec fn may_cut(hand: Hand?) -> Bool { hand?.tool == Tool.shears }
 
 spec fn may_sew(hand: Hand?) -> Bool {
   hand is some(held) and held.tool == :needle and held.is_pressed
