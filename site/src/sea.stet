@@ -19,7 +19,7 @@ import ./silk/space { in_picture }
 import ./silk/stitches
 import ./silk/tearing
 
-part sea/hook, sea/pins, sea/shears
+part sea/hook, sea/needle, sea/pins, sea/shears
 
 // What the hand has been doing since it was pressed.
 type Gesture =
@@ -108,14 +108,6 @@ export fn Sea.step(edit self, wind: F32, hand: Hand?) {
     repair.step(@air)
     if repair.is_done() { @mending = none }
   }
-}
-
-spec fn may_sew(hand: Hand?) -> Bool {
-  hand is some(held) and held.tool == :needle and held.is_pressed
-}
-
-spec fn may_unsew(hand: Hand?) -> Bool {
-  hand is some(held) and (held.tool == :shears or (held.tool == :needle and not held.is_pressed))
 }
 
 export fn Sea.mend(edit self) {
