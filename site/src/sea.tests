@@ -1,4 +1,5 @@
-// The helpers for all of the sea's tests come first.
+// The helpers for all of the sea's tests come first. The tests of the wind, of tears, of mending
+// and of wild play follow them. Those of the other tools, and of presses, are in sea/.
 import math { tau }
 import random
 import shading { vec2 }
@@ -90,7 +91,7 @@ fn Sea.stroke(edit self, tool: Tool, from: Vec2, to: Vec2, steps: Int) {
   @judged_step(@air.strength, Hand { tool, at: to })
 }
 
-// Wild play with the needle has a test of its own.
+// These are all the tools but the needle, which has its own test of wild play.
 const spoilers = [Tool.gust, Tool.hook, Tool.shears, Tool.pin]
 
 // One stroke of any of these tools, in any wind. Mend may be pressed at any moment of it, and the
@@ -412,7 +413,7 @@ fn Sea.zigzag(edit self, steps: Int) {
 
 fn Sea.stitches(self) -> List<Stitch> { @cloth.weave.stitches.filter_map(place => place) }
 
-// --- Tests ---
+// --- Tests of the wind and of Gust ---
 
 test "a gale alone never tears whole silk" {
   set_time_limit(5m)
@@ -420,6 +421,35 @@ test "a gale alone never tears whole silk" {
   sea.blow(3600)
   expect sea.census() == whole_with(0)
 }
+
+test "the wind follows its slider, and jumps between a calm and a gale don't tear whole silk" {
+  set_time_limit(5m)
+  var sea = new_sea(0)
+  for wind in [F32(1), 0, 1] {
+    for _ in 0..240 { sea.judged_step(wind, none) }
+    expect (sea.air.strength - wind).abs() < 0.03 and sea.census().pieces == 235
+  }
+}
+
+test "a gust lifts the silk under the hand, and not across the stage" {
+  var blown = new_sea(0.3), still = new_sea(0.3)
+  blown.drag(:gust, vec2(-40, 0), vec2(-40, 0), steps: 59)
+  still.blow(60)
+  (near, far) = (loom.link_at(:warp, 40, 40), loom.link_at(:warp, 120, 40))
+  expect still.seen_at(near).y - blown.seen_at(near).y > 8
+  expect (still.seen_at(far) - blown.seen_at(far)).length() < 0.5
+}
+
+test "sweeping a fresh wind about doesn't tear whole silk" {
+  var sea = new_sea(0.6)
+  steps = each(15, 50, 120)
+  sea.drag(:gust, vec2(-70, 5), vec2(70, -5), steps: steps)
+  sea.drag(:gust, vec2(70, -5), vec2(0, 0), steps: steps)
+  sea.drag(:gust, vec2(0, 0), vec2(0, 0), steps: 120)
+  expect sea.census().pieces == 235
+}
+
+// --- Tests of tears ---
 
 test "a nick runs into a long, straight tear along the sheet" {
   var sea = new_sea(0.6)
@@ -437,6 +467,23 @@ test "a short cut across the warps runs across the sheet" {
   tear = sea.snapped(:warp)
   expect spread(tear.map(link => Int(loom.row_of(link)))) > 45
   expect spread(tear.map(link => Int(loom.column_of(link)))) < 6
+}
+
+test "each thread that snaps in a tear was really stretched beyond its own strength" {
+  var sea = new_sea(0.8), seen = Set<LinkId>()
+  sea.tap(:shears, vec2(0, 0))
+  for _ in 0..300 {
+    for link in sea.snapped(:warp) + sea.snapped(:weft) {
+      if seen.has(link) { continue }
+      seen.add(link)
+      stretch = (sea.cloth.beads[link + 1].at - sea.cloth.beads[link].at).length() - link_length
+      expect stretch * 1000 > F32(sea.cloth.weave.strengths[loom.thread_of(link)])
+    }
+
+    sea.blow(1)
+  }
+
+  expect seen.size > 120
 }
 
 test "both edges of a tear fray into a fringe, and the cloth beyond stays woven" {
@@ -462,23 +509,7 @@ test "threads that fray out of a tear fly above the waves, and stay in sight" {
   expect spray.count(point => point.y < -24) > spray.size * 3 / 4
 }
 
-test "a gust lifts the silk under the hand, and not across the stage" {
-  var blown = new_sea(0.3), still = new_sea(0.3)
-  blown.drag(:gust, vec2(-40, 0), vec2(-40, 0), steps: 59)
-  still.blow(60)
-  (near, far) = (loom.link_at(:warp, 40, 40), loom.link_at(:warp, 120, 40))
-  expect still.seen_at(near).y - blown.seen_at(near).y > 8
-  expect (still.seen_at(far) - blown.seen_at(far)).length() < 0.5
-}
-
-test "sweeping a fresh wind about doesn't tear whole silk" {
-  var sea = new_sea(0.6)
-  steps = each(15, 50, 120)
-  sea.drag(:gust, vec2(-70, 5), vec2(70, -5), steps: steps)
-  sea.drag(:gust, vec2(70, -5), vec2(0, 0), steps: steps)
-  sea.drag(:gust, vec2(0, 0), vec2(0, 0), steps: 120)
-  expect sea.census().pieces == 235
-}
+// --- Tests of mending and of the ship ---
 
 test "mending starts from where each link is, and ends with a whole sheet" {
   set_time_limit(5m)
@@ -510,22 +541,7 @@ test "the ship rides the silk, sinks in a tear, and is back after mending" {
   expect sea.ship.afloat == 1
 }
 
-test "each thread that snaps in a tear was really stretched beyond its own strength" {
-  var sea = new_sea(0.8), seen = Set<LinkId>()
-  sea.tap(:shears, vec2(0, 0))
-  for _ in 0..300 {
-    for link in sea.snapped(:warp) + sea.snapped(:weft) {
-      if seen.has(link) { continue }
-      seen.add(link)
-      stretch = (sea.cloth.beads[link + 1].at - sea.cloth.beads[link].at).length() - link_length
-      expect stretch * 1000 > F32(sea.cloth.weave.strengths[loom.thread_of(link)])
-    }
-
-    sea.blow(1)
-  }
-
-  expect seen.size > 120
-}
+// --- Tests of wild play ---
 
 test "wild play never flings a link far from the stage, or pulls a tied crossing apart" {
   set_time_limit(5m)
@@ -553,15 +569,6 @@ test "the three rules hold through wild play, with mendings and a changing wind"
 
   expect figures.any(counts => counts.pieces > 400 and counts.flying > 0 and counts.in_sheet > 0)
   expect (figures[15..].map(counts => counts.pieces).min() else 0) < figures[14].pieces
-}
-
-test "the wind follows its slider, and jumps between a calm and a gale don't tear whole silk" {
-  set_time_limit(5m)
-  var sea = new_sea(0)
-  for wind in [F32(1), 0, 1] {
-    for _ in 0..240 { sea.judged_step(wind, none) }
-    expect (sea.air.strength - wind).abs() < 0.03 and sea.census().pieces == 235
-  }
 }
 
 test "the rules hold through wild play in which nearly half the strokes are sewing" {
