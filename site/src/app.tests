@@ -31,7 +31,7 @@ fn is_blue(seen: TestColor) -> Bool { seen.b > seen.r + 30 and seen.b > seen.g }
 test "the silk is blue, lies across the stage and carries a ship" {
   set_time_limit(5m)
   tab = open_stage()
-  for x in [100.0, 368.0, 636.0] { expect is_blue(tab.color_at(css("canvas"), x, 300.0)) }
+  for x in [100.0, 368.0, 636.0] { expect is_blue(color(tab, x, 300.0)) }
 
   // These are the ship's sails.
   expect colors_in(tab, 405.0, 170.0, 50.0, 50.0).count(seen => seen.r > 130 and seen.r > seen.b)
@@ -50,6 +50,10 @@ fn tap(tab: BrowserTab, x: F64, y: F64) {
   tab.pointer_up()
 }
 
+fn tap_the_corners(tab: BrowserTab) {
+  for (x, y) in [(46.0, 155.0), (690.0, 155.0), (46.0, 360.0), (690.0, 360.0)] { tap(tab, x, y) }
+}
+
 fn figures_of(tab: BrowserTab) -> Text { tab.texts(css(".figures span")).join(" ") }
 
 const untouched = "24,000 in the sheet + 0 flying = 24,000 links, in 235 threads"
@@ -57,11 +61,7 @@ const untouched = "24,000 in the sheet + 0 flying = 24,000 links, in 235 threads
 // The colors at 100 points that are scattered evenly over a rectangle of the window.
 fn colors_in(tab: BrowserTab, left: F64, top: F64, width: F64, height: F64) -> List<TestColor> {
   List.filled_by(100, k => {
-    tab.color_at(
-      css("canvas"),
-      left + width * F64(k) / 100.0,
-      top + height * F64(k * 61 % 100) / 100.0,
-    )
+    color(tab, left + width * F64(k) / 100.0, top + height * F64(k * 61 % 100) / 100.0)
   })
 }
 
@@ -195,7 +195,7 @@ test "a seam flies with the sheet when its pins are pulled" {
   drag(tab, (200.0, 268.0), (540.0, 268.0))
   tab.pointer_up()
   tab.click("Pins")
-  for (x, y) in [(46.0, 155.0), (690.0, 155.0), (46.0, 360.0), (690.0, 360.0)] { tap(tab, x, y) }
+  tap_the_corners(tab)
   tab.hover("Mend")
   watch(tab, 0ms)
   expect gold_down(tab, 368.0, 250.0, 290.0) > 0
@@ -317,8 +317,7 @@ test "a tear has a fringe, and its loose threads are seen in the sky" {
   // Only a glint is as bright as this.
   expect List.filled_by(150, k => color(tab, 280.0 + F64(k), 115.0).b).has(255)
 
-  [in_sheet, flying, total, _] =
-    numbers_in(figures_of(tab)) else panic("the page shows four figures")
+  Counts { in_sheet, flying, total, .. } = counts_on(tab)
   expect flying > 500 and in_sheet + flying == 24_000 and total == 24_000
 }
 
@@ -502,9 +501,9 @@ test "the controls have room in those windows too when the figures are long" {
   }
 
   watch(tab, 2s)
-  [in_sheet, flying, _, threads] = numbers_in(figures_of(tab)) else panic("there are four figures")
+  Counts { in_sheet, flying, threads, sewn, on_spool, .. } = counts_on(tab)
   expect in_sheet > 10_000 and flying > 10_000 and threads > 1000
-  expect numbers_in(spool_of(tab)).all(stitches => stitches > 100)
+  expect sewn > 100 and on_spool > 100
   expect cramped_windows(tab) == []
 }
 
@@ -628,7 +627,14 @@ fn numbers_in(text: Str) -> List<Int> {
   text.replace(",", "").split(' ').list().filter_map(word => word.to_int())
 }
 
-fn flying_on(tab: BrowserTab) -> Int { numbers_in(figures_of(tab))[1] }
+data Counts { in_sheet: Int, flying: Int, total: Int, threads: Int, sewn: Int, on_spool: Int }
+
+// The numbers that the page shows.
+fn counts_on(tab: BrowserTab) -> Counts {
+  [in_sheet, flying, total, threads] = numbers_in(figures_of(tab)) else panic("there are 4 figures")
+  [sewn, on_spool] = numbers_in(spool_of(tab)) else panic("the spool has 2 figures")
+  Counts { in_sheet, flying, total, threads, sewn, on_spool }
+}
 
 fn open_calm_with_shears() -> BrowserTab {
   tab = open_stage_by_keys("3")
@@ -639,6 +645,11 @@ fn open_calm_with_shears() -> BrowserTab {
 }
 
 type Ending = lifted | canceled | fan_picked_up
+
+fn end_touch(tab: BrowserTab, ending: Ending) {
+  if ending == :fan_picked_up { tab.press("1") }
+  if ending == :canceled { tab.cancel_touch() } else { tab.finger_up() }
+}
 
 test "an oval that stops short frees its scrap as the finger lifts, unless it's been interrupted" {
   set_time_limit(5m)
@@ -651,12 +662,11 @@ test "an oval that stops short frees its scrap as the finger lifts, unless it's 
   }
 
   wait(50ms)
-  expect flying_on(tab) < 100
+  expect counts_on(tab).flying < 100
   ending = each(Ending.all)
-  if ending == :fan_picked_up { tab.press("1") }
-  if ending == :canceled { tab.cancel_touch() } else { tab.finger_up() }
+  end_touch(tab, ending)
   wait(100ms)
-  expect if ending == :lifted { flying_on(tab) >= 800 } else { flying_on(tab) < 100 }
+  expect if ending == :lifted { counts_on(tab).flying >= 800 } else { counts_on(tab).flying < 100 }
 }
 
 test "a loop of the arrow keys frees its scrap as Space comes up" {
@@ -675,12 +685,12 @@ test "a loop of the arrow keys frees its scrap as Space comes up" {
   }
 
   wait(33ms)
-  expect flying_on(tab) < 100
+  expect counts_on(tab).flying < 100
   tab.key_up("space")
   wait(500ms)
 
   // The path would surround 800 links of still silk, but part of it runs through its own tear.
-  expect 500 < flying_on(tab) < 800
+  expect 500 < counts_on(tab).flying < 800
 }
 
 // The pin would stand a little above the place that was touched.
@@ -695,8 +705,7 @@ test "a touch puts a pin in as the finger lifts, unless it's been interrupted" {
   tab.finger_down(css("canvas"), 368.0, 268.0)
   watch(tab, 100ms)
   ending = each(Ending.all)
-  if ending == :fan_picked_up { tab.press("1") }
-  if ending == :canceled { tab.cancel_touch() } else { tab.finger_up() }
+  end_touch(tab, ending)
   watch(tab, 100ms)
   expect has_pin_in_the_middle(tab) == (ending == :lifted)
 }
@@ -705,7 +714,7 @@ test "a canceled touch doesn't pin a flying sheet, and one that lifts does" {
   set_time_limit(5m)
   tab = open_stage()
   tab.click("Pins")
-  for (x, y) in [(46.0, 155.0), (690.0, 155.0), (46.0, 360.0), (690.0, 360.0)] { tap(tab, x, y) }
+  tap_the_corners(tab)
   watch(tab, 100ms)
   tab.finger_down(css("canvas"), 368.0, 240.0)
   watch(tab, 0ms)
@@ -715,7 +724,7 @@ test "a canceled touch doesn't pin a flying sheet, and one that lifts does" {
 
   tap(tab, 368.0, 220.0)
   watch(tab, 0ms)
-  expect flying_on(tab) == 0
+  expect counts_on(tab).flying == 0
 }
 
 test "in a window 480 by 320, a tear leaves the controls their room" {
@@ -724,15 +733,15 @@ test "in a window 480 by 320, a tear leaves the controls their room" {
   tab.press("3")
   tap(tab, 240.0, 185.0)
   watch(tab, 10s)
-  expect flying_on(tab) > 500 and controls_fit(tab, 480.0, 320.0)
+  expect counts_on(tab).flying > 500 and controls_fit(tab, 480.0, 320.0)
 }
-
-fn threads_on(tab: BrowserTab) -> Int { numbers_in(figures_of(tab))[3] }
 
 test "a zigzag over a tear doesn't rip the sheet again" {
   set_time_limit(20m)
   tab = open_rehearsal()
   tab.press("3")
+
+  // At these moments of the waves the nick's tear turns a corner, and lacing once ripped the sheet.
   (wind, pause) = each(("30", 3.9s), ("60", 5.6s))
   tab.type("Wind", wind)
   tab.set_gpu_drawing(false)
@@ -740,7 +749,7 @@ test "a zigzag over a tear doesn't rip the sheet again" {
   wait(pause)
   tap(tab, 368.0, 268.0)
   wait(5s)
-  torn = threads_on(tab)
+  torn = counts_on(tab).threads
 
   tab.press("5")
   tab.set_frame_rate(60)
@@ -757,5 +766,5 @@ test "a zigzag over a tear doesn't rip the sheet again" {
   wait(10s)
 
   // A second tear would add over 120. The wind goes on snapping the first one's loose threads.
-  expect numbers_in(spool_of(tab))[0] > 300 and torn <= threads_on(tab) < torn + 70
+  expect counts_on(tab).sewn > 300 and torn <= counts_on(tab).threads < torn + 70
 }
