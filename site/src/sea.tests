@@ -398,6 +398,17 @@ fn Sea.sew_across(edit self, x: F32, steps: Int = 12) {
   @sew([vec2(x, -34), vec2(x, 34)], steps: steps)
 }
 
+// Drags the needle along `blind_zigzag`, with eight steps to each leg, and lifts it.
+fn Sea.zigzag_blindly(edit self, wind: F32) {
+  for leg in 1..blind_zigzag.size {
+    for at in line(blind_zigzag[leg - 1], blind_zigzag[leg], 8)[if leg == 1 { 0 } else { 1 }..] {
+      @judged_step(wind, Hand { tool: :needle, at, is_pressed: true })
+    }
+  }
+
+  @judged_step(wind, Hand { tool: :needle, at: blind_zigzag[44] })
+}
+
 // Crosses the tear at every third column, going five threads into the cloth on each side.
 fn Sea.zigzag(edit self, steps: Int) {
   edges = @edges_of_tear()

@@ -19,6 +19,29 @@ test "lifting the hand changes the silk after a tap, and never after a straight 
   expect (sea.cloth != held) == (from == to)
 }
 
+test "a press of Pins that drifts exactly a thread and a half is still a tap" {
+  var sea = new_sea(0)
+  (drift, pins_left) = each((F32(1.25), 3), (F32(1.5), 3), (F32(1.75), 4))
+  sea.stroke(:pin, corners[0], corners[0] - vec2(drift, 0), 1)
+  expect sea.cloth.pins.size == pins_left
+}
+
+test "a press of the shears that drifts exactly a thread and a half is a drag" {
+  var sea = new_sea(0)
+  (drift, cuts) = each((F32(1.25), 9), (F32(1.5), 2), (F32(1.75), 2))
+  sea.stroke(:shears, vec2(0, 0), vec2(-drift, 0), 1)
+  expect sea.cloth.weave.joints.count(joint => joint == :cut) == cuts
+}
+
+test "a press of the needle that drifts exactly a thread and a half is a drag" {
+  var sea = new_sea(0)
+  sea.sew_across(0)
+  sewn = sea.stitches()
+  (drift, is_tap) = each((F32(1.25), true), (F32(1.5), false), (F32(1.75), false))
+  sea.stroke(:needle, vec2(0, 0), vec2(-drift, 0), 1)
+  expect sewn.size == 25 and sea.stitches() == (if is_tap { [] } else { sewn })
+}
+
 test "an interrupted press leaves the silk as if untouched, but an interrupted drag leaves its pin" {
   set_time_limit(5m)
   var sea = new_sea(0.6), untouched = new_sea(0.6)

@@ -14,6 +14,23 @@ test "hooking one warp puckers its whole line and no other, and the pucker stays
   expect spread(pleats.map(link => Int(loom.column_of(link)))) > 145
 }
 
+test "a pucker ends at the cloth that a pin binds, and otherwise reaches both hems" {
+  set_time_limit(5m)
+  var sea = new_sea(0)
+  is_pinned = each(true, false)
+  if is_pinned { sea.tap(:pin, sea.seen_at(loom.link_at(:warp, 100, 44))) }
+  sea.blow(30)
+  at = sea.seen_at(loom.link_at(:warp, 64, 44))
+  sea.stroke(:hook, at, at - vec2(0, 15), 90)
+  sea.blow(60)
+
+  pleats = links_where(link => sea.cloth.beads[link].pleat != 0)
+  columns = pleats.map(link => Int(loom.column_of(link))).sorted()
+  [left, .., right] = columns else panic("nothing is puckered")
+  expect left <= 2 and (if is_pinned { 93 <= right <= 97 } else { right >= 157 })
+  expect sea.census().pieces == 235
+}
+
 test "a sideways pull catches a weft, and snaps it if it goes too far" {
   var sea = new_sea(0.3)
   distance: F32 = each(8, 35)

@@ -322,6 +322,22 @@ test "a close zigzag laces a tear shut, and rejoins no thread" {
   expect sea.parted(:weft).size < 140
 }
 
+test "a tear that's been laced shut gapes again once its seam is unpicked" {
+  set_time_limit(5m)
+  var sea = new_sea(0.3)
+  sea.tap(:shears, vec2(0, 0))
+  sea.blow(300)
+  sea.zigzag_blindly(0.3)
+  sea.blow(600)
+  expect sea.gaps().count(gap => gap.width > 10) <= 5
+
+  sewn = sea.stitches()
+  sea.tap(:needle, sea.seen_at(sewn[sewn.size / 2].to))
+  expect sea.stitches().is_empty()
+  sea.blow(300)
+  expect sea.gaps().count(gap => gap.width > 10) > 110
+}
+
 test "a zigzag laces a tear across the sheet too" {
   set_time_limit(5m)
   var sea = new_sea(0.3)
@@ -352,14 +368,7 @@ test "a zigzag over a tear that has turned a corner shuts it, and opens no secon
   expect spread(sea.snapped(:warp).map(link => Int(loom.row_of(link)))) > 20
 
   torn = sea.cloth
-  for leg in 1..blind_zigzag.size {
-    for move in (if leg == 1 { 0 } else { 1 })..=8 {
-      at = blind_zigzag[leg - 1].mix(blind_zigzag[leg], F32(move) / 8)
-      sea.judged_step(wind, Hand { tool: :needle, at, is_pressed: true })
-    }
-  }
-
-  sea.judged_step(wind, Hand { tool: :needle, at: blind_zigzag[44] })
+  sea.zigzag_blindly(wind)
   sea.blow(600)
 
   // The waves alone take the ends of such a tear a few threads further.

@@ -17,6 +17,20 @@ test "a pin in the middle holds the silk still there, without tearing it" {
   expect sea.seen_at(sea.cloth.pins[4].link) == pinned_at and sea.census().pieces == 235
 }
 
+test "18 pins hold whole silk through a gale without tearing it, and Mend takes them out" {
+  set_time_limit(5m)
+  var sea = new_sea(1)
+  for y in [F32(-12), 0, 12] {
+    for x in [F32(-55), -33, -11, 11, 33, 55] { sea.tap(:pin, vec2(x, y)) }
+  }
+
+  sea.blow(1200)
+  expect sea.cloth.pins.size == 22 and sea.census().pieces == 235
+
+  sea.mend()
+  expect sea.snapshot().pins.size == 4
+}
+
 test "a drag from the sky puts in a pin where it meets the silk" {
   var sea = flat_sea()
   sea.stroke(:pin, vec2(0, -50), vec2(0, -20), 30)
@@ -68,6 +82,30 @@ test "a corner follows its pin, and takes the hem with it" {
   expect (sea.seen_at(front_right) - vec2(65, 5)).length() < 0.1
   expect 10 < sea.seen_at(loom.link_at(:warp, 80, 74)).y < 20
   expect sea.cloth.pins.size == 4 and sea.census().pieces == 235
+}
+
+test "a corner's pin that's dragged off the stage stops in sight, and tears nothing" {
+  set_time_limit(5m)
+  var sea = new_sea(0)
+  sea.stroke(:pin, corners[0], vec2(91, 44), 60)
+  sea.blow(240)
+  expect (sea.seen_at(front_right) - vec2(86, 32)).length() < 0.1 and sea.census().pieces == 235
+}
+
+test "a pin in taut silk hangs back from a hand that's near, and one that's far yanks it" {
+  set_time_limit(5m)
+  var sea = new_sea(0.3)
+  sea.tap(:pin, vec2(0, 0))
+  sea.blow(30)
+  to = vec2(each(10, 25), 0)
+  sea.stroke(:pin, vec2(0, 0), to, 60)
+  sea.blow(240)
+  (at, threads) = (sea.snapshot().pins[4], sea.census().pieces)
+  if to.x == 10 {
+    expect 2 < at.x < 5 and threads == 235
+  } else {
+    expect (at - to).length() < 0.1 and threads > 300
+  }
 }
 
 // The referee measures each joint as it snaps.
