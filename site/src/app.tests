@@ -264,6 +264,22 @@ test "the rehearsal plays until the silk is touched, and can be started again" {
   expect tab.has_text(css(".hint"), "A Sea of Silk.")
 }
 
+test "Rehearse begins by mending away every seam and tear" {
+  set_time_limit(5m)
+  tab = open_stage()
+  tab.click("Needle")
+  sew_hem_to_hem(tab, 202.0)
+  watch(tab, 0ms)
+  tab.click("Shears")
+  tap(tab, 368.0, 268.0)
+  watch(tab, 2s)
+  expect counts_on(tab).threads > 300 and counts_on(tab).sewn > 20
+
+  tab.click("Rehearse")
+  watch(tab, 4s)
+  expect figures_of(tab) == untouched and spool_of(tab) == full_spool
+}
+
 // --- Tests of the tools together ---
 
 test "a button or a number picks up a tool, and the page says how to use it" {
@@ -718,6 +734,23 @@ test "a tap that's made while the GPU is lost doesn't rip the silk when it's bac
   wait(500ms)
   tap(tab, 300.0, 268.0)
   watch(tab, 2s)
+  expect figures_of(tab) == untouched
+}
+
+test "Mend that's pressed while the GPU is lost acts when that's back" {
+  set_time_limit(5m)
+  tab = open_stage()
+  tab.click("Shears")
+  tap(tab, 368.0, 268.0)
+  watch(tab, 2s)
+  tab.lose_gpu(missing_for: 1s)
+  wait(100ms)
+  torn = figures_of(tab)
+  tab.click("Mend")
+  wait(900ms)
+  expect figures_of(tab) == torn and torn != untouched
+
+  watch(tab, 8s)
   expect figures_of(tab) == untouched
 }
 
