@@ -24,9 +24,23 @@ pub fn crossing_at(column: Column, row: Row) -> CrossingId {
   row * columns + column
 }
 
+pub fn column_of_crossing(id: CrossingId) -> Column { id % columns }
+pub fn row_of_crossing(id: CrossingId) -> Row { id / columns }
+
 // The two threads that were woven through a crossing.
 pub spec fn warp_through(id: Int) -> Int { id / columns }
 pub spec fn weft_through(id: Int) -> Int { rows + id % columns }
+
+pub fn warp_in(row: Row) -> ThreadId { row }
+pub fn weft_in(column: Column) -> ThreadId { rows + column }
+
+// These run along the sheet's four edges.
+pub const hem_threads: List<ThreadId> = [
+  warp_in(0),
+  warp_in(rows - 1),
+  weft_in(0),
+  weft_in(columns - 1),
+]
 
 pub fn link_at(grain: Grain, column: Column, row: Row) -> LinkId {
   claim grain_of(result) == grain and column_of(result) == column and row_of(result) == row
@@ -63,8 +77,15 @@ pub fn thread_of(link: LinkId) -> ThreadId {
     (thread == result) == (0 <= link - first_link_of(thread) < length_of(thread))
   }
 
-  if link < crossing_count { row_of(link) } else { rows + column_of(link) }
+  if link < crossing_count { warp_in(row_of(link)) } else { weft_in(column_of(link)) }
 }
+
+// The thread that crossed a link when it was woven.
+pub fn thread_across(link: LinkId) -> ThreadId {
+  if link < crossing_count { weft_in(column_of(link)) } else { warp_in(row_of(link)) }
+}
+
+pub fn is_warp(thread: ThreadId) -> Bool { thread < rows }
 
 pub fn is_last_of_thread(link: LinkId) -> Bool {
   claim result == (link == link_count - 1 or thread_of(link + 1) != thread_of(link))
@@ -74,7 +95,7 @@ pub fn is_last_of_thread(link: LinkId) -> Bool {
 
 // How many threads lie between this one and the edge that it runs beside. That's 0 for a hem.
 pub fn threads_from_edge(thread: ThreadId) -> Size {
-  if thread < rows {
+  if is_warp(thread) {
     min(thread, rows - 1 - thread)
   } else {
     min(thread - rows, thread_count - 1 - thread)

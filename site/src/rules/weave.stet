@@ -170,7 +170,7 @@ fn fresh_joint(link: LinkId) -> Joint {
 }
 
 fn fresh_crossing(id: CrossingId) -> Crossing {
-  (column, row) = (id % loom.columns, id / loom.columns)
+  (column, row) = (loom.column_of_crossing(id), loom.row_of_crossing(id))
   Crossing { warp: loom.link_at(:warp, column, row), weft: loom.link_at(:weft, column, row) }
 }
 

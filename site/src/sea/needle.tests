@@ -149,7 +149,7 @@ test "a seam binds a band five to seven threads wide, in which nothing slides" {
   sea.sew_across(20)
   sea.drag(:hook, vec2(-15, 5), vec2(-15, -12), steps: 120)
   row = loom.row_of(sea.hooked())
-  expect 5 <= sea.cloth.band.crossings.count(id => id / loom.columns == row) <= 7
+  expect 5 <= sea.cloth.band.crossings.count(id => loom.row_of_crossing(id) == row) <= 7
 
   // The pucker ends at the seam, as it would at a hem.
   expect 80 < sea.gathers_in_row(row) < 97 and sea.census().pieces == 235

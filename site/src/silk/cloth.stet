@@ -61,7 +61,7 @@ pub fn Cloth.new() -> Cloth {
 // No two threads are quite alike. Warps are spun stronger than wefts, and both are much stronger
 // toward the border, so that a tear stops short of the hem.
 fn strength_of(thread: ThreadId) -> Tension {
-  (spun, border_width) = if thread < loom.rows { (325, 18) } else { (305, 22) }
+  (spun, border_width) = if loom.is_warp(thread) { (325, 18) } else { (305, 22) }
   border = max(border_width - loom.threads_from_edge(thread), 0).pow(2) * 3
   i32(spun + border + (random(thread) * 30).to_int_clamped(0, 30))
 }

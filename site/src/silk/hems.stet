@@ -47,13 +47,7 @@ pub fn stretch(edit cloth: Cloth, is_laced: [Bool]) {
     line = (to.at - from.at).normalize_or_zero()
     for link in hem.first..=hem.last {
       place = from.at.mix(to.at, F32(link - hem.first) / F32(hem.last - hem.first))
-      crossed = if loom.grain_of(link) == :warp {
-        rows + loom.column_of(link)
-      } else {
-        loom.row_of(link)
-      }
-
-      reach = if is_laced[crossed] { laced_reach } else { firm_reach }
+      reach = if is_laced[loom.thread_across(link)] { laced_reach } else { firm_reach }
       edit bead = cloth.beads[link]
       offset = place - bead.at - bead.velocity * 2
       bead.velocity += space.at_most(offset - line * line.dot(offset), reach) * hem_stiffness

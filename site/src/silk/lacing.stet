@@ -36,7 +36,6 @@ const edge_spread = 3
 
 // In the end, the hems take every lace's pull to the corner pins. The waves add less to their
 // strain, so they can be taken this much nearer to snapping.
-const hem_threads: List<ThreadId> = [0, loom.rows - 1, loom.rows, thread_count - 1]
 const hem_allowance: F32 = 0.1
 
 // It grips the whole band around each of its holes, which are these links, and pulls on `threads`.
@@ -127,7 +126,7 @@ pub fn laced_threads(laces: [Lace]) -> List<Bool> {
 pub fn draw_in(edit cloth: Cloth, laces: [Lace]) {
   if laces.is_empty() { return }
   strains = strains_of_threads(cloth)
-  hem_strain = greatest_of(strains, hem_threads) - hem_allowance
+  hem_strain = greatest_of(strains, loom.hem_threads) - hem_allowance
   for lace in laces {
     pulled = lace.threads + dragged_edges(cloth, cloth.tacks[lace.id])
     strain = max(greatest_of(strains, pulled), hem_strain)

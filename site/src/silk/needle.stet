@@ -226,5 +226,5 @@ fn seen_at(cloth: Cloth, nearby: [CrossingId], point: Vec2) -> CrossingId? {
     touched.retain(((id, _)) => is_aloft(cloth, id))
   }
 
-  (try touched.min_by(((id, distance)) => distance - F32(id / loom.columns) * 0.3)).0
+  (try touched.min_by(((id, distance)) => distance - F32(loom.row_of_crossing(id)) * 0.3)).0
 }

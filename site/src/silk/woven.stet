@@ -1,7 +1,7 @@
 // Finds the way about cloth that's still woven, from crossing to crossing. A needle can't hold in
 // anything else, such as a fringe or a loose thread.
 import shading { Vec2, Vec3, vec2 }
-import ../rules/loom { Column, CrossingId, Grain, LinkId, Row, columns }
+import ../rules/loom { Column, CrossingId, Grain, LinkId, Row, column_of_crossing, row_of_crossing }
 import ../rules/weave { Way, Weave }
 import ./cloth { Cloth }
 
@@ -10,7 +10,13 @@ const deepest_fringe = 8
 
 // The crossing that was woven this many columns and rows from another, unless that's off the sheet.
 pub fn offset(id: CrossingId, across: Int, down: Int) -> CrossingId? {
-  loom.crossing_at(try Column.of(id % columns + across), try Row.of(id / columns + down))
+  (column, row) = (column_of_crossing(id) + across, row_of_crossing(id) + down)
+  loom.crossing_at(try Column.of(column), try Row.of(row))
+}
+
+// How many columns and rows it is from one crossing to another.
+fn columns_and_rows(from: CrossingId, to: CrossingId) -> (Int, Int) {
+  (column_of_crossing(to) - column_of_crossing(from), row_of_crossing(to) - row_of_crossing(from))
 }
 
 fn next_to(id: CrossingId, grain: Grain, way: Way) -> CrossingId? {
@@ -44,19 +50,22 @@ pub fn place_of(cloth: Cloth, id: CrossingId) -> Vec3 {
 
 // How far it is from one crossing to another when the sheet is spread out flat.
 pub fn span(from: CrossingId, to: CrossingId) -> Vec2 {
-  vec2(F32(to % columns - from % columns), F32(to / columns - from / columns))
+  (columns, rows) = columns_and_rows(from, to)
+  vec2(F32(columns), F32(rows))
 }
 
 // How many threads a straight line between two crossings meets, in the grain that has more.
 pub fn threads_between(from: CrossingId, to: CrossingId) -> Int {
-  max((to % columns - from % columns).abs(), (to / columns - from / columns).abs())
+  (columns, rows) = columns_and_rows(from, to)
+  max(columns.abs(), rows.abs())
 }
 
 // The crossing that's this many steps along a straight line, which has one for each thread.
 pub fn on_line(from: CrossingId, to: CrossingId, step: Int) -> CrossingId {
   steps = max(threads_between(from, to), 1)
-  across = (2 * step * (to % columns - from % columns) + steps).floor_div(2 * steps)
-  down = (2 * step * (to / columns - from / columns) + steps).floor_div(2 * steps)
+  (columns, rows) = columns_and_rows(from, to)
+  across = (2 * step * columns + steps).floor_div(2 * steps)
+  down = (2 * step * rows + steps).floor_div(2 * steps)
   offset(from, across, down) else panic("the step is beyond the line's end")
 }
 
