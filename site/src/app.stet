@@ -8,10 +8,9 @@ import ./desk
 import ./paint/scene
 import ./rules/census { Census }
 import ./sea { new_sea }
+import ./silk/bead { precise_step_seconds }
 
 const config = site.Config { wasm: ["site/src/sea"] }
-
-const step_seconds = 1.0 / 60.0
 
 var screen: HTMLCanvasElement? = none
 var has_gpu: Bool? = none
@@ -35,12 +34,12 @@ task play {
   run while @screen is some(canvas)
 
   var ocean = new_sea(wind())
-  var last_frame = await Window.next_frame(), unspent = step_seconds / 4.0
+  var last_frame = await Window.next_frame(), unspent = precise_step_seconds / 4.0
   loop {
     now = await Window.next_frame()
 
     // Steps are all the same length. A hidden tab gets no frames, so the gap is limited.
-    unspent = min(unspent + (now - last_frame) / 1000.0, 4.25 * step_seconds)
+    unspent = min(unspent + (now - last_frame) / 1000.0, 4.25 * precise_step_seconds)
     last_frame = now
 
     if @has_gpu != true {
@@ -49,11 +48,11 @@ task play {
     }
 
     // On a fast screen, some frames have nothing new to show.
-    if unspent < step_seconds { continue }
+    if unspent < precise_step_seconds { continue }
     if desk.take_request_to_mend() { ocean.mend() }
-    while unspent >= step_seconds {
+    while unspent >= precise_step_seconds {
       ocean.step(wind(), desk.next_hand())
-      unspent -= step_seconds
+      unspent -= precise_step_seconds
     }
 
     @figures = ocean.census()

@@ -1,7 +1,10 @@
 // Each link moves as one bead, and the joints between them are springs.
 import shading { Vec3 }
 
-pub const step_seconds: F32 = 1.0 / 60.0
+// The page counts off steps from its clock in F64s. With the rounded figure, which is a little
+// longer, they'd fall in different frames.
+pub const precise_step_seconds: F64 = 1.0 / 60.0
+pub const step_seconds = F32(precise_step_seconds)
 
 // Springs this stiff need several short ticks to each step.
 pub const ticks_per_step = 4
