@@ -14,6 +14,19 @@ const top_speed: F32 = 0.1
 const tug: F32 = 0.13
 const yank: F32 = 1
 
+// Below its top speed, the hook makes up this share of the hand's lead in each tick.
+const catching_up: F32 = 0.03
+
+// A thread has no more to give once it's this near to snapping. The hook then hangs back, until the
+// hand is this many threads ahead and yanks it.
+const spent_strain: F32 = 0.85
+const yanking_lead: F32 = 18
+
+// The most links that are fed into the loop in a step. None are until the hand is a thread ahead,
+// and each thread more adds this share of that.
+const quickest_feed: F32 = 0.16
+const feed_per_thread: F32 = 0.3
+
 // The hook holds `link`, of the piece of thread that runs from `first` to `last`. A seam holds a
 // thread as a hem does, so the piece also ends where it's bound.
 pub data Snag {
@@ -25,8 +38,7 @@ pub data Snag {
   bound_ends: List<Way>,
 }
 
-// The hook went in at `start`, and the hand is now at `to`. Once the thread has no more to give,
-// the hook hangs back until the hand is far enough ahead to yank it.
+// The hook went in at `start`, and the hand is now at `to`.
 pub fn draw_out(edit cloth: Cloth, start: Vec2, to: Vec2) {
   claim Weave.cut never called
   claim cloth.weave.has_only_slid_from(old cloth.weave)
@@ -39,12 +51,14 @@ pub fn draw_out(edit cloth: Cloth, start: Vec2, to: Vec2) {
   )
   bound_ends = Way.all.filter(way => bound.has(if way == :back { first } else { last }))
   lead = to - space.in_picture(cloth.beads[link].at)
-  is_spent = greatest_strain(cloth, first, last) > 0.85
-  velocity = space.along_picture(lead).normalize_or_zero() * min(lead.length() * 0.03, top_speed)
-  force = if is_spent and lead.length() > 18 { yank } else { tug }
+  is_spent = greatest_strain(cloth, first, last) > spent_strain
+  speed = min(lead.length() * catching_up, top_speed)
+  velocity = space.along_picture(lead).normalize_or_zero() * speed
+  force = if is_spent and lead.length() > yanking_lead { yank } else { tug }
   var snag = Snag { link, first, last, velocity, force, bound_ends }
   if not is_spent {
-    feed_loop(edit cloth, edit snag, saturate(lead.length() * 0.3 - 0.3) * 0.16)
+    feed = saturate(lead.length() * feed_per_thread - feed_per_thread) * quickest_feed
+    feed_loop(edit cloth, edit snag, feed)
   }
 
   cloth.snag = snag
