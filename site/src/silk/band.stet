@@ -1,6 +1,7 @@
-// A seam binds the silk on both sides of it. The crossings in that band can't slide, and the seam
-// takes whatever load would stretch its threads further than a gale does, or much further than they
-// were when it was sewn. A pin binds the silk round its hole in the same way.
+// The band is all the silk that's bound. That's the silk round each hole of a seam, round each pin
+// that's in cloth, and along the rim of each laced tear. Its crossings can't slide, and it takes
+// whatever load would stretch its threads further than a gale does, or much further than they were
+// when it bound them.
 import shading { clamp }
 import ../rules/loom { CrossingId, Grain, LinkId, crossing_count, link_count }
 import ../rules/weave { Way, Weave }
@@ -10,7 +11,7 @@ import ./woven
 // The band around a hole is round. It reaches this many rows, at each distance in columns.
 const band_reach = [3, 3, 2, 1]
 
-// A link in the band can be this long before the seam helps it. The weakest snaps at 1.185.
+// A bound link can be this long before the band helps it. The weakest snaps at 1.185.
 const easy_length: F32 = 1.07
 
 // Shortening a taut link, as in a pucker, would stretch the rest of its thread to breaking. So it
@@ -18,13 +19,13 @@ const easy_length: F32 = 1.07
 const wave_room: F32 = 0.04
 const greatest_strain: F32 = 0.85
 
-// The most that a seam can take off one joint, as a change of speed in one tick.
+// The most that the band can take off one joint, as a change of speed in one tick.
 const most_support: F32 = 1.5
 
-// When a seam comes out, its load falls on the silk with a jolt of this many ticks' worth.
+// When silk is unbound, the band's load falls on it with a jolt of this many ticks' worth.
 const jolt: F32 = 3
 
-// `support` is the load that the seam is taking off the joint after each link, to hold it to its
+// `support` is the load that the band is taking off the joint after each link, to hold it to its
 // length in `limits`.
 pub type Band {
   pub readonly crossings: List<CrossingId>,
@@ -44,7 +45,8 @@ pub fn Band.new() -> Band {
 
 pub fn Band.has(self, id: CrossingId) -> Bool { @is_bound[id] }
 
-// Finds the band afresh, since stitches come and go, and the cloth around them may be cut.
+// Finds the band afresh, since stitches and pins come and go, and the cloth around them may be cut.
+// `holes` are the crossings that it's bound round.
 pub fn Band.bind(edit self, weave: Weave, holes: [CrossingId], edit beads: [Bead]) {
   earlier = replace(edit @crossings, [])
   was_bound = replace(edit @is_bound, List.filled(crossing_count, false))
@@ -104,7 +106,7 @@ fn add_line(
   }
 }
 
-// A spring as stiff as a seam would need far shorter ticks. So each tick starts with most of the
+// A spring as stiff as the band would need far shorter ticks. So each tick starts with most of the
 // support that the last one needed, and `adjust` puts that right once the beads have moved.
 pub fn Band.bear(edit self, weave: Weave, edit beads: [Bead]) {
   for id in @crossings {

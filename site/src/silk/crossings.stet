@@ -1,5 +1,5 @@
 // A crossing holds a warp and a weft together by friction. Under a harder pull it slides along
-// either of them, unless it's stitched into the hem or bound by a seam.
+// either of them, unless it's held fast by a hem or in the band.
 import shading { Vec3, abs, clamp }
 import ../rules/loom { CrossingId, Grain, LinkId, crossing_count }
 import ../rules/weave { Way, Weave }
@@ -7,7 +7,7 @@ import ./bead { Bead }
 import ./cloth { Cloth }
 
 // How far apart two threads can be pulled in one tick before they slide.
-const grip: F32 = 0.29
+const most_play: F32 = 0.29
 
 // Where a crossing lies on each of its threads, from half a link back to half a link forward of the
 // link that the weave has for it.
@@ -31,7 +31,8 @@ inline fn Contact.nudge(self, edit beads: [Bead], by: Vec3) {
   beads[@far].nudge(by * @share)
 }
 
-pub fn is_sewn_down(cloth: Cloth, id: CrossingId) -> Bool {
+// Whether a crossing is in a hem, or bound by a seam, a laced rim or a pin, and so can't slide.
+pub fn is_held_fast(cloth: Cloth, id: CrossingId) -> Bool {
   loom.is_on_hem(id) or cloth.band.has(id)
 }
 
@@ -54,7 +55,10 @@ pub fn hold_all(edit cloth: Cloth) {
 inline fn hold_simply(edit cloth: Cloth, id: CrossingId) -> Bool {
   (crossing, slip) = (cloth.weave.crossings[id], cloth.slips[id])
   gap = cloth.beads[crossing.weft].at - cloth.beads[crossing.warp].at
-  if slip.warp != 0 or slip.weft != 0 or gap.length_squared() > grip * grip { return false }
+  if slip.warp != 0 or slip.weft != 0 or gap.length_squared() > most_play * most_play {
+    return false
+  }
+
   cloth.beads[crossing.warp].nudge(gap * 0.5)
   cloth.beads[crossing.weft].nudge(gap * -0.5)
   true
@@ -67,7 +71,7 @@ fn hold(edit cloth: Cloth, id: CrossingId) {
   warp = Contact(cloth.weave, crossing.warp, slip.warp)
   weft = Contact(cloth.weave, crossing.weft, slip.weft)
   var gap = weft.at(cloth.beads) - warp.at(cloth.beads)
-  if gap.length_squared() > grip * grip and not is_sewn_down(cloth, id) {
+  if gap.length_squared() > most_play * most_play and not is_held_fast(cloth, id) {
     gap -= give_way(edit cloth, id, :warp, gap)
     gap += give_way(edit cloth, id, :weft, -gap)
   }
@@ -76,11 +80,11 @@ fn hold(edit cloth: Cloth, id: CrossingId) {
   weft.nudge(edit cloth.beads, gap * -0.5)
 }
 
-// Slides along one thread by as much of the gap as the grip can't hold, and returns that much.
+// Slides along one thread by as much of the gap as friction can't hold, and returns that much.
 fn give_way(edit cloth: Cloth, id: CrossingId, grain: Grain, gap: Vec3) -> Vec3 {
   heading = cloth.heading(cloth.weave.crossings[id].link(grain)).normalize_or_zero()
   pull = gap.dot(heading)
-  excess = clamp(pull - clamp(pull, -grip, grip), -0.5, 0.5)
+  excess = clamp(pull - clamp(pull, -most_play, most_play), -0.5, 0.5)
   slide(edit cloth, id, grain, excess)
   heading * excess
 }

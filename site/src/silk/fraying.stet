@@ -18,7 +18,7 @@ pub fn step(edit cloth: Cloth, air: Air) {
   creep = creep_toward_loose_ends(cloth.weave, mix(3.2, 5.6, air.strength))
   for id in 0..crossing_count {
     crossing = cloth.weave.crossings[id]
-    if not crossing.is_tied or crossings.is_sewn_down(cloth, id) { continue }
+    if not crossing.is_tied or crossings.is_held_fast(cloth, id) { continue }
     for grain in Grain.all {
       speed = creep[crossing.link(grain)]
 

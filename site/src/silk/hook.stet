@@ -27,7 +27,7 @@ const yanking_lead: F32 = 18
 const quickest_feed: F32 = 0.16
 const feed_per_thread: F32 = 0.3
 
-// The hook holds `link`, of the piece of thread that runs from `first` to `last`. A seam holds a
+// The hook holds `link`, of the piece of thread that runs from `first` to `last`. The band holds a
 // thread as a hem does, so the piece also ends where it's bound.
 pub data Snag {
   link: LinkId,
@@ -77,8 +77,8 @@ fn end_of_piece(weave: Weave, bound: [LinkId], from: LinkId, way: Way) -> LinkId
 
 pub fn Snag.has(self, link: LinkId) -> Bool { @first <= link <= @last }
 
-// Whether that end of the piece is stitched into the hem, or bound by a seam.
-fn Snag.is_stitched(self, way: Way) -> Bool {
+// Whether that end of the piece is in a hem, or bound by a seam, a laced rim or a pin.
+fn Snag.is_held_fast(self, way: Way) -> Bool {
   if @bound_ends.has(way) { return true }
   if way == :forward {
     loom.is_last_of_thread(@last)
@@ -103,7 +103,7 @@ fn greatest_strain(cloth: Cloth, first: LinkId, last: LinkId) -> F32 {
 }
 
 // Slides the thread through every one of its crossings, toward the hook. A loose end just follows,
-// but a stitched one can't, and so the cloth gathers evenly along the whole line.
+// but one that's held fast can't, and so the cloth gathers evenly along the whole line.
 fn feed_loop(edit cloth: Cloth, edit snag: Snag, links: F32) {
   (hooked, grain) = (snag.link, loom.grain_of(snag.link))
   var loop_start = snag.first, loop_end = snag.last
@@ -112,19 +112,19 @@ fn feed_loop(edit cloth: Cloth, edit snag: Snag, links: F32) {
     if not snag.has(link) or not cloth.weave.crossings[id].is_tied { continue }
     way: Way = if link < hooked { :back } else { :forward }
     if way == :back { loop_start = max(loop_start, link) } else { loop_end = min(loop_end, link) }
-    if not crossings.is_sewn_down(cloth, id) {
+    if not crossings.is_held_fast(cloth, id) {
       crossings.slide(edit cloth, id, grain, links * snag.share_of_feed(link, way))
     }
   }
 
   // A whole thread runs over the hook as over a pulley.
-  if snag.is_stitched(:back) and snag.is_stitched(:forward) {
+  if snag.is_held_fast(:back) and snag.is_held_fast(:forward) {
     snag.link = (loop_start + loop_end + 1) / 2
   }
 }
 
 fn Snag.share_of_feed(self, link: LinkId, way: Way) -> F32 {
-  if not @is_stitched(way) {
+  if not @is_held_fast(way) {
     return if way == :back { -1 } else { 1 }
   }
 

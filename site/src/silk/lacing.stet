@@ -38,14 +38,14 @@ const edge_spread = 3
 // strain, so they can be taken this much nearer to snapping.
 const hem_allowance: F32 = 0.1
 
-// It grips the whole band around each of its holes, which are these links, and pulls on `threads`.
+// It's anchored in all the links round each of its holes, and pulls on `threads`.
 pub data Lace { id: StitchId, from: List<LinkId>, to: List<LinkId>, threads: List<ThreadId> }
 
 pub fn laces_in(cloth: Cloth) -> List<Lace> {
   var laces = List<Lace>()
   for id, tack in cloth.tacks {
     if cloth.weave.stitches[id] is none or not tack.is_lace { continue }
-    (from, to) = (grip(cloth.weave, tack.from), grip(cloth.weave, tack.to))
+    (from, to) = (anchors_round(cloth.weave, tack.from), anchors_round(cloth.weave, tack.to))
     threads = threads_near(cloth.weave, tack, grain_of(tack), spread)
     laces.push(Lace { id, from, to, threads })
   }
@@ -53,7 +53,7 @@ pub fn laces_in(cloth: Cloth) -> List<Lace> {
   laces
 }
 
-fn grip(weave: Weave, hole: CrossingId) -> List<LinkId> {
+fn anchors_round(weave: Weave, hole: CrossingId) -> List<LinkId> {
   band.around(weave, hole).flat_map(id => [weave.crossings[id].warp, weave.crossings[id].weft])
 }
 

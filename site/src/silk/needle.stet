@@ -147,8 +147,8 @@ fn gap_between(
   other: CrossingId,
   length_of: fn(Vec3) -> F32,
 ) -> F32 {
-  (near, far) = (woven.rim_of(cloth, one), woven.rim_of(cloth, other))
-  near.flat_map(from => far.map(to => length_of(to - from))).min() else panic("a rim has a place")
+  (near, far) = (woven.place_and_tips(cloth, one), woven.place_and_tips(cloth, other))
+  near.flat_map(from => far.map(to => length_of(to - from))).min() else panic("each has a place")
 }
 
 fn Sewing.leads_to(self, cloth: Cloth, next: CrossingId) -> Bool {

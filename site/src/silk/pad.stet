@@ -27,7 +27,7 @@ pub fn hole_of(weave: Weave, pin: Pin) -> CrossingId? {
   none
 }
 
-// `pin` is a position in the list of pins.
+// A pin's hold on one link of its pad. `pin` is a position in the list of pins.
 pub data Grip { link: LinkId, pin: Int, friction: F32 }
 
 // `holes` has each pin's hole. Where pads overlap, the nearest pin has the cloth.

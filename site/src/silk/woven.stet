@@ -79,16 +79,16 @@ pub fn is_unbroken(weave: Weave, from: CrossingId, to: CrossingId) -> Bool {
 }
 
 // A crossing's place, and the tips of any fringe that stands out from it.
-pub fn rim_of(cloth: Cloth, id: CrossingId) -> List<Vec3> {
-  var rim: List<Vec3> = [place_of(cloth, id)]
+pub fn place_and_tips(cloth: Cloth, id: CrossingId) -> List<Vec3> {
+  var places: List<Vec3> = [place_of(cloth, id)]
   for grain in Grain.all {
     for way in Way.all {
       tip = end_nearby(cloth.weave, cloth.weave.crossings[id].link(grain), way) else continue
-      rim.push(cloth.beads[tip].at)
+      places.push(cloth.beads[tip].at)
     }
   }
 
-  rim
+  places
 }
 
 fn end_nearby(weave: Weave, from: LinkId, way: Way) -> LinkId? {
