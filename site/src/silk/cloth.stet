@@ -9,7 +9,7 @@ import ./crossings { Slip }
 import ./fraying
 import ./hems
 import ./hook { Snag }
-import ./lacing
+import ./lacing { Laces }
 import ./pad
 import ./pins { Pin }
 import ./pucker
@@ -89,17 +89,16 @@ pub fn Cloth.step(edit self, air: Air) {
 
   pin_holes = @pins.map(pin => pad.hole_of(@weave, pin))
   grips = pad.grips(@weave, pin_holes)
-  laces = lacing.laces_in(self)
-  holes = stitches.holes(self) + pin_holes.filter_map(hole => hole) + lacing.rims(self, laces)
+  laces = Laces(self)
+  holes = stitches.holes(self) + pin_holes.filter_map(hole => hole) + laces.rims(self)
   @band.bind(@weave, holes, edit @beads)
-  is_laced = lacing.laced_threads(laces)
-  lacing.draw_in(edit self, laces)
+  laces.draw_in(edit self)
   pucker.ruffle_gathered_threads(edit self)
   for _ in 0..ticks_per_step {
-    hems.stretch(edit self, is_laced)
+    hems.stretch(edit self, laces.is_shortened)
     @band.bear(@weave, edit @beads)
     @move_beads()
-    stitches.pull_all(edit self, laces)
+    stitches.pull_all(edit self, laces.all)
     crossings.hold_all(edit self)
     @band.adjust(@weave, edit @beads)
     pad.press(grips, @pins, edit @beads)

@@ -37,8 +37,8 @@ const laced_reach: F32 = 0.3
 // A real hem is a cord far stiffer than the silk, and would need far shorter ticks. So its links
 // are simply drawn to the line between its pins, for as long as it has both of them and is in one
 // piece.
-// `is_laced` has a Bool for each thread.
-pub fn stretch(edit cloth: Cloth, is_laced: [Bool]) {
+// `is_shortened` says, for each thread, whether a lace is drawing its ends in.
+pub fn stretch(edit cloth: Cloth, is_shortened: [Bool]) {
   for hem in hems {
     from = cloth.pins.first_where(pin => pin.link == hem.from) else continue
     to = cloth.pins.first_where(pin => pin.link == hem.to) else continue
@@ -47,7 +47,7 @@ pub fn stretch(edit cloth: Cloth, is_laced: [Bool]) {
     line = (to.at - from.at).normalize_or_zero()
     for link in hem.first..=hem.last {
       place = from.at.mix(to.at, F32(link - hem.first) / F32(hem.last - hem.first))
-      reach = if is_laced[loom.thread_across(link)] { laced_reach } else { firm_reach }
+      reach = if is_shortened[loom.thread_across(link)] { laced_reach } else { firm_reach }
       edit bead = cloth.beads[link]
       offset = place - bead.at - bead.velocity * 2
       bead.velocity += space.at_most(offset - line * line.dot(offset), reach) * hem_stiffness

@@ -38,19 +38,46 @@ const edge_spread = 3
 // strain, so they can be taken this much nearer to snapping.
 const hem_allowance: F32 = 0.1
 
-// It's anchored in all the links round each of its holes, and pulls on `threads`.
-pub data Lace { id: StitchId, from: List<LinkId>, to: List<LinkId>, threads: List<ThreadId> }
+// `from` and `to` are the links round a lace's two holes, in which it's anchored. It pulls on three
+// kinds of thread: those that run along it, any edges that it drags aside, and the four hems.
+pub data Lace {
+  id: StitchId,
+  from: List<LinkId>,
+  to: List<LinkId>,
+  threads_along: List<ThreadId>,
+  dragged_edges: List<ThreadId>,
+}
 
-pub fn laces_in(cloth: Cloth) -> List<Lace> {
-  var laces = List<Lace>()
+// The laces, as they lie in one step. `is_shortened` has a Bool for each thread, and the hems give
+// at the ends of those that it marks.
+pub type Laces { pub readonly all: List<Lace>, pub readonly is_shortened: List<Bool> }
+
+pub fn Laces.new(cloth: Cloth) -> Laces {
+  var all = List<Lace>()
   for id, tack in cloth.tacks {
     if cloth.weave.stitches[id] is none or not tack.is_lace { continue }
-    (from, to) = (anchors_round(cloth.weave, tack.from), anchors_round(cloth.weave, tack.to))
-    threads = threads_near(cloth.weave, tack, grain_of(tack), spread)
-    laces.push(Lace { id, from, to, threads })
+    all.push(Lace {
+      id,
+      from: anchors_round(cloth.weave, tack.from),
+      to: anchors_round(cloth.weave, tack.to),
+      threads_along: threads_near(cloth.weave, tack, grain_of(tack), spread),
+      dragged_edges: dragged_edges(cloth, tack),
+    })
   }
 
-  laces
+  is_shortened = shortened_threads(all)
+  Laces { all, is_shortened }
+}
+
+// Only the threads along a lace cross its gap, so only their ends are drawn in as that closes. A
+// dragged edge runs beside the gap and keeps its length, so it needs nothing from the hems.
+fn shortened_threads(laces: [Lace]) -> List<Bool> {
+  var is_shortened = List.filled(thread_count, false)
+  for lace in laces {
+    for thread in lace.threads_along { is_shortened[thread] = true }
+  }
+
+  is_shortened
 }
 
 fn anchors_round(weave: Weave, hole: CrossingId) -> List<LinkId> {
@@ -86,9 +113,9 @@ fn threads_near(weave: Weave, tack: Tack, grain: Grain, each_side: Int) -> List<
 // The crossings at the edges of each gap that's laced in the sheet, out to the tips of its
 // branches. The waves alone bring those near to snapping, and lacing shifts their load in ways that
 // no lace can undo by slipping.
-pub fn rims(cloth: Cloth, laces: [Lace]) -> List<CrossingId> {
+pub fn Laces.rims(self, cloth: Cloth) -> List<CrossingId> {
   var waiting = List<CrossingId>()
-  for lace in laces {
+  for lace in @all {
     Tack { from, to, .. } = cloth.tacks[lace.id]
     if cloth.weave.is_flying[cloth.weave.crossings[from].warp] { continue }
     for step in 0..=woven.threads_between(from, to) { waiting.push(woven.on_line(from, to, step)) }
@@ -113,23 +140,13 @@ pub fn rims(cloth: Cloth, laces: [Lace]) -> List<CrossingId> {
   rim
 }
 
-// For each thread, whether a lace pulls on it.
-pub fn laced_threads(laces: [Lace]) -> List<Bool> {
-  var is_laced = List.filled(thread_count, false)
-  for lace in laces {
-    for thread in lace.threads { is_laced[thread] = true }
-  }
-
-  is_laced
-}
-
-pub fn draw_in(edit cloth: Cloth, laces: [Lace]) {
-  if laces.is_empty() { return }
+// Each lace shortens, waits or slips, by the greatest strain in any thread that it pulls on.
+pub fn Laces.draw_in(self, edit cloth: Cloth) {
+  if @all.is_empty() { return }
   strains = strains_of_threads(cloth)
   hem_strain = greatest_of(strains, loom.hem_threads) - hem_allowance
-  for lace in laces {
-    pulled = lace.threads + dragged_edges(cloth, cloth.tacks[lace.id])
-    strain = max(greatest_of(strains, pulled), hem_strain)
+  for lace in @all {
+    strain = max(greatest_of(strains, lace.threads_along + lace.dragged_edges), hem_strain)
     tension = stitches.tension_in(cloth, lace.id)
     edit tack = cloth.tacks[lace.id]
     if strain > unsafe_strain and tension > 0 {
