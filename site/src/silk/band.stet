@@ -6,6 +6,9 @@ import shading { clamp }
 import ../rules/loom { CrossingId, Grain, LinkId, crossing_count, link_count }
 import ../rules/weave { Way, Weave }
 import ./bead { Bead, link_length }
+import ./cloth { Cloth }
+import ./lacing { Laces }
+import ./stitches
 import ./woven
 
 // The band around a hole is round. It reaches this many rows, at each distance in columns.
@@ -46,8 +49,12 @@ pub fn Band.new() -> Band {
 pub fn Band.has(self, id: CrossingId) -> Bool { @is_bound[id] }
 
 // Finds the band afresh, since stitches and pins come and go, and the cloth around them may be cut.
-// `holes` are the crossings that it's bound round.
-pub fn Band.bind(edit self, weave: Weave, holes: [CrossingId], edit beads: [Bead]) {
+pub fn bind(edit cloth: Cloth, laces: Laces) {
+  holes = stitches.holes(cloth) + cloth.pins.filter_map(pin => pin.hole) + laces.rims(cloth)
+  cloth.band.bind_round(cloth.weave, holes, edit cloth.beads)
+}
+
+fn Band.bind_round(edit self, weave: Weave, holes: [CrossingId], edit beads: [Bead]) {
   earlier = replace(edit @crossings, [])
   was_bound = replace(edit @is_bound, List.filled(crossing_count, false))
   for hole in holes {

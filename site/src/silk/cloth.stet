@@ -10,7 +10,7 @@ import ./fraying
 import ./hems
 import ./hook { Snag }
 import ./lacing { Laces }
-import ./pad
+import ./pad { Pads }
 import ./pins { Pin }
 import ./pucker
 import ./space
@@ -83,28 +83,16 @@ pub fn Cloth.step(edit self, air: Air) {
   claim before spray.carry(link, _, _) { (old @weave).is_flying[link] }
 
   @mark_sewn_scraps()
-  for link in 0..link_count {
-    @beads[link].push = @wind_on(link, air) * (tick_seconds * tick_seconds)
-  }
+  @catch_wind(air)
 
-  pin_holes = @pins.map(pin => pad.hole_of(@weave, pin))
-  grips = pad.grips(@weave, pin_holes)
-  laces = Laces(self)
-  holes = stitches.holes(self) + pin_holes.filter_map(hole => hole) + laces.rims(self)
-  @band.bind(@weave, holes, edit @beads)
+  // What holds the silk is found once, and stays the same for every tick.
+  for edit pin in @pins { pin.find_hole(@weave) }
+  (pads, laces) = (Pads(self), Laces(self))
+  band.bind(edit self, laces)
+
   laces.draw_in(edit self)
   pucker.ruffle_gathered_threads(edit self)
-  for _ in 0..ticks_per_step {
-    hems.stretch(edit self, laces.is_shortened)
-    @band.bear(@weave, edit @beads)
-    @move_beads()
-    stitches.pull_all(edit self, laces.all)
-    crossings.hold_all(edit self)
-    @band.adjust(@weave, edit @beads)
-    pad.press(grips, @pins, edit @beads)
-    for index, edit pin in @pins { pin.hold(edit @beads, pin_holes[index] is not none) }
-    if @snag is some(snag) { snag.pull(edit @beads) }
-  }
+  for _ in 0..ticks_per_step { @tick(pads, laces) }
 
   tearing.snap_weakest(edit self)
   stitches.snap_overloaded(edit self)
@@ -113,11 +101,29 @@ pub fn Cloth.step(edit self, air: Air) {
   @weave.release_scraps(@pins.map(pin => pin.link))
 }
 
+fn Cloth.tick(edit self, pads: Pads, laces: Laces) {
+  hems.stretch(edit self, laces.is_shortened)
+  @band.bear(@weave, edit @beads)
+  @move_beads()
+  stitches.pull_all(edit self, laces.all)
+  crossings.hold_all(edit self)
+  @band.adjust(@weave, edit @beads)
+  pads.press(@pins, edit @beads)
+  for edit pin in @pins { pin.hold(edit @beads) }
+  if @snag is some(snag) { snag.pull(edit @beads) }
+}
+
 fn Cloth.mark_sewn_scraps(edit self) {
   // The band is still the last step's, so the marks are cleared once the last stitch has gone.
   if @band.crossings.is_empty() and @weave.stitches.all(place => place is none) { return }
   is_sewn_on = @weave.sewn_on(@pins.map(pin => pin.link))
   for link, edit bead in @beads { bead.is_sewn_on = is_sewn_on[link] }
+}
+
+fn Cloth.catch_wind(edit self, air: Air) {
+  for link in 0..link_count {
+    @beads[link].push = @wind_on(link, air) * (tick_seconds * tick_seconds)
+  }
 }
 
 fn Cloth.wind_on(self, link: LinkId, air: Air) -> Vec3 {

@@ -1,6 +1,7 @@
 // Pins, each of which holds one link to the stage. The cloth round that is held by its pad.
 import shading { Vec2, Vec3, vec2, vec3 }
-import ../rules/loom { LinkId }
+import ../rules/loom { CrossingId, LinkId }
+import ../rules/weave { Weave }
 import ./bead { Bead }
 import ./cloth { Cloth }
 import ./hems
@@ -23,8 +24,15 @@ const yanking_lead: F32 = 12
 const top_left = vec2(-86, -56)
 const bottom_right = vec2(86, 32)
 
-// A yank lasts until the pin has reached its goal.
-pub data Pin { link: LinkId, at: Vec3, goal: Vec3, is_yanked: Bool = false }
+// `hole` is the crossing that a pin goes through, if it's in cloth, and only then has it a pad. A
+// yank lasts until the pin has reached its goal.
+pub data Pin {
+  link: LinkId,
+  at: Vec3,
+  goal: Vec3,
+  hole: CrossingId? = none,
+  is_yanked: Bool = false,
+}
 
 pub fn at_corners() -> List<Pin> {
   hems.corners.map(link => {
@@ -33,14 +41,27 @@ pub fn at_corners() -> List<Pin> {
   })
 }
 
+pub fn Pin.find_hole(edit self, weave: Weave) { @hole = hole_at(weave, @link) }
+
+// A corner has its strong hems instead of a hole and a pad.
+fn hole_at(weave: Weave, link: LinkId) -> CrossingId? {
+  if hems.corners.has(link) { return none }
+  for column in 0..loom.columns {
+    id = loom.crossing_at(column, loom.row_of(link))
+    if weave.crossings[id].is_tied and weave.crossings[id].warp == link { return id }
+  }
+
+  none
+}
+
 pub fn Pin.stride(self) -> Vec3 { space.at_most((@goal - @at) * 0.05, top_speed) }
 
-pub fn Pin.hold(edit self, edit beads: [Bead], has_pad: Bool) {
+pub fn Pin.hold(edit self, edit beads: [Bead]) {
   if (@goal - @at).length() < 1 { @is_yanked = false }
   stride = @stride()
   edit bead = beads[@link]
   pull = @at + stride - bead.at
-  if has_pad and not @is_yanked and pull.length() > firmest_hold {
+  if @hole is not none and not @is_yanked and pull.length() > firmest_hold {
     bead.nudge(space.at_most(pull, firmest_hold))
     @at = bead.at
   } else {
