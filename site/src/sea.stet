@@ -82,11 +82,12 @@ export fn Sea.step(edit self, wind: F32, hand: Hand?) {
     }
   }
 
+  is_untouched = @gesture is none and hand?.is_pressed != true
   @follow(hand)
   @time += step_seconds
   @air.step(step_seconds, wind)
   for pin in @cloth.pins { @air.flatten(pin.at) }
-  @cloth.step(@air)
+  @cloth.step(@air, is_untouched: is_untouched)
   @ship.sail(@cloth, @air.strength)
   if edit @mending is some(repair) {
     repair.step(@air)

@@ -146,6 +146,26 @@ test "a pin keeps the scrap that's cut out round it in the waves, until it's pul
   expect scrap.all(link => sea.cloth.weave.is_flying[link])
 }
 
+test "with a pin in, a step that skips the search for sewn scraps ends as one that makes it" {
+  set_time_limit(5m)
+  var sea = pinned_in_the_oval(0.3, 0)
+  path = oval(nearly)
+  hands = path.map(at => some(Hand { tool: :shears, at, is_pressed: true }))
+    + [some(Hand { tool: :shears, at: path[45] }), none, none]
+    + [true, false].map(is_pressed => some(Hand { tool: :pin, at: vec2(10, 0), is_pressed }))
+    + [none, none]
+
+  var searching = Sea { cloth: sea.cloth, air: sea.air }
+  for hand in hands {
+    sea.judged_step(0.3, hand)
+    searching.follow(hand)
+    searching.cloth.step(sea.air, is_untouched: false)
+    expect searching.cloth == sea.cloth
+  }
+
+  expect sea.cloth.weave.is_flying[oval_center]
+}
+
 test "a pin stays in the sheet, and in its place, when that's cut 14 threads away" {
   set_time_limit(5m)
   var sea = pinned_in_the_oval(each(0.0, 0.3, 0.6), each(0, 120))

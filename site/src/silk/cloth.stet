@@ -66,7 +66,8 @@ fn strength_of(thread: ThreadId) -> Tension {
   i32(spun + border + (random(thread) * 30).to_int_clamped(0, 30))
 }
 
-pub fn Cloth.step(edit self, air: Air) {
+// `is_untouched` says that no tool has had the cloth since its last step, which saves some work.
+pub fn Cloth.step(edit self, air: Air, is_untouched: Bool = false) {
   // The wind and the pins can only part a thread by pulling on it.
   claim Weave.cut never called
   claim @weave.has_the_cuts_of(old @weave)
@@ -82,7 +83,7 @@ pub fn Cloth.step(edit self, air: Air) {
   // The wind never carries off a link that's still part of the sheet.
   claim before spray.carry(link, _, _) { (old @weave).is_flying[link] }
 
-  @mark_sewn_scraps()
+  @mark_sewn_scraps(is_untouched)
   @catch_wind(air)
 
   // What holds the silk is found once, and stays the same for every tick.
@@ -113,11 +114,19 @@ fn Cloth.tick(edit self, pads: Pads, laces: Laces) {
   if @snag is some(snag) { snag.pull(edit @beads) }
 }
 
-fn Cloth.mark_sewn_scraps(edit self) {
-  // The band is still the last step's, so the marks are cleared once the last stitch has gone.
-  if @band.crossings.is_empty() and @weave.stitches.all(place => place is none) { return }
-  is_sewn_on = @weave.sewn_on(@pins.map(pin => pin.link))
-  for link, edit bead in @beads { bead.is_sewn_on = is_sewn_on[link] }
+// Marks the silk that would fly but for stitches. Silk that a tool has just freed isn't flying yet,
+// so it's marked too. It keeps that mark for one step, or while nothing at all is sewn or bound.
+fn Cloth.mark_sewn_scraps(edit self, is_untouched: Bool) {
+  has_stitches = @weave.stitches.any(place => place is not none)
+  if not has_stitches and @band.crossings.is_empty() { return }
+
+  if has_stitches or not is_untouched {
+    is_sewn_on = @weave.sewn_on(@pins.map(pin => pin.link))
+    for link, edit bead in @beads { bead.is_sewn_on = is_sewn_on[link] }
+  } else {
+    // The last step let every scrap fly, so a search would find none.
+    for edit bead in @beads { bead.is_sewn_on = false }
+  }
 }
 
 fn Cloth.catch_wind(edit self, air: Air) {

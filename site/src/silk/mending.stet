@@ -15,7 +15,7 @@ pub type Mending { pub readonly torn: Cloth, progress: F32 = 0 }
 pub fn Mending.new(take torn: Cloth) -> Mending { Mending { torn } }
 
 pub fn Mending.step(edit self, air: Air) {
-  @torn.step(air)
+  @torn.step(air, is_untouched: true)
   @progress += step_seconds / mending_seconds
 }
 
