@@ -62,7 +62,7 @@ export fn Sea.step(edit self, wind: F32, hand: Hand?) {
   }
 
   // Only the shears cut and only the hook holds a thread, each while it's in the hand.
-  claim never uses Weave.cut except [Shears.move, Shears.put_down]
+  claim never uses Weave.cut except [Shears.move, Shears.lift]
   claim may_cut(hand) or @cloth.weave.has_the_cuts_of(old @cloth.weave)
   claim may_hook(hand) or @cloth.snag is none
 
@@ -73,8 +73,8 @@ export fn Sea.step(edit self, wind: F32, hand: Hand?) {
   // Only a pressed needle puts a stitch in. One comes out only by the shears, as a needle lifts, or
   // by a pull above its strength.
   claim never uses Weave.sew except [Sewing.move]
-  claim never uses Weave.unpick except [Sewing.put_down]
-  claim never uses Weave.cut_stitch except [Shears.move, Shears.put_down]
+  claim never uses Weave.unpick except [Sewing.lift]
+  claim never uses Weave.cut_stitch except [Shears.move, Shears.lift]
   claim may_sew(hand) or @cloth.weave.adds_no_stitch_to(old @cloth.weave)
   claim may_unsew(hand) or every id, place in old @cloth.weave.stitches {
     if place is some(stitch) {

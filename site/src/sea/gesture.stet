@@ -91,9 +91,9 @@ fn Sea.continue_gesture(edit self, hand: Hand) {
 // A tap or a loop takes effect as the hand lifts, if one gesture has had the whole press.
 fn Sea.finish_gesture(edit self, at: Vec2) {
   match @gesture {
-    some(:cutting(blades)) if @has_whole_press => blades.put_down(edit @cloth, at)
-    some(:pinning(grasp)) if @has_whole_press => grasp.let_go(edit @cloth)
-    some(:sewing(thread)) if @has_whole_press => thread.put_down(edit @cloth)
+    some(:cutting(blades)) if @has_whole_press => blades.lift(edit @cloth, at)
+    some(:pinning(grasp)) if @has_whole_press => grasp.lift(edit @cloth)
+    some(:sewing(thread)) if @has_whole_press => thread.lift(edit @cloth)
     else => {}
   }
 

@@ -4,11 +4,14 @@ import shading { Vec2, Vec3 }
 import ../rules/loom { CrossingId, crossing_count }
 import ./cloth { Cloth }
 import ./pose
+import ./press { Press }
 import ./space { distance_to_line, in_picture }
 import ./stitches
 import ./woven { place_of }
 
-const shortest_drag: F32 = 1.5
+// The needle stays where it is until the hand has moved this far from it.
+const shortest_stride: F32 = 1.5
+
 const threads_per_stitch = 3
 const widest_gap: F32 = 25
 
@@ -25,22 +28,37 @@ const hidden_edge = 12
 const deepest_trough = 30
 
 // One press. `at` is where the needle is in the picture, and `over` the crossing that's under it,
-// if there's one. `hole` is where the seam has got to. Until the hand moves, `tapped` is the seam
-// that it came down on.
-pub type Sewing { seam: Int, at: Vec2, over: CrossingId?, hole: CrossingId?, tapped: Int? }
+// if there's one. `hole` is where the seam has got to. `pressed_on` is the seam that the hand
+// came down on.
+pub type Sewing {
+  press: Press,
+  seam: Int,
+  at: Vec2,
+  over: CrossingId?,
+  hole: CrossingId?,
+  pressed_on: Int?,
+}
 
 pub fn Sewing.new(cloth: Cloth, at: Vec2) -> Sewing {
   newest = cloth.weave.stitches.filter_map(place => place?.seam).max() else 0
   over = seen_at(cloth, woven_along(cloth, at, at), at)
-  Sewing { seam: newest + 1, at, over, hole: over, tapped: seam_near(cloth, at) }
+  Sewing {
+    press: Press(at),
+    seam: newest + 1,
+    at,
+    over,
+    hole: over,
+    pressed_on: seam_near(cloth, at),
+  }
 }
 
 // The needle only sews as the hand moves, however the silk moves under it.
 pub fn Sewing.move(edit self, edit cloth: Cloth, to: Vec2) {
   claim cloth.weave.is_sewn_from(old cloth.weave)
 
+  @press.move(:needle, to)
   path = to - @at
-  if path.length() < shortest_drag { return }
+  if not @press.is_drag or path.length() < shortest_stride { return }
 
   heading = space.on_stage(path, 0).xy().normalize_or_zero()
   nearby = woven_along(cloth, @at, to)
@@ -51,11 +69,12 @@ pub fn Sewing.move(edit self, edit cloth: Cloth, to: Vec2) {
     @over = over
   }
 
-  (@at, @tapped) = (to, none)
+  @at = to
 }
 
-pub fn Sewing.put_down(self, edit cloth: Cloth) {
-  if @tapped is some(seam) { cloth.weave.unpick(seam) }
+// A tap unpicks the seam that it was on.
+pub fn Sewing.lift(self, edit cloth: Cloth) {
+  if not @press.is_drag and @pressed_on is some(seam) { cloth.weave.unpick(seam) }
 }
 
 fn seam_near(cloth: Cloth, point: Vec2) -> Int? {

@@ -5,9 +5,8 @@ import ../rules/weave { Weave }
 import ./bead { Bead }
 import ./cloth { Cloth }
 import ./hems
+import ./press { Press }
 import ./space { in_picture }
-
-const shortest_drag: F32 = 1.5
 
 // How near a hand has to be to take hold of a pin or a corner.
 const reach: F32 = 5.5
@@ -72,30 +71,29 @@ pub fn Pin.hold(edit self, edit beads: [Bead]) {
 
 // One press, which changes nothing until it's a drag or the hand lifts. `link` has the pin that the
 // hand is on, if there's one.
-pub type Pinning { start: Vec2, link: LinkId?, is_dragging: Bool = false }
+pub type Pinning { press: Press, link: LinkId? }
 
 pub fn Pinning.new(cloth: Cloth, start: Vec2) -> Pinning {
-  claim identical(result.start, start) and not result.is_dragging
+  claim identical(result.press.start, start) and not result.press.is_drag
 
-  Pinning { start, link: pinned_near(cloth, start) }
+  Pinning { press: Press(start), link: pinned_near(cloth, start) }
 }
 
 // Whether the press is a drag, once the hand has got here.
 pub spec fn Pinning.is_drag_at(self, at: Vec2) -> Bool {
-  @is_dragging or (at - @start).length() > 1.5
+  @press.is_drag or (at - @press.start).length() > 1.5
 }
 
 // A drag takes hold where it began, or else at the first pin or silk that it comes to.
 pub fn Pinning.move(edit self, edit cloth: Cloth, to: Vec2) {
-  claim identical(@start, old @start) and @is_dragging == (old self).is_drag_at(to)
-  claim @is_dragging or identical(cloth, old cloth)
+  claim identical(@press.start, old @press.start) and @press.is_drag == (old self).is_drag_at(to)
+  claim @press.is_drag or identical(cloth, old cloth)
 
-  if not @is_dragging {
-    if not ((to - @start).length() > shortest_drag) { return }
-    @is_dragging = true
-    if @link is none { @link = take_hold(edit cloth, @start) }
-  }
+  was_drag = @press.is_drag
+  @press.move(:pin, to)
+  if not @press.is_drag { return }
 
+  if @link is none and not was_drag { @link = take_hold(edit cloth, @press.start) }
   if @link is none { @link = take_hold(edit cloth, to) }
   for edit pin in cloth.pins {
     if pin.link != @link { continue }
@@ -105,12 +103,12 @@ pub fn Pinning.move(edit self, edit cloth: Cloth, to: Vec2) {
 }
 
 // A tap pulls out the pin that it was on, or else puts one in.
-pub fn Pinning.let_go(self, edit cloth: Cloth) {
-  if @is_dragging { return }
+pub fn Pinning.lift(self, edit cloth: Cloth) {
+  if @press.is_drag { return }
   if @link is some(link) {
     cloth.pins.retain(pin => pin.link != link)
   } else {
-    _ = take_hold(edit cloth, @start)
+    _ = take_hold(edit cloth, @press.start)
   }
 }
 

@@ -4,10 +4,9 @@ import shading { Vec2, vec2 }
 import ../rules/loom { link_count }
 import ../rules/weave { Stitch, Weave, stitch_count }
 import ./cloth { Cloth }
+import ./press { Press }
 import ./scrap
 import ./space { in_picture }
-
-const shortest_drag: F32 = 1.5
 
 // A tap cuts this far to each side, which is just enough to start a tear in a fresh wind.
 const nick = vec2(4, 0)
@@ -23,29 +22,28 @@ const touch: F32 = 1.5
 // and `first_offsets` where it lay as they began to cut. `turns` counts the times that they've gone
 // round it since. `path` is where they've been in the picture.
 pub type Shears {
-  start: Vec2,
+  press: Press,
   path: List<Vec2>,
   offsets: List<Vec2>,
   first_offsets: List<Vec2>,
   turns: List<Int>,
-  is_dragging: Bool = false,
 }
 
 pub fn Shears.new(cloth: Cloth, start: Vec2) -> Shears {
-  claim identical(result.start, start) and identical(result.path, [start])
+  claim identical(result.press.start, start) and identical(result.path, [start])
 
   (offsets, turns) = (offsets_from(cloth, start), List.filled(link_count, 0))
-  Shears { start, path: [start], offsets, first_offsets: offsets, turns }
+  Shears { press: Press(start), path: [start], offsets, first_offsets: offsets, turns }
 }
 
 pub fn Shears.move(edit self, edit cloth: Cloth, to: Vec2) {
   // The path only has places where the hand has been.
-  claim identical(@start, old @start)
+  claim identical(@press.start, old @press.start)
   claim identical(@path, old @path) or identical(@path, old @path + [to])
 
-  if (to - @start).length() >= shortest_drag { @is_dragging = true }
-  offsets = offsets_from(cloth, if @is_dragging { to } else { @start })
-  if @is_dragging {
+  @press.move(:shears, to)
+  offsets = offsets_from(cloth, if @press.is_drag { to } else { @press.start })
+  if @press.is_drag {
     snip(edit cloth, @offsets, offsets)
     for link, edit turns in @turns { turns += turn(@offsets[link], offsets[link]) }
     if @path.last() != to { @path.push(to) }
@@ -59,31 +57,32 @@ pub fn Shears.move(edit self, edit cloth: Cloth, to: Vec2) {
 // Whether lifting from a drag has cut no more than it may. After a loop, that's only along it, and
 // after any other drag it's nothing at all.
 pub spec fn Shears.lifted_fairly(self, at: Vec2, earlier: Cloth, weave: Weave) -> Bool {
-  if not @is_dragging { return true }
-  has_been_far = any point in @path { (point - @start).length() > 10 }
-  if has_been_far and (at - @start).length() <= 8 {
-    scrap.parted_only_along(@path + [at, @start], earlier, weave)
+  if not @press.is_drag { return true }
+  has_been_far = any point in @path { (point - @press.start).length() > 10 }
+  if has_been_far and (at - @press.start).length() <= 8 {
+    scrap.parted_only_along(@path + [at, @press.start], earlier, weave)
   } else {
     identical(weave, earlier.weave)
   }
 }
 
-pub fn Shears.put_down(self, edit cloth: Cloth, at: Vec2) {
+pub fn Shears.lift(self, edit cloth: Cloth, at: Vec2) {
   claim @lifted_fairly(at, old cloth, cloth.weave)
   claim cloth.weave.is_worn_without_snaps_from(old cloth.weave)
   claim cloth.weave.adds_no_stitch_to(old cloth.weave)
 
-  if not @is_dragging {
-    (before, after) = (offsets_from(cloth, @start - nick), offsets_from(cloth, @start + nick))
+  if not @press.is_drag {
+    before = offsets_from(cloth, @press.start - nick)
+    after = offsets_from(cloth, @press.start + nick)
     snip(edit cloth, before, after)
   } else if @is_loop(at) {
-    scrap.cut_out(edit cloth, @surrounded(cloth, at), @path + [at, @start])
+    scrap.cut_out(edit cloth, @surrounded(cloth, at), @path + [at, @press.start])
   }
 }
 
 fn Shears.is_loop(self, end: Vec2) -> Bool {
-  (end - @start).length() <= widest_gap
-    and @path.any(point => (point - @start).length() > smallest_loop)
+  (end - @press.start).length() <= widest_gap
+    and @path.any(point => (point - @press.start).length() > smallest_loop)
 }
 
 // Whether the loop goes round each link. It's closed as each link sees it, by going back to its
