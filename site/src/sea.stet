@@ -27,7 +27,6 @@ pub unique type Sea {
   ship: Ship = Ship {},
   hand: Hand? = none,
   gesture: Gesture? = none,
-  has_whole_press: Bool = false,
   mending: Mending? = none,
   time: F64 = 0.0,
 }
@@ -35,7 +34,7 @@ pub unique type Sea {
   claim @cloth.weave.strengths == spun_strengths
   claim if @mending is some(repair) { repair.torn.weave.strengths == spun_strengths }
   // A thread stays on the hook no longer than the gesture that caught it.
-  claim @cloth.snag is none or @gesture is some(:hooking(_))
+  claim @cloth.snag is none or @gesture?.work is some(:hooking(_))
 
 // The wind has been blowing for a moment already, so that the first picture has waves.
 export fn new_sea(wind: F32) -> Sea {
@@ -68,7 +67,7 @@ export fn Sea.step(edit self, wind: F32, hand: Hand?) {
 
   // A pin goes in or comes out only in a drag, or as the hand lifts from a press that was all its
   // own.
-  claim may_pin(hand, old @gesture, old @has_whole_press) or @cloth.has_the_pins_of(old @cloth)
+  claim may_pin(hand, old @gesture) or @cloth.has_the_pins_of(old @cloth)
 
   // Only a pressed needle puts a stitch in. One comes out only by the shears, as a needle lifts, or
   // by a pull above its strength.
