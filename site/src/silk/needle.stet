@@ -1,11 +1,11 @@
 // A needle, which sews a seam through the woven cloth that it's dragged over, and unpicks one
 // with a tap.
 import shading { Vec2, Vec3 }
-import ../rules/loom { CrossingId, crossing_count }
+import ../rules/loom { CrossingId }
 import ./cloth { Cloth }
-import ./pose
 import ./press { Press }
-import ./space { distance_to_line, in_picture }
+import ./sighting
+import ./space { in_picture }
 import ./stitches
 import ./woven { place_of }
 
@@ -14,12 +14,6 @@ const shortest_stride: F32 = 1.5
 
 const threads_per_stitch = 3
 const widest_gap: F32 = 25
-
-// A tap unpicks a seam that passes this near.
-const reach: F32 = 4
-
-// The needle is over cloth if a crossing is drawn this near its point.
-const touch: F32 = 1.5
 
 // An edge can lie this many threads behind the crest that hides it.
 const hidden_edge = 12
@@ -41,14 +35,14 @@ pub type Sewing {
 
 pub fn Sewing.new(cloth: Cloth, at: Vec2) -> Sewing {
   newest = cloth.weave.stitches.filter_map(place => place?.seam).max() else 0
-  over = seen_at(cloth, woven_along(cloth, at, at), at)
+  over = sighting.seen_at(cloth, sighting.woven_along(cloth, at, at), at)
   Sewing {
     press: Press(at),
     seam: newest + 1,
     at,
     over,
     hole: over,
-    pressed_on: seam_near(cloth, at),
+    pressed_on: sighting.seam_near(cloth, at),
   }
 }
 
@@ -61,10 +55,10 @@ pub fn Sewing.move(edit self, edit cloth: Cloth, to: Vec2) {
   if not @press.is_drag or path.length() < shortest_stride { return }
 
   heading = space.on_stage(path, 0).xy().normalize_or_zero()
-  nearby = woven_along(cloth, @at, to)
+  nearby = sighting.woven_along(cloth, @at, to)
   strides = path.length().to_int_clamped(1, 10_000)
   for stride in 1..=strides {
-    over = seen_at(cloth, nearby, @at.mix(to, F32(stride) / F32(strides)))
+    over = sighting.seen_at(cloth, nearby, @at.mix(to, F32(stride) / F32(strides)))
     @pass(edit cloth, over, heading)
     @over = over
   }
@@ -75,17 +69,6 @@ pub fn Sewing.move(edit self, edit cloth: Cloth, to: Vec2) {
 // A tap unpicks the seam that it was on.
 pub fn Sewing.lift(self, edit cloth: Cloth) {
   if not @press.is_drag and @pressed_on is some(seam) { cloth.weave.unpick(seam) }
-}
-
-fn seam_near(cloth: Cloth, point: Vec2) -> Int? {
-  seams = cloth.weave.stitches.filter_map(place => {
-    stitch = try place
-    (from, to) = (in_picture(cloth.beads[stitch.from].at), in_picture(cloth.beads[stitch.to].at))
-    (stitch.seam, distance_to_line(point, from, to))
-  })
-
-  (seam, distance) = try seams.min_by(((_, distance)) => distance)
-  if distance < reach { seam } else { none }
 }
 
 fn Sewing.pass(edit self, edit cloth: Cloth, over: CrossingId?, heading: Vec2) {
@@ -123,7 +106,7 @@ fn Sewing.lace(edit self, edit cloth: Cloth, last: CrossingId, next: CrossingId)
   if seen_gap > widest_gap { return }
 
   // Nobody can tell how high a scrap is flying, so it's as near to the sheet as it looks.
-  if is_aloft(cloth, last) or is_aloft(cloth, next) {
+  if sighting.is_aloft(cloth, last) or sighting.is_aloft(cloth, next) {
     @stitch_to(edit cloth, next, is_lace: true)
     return
   }
@@ -134,11 +117,6 @@ fn Sewing.lace(edit self, edit cloth: Cloth, last: CrossingId, next: CrossingId)
   @sew_straight(edit cloth, near)
   @stitch_to(edit cloth, far, is_lace: true)
   @sew_straight(edit cloth, next)
-}
-
-// Whether this cloth has left its place in the sheet, and is drawn in front of it.
-fn is_aloft(cloth: Cloth, id: CrossingId) -> Bool {
-  pose.is_in_front(cloth, cloth.weave.crossings[id].warp)
 }
 
 // A crest may have hidden the edge of a gap from the needle, so this goes on through the cloth to
@@ -220,30 +198,4 @@ fn Sewing.sew_straight(edit self, edit cloth: Cloth, to: CrossingId) {
 fn Sewing.stitch_to(edit self, edit cloth: Cloth, next: CrossingId, is_lace: Bool = false) {
   if @hole is some(hole) { stitches.sew(edit cloth, hole, next, @seam, is_lace) }
   @hole = next
-}
-
-// The woven crossings that the needle could touch, on its way between two points of the picture.
-fn woven_along(cloth: Cloth, from: Vec2, to: Vec2) -> List<CrossingId> {
-  var nearby = List<CrossingId>()
-  for id in 0..crossing_count {
-    is_near = distance_to_line(in_picture(place_of(cloth, id)), from, to) < touch
-    if is_near and woven.is_woven(cloth.weave, id) { nearby.push(id) }
-  }
-
-  nearby
-}
-
-// Where a scrap hides the sheet, or a crest hides a trough, this is the crossing in front.
-fn seen_at(cloth: Cloth, nearby: [CrossingId], point: Vec2) -> CrossingId? {
-  var touched = List<(CrossingId, F32)>()
-  for id in nearby {
-    distance = (in_picture(place_of(cloth, id)) - point).length()
-    if distance < touch { touched.push((id, distance)) }
-  }
-
-  if touched.any(((id, _)) => is_aloft(cloth, id)) {
-    touched.retain(((id, _)) => is_aloft(cloth, id))
-  }
-
-  (try touched.min_by(((id, distance)) => distance - F32(loom.row_of_crossing(id)) * 0.3)).0
 }
