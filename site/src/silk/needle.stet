@@ -1,11 +1,12 @@
 // A needle, which sews a seam through the woven cloth that it's dragged over, and unpicks one
 // with a tap.
-import shading { Vec2, Vec3 }
+import shading { Vec2 }
 import ../rules/loom { CrossingId }
 import ./cloth { Cloth }
+import ./gaps
 import ./press { Press }
 import ./sighting
-import ./space { in_picture }
+import ./space
 import ./stitches
 import ./woven { place_of }
 
@@ -13,10 +14,6 @@ import ./woven { place_of }
 const shortest_stride: F32 = 1.5
 
 const threads_per_stitch = 3
-const widest_gap: F32 = 25
-
-// An edge can lie this many threads behind the crest that hides it.
-const hidden_edge = 12
 
 // A wave can hide this many threads. Cloth that's further away than that is another layer.
 const deepest_trough = 30
@@ -89,7 +86,7 @@ fn Sewing.bridge(edit self, edit cloth: Cloth, next: CrossingId, heading: Vec2) 
   if @hole is some(last) and cloth.weave.crossings[last].is_tied {
     if not woven.is_unbroken(cloth.weave, last, next) {
       @lace(edit cloth, last, next)
-    } else if gap_between(cloth, last, next, span => span.length()) <= widest_gap {
+    } else if gaps.is_narrow(cloth, last, next) {
       // It only strayed over a hem and came back, so there's nothing to draw together. If a wave
       // did that, the seam may have got this far already.
       is_long = woven.threads_between(last, next) >= threads_per_stitch
@@ -102,50 +99,10 @@ fn Sewing.bridge(edit self, edit cloth: Cloth, next: CrossingId, heading: Vec2) 
 }
 
 fn Sewing.lace(edit self, edit cloth: Cloth, last: CrossingId, next: CrossingId) {
-  seen_gap = gap_between(cloth, last, next, span => min(span.length(), in_picture(span).length()))
-  if seen_gap > widest_gap { return }
-
-  // Nobody can tell how high a scrap is flying, so it's as near to the sheet as it looks.
-  if sighting.is_aloft(cloth, last) or sighting.is_aloft(cloth, next) {
-    @stitch_to(edit cloth, next, is_lace: true)
-    return
-  }
-
-  (near, far) = (edge_toward(cloth, last, next), edge_toward(cloth, next, last))
-  if gap_between(cloth, near, far, span => span.length()) > widest_gap { return }
-
+  (near, far) = gaps.holes_for_lace(cloth, last, next) else return
   @sew_straight(edit cloth, near)
   @stitch_to(edit cloth, far, is_lace: true)
   @sew_straight(edit cloth, next)
-}
-
-// A crest may have hidden the edge of a gap from the needle, so this goes on through the cloth to
-// it.
-fn edge_toward(cloth: Cloth, from: CrossingId, other: CrossingId) -> CrossingId {
-  var edge = from
-  for step in 1..=min(woven.threads_between(from, other), hidden_edge) {
-    next = woven.on_line(from, other, step)
-    is_nearer = distance_between(cloth, next, other) < distance_between(cloth, edge, other)
-    if not is_nearer or not woven.is_woven(cloth.weave, next) { break }
-    edge = next
-  }
-
-  edge
-}
-
-fn distance_between(cloth: Cloth, one: CrossingId, other: CrossingId) -> F32 {
-  (place_of(cloth, other) - place_of(cloth, one)).length()
-}
-
-// In threads, from fringe to fringe.
-fn gap_between(
-  cloth: Cloth,
-  one: CrossingId,
-  other: CrossingId,
-  length_of: fn(Vec3) -> F32,
-) -> F32 {
-  (near, far) = (woven.place_and_tips(cloth, one), woven.place_and_tips(cloth, other))
-  near.flat_map(from => far.map(to => length_of(to - from))).min() else panic("each has a place")
 }
 
 fn Sewing.leads_to(self, cloth: Cloth, next: CrossingId) -> Bool {
