@@ -24,15 +24,15 @@ pub fn crossing_at(column: Column, row: Row) -> CrossingId {
   row * columns + column
 }
 
-pub fn column_of_crossing(id: CrossingId) -> Column { id % columns }
-pub fn row_of_crossing(id: CrossingId) -> Row { id / columns }
+pub inline fn column_of_crossing(id: CrossingId) -> Column { id % columns }
+pub inline fn row_of_crossing(id: CrossingId) -> Row { id / columns }
 
 // The two threads that were woven through a crossing.
 pub spec fn warp_through(id: Int) -> Int { id / columns }
 pub spec fn weft_through(id: Int) -> Int { rows + id % columns }
 
-pub fn warp_in(row: Row) -> ThreadId { row }
-pub fn weft_in(column: Column) -> ThreadId { rows + column }
+pub inline fn warp_in(row: Row) -> ThreadId { row }
+pub inline fn weft_in(column: Column) -> ThreadId { rows + column }
 
 // These run along the sheet's four edges.
 pub const hem_threads: List<ThreadId> = [
@@ -81,7 +81,7 @@ pub fn thread_of(link: LinkId) -> ThreadId {
 }
 
 // The thread that crossed a link when it was woven.
-pub fn thread_across(link: LinkId) -> ThreadId {
+pub inline fn thread_across(link: LinkId) -> ThreadId {
   if link < crossing_count { weft_in(column_of(link)) } else { warp_in(row_of(link)) }
 }
 

@@ -15,7 +15,7 @@ pub fn offset(id: CrossingId, across: Int, down: Int) -> CrossingId? {
 }
 
 // How many columns and rows it is from one crossing to another.
-fn columns_and_rows(from: CrossingId, to: CrossingId) -> (Int, Int) {
+inline fn columns_and_rows(from: CrossingId, to: CrossingId) -> (Int, Int) {
   (column_of_crossing(to) - column_of_crossing(from), row_of_crossing(to) - row_of_crossing(from))
 }
 
