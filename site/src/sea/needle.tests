@@ -322,13 +322,17 @@ test "a close zigzag laces a tear shut, and rejoins no thread" {
   expect sea.parted(:weft).size < 140
 }
 
+// This begins with the README's first play, and expects the figures that it gives.
 test "a tear that's been laced shut gapes again once its seam is unpicked" {
   set_time_limit(5m)
   var sea = new_sea(0.3)
   sea.tap(:shears, vec2(0, 0))
   sea.blow(300)
+  torn = sea.census()
+  expect 350 <= torn.pieces <= 420
   sea.zigzag_blindly(0.3)
   sea.blow(600)
+  expect 300 <= sea.census().sewn <= 450 and sea.census().pieces >= torn.pieces
   expect sea.gaps().count(gap => gap.width > 10) <= 5
 
   sewn = sea.stitches()
