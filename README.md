@@ -1,6 +1,6 @@
 # A Sea of Silk
 
-This is a toy theater in which to play with silk, as a stage designer would. Its ocean is a blue sheet, woven from 235 separate threads that can slide where they cross. You can billow it, snag it, rip it along the grain and sew it up again. A paper ship rides the waves, and the lights go from sunset to moonlight to dawn.
+This is a toy theater whose ocean is a sheet of blue silk, woven from 235 threads that can slide where they cross. It's for playing with, as a stage designer would: billow it, snag it, rip it and sew it up. A paper ship rides the waves, and the lights go from sunset to moonlight to dawn.
 
 ## Running it
 
@@ -14,10 +14,10 @@ You need Stet, and a browser that has WebGPU.
 
 An unseen designer rehearses on the stage until you take over.
 
-1. **Press Mend, and slide Wind to about a third.** In four seconds the sheet is whole. The figures say "24,000 in the sheet + 0 flying = 24,000 links, in 235 threads", and "0 stitches sewn + 500 on the spool".
-2. **Pick up the Shears, and tap the middle of the silk.** In five seconds the nick has run into a fringed tear, nearly as long as the sheet. Each piece of a thread counts as a thread, so there are now between 350 and 420. A few hundred links may fly off as spray, but the total is still 24,000.
-3. **Pick up the Needle, and drag a zigzag from one end of the tear to the other.** Cross it about 40 times, and go a little way into the cloth on each side. That takes between 300 and 450 stitches from the spool. In ten seconds the edges have met, except in any branch where the tear turned a corner. The count of threads doesn't fall, since a stitch rejoins none.
-4. **Press Mend again.** Every link glides home, and in four seconds the figures are as they began.
+1. **Press Mend, and slide Wind to about a third.** In four seconds the figures say "24,000 in the sheet + 0 flying = 24,000 links, in 235 threads".
+2. **Tap the middle with the Shears.** In five seconds the nick has run into a long, fringed tear. Each piece counts as a thread, so there are 350 to 420. Some links may fly, but the total is still 24,000.
+3. **Zigzag along the tear with the Needle.** Cross it about 40 times, going into the cloth on each side. The figures show 300 to 450 stitches sewn. In ten seconds the edges have met, except in any branch. The count of threads doesn't fall, since a stitch rejoins none.
+4. **Press Mend again.** Every link glides home, and the figures are as they began.
 
 ## The rules
 
@@ -25,8 +25,8 @@ An unseen designer rehearses on the stage until you take over.
 
 Warps run lengthwise, and wefts crosswise. A thread is a chain of links, and a cut or a snap opens the joint between two of them. A crossing ties a warp's link to a weft's, and a stitch ties any two links. Distances are in threads, and winds run from 0 for a calm to 100 for a gale. Time passes in steps of a sixtieth of a second.
 
-- The sheet is whatever hangs from a pin, so a pinned scrap counts as sheet. All the rest flies off as spray, and with no pin, that's all of the silk.
-- A small cut in taut silk runs into a long, fringed tear, since a snapped thread's load falls on its neighbor.
+- The sheet is whatever hangs from a pin, even a scrap. All the rest flies, and with no pin, that's everything.
+- A small cut in taut silk runs into a tear, since a snapped thread's load falls on its neighbor.
 - Only one joint of silk snaps in a step. So an overloaded thread may wait its turn, stretched well beyond its strength.
 - The border is stronger than the rest. A tear stops or turns short of the hem, a cut in the border needn't run, and a thread there may withstand the hook.
 - The ship sinks if it sails into a hole, even one that's been laced.
@@ -36,9 +36,9 @@ Warps run lengthwise, and wefts crosswise. A thread is a chain of links, and a c
 - **Gust** (key 1) sweeps wind beneath the silk, and scatters the spray. In a gale it may tear whole silk, which the gale alone doesn't.
 - **Hook** (2) draws out one thread and puckers its whole line. If you pull too far, the thread snaps.
 - **Shears** (3) make a small cut with a tap. A drag cuts what meets their blades, and a loop frees a scrap.
-- **Pins** (4) puts in a pin or pulls one out with a tap, and moves one with a drag.
+- **Pins** (4) go in or come out with a tap, and move with a drag.
 - **Needle** (5) sews a seam of gold stitches with a drag. A tap unpicks all that's left of one drag, for the nearest seam in reach.
-- **Mend** weaves every link back into a whole sheet, which is pinned at its corners and has no stitches.
+- **Mend** weaves every link back into a new sheet, pinned at its corners.
 - **Rehearse** mends away your work, and hands the stage back to the designer. The Needle's act comes last, and its zigzag may now and then leave a gap.
 
 With a keyboard, Tab to the stage. The arrows move the tool, and Space taps, or drags while it's held.
@@ -48,14 +48,14 @@ With a keyboard, Tab to the stage. The arrows move the tool, and Space taps, or 
 - A press that drifts over a thread and a half is a drag, on a phone too. At exactly that distance, it's still a tap with Pins, but already a drag with the Shears or the Needle.
 - A tool that's picked up during a drag takes over the rest of it.
 - A tap or a loop takes effect as the hand lifts, and only if one tool has had the whole press. So neither counts if it's broken off, as by an incoming call, if the tool changes, or if it began during a mending. A drag that's broken off does leave its pin in.
-- The tools do nothing during a mending, or while the GPU is away. If Mend is pressed while the GPU is away, it acts when that's back.
+- The tools do nothing during a mending, or while the GPU is away. Mend waits until the GPU is back.
 
 ### Cutting a loop
 
 - **A drag is a loop** if it has been more than 10 threads from where it began, and the hand lifts within 8 threads of that place, as seen on the stage.
 - **As the hand lifts from a loop, the shears cut the rest of the way round,** through threads and stitches alike, however the waves have moved the silk. What the loop surrounds flies off, still woven, unless a pin holds it.
-- **The loop surrounds the silk that the blades went round,** either way and any number of times. Waves carry the silk about under the blades, and a slow cut tears open ahead of them. So the scrap can be smaller than the shape that the hand drew, and what lay at its middle may have slipped out. A slow loop, or a small one in a fresh wind, may free little or only loose threads, and one on rising silk may free nothing.
-- **Finishing cuts only along that loop.** It spares passing spray, a loose thread that only streams by, and any silk that's been carried more than 20 threads from the hand's path, which is about as far as a gale's waves can move it. Flying silk is cut only if the loop begins and ends in the same piece of it.
+- **The loop surrounds the silk that the blades went round,** either way and any number of times. Waves move the silk, and a slow cut tears open ahead of the blades. So the scrap can be smaller than the shape that was drawn, and may lack its middle. A slow loop, or a small one in a fresh wind, may free little or only loose threads, and one on rising silk may free nothing.
+- **Finishing cuts only along that loop.** It spares passing spray, a loose thread that only streams by, and silk that's been carried over 20 threads from the hand's path. Flying silk is cut only if the loop begins and ends in the same piece of it.
 
 ### Bound silk
 
@@ -63,28 +63,26 @@ A seam binds a band of silk up to seven threads wide, and a pin in cloth binds a
 
 - **Nothing that's bound slides or frays.** So a pucker ends there, and the hook can't draw a thread out of it.
 - **Binding takes load off the silk,** by limiting how far its links stretch. A link that's already taut keeps its length, unless it's near to snapping.
-- **When a seam comes out, its load falls on the silk with a jolt,** which restarts a tear that it was holding.
 
 ### Pinning
 
-- **A standing pin keeps the cloth round it** in winds up to 60, unless a cut or its tear runs right up to it. Pulling it frees its scrap.
+- **A standing pin keeps the cloth round it** in winds up to 60, unless a cut or its tear runs right up to it.
 - **A pin gives way before its silk does.** Under a heavy pull it slides on the boards, and goes back when that eases. So in taut silk it also hangs back from the hand, until that's 12 threads ahead. Then it's yanked to the hand, which can rip the silk.
 - **A pin in a corner of the sheet, or in a loose thread, holds just that link,** and never gives way.
 
 ### Sewing
 
 - **A seam has about one stitch to every three threads,** at any pace. Sewing whole silk damages nothing, even where it's puckered or stretched. The needle passes over loose threads, and strips under three threads wide.
-- **A seam stops a tear.** In winds up to 60, a tear along either grain stops or turns there, and may go round the end of a short seam.
+- **A seam stops a tear.** In winds up to 60, a tear along either grain stops or turns there, and may go round the end of a short seam. Taking the seam out jolts the silk, which restarts the tear.
 - **A gap of up to 25 threads is laced.** One long stitch is anchored in the woven cloth behind each fringe, and draws the edges together over a few seconds. The gap is measured from fringe to fringe, and a flying scrap is as near as it looks. A wider gap isn't bridged, and sewing goes on beyond it.
-- **A laced tear seldom runs on, and the sheet narrows there.** The tear has lost the threads that frayed out of it, so the hems give. Where it has turned a corner, the branch needs a zigzag of its own.
+- **A laced tear seldom runs on.** It has lost the threads that frayed out, so the hems give and the sheet narrows. A branch needs a zigzag of its own.
 - **Lacing starts no new tear** in winds up to 60. A lace waits or slips while the threads that it pulls on are near to snapping, and leaves a gap that it can't close safely. Those threads include the hems, and both grains if it lies aslant.
-- **A stitch ties as a crossing does.** A scrap that's sewn to the sheet counts as sheet and frays no further, and flies when its last tie goes. Scraps that are sewn only to each other fly on together.
-- **A stitch is stronger than the silk inside the border,** but a pull above its own strength snaps it.
-- **There are 500 stitches,** which aren't links or threads. With none left on the spool, the Needle sews nothing.
+- **A stitch ties as a crossing does.** A scrap that's sewn on frays no further, and scraps that are sewn only to each other fly on together.
+- **Stitches aren't links or threads,** and are stronger than the silk inside the border. With none left on the spool, the Needle sews nothing.
 
 ### An open question
 
-Should a scrap go on fraying once its pin is pulled? If that leaves nothing sewn or bound on the stage, it doesn't, though a scrap that was never pinned does. This looks like an accident of `Cloth.mark_sewn_scraps`.
+Should a scrap go on fraying once its pin is pulled? Unlike other scraps, it doesn't while nothing is sewn or bound. That looks like an accident of `Cloth.mark_sewn_scraps`.
 
 ## What's proved
 
@@ -107,30 +105,28 @@ The proofs stop at the numbers that the page and the GPU are given. They trust t
 
 ## What's only tested
 
-**Everything that moves is only tested.** That takes in how the silk billows, tears, frays, puckers and flies, and what the tools, the ship, mending and the rehearsal do. The tests play these through on the whole sheet, but only at some moments of the waves. At others, a loop is known to fall short.
+**Everything that moves is only tested.** That takes in how the silk tears, frays, puckers and flies, and what the tools, the ship, mending and the rehearsal do. The tests try only some moments of the waves, and at others a loop is known to fall short.
 
-**A plain model referees the tests of the sea.** After each step that it's shown, it measures the threads for itself. It checks the spec's three rules, the stitches' rules and the figures. It also checks that an overstretched thread or stitch does snap, and that no more than one joint does. Those tests include wild play, with mendings and a changing wind.
+**A plain model referees the sea's tests,** which include wild play. It checks the spec's three rules, the stitches' rules and the figures. It also checks that an overstretched thread or stitch does snap, one joint at a time.
 
-**The pointer and the keys are tested on the page.** Those tests check what counts as a tap, that no input is saved up and played late, and that each tool does the same by either. They also read the page's text, and check that the controls fit windows of many shapes, with short figures and long ones.
+**The pointer and the keys are tested on the page.** Those tests check what counts as a tap, that no input is saved up and played late, and that each tool does the same by either. They also read the page's text, and check that the controls fit windows of many shapes.
 
-**The picture is tested in two ways.** Run on the CPU, the shaders give each of the 24,000 links a ribbon with some area, once and in its place, in whole, torn and mending silk. With a GPU, tests look for tears, puckers, spray, stitches, the tools, the ship and the scenery. One finds no row or column missing from whole silk, but none can look for each link, since one may hide another.
+**The picture is tested in two ways.** Run on the CPU, the shaders give each of the 24,000 links a ribbon with some area, once and in its place, in whole, torn and mending silk. With a GPU, tests look at the silk, the tools and the scenery, but not at each link, since one may hide another.
 
 ## Where it's stagecraft
 
-Tears aren't scripted, but some other things are modeled directly. Those are the hems' tautness, the creep that frays an edge, the feeding of thread to the hook, the pleats of a pucker and the binding of silk. A pin takes its load through friction on the cloth within ten threads, since one link couldn't bear it. Mending starts a new weave of the same links, and draws them gliding into it.
+Tears aren't scripted. But the hems' tautness, fraying, the feeding of thread to the hook, a pucker's pleats and binding are each modeled directly. A pin takes its load through friction on the cloth within ten threads, since one link couldn't bear it.
 
 ## The code
 
 It's all in site/src.
 
-- **rules/** has the weave in whole numbers, with its proofs. loom.stet lays out its threads, links and crossings.
+- **rules/** has the weave in whole numbers, with its proofs.
 - **silk/** moves the weave, in the order that `Cloth.step` gives. band.stet binds it, pad.stet grips it for the pins, and lacing.stet draws in the laces. hook.stet, shears.stet, pins.stet and needle.stet are tools, and press.stet tells a tap from a drag. The needle finds cloth by sighting.stet, steers by seam.stet, and asks gaps.stet which gaps to lace.
 - **sea.stet** runs all that as Wasm. Its parts are in **sea/**, where gesture.stet follows the hand, and the others say when each tool may act.
 - **paint/** draws the stage, as flat shapes from back to front.
 - **app.stet** is the page. desk.stet has the person's input, controls.stet the buttons, and rehearsal.stet the designer's script.
 
-A tool's tests are in sea/, as in sea/pins.tests. Their helpers are in sea.tests, with the tests of Gust and of the sea as a whole, and the plain model is referee.tests. The page's tests are in app.tests, in order by tool. To try just a few of the sea's tests quickly, run `stet test site/src/sea.tests --optimized --only WORD`.
-
-The spec functions, the numbers written out in claims, and the referee repeat the code on purpose. Keep them apart from what they check.
+Each tool's tests are in sea/, apart from Gust's, which are in sea.tests with all the helpers. The page's are in app.tests. The spec functions, the numbers in claims and the model in referee.tests repeat the code on purpose, so keep them apart from it.
 
 The controls use Stet's look, icons, tooltips and shortcuts. The icons have no needle, so that one is drawn here. None of its other parts has a job here.
